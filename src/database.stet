@@ -1,0 +1,37 @@
+// The tables, and how accounts are kept.
+import server/db
+import server/idempotency_sql
+import server/jobs_sql
+import server/members
+import server/members_sql
+import server/session_sql
+
+// A member's name is the address that their notices go to.
+pub const logins: members_sql.Accounts = members_sql.Accounts {
+  options: members.Options { names: :confirmed_emails },
+}
+
+pub type Migrations {}
+
+// At startup the server runs any of these that it hasn't run before. To change a table, add a step
+// at the end, and never edit one that has run.
+pub Migrations is db.Schema {
+  steps = [
+    db.app_id("3568b633e0cc7276"),
+    members_sql.create_table,
+    session_sql.create_table,
+    idempotency_sql.create_table,
+    jobs_sql.create_calls_table,
+
+    // The members who have chosen a password. A transaction can't read the library's own table.
+    db.step(
+      "create_person",
+      """
+        create table person (
+          id text primary key references st_member,
+          email text not null,
+          is_disabled boolean not null default false)
+        """,
+    ),
+  ]
+}
