@@ -8,6 +8,13 @@ import server/tables
 pub type Role = responder | operator | admin
 pub Role is Json
 
+// The first admin ranks above all of these.
+pub table role_at(rank: Int) -> Role {
+  0    => :responder
+  1    => :operator
+  else => :admin
+}
+
 pub type People {}
 
 People is tables.Shared {

@@ -1,15 +1,31 @@
-// Who has an account, and how they sign in.
+// Who has an account, and how they sign in. An admin invites each member, who chooses a password
+// with a mailed code. So nobody else can approve, object or withdraw in their name.
 import json { Json }
 import server/account { Password }
-import server/db { Tx }
-import server/http { Anyone, NoLimit, Request, Response }
+import server/db { Page, Tx }
+import server/http { Anyone, Created, NoLimit, Request, Response, SignedIn, Staff }
+import server/mail
 import server/members
+import server/members_sql
+import server/owned
+import server/password_reset
 import server/verbs { Verbs }
 import ./access { Role }
 import ./database { logins }
+import ./mailer { Mailer }
 
 pub fn add_routes(edit router: http.Router<Text>) {
-  router.with(members.slow, group => { group.write("POST /login", log_in) })
+  router.with(members.slow, group => {
+    group.write("POST /login", log_in)
+    group.write("POST /password", set_password)
+  })
+
+  router.write("POST /logout", log_out)
+  router.write("POST /password/forgot", send_code)
+  router.read("GET /members", list_members)
+
+  // Inviting someone again sends them a new code.
+  router.change("POST /members", invite, key: :ignored)
 }
 
 // This admin outranks those who are invited, and so can disable them.
@@ -26,6 +42,8 @@ fn add_person(edit tx: Tx, id: Str, email: Str) {
   )
 }
 
+// ## Signing in
+
 data Credentials is Json { email: Text, password: Password }
 
 // The library limits guessing, and adds the token to the reply.
@@ -33,4 +51,79 @@ fn log_in(_: Anyone<NoLimit>, request: Request, given: Credentials) -> Response 
   members.log_in(request, members.Login(given.email, given.password), logins, (_, member) => {
     http.json(200, json.object().put("id", member.id).finish())
   })
+}
+
+fn log_out(caller: SignedIn<Text>, request: Request) -> Response {
+  members.log_out(request, caller, logins)
+}
+
+// ## Choosing a password
+
+data Forgotten is Json { email: Text }
+
+// The reply is the same whether or not the address has an account.
+fn send_code(_: Anyone<NoLimit>, request: Request, forgotten: Forgotten) -> Response {
+  password_reset.request_code(request, forgotten.email, logins)
+  http.empty(202)
+}
+
+data NewPassword is Json { code: Text, password: Password }
+
+fn set_password(_: Anyone<NoLimit>, request: Request, new: NewPassword) -> Response {
+  password_reset.finish(request, new.code, new.password, logins, (tx, member) => {
+    add_person(edit tx, member.id, member.name)
+    http.empty(204)
+  })
+}
+
+// Mails the codes until the server stops.
+pub fn mail_codes(outbox: Mailer) {
+  link = outbox.link("/password")
+  with mail.Transport = outbox.relay {
+    password_reset.mail_codes(
+      outbox.sender.as_str(),
+      logins,
+      code => code_text(link, code, "an hour"),
+      invitation_text: code => code_text(link, code, "a week"),
+      invitation_subject: "You're invited to get notice of destructive steps",
+    )
+  }
+}
+
+fn code_text(link: Str, code: Str, lifetime: Str) -> Text {
+  """
+    To choose your password, send this within {lifetime}:
+
+      POST {link}
+      \{"code": "{code}", "password": "..."\}
+
+    If you didn't expect this mail, ignore it.
+    """
+}
+
+// ## Members
+
+data Invitation is Json { email: Text, role: Role }
+
+fn invite(admin: Staff<Text>, edit tx: Tx, new: Invitation) -> Response {
+  permission = members.as_staff(admin)
+  member = password_reset.invite(edit tx, new.email, permission, logins)
+  members.set_role(edit tx, member.id, Int(new.role), permission, logins)
+  http.json(201, json.object().put("id", member.id).finish())
+}
+
+data Member is Json { id: Text, email: Text, role: Role, is_invited: Bool, is_disabled: Bool }
+
+fn list_members(_: SignedIn<Text>, paging: owned.Wanted<100>) -> Page<Member> {
+  wanted = paging.page()
+  found = members_sql.list(wanted.after else "", wanted.limit)
+  items = found.items.map(member => Member {
+    id: member.id,
+    email: member.name,
+    role: access.role_at(member.role),
+    is_invited: member.invited,
+    is_disabled: member.disabled,
+  })
+
+  Page { items, next: found.next }
 }

@@ -1,5 +1,5 @@
-import server/scenarios
-import ./scene { password_of, try_login, with_server }
+import server/scenarios { anonymous, checkpoint }
+import ./scene { join, sign_in, mailed_code, password_of, choose_password, try_login, with_server }
 
 with scenarios
 
@@ -8,5 +8,46 @@ test "the first admin signs in with the password from the settings" {
     expect try_login("root", password_of("root")).text_at("token") != ""
     expect try_login("root", "a wrong guess").status() == 401
     expect try_login("nobody", password_of("root")).status() == 401
+  })
+}
+
+test "someone who's invited chooses a password with a code that works once" {
+  with_server(() => {
+    (root, since) = (sign_in("root"), checkpoint())
+    expect root.invite("ann", "operator").status() == 201
+    code = mailed_code(since, "ann")
+    expect since.outgoing_calls("MAIL")[0].contains("POST https://notice.example.com/password")
+    expect try_login("ann", password_of("ann")).status() == 401
+    expect choose_password(code, password_of("ann")).status() == 204
+    expect choose_password(code, "a thief's password").status() != 204
+
+    listed = sign_in("ann").client.get("/members")
+    expect listed.text_at("items.0.role") == "admin"
+    expect listed.text_at("items.1.email") == "ann@example.com"
+    expect listed.text_at("items.1.role") == "operator"
+    expect root.invite("ann", "admin").status() == 409
+  })
+}
+
+test "only an admin invites, and a stranger sees nothing" {
+  with_server(() => {
+    root = sign_in("root")
+    expect join(root, "olga", "operator").invite("eve", "admin").status() == 403
+    expect join(root, "ada", "admin").invite("bo", "responder").status() == 201
+    expect anonymous().get("/members").status() == 401
+  })
+}
+
+test "signing out or replacing a forgotten password ends a session" {
+  with_server(() => {
+    root = sign_in("root")
+    (ann, since) = (join(root, "ann"), checkpoint())
+    expect anonymous().post("/password/forgot", `{"email":"ann@example.com"}`).status() == 202
+    expect choose_password(mailed_code(since, "ann"), "a better password").status() == 204
+    expect ann.client.get("/members").status() == 401
+    expect try_login("ann", "a better password").status() == 200
+
+    expect root.client.post("/logout", "").status() == 204
+    expect root.client.get("/members").status() == 401
   })
 }

@@ -19,6 +19,7 @@ pub Migrations is db.Schema {
   steps = [
     db.app_id("3568b633e0cc7276"),
     members_sql.create_table,
+    members_sql.create_reset_table,
     session_sql.create_table,
     idempotency_sql.create_table,
     jobs_sql.create_calls_table,

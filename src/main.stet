@@ -12,9 +12,13 @@ import server/session_sql
 import ./access { Role }
 import ./accounts
 import ./database
+import ./mailer { Mailer }
 
-fn add_routes(edit router: http.Router<Text>) {
+fn add_routes(edit router: http.Router<Text>, outbox: Mailer) {
+  from outbox
+
   accounts.add_routes(edit router)
+  router.background(() => accounts.mail_codes(outbox))
   router.health("/healthz", () => true)
 }
 
@@ -26,6 +30,7 @@ fn main() {
 
   // Check the settings first, since a migration can't be undone.
   http_config.validate(host)
+  _ = mailer.from_settings()
 
   // Transactions behave as if they ran one at a time, across all copies of the server. So what one
   // has checked is still true when it commits.
@@ -34,6 +39,7 @@ fn main() {
   with Db = opened { accounts.add_first_admin() }
 
   cores.each(config.core_count(port), _ => {
+    outbox = mailer.from_settings()  // Cores can't share a relay.
     with Db = opened, session.Sessions = session_sql.in_db() {
       http.serve(
         host,
@@ -41,7 +47,7 @@ fn main() {
         http_config,
         request => members_sql.identify_caller(request, database.logins),
         http.json_errors,
-        add_routes,
+        router => add_routes(edit router, outbox),
       )
     }
   })

@@ -2,13 +2,21 @@
 // clock.
 import json
 import server/db { Schema }
-import server/scenarios { Reply, TestClient, anonymous, as_user }
+import server/scenarios {
+  Reply, TestClient, Checkpoint, anonymous, as_user, becomes_true, checkpoint, mail_relay_address,
+}
 import server/test_db
 import ./database
 import ./main
 
 pub fn with_server(scene: fn()) {
-  settings: [Str] = ["ADMIN_EMAIL=root@example.com", "ADMIN_PASSWORD=the password of root"]
+  settings: [Str] = [
+    "ADMIN_EMAIL=root@example.com",
+    "ADMIN_PASSWORD=the password of root",
+    "SMTP={mail_relay_address("smtp")}",
+    "MAIL_FROM=notice@example.com",
+    "PUBLIC_URL=https://notice.example.com",
+  ]
   test_db.run(main.main, database.Migrations.steps, settings: settings, scene)
 }
 
@@ -19,4 +27,35 @@ pub fn password_of(name: Str) -> Text { "the password of {name}" }
 pub fn try_login(name: Str, password: Str) -> Reply {
   body = json.object().put("email", email_of(name)).put("password", password).finish()
   anonymous().post("/login", body)
+}
+
+pub data Person { name: Text, id: Text, client: TestClient }
+
+pub fn sign_in(name: Str) -> Person {
+  reply = try_login(name, password_of(name))
+  Person { name, id: reply.text_at("id"), client: as_user(name).with_login(reply) }
+}
+
+pub fn Person.invite(self, name: Str, role: Str) -> Reply {
+  @client.post("/members", json.object().put("email", email_of(name)).put("role", role).finish())
+}
+
+// Waits for a mail with a code, and returns the code.
+pub fn mailed_code(since: Checkpoint, name: Str) -> Text {
+  mails = "MAIL {email_of(name)}"
+  expect becomes_true(20s, () => not since.outgoing_calls(mails).is_empty())
+  body = copy since.outgoing_calls(mails)[0].body
+  copy (body.cut_text(`"code": "`).1 else panic("the mail has no code")).cut('"').0
+}
+
+pub fn choose_password(code: Str, password: Str) -> Reply {
+  anonymous().post("/password", json.object().put("code", code).put("password", password).finish())
+}
+
+// Invites someone, who then chooses a password and signs in.
+pub fn join(admin: Person, name: Str, role: Str = "responder") -> Person {
+  since = checkpoint()
+  expect admin.invite(name, role).status() == 201
+  expect choose_password(mailed_code(since, name), password_of(name)).status() == 204
+  sign_in(name)
 }
