@@ -2,6 +2,7 @@
 // signed in may read everything. What they may change is narrowed here.
 import json { Json }
 import sql
+import server/http { Staff }
 import server/tables
 
 // In order of rank, since the library knows a role by its number. Each includes those before it.
@@ -23,3 +24,21 @@ People is tables.Shared {
 }
 
 pub fn people() -> sql.Writable<People, sql.Everyone> { People.rows() }
+
+pub type Systems {}
+Systems is tables.Shared { name = "system" }
+
+pub fn systems() -> sql.Rows<Systems> { Systems.rows().read_only() }
+
+pub fn systems_for_admin(_: Staff<Text>) -> sql.Writable<Systems, sql.Everyone> { Systems.rows() }
+
+pub type Shifts {}
+
+Shifts is tables.Shared {
+  name = "shift"
+  fixed = ["system", "member_id"]
+}
+
+pub fn shifts() -> sql.Rows<Shifts> { Shifts.rows().read_only() }
+
+pub fn shifts_for_admin(_: Staff<Text>) -> sql.Writable<Shifts, sql.Everyone> { Shifts.rows() }

@@ -34,5 +34,21 @@ pub Migrations is db.Schema {
           is_disabled boolean not null default false)
         """,
     ),
+
+    // A shift is one member's place on one system's on-call list. Someone who's taken off and put
+    // back has a new shift, with a new id.
+    db.step(
+      "create_system_and_shift",
+      """
+        create table system (name text primary key);
+        create table shift (
+          id bigserial primary key,
+          system text not null references system,
+          member_id text not null references person,
+          since timestamptz not null default now(),
+          unique (system, member_id));
+        create index shift_by_member on shift (member_id)
+        """,
+    ),
   ]
 }

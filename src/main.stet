@@ -13,11 +13,13 @@ import ./access { Role }
 import ./accounts
 import ./database
 import ./mailer { Mailer }
+import ./on_call
 
 fn add_routes(edit router: http.Router<Text>, outbox: Mailer) {
   from outbox
 
   accounts.add_routes(edit router)
+  on_call.add_routes(edit router)
   router.background(() => accounts.mail_codes(outbox))
   router.health("/healthz", () => true)
 }

@@ -59,3 +59,13 @@ pub fn join(admin: Person, name: Str, role: Str = "responder") -> Person {
   expect choose_password(mailed_code(since, name), password_of(name)).status() == 204
   sign_in(name)
 }
+
+// Adds the system too, if it's new.
+pub fn Person.put_on_call(self, system: Str, member: Person) {
+  expect @client.put("/systems/{system}", "").status() == 204
+  expect @client.put("/systems/{system}/on-call/{member.id}", "").status() == 204
+}
+
+pub fn Person.take_off_call(self, system: Str, member: Person) {
+  expect @client.delete("/systems/{system}/on-call/{member.id}").status() == 204
+}
