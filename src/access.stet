@@ -4,6 +4,7 @@ import json { Json }
 import sql
 import server/http { Staff }
 import server/tables
+import server/verbs
 
 // In order of rank, since the library knows a role by its number. Each includes those before it.
 pub type Role = responder | operator | admin
@@ -15,6 +16,8 @@ pub table role_at(rank: Int) -> Role {
   1    => :operator
   else => :admin
 }
+
+pub type Operator = verbs.HasRole<Text, 1>
 
 pub type People {}
 
@@ -42,3 +45,16 @@ Shifts is tables.Shared {
 pub fn shifts() -> sql.Rows<Shifts> { Shifts.rows().read_only() }
 
 pub fn shifts_for_admin(_: Staff<Text>) -> sql.Writable<Shifts, sql.Everyone> { Shifts.rows() }
+
+pub type Runbooks {}
+
+Runbooks is tables.Shared {
+  name = "runbook"
+  fixed = ["name", "author_id", "steps"]
+}
+
+pub fn runbooks() -> sql.Rows<Runbooks> { Runbooks.rows().read_only() }
+
+pub fn runbooks_for_operator(_: Operator) -> sql.Writable<Runbooks, sql.Everyone> {
+  Runbooks.rows()
+}

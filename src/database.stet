@@ -50,5 +50,15 @@ pub Migrations is db.Schema {
         create index shift_by_member on shift (member_id)
         """,
     ),
+    db.step(
+      "create_runbook",
+      """
+        create table runbook (
+          id bigserial primary key,
+          name text not null,
+          author_id text not null references person,
+          steps jsonb not null)
+        """,
+    ),
   ]
 }

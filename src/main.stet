@@ -14,12 +14,14 @@ import ./accounts
 import ./database
 import ./mailer { Mailer }
 import ./on_call
+import ./runbooks
 
 fn add_routes(edit router: http.Router<Text>, outbox: Mailer) {
   from outbox
 
   accounts.add_routes(edit router)
   on_call.add_routes(edit router)
+  runbooks.add_routes(edit router)
   router.background(() => accounts.mail_codes(outbox))
   router.health("/healthz", () => true)
 }

@@ -38,8 +38,11 @@ fn add_system(admin: Staff<Text>, edit tx: Tx, system: SystemName) {
   tx.execute("insert into {systems} (name) values ({system}) on conflict (name) do nothing")
 }
 
-pub fn has_system(edit tx: Tx, name: Str) -> Bool {
-  tx.one<Text>("select name from {access.systems()} where name = {name}") is not none
+fn has_system(edit tx: Tx, name: Str) -> Bool { has_systems(edit tx, [name]) }
+
+pub fn has_systems(edit tx: Tx, names: [Text]) -> Bool {
+  found = Set.of(tx.all<Text>("select name from {access.systems()} where name = any({names})"))
+  names.all(name => found.has(name))
 }
 
 data OnCall is Json, Row { member_id: Text, email: Text, since: Moment }

@@ -69,3 +69,22 @@ pub fn Person.put_on_call(self, system: Str, member: Person) {
 pub fn Person.take_off_call(self, system: Str, member: Person) {
   expect @client.delete("/systems/{system}/on-call/{member.id}").status() == 204
 }
+
+// These two return a step's JSON. Its command is its name.
+pub fn ordinary(name: Str) -> Text {
+  json.object().put("kind", "ordinary").put("name", name).put("command", name).finish()
+}
+
+pub fn destructive(name: Str, notice: Duration, systems: List<Text> = ["db"]) -> Text {
+  json.object()
+    .put("kind", "destructive")
+    .put("name", name)
+    .put("command", name)
+    .put("notice_seconds", notice.seconds())
+    .put("systems", systems)
+    .finish()
+}
+
+pub fn Person.add_runbook(self, steps: [Text]) -> Reply {
+  @client.post("/runbooks", "\{\"name\":\"Upkeep\",\"steps\":[{steps.join(",")}]\}")
+}
