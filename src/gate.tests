@@ -1,0 +1,57 @@
+const noon = Moment.from_seconds(1_800_000_000)
+
+fn accepted(shift_id: Int, after: Duration) -> Notice {
+  Notice { shift_ids: [shift_id], queued_at: noon, accepted_at: noon + after }
+}
+
+fn unconfirmed(shift_id: Int, queued_after: Duration = 0s) -> Notice {
+  Notice { shift_ids: [shift_id], queued_at: noon + queued_after, accepted_at: none }
+}
+
+// A step with an hour's notice, on one system that has these shifts.
+fn step_with(shift_ids: [Int], notices: List<Notice>) -> Facts {
+  shifts = shift_ids.map(id => Shift { id, system: "db" })
+  Facts { period: 1h, systems: ["db"], shifts, notices, open_objections: 0 }
+}
+
+test "the period runs from the last mail, in whatever order they're listed" {
+  (early, late) = (accepted(1, 0s), accepted(2, 10m))
+  for facts in [step_with([1, 2], [early, late]), step_with([2, 1], [late, early])] {
+    expect facts.period_ends_at() == noon + 70m
+    expect facts.hold(noon + 70m - 1ms) == :notice_period
+    expect facts.hold(noon + 70m) is none
+  }
+}
+
+test "mails that were accepted together share one period" {
+  expect step_with([1, 2], [accepted(1, 5m), accepted(2, 5m)]).period_ends_at() == noon + 65m
+}
+
+test "an unconfirmed mail holds the step for good, unless its reader goes off call" {
+  notices: List<Notice> = [accepted(1, 0s), unconfirmed(2)]
+  expect step_with([1, 2], notices).hold(noon + 24h * 9_999) == :mail_not_accepted
+  expect step_with([1], notices).hold(noon + 1h) is none
+}
+
+test "a mail for an earlier shift doesn't count for a new one" {
+  expect step_with([2], [accepted(1, 0s)]).hold(noon + 9h) == :mail_not_accepted
+}
+
+test "someone who was added and removed has still restarted the period" {
+  expect step_with([1], [accepted(1, 0s), unconfirmed(2, 50m)]).period_ends_at() == noon + 110m
+}
+
+test "a mail that's dated in the future holds the step" {
+  expect step_with([1], [accepted(1, 24h * 9_999)]).hold(noon + 9h) == :notice_period
+}
+
+test "each system needs someone on call" {
+  told = step_with([1], [accepted(1, 0s)])
+  expect step_with([], []).hold(noon + 9h) == :nobody_on_call
+  expect Facts { ..told, systems: ["db", "cache"] }.hold(noon + 9h) == :nobody_on_call
+}
+
+test "an objection outlasts the period" {
+  expect Facts { ..step_with([1], [accepted(1, 0s)]), open_objections: 1 }.hold(noon + 9h)
+    == :objection
+}
