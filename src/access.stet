@@ -58,3 +58,27 @@ pub fn runbooks() -> sql.Rows<Runbooks> { Runbooks.rows().read_only() }
 pub fn runbooks_for_operator(_: Operator) -> sql.Writable<Runbooks, sql.Everyone> {
   Runbooks.rows()
 }
+
+pub type Executions {}
+
+Executions is tables.Shared {
+  name = "execution"
+  fixed = ["runbook_id", "owner_id", "start_at"]
+}
+
+pub fn executions() -> sql.Rows<Executions> { Executions.rows().read_only() }
+
+pub fn executions_for_operator(_: Operator) -> sql.Writable<Executions, sql.Everyone> {
+  Executions.rows()
+}
+
+pub type Steps {}
+
+Steps is tables.Shared {
+  name = "step"
+  fixed = ["execution_id", "number", "name", "command", "notice_seconds", "systems"]
+}
+
+pub fn steps() -> sql.Rows<Steps> { Steps.rows().read_only() }
+
+pub fn steps_to_advance() -> sql.Writable<Steps, sql.Everyone> { Steps.rows() }

@@ -60,5 +60,34 @@ pub Migrations is db.Schema {
           steps jsonb not null)
         """,
     ),
+
+    // A step's due_at is when the server next looks at it.
+    db.step(
+      "create_execution_and_step",
+      """
+        create table execution (
+          id bigserial primary key,
+          runbook_id bigint not null references runbook,
+          owner_id text not null references person,
+          start_at timestamptz not null);
+        create index execution_by_owner on execution (owner_id);
+        create table step (
+          id bigserial primary key,
+          execution_id bigint not null references execution,
+          number bigint not null,
+          name text not null,
+          command text not null,
+          notice_seconds bigint check (notice_seconds > 0),
+          systems text[] not null,
+          state text not null default 'pending',
+          due_at timestamptz,
+          started_at timestamptz,
+          ended_at timestamptz,
+          unique (execution_id, number),
+          check ((notice_seconds is null) = (cardinality(systems) = 0)));
+        create index step_by_due on step (due_at, id) where due_at is not null;
+        create index step_waiting on step (id) where state = 'waiting'
+        """,
+    ),
   ]
 }

@@ -12,6 +12,7 @@ import server/session_sql
 import ./access { Role }
 import ./accounts
 import ./database
+import ./executions
 import ./mailer { Mailer }
 import ./on_call
 import ./runbooks
@@ -22,6 +23,7 @@ fn add_routes(edit router: http.Router<Text>, outbox: Mailer) {
   accounts.add_routes(edit router)
   on_call.add_routes(edit router)
   runbooks.add_routes(edit router)
+  executions.add_routes(edit router)
   router.background(() => accounts.mail_codes(outbox))
   router.health("/healthz", () => true)
 }

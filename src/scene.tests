@@ -88,3 +88,24 @@ pub fn destructive(name: Str, notice: Duration, systems: List<Text> = ["db"]) ->
 pub fn Person.add_runbook(self, steps: [Text]) -> Reply {
   @client.post("/runbooks", "\{\"name\":\"Upkeep\",\"steps\":[{steps.join(",")}]\}")
 }
+
+// An execution, as its owner sees it.
+pub data Run { id: Int, owner: Person }
+
+pub fn Person.schedule(self, steps: [Text], start_at: Moment? = none) -> Run {
+  var body = json.object().put("runbook_id", @add_runbook(steps).int_at("id"))
+  if start_at is some(at) { body = body.put("start_at", at) }
+  Run { id: @client.post("/executions", body.finish()).int_at("id"), owner: self }
+}
+
+pub fn Run.show(self) -> Reply { @owner.client.get("/executions/{@id}") }
+
+// Returns its steps' states, with spaces between them.
+pub fn Run.states(self) -> Text {
+  shown = @show()
+  List.filled_by(shown.int_at("steps.size"), i => shown.text_at("steps.{i}.state")).join(" ")
+}
+
+pub fn Run.cancel(self, by: Person) -> Int {
+  by.client.post("/executions/{@id}/cancel", "").status()
+}

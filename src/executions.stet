@@ -1,0 +1,129 @@
+// An execution is one run of a runbook. It belongs to the operator who scheduled it.
+import error
+import format
+import json { Json }
+import sql { Row }
+import server/db { Page, Tx }
+import server/http { Created, MaybeStaff, SignedIn }
+import server/owned
+import server/row
+import server/verbs { Verbs }
+import ./access { Operator }
+import ./runbooks { Added, Definition }
+import ./steps { State, Step }
+
+pub fn add_routes(edit router: http.Router<Text>) {
+  router.read("GET /executions", list_executions)
+  router.change("POST /executions", schedule)
+  router.query("GET /executions/:id", show_execution)
+  router.change("POST /executions/:id/cancel", cancel)
+}
+
+// ## Scheduling
+
+data NewExecution is Json { runbook_id: Int, start_at: Moment? }
+
+data NewStep is Row {
+  execution_id: Int,
+  number: Int,
+  name: Text,
+  command: Text,
+  notice_seconds: Int? = none,
+  systems: List<Text> = [],
+}
+
+fn new_step(execution_id: Int, number: Int, definition: Definition) -> NewStep {
+  claim (result.notice_seconds is none) == (definition is :ordinary(_))
+  claim if definition is :destructive(step) {
+    result.notice_seconds == some(step.notice_seconds) and result.systems == step.systems
+  }
+
+  match definition {
+    :ordinary(step) => NewStep { execution_id, number, name: step.name, command: step.command }
+    :destructive(step) => NewStep {
+      execution_id,
+      number,
+      name: step.name,
+      command: step.command,
+      notice_seconds: step.notice_seconds,
+      systems: step.systems,
+    }
+  }
+}
+
+fn schedule(operator: Operator, edit tx: Tx, new: NewExecution) -> Created<Added> {
+  runbook = runbooks.find(edit tx, new.runbook_id)
+    else fail error.bad_request("No runbook has that id.", code: "unknown_runbook")
+
+  added = row.required(tx.execute_one<Added>("""
+    insert into {access.executions_for_operator(operator)} (runbook_id, owner_id, start_at)
+    values ({runbook.id}, {operator.caller.id}, greatest({new.start_at}::timestamptz, now()))
+    returning id
+    """))
+
+  var new_steps = List<NewStep>()
+  for index, definition in runbook.steps {
+    new_steps.push(new_step(added.id, index + 1, definition))
+  }
+
+  _ = tx.insert_all(access.steps_to_advance(), new_steps)
+  tx.must_change("""
+    update {access.steps_to_advance()}
+    set due_at = greatest({new.start_at}::timestamptz, now())
+    where execution_id = {added.id} and number = 1
+    """)
+
+  Created(added)
+}
+
+fn cancel(user: MaybeStaff<Text>, edit tx: Tx, id: Int) {
+  check_in_charge(edit tx, user, id)
+  if steps.cancel_unstarted(edit tx, id) == 0 {
+    fail error.conflict("No step is left to start.", code: "nothing_to_cancel")
+  }
+}
+
+fn check_in_charge(edit tx: Tx, user: MaybeStaff<Text>, execution_id: Int) {
+  owner_id = owner_of(edit tx, execution_id)
+  if user.staff is none and owner_id != user.caller.id {
+    fail error.forbidden("Only the execution's owner or an admin can do that.")
+  }
+}
+
+pub fn owner_of(edit tx: Tx, execution_id: Int) -> Text {
+  error.found(tx.one<Text>("select owner_id from {access.executions()} where id = {execution_id}"))
+}
+
+// ## Showing
+
+data Summary is Json, Row {
+  id: Int,
+  runbook_id: Int,
+  owner_id: Text,
+  start_at: Moment,
+  state: State,
+}
+
+// An execution's state is that of its first step that hasn't succeeded, if it has one.
+fn summaries() -> sql.Rows<Summary> {
+  """
+    select id, runbook_id, owner_id, start_at, coalesce(
+      (select step.state from {access.steps()}
+       where step.execution_id = execution.id and step.state <> 'succeeded'
+       order by step.number limit 1),
+      'succeeded') as state
+    from {access.executions()}
+    """
+}
+
+fn list_executions(_: SignedIn<Text>, paging: owned.Wanted<100>) -> Page<Summary> {
+  db.page<Summary>(summaries(), "id desc", paging.page())
+}
+
+data Execution is Json { summary: format.Flat<Summary>, steps: List<Step> }
+
+fn show_execution(_: SignedIn<Text>, edit tx: Tx, id: Int) -> Execution {
+  summary = error.found(tx.find<Summary>(summaries(), id))
+  found = tx.all<Step>("select * from {access.steps()} where execution_id = {id} order by number")
+  Execution { summary: format.Flat(summary), steps: found }
+}
