@@ -17,6 +17,7 @@ pub fn add_routes(edit router: http.Router<Text>) {
   router.change("POST /executions", schedule)
   router.query("GET /executions/:id", show_execution)
   router.change("POST /executions/:id/cancel", cancel)
+  router.change("POST /steps/:id/outcome", settle)
 }
 
 // ## Scheduling
@@ -81,6 +82,19 @@ fn cancel(user: MaybeStaff<Text>, edit tx: Tx, id: Int) {
   if steps.cancel_unstarted(edit tx, id) == 0 {
     fail error.conflict("No step is left to start.", code: "nothing_to_cancel")
   }
+}
+
+data Finding is Json { succeeded: Bool }
+
+// Records how a step ended, once a person has found that out.
+fn settle(user: MaybeStaff<Text>, edit tx: Tx, id: Int, finding: Finding) {
+  step = steps.find(edit tx, id)
+  check_in_charge(edit tx, user, step.execution_id)
+  if step.state != :unknown {
+    fail error.conflict("That step's outcome isn't in doubt.", code: "not_unknown")
+  }
+
+  steps.end(edit tx, step, if finding.succeeded { :succeeded } else { :failed })
 }
 
 fn check_in_charge(edit tx: Tx, user: MaybeStaff<Text>, execution_id: Int) {

@@ -1,5 +1,6 @@
 // Runs runbooks, and gives on-call staff notice before each destructive step. Any number of copies
 // can share the database. NOTES.md lists what must always hold.
+import client
 import cores
 import settings
 import system
@@ -16,15 +17,18 @@ import ./executions
 import ./mailer { Mailer }
 import ./on_call
 import ./runbooks
+import ./runner { Runner }
+import ./scheduler
 
-fn add_routes(edit router: http.Router<Text>, outbox: Mailer) {
-  from outbox
+fn add_routes(edit router: http.Router<Text>, outbox: Mailer, executor: Runner) {
+  from outbox, executor
 
   accounts.add_routes(edit router)
   on_call.add_routes(edit router)
   runbooks.add_routes(edit router)
   executions.add_routes(edit router)
   router.background(() => accounts.mail_codes(outbox))
+  router.background(() => scheduler.run_steps(executor))
   router.health("/healthz", () => true)
 }
 
@@ -37,6 +41,7 @@ fn main() {
   // Check the settings first, since a migration can't be undone.
   http_config.validate(host)
   _ = mailer.from_settings()
+  executor = runner.from_settings()
 
   // Transactions behave as if they ran one at a time, across all copies of the server. So what one
   // has checked is still true when it commits.
@@ -46,14 +51,14 @@ fn main() {
 
   cores.each(config.core_count(port), _ => {
     outbox = mailer.from_settings()  // Cores can't share a relay.
-    with Db = opened, session.Sessions = session_sql.in_db() {
+    with Db = opened, session.Sessions = session_sql.in_db(), Http = client.new_pool() {
       http.serve(
         host,
         port,
         http_config,
         request => members_sql.identify_caller(request, database.logins),
         http.json_errors,
-        router => add_routes(edit router, outbox),
+        router => add_routes(edit router, outbox, executor),
       )
     }
   })

@@ -4,6 +4,7 @@ import json
 import server/db { Schema }
 import server/scenarios {
   Reply, TestClient, Checkpoint, anonymous, as_user, becomes_true, checkpoint, mail_relay_address,
+  peer_address,
 }
 import server/test_db
 import ./database
@@ -16,6 +17,8 @@ pub fn with_server(scene: fn()) {
     "SMTP={mail_relay_address("smtp")}",
     "MAIL_FROM=notice@example.com",
     "PUBLIC_URL=https://notice.example.com",
+    "RUNNER_URL={peer_address("runner")}",
+    "RUNNER_TOKEN=runner-token",
   ]
   test_db.run(main.main, database.Migrations.steps, settings: settings, scene)
 }
@@ -108,4 +111,16 @@ pub fn Run.states(self) -> Text {
 
 pub fn Run.cancel(self, by: Person) -> Int {
   by.client.post("/executions/{@id}/cancel", "").status()
+}
+
+pub fn Run.reaches(self, states: Str, within: Duration = 10s) -> Bool {
+  becomes_true(within, () => @states() == states)
+}
+
+// Returns the address of the step at this index.
+pub fn Run.step(self, index: Int) -> Text { "/steps/{@show().int_at("steps.{index}.id")}" }
+
+// Returns the commands that the runner has been sent, with spaces between them.
+pub fn commands_run(since: Checkpoint) -> Text {
+  since.outgoing_calls("POST").map(call => json.parse(call.body).at("command").text()).join(" ")
 }

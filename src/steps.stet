@@ -1,5 +1,6 @@
 // A step of an execution, and the states that it goes through. It never goes back to an earlier
 // one.
+import error
 import json { Json }
 import sql { Row }
 import server/db { Tx }
@@ -29,6 +30,51 @@ pub data Step is Json, Row {
   state: State,
   started_at: Moment?,
   ended_at: Moment?,
+}
+
+pub fn find(edit tx: Tx, id: Int) -> Step { error.found(tx.find<Step>(access.steps(), id)) }
+
+pub type Outcome = succeeded | failed | unknown
+
+// Has the step wait for its notice. If there's no time to look at it again, only a change wakes it.
+pub fn wait(edit tx: Tx, step: Step, look_again_at: Moment?) {
+  tx.must_change("""
+    update {access.steps_to_advance()} set state = 'waiting', due_at = {look_again_at}
+    where id = {step.id}
+    """)
+}
+
+// The step stays due, so that it's found again if the server dies while it runs.
+pub fn start(edit tx: Tx, step: Step) {
+  tx.must_change("""
+    update {access.steps_to_advance()} set state = 'running', started_at = now()
+    where id = {step.id}
+    """)
+  tx.log_after_commit("step {step.id} of execution {step.execution_id} started")
+}
+
+// Only a success lets the execution go on.
+pub fn end(edit tx: Tx, step: Step, outcome: Outcome) {
+  rows = access.steps_to_advance()
+  state: State = match outcome {
+    :succeeded => :succeeded
+    :failed => :failed
+    :unknown => :unknown
+  }
+
+  tx.must_change(
+    "update {rows} set state = {state}, due_at = null, ended_at = now() where id = {step.id}"
+  )
+  tx.log_after_commit("step {step.id} of execution {step.execution_id} ended: {state}")
+
+  match outcome {
+    :succeeded => tx.execute("""
+      update {rows} set due_at = now()
+      where execution_id = {step.execution_id} and number = {step.number + 1} and state = 'pending'
+      """)
+    :failed => _ = cancel_unstarted(edit tx, step.execution_id)
+    :unknown => {}
+  }
 }
 
 // Returns how many were canceled. A step that has started is left to end.

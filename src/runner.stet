@@ -1,0 +1,61 @@
+// The runner is the team's own service, which carries out a step's command and answers when that
+// has ended.
+import json { Json }
+import tasks
+import web
+import ./steps { Outcome, Step }
+
+pub const time_limit = 24h  // for one step
+
+// Before each try. They add up to a minute, which is enough for the runner to restart.
+const pauses: [Duration] = [0s, 1s, 2s, 4s, 8s, 15s, 30s]
+
+pub type Runner { api: web.Client }
+
+pub fn from_settings() -> Runner {
+  Runner { api: web.from_env(url: "RUNNER_URL", bearer: "RUNNER_TOKEN") }
+}
+
+data Order is Json {
+  step_id: Int,
+  execution_id: Int,
+  name: Text,
+  command: Text,
+  systems: List<Text>,
+}
+
+pub fn Runner.run(self, step: Step) -> Outcome {
+  order = Order {
+    step_id: step.id,
+    execution_id: step.execution_id,
+    name: step.name,
+    command: step.command,
+    systems: step.systems,
+  }
+
+  body = json.encode(order)
+  request = web.Request {
+    method: "POST",
+    body: :json(body),
+    effect: :once,
+    timeout: time_limit,
+    status_only: true,
+  }
+
+  // Only a request that never left is tried again.
+  for pause in pauses {
+    if tasks.sleep(pause) is not :woke { break }
+    sent = @api.send("/", request)
+    if sent is :not_sent(_) | :invalid(_) { continue }
+    return outcome_of(sent.status() else return :unknown)
+  }
+
+  :failed
+}
+
+// A 202 doesn't say that the step has ended, and a 5xx may be from a proxy that gave up waiting.
+table outcome_of(status: u16) -> Outcome {
+  200 or 204 => :succeeded
+  400..=499  => :failed
+  else       => :unknown
+}

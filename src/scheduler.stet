@@ -1,0 +1,45 @@
+// Starts each step when it's due, and saves how it ended.
+import server/db { Tx }
+import server/jobs
+import server/jobs_sql
+import ./access
+import ./runner { Runner }
+import ./steps { Outcome, Step }
+
+// Runs until the server stops.
+pub fn run_steps(executor: Runner) {
+  jobs_sql.run_due(
+    "steps",
+    () => access.steps_to_advance(),
+    "due_at",
+    once_per: "id",
+    begin,
+    job => executor.run(job.value),
+    save,
+    // A step is cut short if the database is away for longer than the lease.
+    jobs.Options { try_timeout: runner.time_limit, lease: 1m },
+  )
+}
+
+// Returns the step if it's to be sent to the runner, which happens once this has committed.
+fn begin(edit tx: Tx, step: Step, _was_cut_short: Bool) -> Step? {
+  // A step that has started is never sent again.
+  claim if succeeds and result is some(sent) { sent == step and step.state is :pending | :waiting }
+
+  match step.state {
+    :pending | :waiting => if step.notice_seconds is none {
+      steps.start(edit tx, step)
+      return copy step
+    } else {
+      steps.wait(edit tx, step, none)
+    }
+    :running => steps.end(edit tx, step, :unknown)  // The runner's answer was never saved.
+    :unknown | :succeeded | :failed | :canceled => panic("a step that has ended is due")
+  }
+
+  none
+}
+
+fn save(edit tx: Tx, found: Step?, outcome: Outcome) {
+  steps.end(edit tx, found else panic("steps are never deleted"), outcome)
+}

@@ -1,0 +1,102 @@
+import server/scenarios { checkpoint, consistently, kill, move_clock, set_peer, start, wait }
+import ./scene { Person, Run, commands_run, join, ordinary, sign_in, with_server }
+
+with scenarios
+
+fn settle(by: Person, run: Run, index: Int, succeeded: Bool) -> Int {
+  by.client.post("{run.step(index)}/outcome", "\{\"succeeded\":{succeeded}\}").status()
+}
+
+test "an ordinary step runs as soon as the one before it has finished" {
+  with_server(() => {
+    (root, since) = (sign_in("root"), checkpoint())
+    set_peer("runner", :slow(90s))
+    run = root.schedule([ordinary("a"), ordinary("b")])
+    expect run.reaches("running pending")
+    expect run.reaches("succeeded succeeded", within: 184s)
+    expect run.show().text_at("state") == "succeeded" and commands_run(since) == "a b"
+
+    calls = since.outgoing_calls("POST")
+    expect 90_000 <= calls[1].at - calls[0].at <= 91_500
+    expect calls[0].header("authorization") == "Bearer runner-token"
+  })
+}
+
+test "an execution waits for its time, and one whose time has passed starts at once" {
+  with_server(() => {
+    (root, since) = (sign_in("root"), checkpoint())
+    later = root.schedule([ordinary("later")], Clock.now() + 1h)
+    expect root.schedule([ordinary("past")], Moment.epoch()).reaches("succeeded")
+    move_clock(59m)
+    expect consistently(50s, () => commands_run(since) == "past")
+    expect later.reaches("succeeded", within: 15s)
+  })
+}
+
+test "a step that fails ends its execution" {
+  with_server(() => {
+    (root, since) = (sign_in("root"), checkpoint())
+    set_peer("runner", :status(422))
+    run = root.schedule([ordinary("a"), ordinary("b")])
+    expect run.reaches("failed canceled")
+    expect run.show().text_at("state") == "failed" and commands_run(since) == "a"
+    expect settle(root, run, 0, true) == 409
+  })
+}
+
+test "a step waits a minute for a runner that's down, and then fails" {
+  with_server(() => {
+    (root, since) = (sign_in("root"), checkpoint())
+    set_peer("runner", :down)
+    expect root.schedule([ordinary("a")]).reaches("failed", within: 2m)
+
+    run = root.schedule([ordinary("b")])
+    wait(20s)
+    set_peer("runner", :ok)
+    expect run.reaches("succeeded", within: 30s) and commands_run(since) == "b"
+  })
+}
+
+test "a step that may have run isn't sent again, and its owner says how it ended" {
+  with_server(() => {
+    root = sign_in("root")
+    (olga, otto) = (join(root, "olga", "operator"), join(root, "otto", "operator"))
+    for response in [scenarios.PeerResponse.drop, :status(202), :status(503)] {
+      since = checkpoint()
+      set_peer("runner", response)
+      run = olga.schedule([ordinary("a"), ordinary("b")])
+      expect run.reaches("unknown pending")
+      set_peer("runner", :ok)
+      expect consistently(20s, () => commands_run(since) == "a")
+
+      expect settle(otto, run, 0, true) == 403 and settle(olga, run, 0, true) == 204
+      expect run.reaches("succeeded succeeded") and commands_run(since) == "a b"
+    }
+  })
+}
+
+test "a step that a crash cut short isn't sent again" {
+  with_server(() => {
+    (root, since) = (sign_in("root"), checkpoint())
+    set_peer("runner", :slow(30s))
+    run = root.schedule([ordinary("a"), ordinary("b")])
+    expect run.reaches("running pending")
+    wait(1s)
+    kill()
+    start([])
+    expect run.reaches("unknown pending", within: 90s)
+    expect settle(root, run, 0, false) == 204
+    expect run.states() == "failed canceled" and commands_run(since) == "a"
+  })
+}
+
+test "canceling lets the running step end, and starts no other" {
+  with_server(() => {
+    (root, since) = (sign_in("root"), checkpoint())
+    set_peer("runner", :slow(5s))
+    run = root.schedule([ordinary("a"), ordinary("b")])
+    expect run.reaches("running pending") and run.cancel(root) == 204
+    expect run.reaches("succeeded canceled")
+    expect consistently(10s, () => commands_run(since) == "a")
+  })
+}
