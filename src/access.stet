@@ -82,3 +82,14 @@ Steps is tables.Shared {
 pub fn steps() -> sql.Rows<Steps> { Steps.rows().read_only() }
 
 pub fn steps_to_advance() -> sql.Writable<Steps, sql.Everyone> { Steps.rows() }
+
+pub type Notices {}
+
+Notices is tables.Shared {
+  name = "notice"
+  fixed = ["step_id", "member_id", "shift_ids", "queued_at"]
+}
+
+pub fn notices() -> sql.Rows<Notices> { Notices.rows().read_only() }
+
+pub fn notices_to_send() -> sql.Writable<Notices, sql.Everyone> { Notices.rows() }

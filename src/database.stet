@@ -89,5 +89,25 @@ pub Migrations is db.Schema {
         create index step_waiting on step (id) where state = 'waiting'
         """,
     ),
+
+    // A notice outlives its shifts, since it still counts toward the period.
+    db.step(
+      "create_notice",
+      """
+        create table notice (
+          id bigserial primary key,
+          step_id bigint not null references step,
+          member_id text not null references person,
+          shift_ids bigint[] not null,
+          queued_at timestamptz not null default now(),
+          due_at timestamptz default now(),
+          tries bigint not null default 0,
+          fate text not null default 'queued',
+          accepted_at timestamptz,
+          check ((fate = 'accepted') = (accepted_at is not null)));
+        create index notice_by_step on notice (step_id, id);
+        create index notice_by_due on notice (due_at, id) where due_at is not null
+        """,
+    ),
   ]
 }

@@ -15,6 +15,7 @@ import ./accounts
 import ./database
 import ./executions
 import ./mailer { Mailer }
+import ./notices
 import ./on_call
 import ./runbooks
 import ./runner { Runner }
@@ -29,6 +30,7 @@ fn add_routes(edit router: http.Router<Text>, outbox: Mailer, executor: Runner) 
   executions.add_routes(edit router)
   router.background(() => accounts.mail_codes(outbox))
   router.background(() => scheduler.run_steps(executor))
+  router.background(() => notices.send_queued(outbox))
   router.health("/healthz", () => true)
 }
 

@@ -124,3 +124,24 @@ pub fn Run.step(self, index: Int) -> Text { "/steps/{@show().int_at("steps.{inde
 pub fn commands_run(since: Checkpoint) -> Text {
   since.outgoing_calls("POST").map(call => json.parse(call.body).at("command").text()).join(" ")
 }
+
+// Ann and Bo are on call for db, Cy isn't on call, and Olga is an operator.
+pub data Team { root: Person, olga: Person, ann: Person, bo: Person, cy: Person }
+
+pub fn team() -> Team {
+  root = sign_in("root")
+  (ann, bo, cy) = (join(root, "ann"), join(root, "bo"), join(root, "cy"))
+  root.put_on_call("db", ann)
+  root.put_on_call("db", bo)
+  Team { root, olga: join(root, "olga", "operator"), ann, bo, cy }
+}
+
+// Returns when the relay got each mail to this person, in milliseconds.
+pub fn mailed_at(since: Checkpoint, to: Person) -> List<Int> {
+  since.outgoing_calls("MAIL {email_of(to.name)}").map(call => call.at)
+}
+
+// Returns when the runner got its latest call, in milliseconds.
+pub fn last_run_at(since: Checkpoint) -> Int {
+  (since.outgoing_calls("POST").last() else panic("no step has run")).at
+}

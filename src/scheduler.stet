@@ -3,6 +3,8 @@ import server/db { Tx }
 import server/jobs
 import server/jobs_sql
 import ./access
+import ./gate { Facts, Hold }
+import ./notices
 import ./runner { Runner }
 import ./steps { Outcome, Step }
 
@@ -27,17 +29,36 @@ fn begin(edit tx: Tx, step: Step, _was_cut_short: Bool) -> Step? {
   claim if succeeds and result is some(sent) { sent == step and step.state is :pending | :waiting }
 
   match step.state {
-    :pending | :waiting => if step.notice_seconds is none {
-      steps.start(edit tx, step)
-      return copy step
-    } else {
-      steps.wait(edit tx, step, none)
-    }
+    :pending | :waiting => if try_to_start(edit tx, step) { return copy step }
     :running => steps.end(edit tx, step, :unknown)  // The runner's answer was never saved.
     :unknown | :succeeded | :failed | :canceled => panic("a step that has ended is due")
   }
 
   none
+}
+
+fn try_to_start(edit tx: Tx, step: Step) -> Bool {
+  if step.state == :pending and step.notice_seconds is not none { notices.announce(edit tx, step) }
+  if notices.facts_about(edit tx, step) is some(facts) {
+    now = steps.now(edit tx)
+    if facts.hold(now) is some(hold) {
+      steps.wait(edit tx, step, next_look(facts, hold, now))
+      return false
+    }
+  }
+
+  steps.start(edit tx, step)
+  true
+}
+
+// Whatever ends one of the first two holds wakes the step. A mail that's accepted doesn't have to,
+// since a whole period is still to run after it.
+fn next_look(facts: Facts, hold: Hold, now: Moment) -> Moment? {
+  match hold {
+    :objection | :nobody_on_call => none
+    :mail_not_accepted => now + facts.period
+    :notice_period => facts.period_ends_at()
+  }
 }
 
 fn save(edit tx: Tx, found: Step?, outcome: Outcome) {

@@ -4,6 +4,7 @@ import error
 import json { Json }
 import sql { Row }
 import server/db { Tx }
+import server/row
 import ./access
 
 pub type State =
@@ -33,6 +34,9 @@ pub data Step is Json, Row {
 }
 
 pub fn find(edit tx: Tx, id: Int) -> Step { error.found(tx.find<Step>(access.steps(), id)) }
+
+// Every time that the gate compares is from the database's clock, so the servers' needn't agree.
+pub fn now(edit tx: Tx) -> Moment { row.required(tx.one<Moment>("select now()")) }
 
 pub type Outcome = succeeded | failed | unknown
 

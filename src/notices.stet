@@ -1,0 +1,140 @@
+// The mails that give notice of a destructive step, and what the gate needs to know about them.
+import error
+import json { Json }
+import smtp
+import sql { Row }
+import server/db { Tx }
+import server/jobs
+import server/jobs_sql
+import server/mail
+import ./access
+import ./gate { Facts }
+import ./mailer { Mailer }
+import ./steps { Step }
+
+// Queues a mail to each member who's on call for the step's systems.
+pub fn announce(edit tx: Tx, step: Step) {
+  tx.execute("""
+    insert into {access.notices_to_send()} (step_id, member_id, shift_ids)
+    select {step.id}, member_id, array_agg(id) from {access.shifts()}
+    where system = any({step.systems}::text[]) group by member_id
+    """)
+}
+
+// Returns none for an ordinary step.
+pub fn facts_about(edit tx: Tx, step: Step) -> Facts? {
+  claim if succeeds { (result is none) == (step.notice_seconds is none) }
+  claim if succeeds and result is some(facts) and step.notice_seconds is some(seconds) {
+    facts.period == Duration.from_seconds(seconds) and facts.systems == step.systems
+  }
+
+  period = Duration.from_seconds(try step.notice_seconds)
+  shifts =
+    tx.all<gate.Shift>("select * from {access.shifts()} where system = any({step.systems}::text[])")
+  notices = tx.all<gate.Notice>("select * from {access.notices()} where step_id = {step.id}")
+  Facts { period, systems: step.systems, shifts, notices, open_objections: 0 }
+}
+
+// ## Sending
+
+// How the latest try went. Every fate but `accepted` is tried again for as long as the step waits
+// and the reader is on call, since a relay that's over its limit may say that it rejects a mail.
+pub type Fate = queued | accepted | deferred | rejected | unknown
+pub Fate is Json
+pub Fate is Row
+
+data Queued is Row { id: Int, step_id: Int, member_id: Text, shift_ids: List<Int>, tries: Int }
+data Letter { to: Text, step: Step }
+
+// Runs until the server stops.
+pub fn send_queued(outbox: Mailer) {
+  jobs_sql.run_due(
+    "notices",
+    () => access.notices_to_send(),
+    "due_at",
+    once_per: "id",
+    begin,
+    job => send(outbox, job),
+    save,
+    jobs.Options { try_timeout: mail.try_timeout, max_concurrent: 16 },
+  )
+}
+
+// A try that a crash cut short is made again, since a second copy does no harm.
+fn begin(edit tx: Tx, notice: Queued, _was_cut_short: Bool) -> Letter? {
+  step = steps.find(edit tx, notice.step_id)
+  address = tx.one<Text>("""
+    select email from {access.people()} where id = {notice.member_id}
+    and exists (select 1 from {access.shifts()} where shift.id = any({notice.shift_ids}))
+    """)
+
+  if step.state == :waiting and address is some(to) { return Letter { to, step } }
+  tx.must_change("update {access.notices_to_send()} set due_at = null where id = {notice.id}")
+  none
+}
+
+fn send(outbox: Mailer, job: jobs.Job<Letter>) -> Fate {
+  claim if result is :accepted { mail.try_send_smtp returned :done(_) }
+
+  step = job.value.step
+  address = smtp.Address.parse_international(job.value.to) else return :rejected
+  match mail.try_send_smtp(outbox.relay, job.idempotency_key, smtp.Mail {
+    sender: smtp.Mailbox { name: "", address: outbox.sender },
+    to: [smtp.Mailbox { name: "", address }],
+    subject: "Notice of a destructive step: {step.name}",
+    text: notice_text(step, outbox.link("/steps/{step.id}")),
+  }) {
+    :done(_) => :accepted
+    :retry(e) | :busy(e) => logged(:deferred, step, e)
+    :give_up(e, _) => logged(:rejected, step, e)
+    :outcome_unknown(e) => logged(:unknown, step, e)
+  }
+}
+
+fn logged(fate: Fate, step: Step, reason: error.Error) -> Fate {
+  Log.line("the relay didn't confirm a notice of step {step.id}: {reason}")
+  fate
+}
+
+// The text is the same at every try, so that a mailbox may hide a second copy.
+fn notice_text(step: Step, link: Str) -> Text {
+  period =
+    Duration.from_seconds(step.notice_seconds else panic("only a destructive step has notices"))
+  """
+    You're on call for a system that this step affects. It can't be undone.
+
+    Step:     {step.name} (step {step.number} of execution {step.execution_id})
+    Systems:  {step.systems.join(", ")}
+    Notice:   {period}
+
+    It starts by itself once that long has passed since the last of these mails was sent, unless
+    an objection is open. Sign in, and then:
+
+      To see when it starts:  GET {link}
+      To approve it:          PUT {link}/approval
+      To object:              POST {link}/objections with \{"reason": "..."\}
+
+    Its command is:
+
+    {step.command}
+    """
+}
+
+// The time is read after the relay's answer, and from the database, whose clock the gate goes by.
+fn save(edit tx: Tx, found: Queued?, fate: Fate) {
+  notice = found else panic("notices are never deleted")
+  var changes: sql.Assign<access.Notices, sql.Everyone> = "fate = {fate}, tries = tries + 1"
+  if fate == :accepted {
+    changes.add("accepted_at = now(), due_at = null")
+  } else {
+    changes.add("due_at = now() + {wait_after(notice.tries)}")
+  }
+
+  tx.must_change("update {access.notices_to_send()} set {changes} where id = {notice.id}")
+}
+
+table wait_after(earlier_tries: Int) -> Duration {
+  0     => 5s
+  1..=4 => 30s
+  else  => 5m
+}

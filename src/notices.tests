@@ -1,0 +1,102 @@
+import server/scenarios { checkpoint, consistently, kill, move_clock, set_peer, start, wait }
+import ./scene { commands_run, destructive, last_run_at, mailed_at, ordinary, team, with_server }
+
+with scenarios
+
+test "a destructive step starts when its period has run, and not before" {
+  with_server(() => {
+    (t, since) = (team(), checkpoint())
+    run = t.olga.schedule([ordinary("back up"), destructive("drop", 30s), ordinary("check")])
+    expect run.reaches("succeeded waiting pending")
+    expect run.reaches("succeeded succeeded succeeded", within: 35s)
+    expect commands_run(since) == "back up drop check"
+
+    (calls, mails) = (since.outgoing_calls("POST"), since.outgoing_calls("MAIL"))
+    expect mails.size == 2
+      and mailed_at(since, t.ann).size == 1
+      and mailed_at(since, t.bo).size == 1
+    expect calls[0].at <= mails[0].at and 30_000 <= calls[1].at - mails[1].at <= 31_500
+    expect mails[0].header("subject") == "Notice of a destructive step: drop"
+    expect mails[0].contains("POST https://notice.example.com{run.step(1)}/objections")
+  })
+}
+
+test "each system's staff get one mail, however many of the systems they cover" {
+  with_server(() => {
+    t = team()
+    for member in [t.bo, t.cy] { t.root.put_on_call("cache", member) }
+    t.root.put_on_call("web", t.olga)
+    since = checkpoint()
+    expect t.olga.schedule([destructive("drop", 5s, ["db", "cache"])]).reaches("succeeded")
+    expect [t.ann, t.bo, t.cy, t.olga].map(member => mailed_at(since, member).size) == [1, 1, 1, 0]
+  })
+}
+
+test "the clock starts only when the relay accepts the mail" {
+  trouble = each(scenarios.PeerResponse.down, :drop, :status(451), :status(550))
+  with_server(() => {
+    (t, since) = (team(), checkpoint())
+    set_peer("smtp", trouble)
+    run = t.olga.schedule([destructive("drop", 10s)])
+    wait(30s)
+    expect run.states() == "waiting" and commands_run(since) == ""
+
+    mended = checkpoint()
+    set_peer("smtp", :ok)
+    expect run.reaches("succeeded", within: 1m)
+    for member in [t.ann, t.bo] {
+      expect last_run_at(since) - mailed_at(mended, member)[0] >= 10_000
+    }
+  })
+}
+
+test "a slow relay's answer starts the clock, and not the sending" {
+  with_server(() => {
+    (t, since) = (team(), checkpoint())
+    set_peer("smtp", :slow(15s))
+    expect t.olga.schedule([destructive("drop", 10s)]).reaches("succeeded", within: 1m)
+    expect last_run_at(since) - mailed_at(since, t.ann)[0] >= 25_000
+  })
+}
+
+test "a mail that the relay has, but hadn't confirmed at a crash, is sent again" {
+  with_server(() => {
+    (t, since) = (team(), checkpoint())
+    set_peer("smtp", :stall)
+    run = t.olga.schedule([destructive("drop", 10s)])
+    wait(5s)
+    expect mailed_at(since, t.ann).size == 1
+    kill()
+    set_peer("smtp", :ok)
+    start([])
+
+    expect run.reaches("succeeded", within: 1m)
+    times = mailed_at(since, t.ann)
+    expect times.size == 2 and last_run_at(since) - times[1] >= 10_000
+  })
+}
+
+test "a long period outlasts a restart" {
+  with_server(() => {
+    (t, since) = (team(), checkpoint())
+    run = t.olga.schedule([destructive("drop", 48h)])
+    wait(5s)
+    kill()
+    move_clock(48h - 30s)
+    start([])
+    expect consistently(20s, () => commands_run(since) == "")
+    expect run.reaches("succeeded") and since.outgoing_calls("MAIL").size == 2
+  })
+}
+
+test "a canceled step sends no more mail, and never starts" {
+  with_server(() => {
+    (t, since) = (team(), checkpoint())
+    set_peer("smtp", :down)
+    run = t.olga.schedule([destructive("drop", 5s)])
+    wait(2s)
+    expect run.states() == "waiting" and run.cancel(t.olga) == 204
+    set_peer("smtp", :ok)
+    expect consistently(1m, () => since.outgoing_calls("").is_empty())
+  })
+}
