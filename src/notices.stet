@@ -21,6 +21,14 @@ pub fn announce(edit tx: Tx, step: Step) {
     """)
 }
 
+// Queues a mail about each of these steps to a member who has just been put on call.
+pub fn announce_to_newcomer(edit tx: Tx, step_ids: [Int], member_id: Str, shift_id: Int) {
+  tx.execute("""
+    insert into {access.notices_to_send()} (step_id, member_id, shift_ids)
+    select unnest({step_ids}::bigint[]), {member_id}, array[{shift_id}::bigint]
+    """)
+}
+
 // Returns none for an ordinary step.
 pub fn facts_about(edit tx: Tx, step: Step) -> Facts? {
   claim if succeeds { (result is none) == (step.notice_seconds is none) }

@@ -6,8 +6,11 @@ import sql { Row }
 import server/db { Page, Tx }
 import server/http { SignedIn, Staff }
 import server/owned
+import server/row
 import server/verbs { Verbs }
 import ./access
+import ./notices
+import ./steps
 
 pub fn add_routes(edit router: http.Router<Text>) {
   router.read("GET /systems", list_systems)
@@ -75,10 +78,17 @@ fn put_on_call(admin: Staff<Text>, edit tx: Tx, system: SystemName, member_id: S
   }
 
   shifts = access.shifts_for_admin(admin)
-  tx.execute("insert into {shifts} (system, member_id) values ({system}, {member_id})")
+  shift_id = row.required(
+    tx.execute_one<Int>(
+      "insert into {shifts} (system, member_id) values ({system}, {member_id}) returning id"
+    )
+  )
+  step_ids = steps.wake_for_system(edit tx, system)
+  notices.announce_to_newcomer(edit tx, step_ids, member_id, shift_id)
 }
 
 fn take_off_call(admin: Staff<Text>, edit tx: Tx, system: SystemName, member_id: Str) {
   shifts = access.shifts_for_admin(admin)
   tx.must_change("delete from {shifts} where system = {system} and member_id = {member_id}")
+  _ = steps.wake_for_system(edit tx, system)
 }

@@ -48,6 +48,15 @@ pub fn wait(edit tx: Tx, step: Step, look_again_at: Moment?) {
     """)
 }
 
+// Has the scheduler look again at the steps that are waiting on a system's staff, and returns their
+// ids. It also locks them, so a change to the list comes either before a step starts or too late.
+pub fn wake_for_system(edit tx: Tx, system: Str) -> List<Int> {
+  tx.execute_all<Int>("""
+    update {access.steps_to_advance()} set due_at = now()
+    where state = 'waiting' and {system} = any(systems) returning id
+    """)
+}
+
 // The step stays due, so that it's found again if the server dies while it runs.
 pub fn start(edit tx: Tx, step: Step) {
   tx.must_change("""
