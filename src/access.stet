@@ -2,7 +2,7 @@
 // signed in may read everything. What they may change is narrowed here.
 import json { Json }
 import sql
-import server/http { Staff }
+import server/http { SignedIn, Staff }
 import server/tables
 import server/verbs
 
@@ -93,3 +93,32 @@ Notices is tables.Shared {
 pub fn notices() -> sql.Rows<Notices> { Notices.rows().read_only() }
 
 pub fn notices_to_send() -> sql.Writable<Notices, sql.Everyone> { Notices.rows() }
+
+pub type Approvals {}
+Approvals is tables.Shared { name = "approval" }
+
+pub fn own_approvals(member: SignedIn<Text>) -> sql.Writable<Approvals, sql.Everyone> {
+  Approvals.rows().restrict_to("member_id = {member.id}")
+}
+
+pub type Objections {}
+
+Objections is tables.Shared {
+  name = "objection"
+  fixed = ["step_id", "author_id", "reason"]
+}
+
+pub fn objections() -> sql.Rows<Objections> { Objections.rows().read_only() }
+
+pub fn own_objections(member: SignedIn<Text>) -> sql.Writable<Objections, sql.Everyone> {
+  Objections.rows().restrict_to("author_id = {member.id}")
+}
+
+// The objections to the executions that this member owns.
+pub fn objections_to_answer(member: SignedIn<Text>) -> sql.Writable<Objections, sql.Everyone> {
+  Objections.rows().where("""
+    exists (
+      select 1 from {steps()} join {executions()} on execution.id = step.execution_id
+      where step.id = objection.step_id and execution.owner_id = {member.id})
+    """)
+}

@@ -109,5 +109,26 @@ pub Migrations is db.Schema {
         create index notice_by_due on notice (due_at, id) where due_at is not null
         """,
     ),
+    db.step(
+      "create_approval_and_objection",
+      """
+        create table approval (
+          step_id bigint not null references step,
+          member_id text not null references person,
+          approved_at timestamptz not null default now(),
+          primary key (step_id, member_id));
+        create table objection (
+          id bigserial primary key,
+          step_id bigint not null references step,
+          author_id text not null references person,
+          reason text not null,
+          raised_at timestamptz not null default now(),
+          closed_at timestamptz,
+          closed_by text references person,
+          answer text,
+          check ((closed_at is null) = (closed_by is null)));
+        create index objection_by_step on objection (step_id, id)
+        """,
+    ),
   ]
 }

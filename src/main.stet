@@ -17,6 +17,7 @@ import ./executions
 import ./mailer { Mailer }
 import ./notices
 import ./on_call
+import ./responses
 import ./runbooks
 import ./runner { Runner }
 import ./scheduler
@@ -28,6 +29,7 @@ fn add_routes(edit router: http.Router<Text>, outbox: Mailer, executor: Runner) 
   on_call.add_routes(edit router)
   runbooks.add_routes(edit router)
   executions.add_routes(edit router)
+  responses.add_routes(edit router)
   router.background(() => accounts.mail_codes(outbox))
   router.background(() => scheduler.run_steps(executor))
   router.background(() => notices.send_queued(outbox))

@@ -7,6 +7,7 @@ import server/db { Tx }
 import server/jobs
 import server/jobs_sql
 import server/mail
+import server/row
 import ./access
 import ./gate { Facts }
 import ./mailer { Mailer }
@@ -40,7 +41,12 @@ pub fn facts_about(edit tx: Tx, step: Step) -> Facts? {
   shifts =
     tx.all<gate.Shift>("select * from {access.shifts()} where system = any({step.systems}::text[])")
   notices = tx.all<gate.Notice>("select * from {access.notices()} where step_id = {step.id}")
-  Facts { period, systems: step.systems, shifts, notices, open_objections: 0 }
+  open_objections = row.required(
+    tx.one<Size>(
+      "select count(*) from {access.objections()} where step_id = {step.id} and closed_at is null"
+    )
+  )
+  Facts { period, systems: step.systems, shifts, notices, open_objections }
 }
 
 // ## Sending

@@ -145,3 +145,18 @@ pub fn mailed_at(since: Checkpoint, to: Person) -> List<Int> {
 pub fn last_run_at(since: Checkpoint) -> Int {
   (since.outgoing_calls("POST").last() else panic("no step has run")).at
 }
+
+// `step` is a step's address.
+pub fn Person.object(self, step: Str) -> Reply {
+  @client.post("{step}/objections", `{"reason":"The restore isn't tested."}`)
+}
+
+pub fn Person.withdraw(self, objection: Int) -> Int {
+  @client.post("/objections/{objection}/withdraw", "").status()
+}
+
+pub fn Person.answer(self, objection: Int) -> Int {
+  @client.post("/objections/{objection}/answer", `{"answer":"It is now."}`).status()
+}
+
+pub fn Person.approve(self, step: Str) -> Int { @client.put("{step}/approval", "").status() }

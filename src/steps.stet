@@ -48,8 +48,16 @@ pub fn wait(edit tx: Tx, step: Step, look_again_at: Moment?) {
     """)
 }
 
-// Has the scheduler look again at the steps that are waiting on a system's staff, and returns their
-// ids. It also locks them, so a change to the list comes either before a step starts or too late.
+// Has the scheduler look at a step again, if it's waiting. Every change to what holds a step calls
+// this or `wake_for_system`. They also lock it, so the change comes either before it starts or
+// after.
+pub fn wake(edit tx: Tx, id: Int) {
+  tx.execute(
+    "update {access.steps_to_advance()} set due_at = now() where id = {id} and state = 'waiting'"
+  )
+}
+
+// Wakes the steps that are waiting on a system's staff, and returns their ids.
 pub fn wake_for_system(edit tx: Tx, system: Str) -> List<Int> {
   tx.execute_all<Int>("""
     update {access.steps_to_advance()} set due_at = now()
