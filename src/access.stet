@@ -97,6 +97,8 @@ pub fn notices_to_send() -> sql.Writable<Notices, sql.Everyone> { Notices.rows()
 pub type Approvals {}
 Approvals is tables.Shared { name = "approval" }
 
+pub fn approvals() -> sql.Rows<Approvals> { Approvals.rows().read_only() }
+
 pub fn own_approvals(member: SignedIn<Text>) -> sql.Writable<Approvals, sql.Everyone> {
   Approvals.rows().restrict_to("member_id = {member.id}")
 }

@@ -21,6 +21,7 @@ import ./responses
 import ./runbooks
 import ./runner { Runner }
 import ./scheduler
+import ./status
 
 fn add_routes(edit router: http.Router<Text>, outbox: Mailer, executor: Runner) {
   from outbox, executor
@@ -30,6 +31,7 @@ fn add_routes(edit router: http.Router<Text>, outbox: Mailer, executor: Runner) 
   runbooks.add_routes(edit router)
   executions.add_routes(edit router)
   responses.add_routes(edit router)
+  status.add_routes(edit router)
   router.background(() => accounts.mail_codes(outbox))
   router.background(() => scheduler.run_steps(executor))
   router.background(() => notices.send_queued(outbox))

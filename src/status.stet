@@ -1,0 +1,51 @@
+// Shows where a step stands: what holds it, who has been told, and who has approved.
+import format
+import json { Json }
+import sql { Row }
+import server/db { Tx }
+import server/http { SignedIn }
+import server/verbs { Verbs }
+import ./access
+import ./gate { Hold }
+import ./notices { Fate }
+import ./steps { Step }
+
+pub fn add_routes(edit router: http.Router<Text>) { router.query("GET /steps/:id", show_step) }
+
+data Notice is Json, Row {
+  member_id: Text,
+  email: Text,
+  fate: Fate,
+  tries: Int,
+  accepted_at: Moment?,
+}
+
+data Approval is Json, Row { member_id: Text, approved_at: Moment }
+
+// Only a step that's waiting has the two optional fields.
+data Status is Json {
+  step: format.Flat<Step>,
+  held_by: Hold?,
+  period_ends_at: Moment?,
+  notices: List<Notice>,
+  approvals: List<Approval>,
+}
+
+fn show_step(_: SignedIn<Text>, edit tx: Tx, id: Int) -> Status {
+  step = steps.find(edit tx, id)
+  facts = if step.state == :waiting { notices.facts_about(edit tx, step) } else { none }
+  now = steps.now(edit tx)
+  Status {
+    step: format.Flat(step),
+    held_by: facts?.hold(now),
+    period_ends_at: facts?.period_ends_at(),
+    notices: tx.all<Notice>("""
+      select member_id, email, fate, tries, accepted_at
+      from {access.notices()} join {access.people()} on person.id = notice.member_id
+      where step_id = {id} order by notice.id
+      """),
+    approvals: tx.all<Approval>(
+      "select * from {access.approvals()} where step_id = {id} order by approved_at, member_id"
+    ),
+  }
+}
