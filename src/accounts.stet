@@ -12,7 +12,9 @@ import server/password_reset
 import server/verbs { Verbs }
 import ./access { Role }
 import ./database { logins }
+import ./executions
 import ./mailer { Mailer }
+import ./on_call
 
 pub fn add_routes(edit router: http.Router<Text>) {
   router.with(members.slow, group => {
@@ -26,6 +28,8 @@ pub fn add_routes(edit router: http.Router<Text>) {
 
   // Inviting someone again sends them a new code.
   router.change("POST /members", invite, key: :ignored)
+  router.change("POST /members/:id/disable", disable)
+  router.change("POST /members/:id/enable", enable)
 }
 
 // This admin outranks those who are invited, and so can disable them.
@@ -126,4 +130,18 @@ fn list_members(_: SignedIn<Text>, paging: owned.Wanted<100>) -> Page<Member> {
   })
 
   Page { items, next: found.next }
+}
+
+// For someone who has left. They could no longer object or answer an objection, so their shifts and
+// their executions end too. Their own objections stand.
+fn disable(admin: Staff<Text>, edit tx: Tx, id: Str) {
+  members.disable(edit tx, id, members.as_staff(admin), logins)
+  tx.execute("update {access.people()} set is_disabled = true where id = {id}")
+  on_call.end_shifts_of(admin, edit tx, id)
+  executions.cancel_all_of(edit tx, id)
+}
+
+fn enable(admin: Staff<Text>, edit tx: Tx, id: Str) {
+  members.enable(edit tx, id, members.as_staff(admin), logins)
+  tx.execute("update {access.people()} set is_disabled = false where id = {id}")
 }

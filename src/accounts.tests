@@ -1,5 +1,8 @@
-import server/scenarios { anonymous, checkpoint }
-import ./scene { join, sign_in, mailed_code, password_of, choose_password, try_login, with_server }
+import server/scenarios { anonymous, checkpoint, consistently }
+import ./scene {
+  destructive, join, team, sign_in, mailed_code, password_of, choose_password, try_login,
+  with_server,
+}
 
 with scenarios
 
@@ -49,5 +52,35 @@ test "signing out or replacing a forgotten password ends a session" {
 
     expect root.client.post("/logout", "").status() == 204
     expect root.client.get("/members").status() == 401
+  })
+}
+
+test "someone who's disabled goes off call, and their objection stands" {
+  with_server(() => {
+    t = team()
+    run = t.olga.schedule([destructive("drop", 5s)])
+    id = t.ann.object(run.step(0)).int_at("id")
+    expect t.olga.client.post("/members/{t.ann.id}/disable", "").status() == 403
+    expect t.root.client.post("/members/{t.ann.id}/disable", "").status() == 204
+
+    expect t.ann.withdraw(id) == 401
+    expect t.bo.client.get("/systems/db/on-call").int_at("items.size") == 1
+    expect t.root.client.put("/systems/db/on-call/{t.ann.id}", "").status() == 409
+    expect consistently(15s, () => run.states() == "waiting")
+    expect t.olga.answer(id) == 204 and run.reaches("succeeded")
+
+    expect t.root.client.post("/members/{t.ann.id}/enable", "").status() == 204
+    t.root.put_on_call("db", sign_in("ann"))
+  })
+}
+
+test "disabling an operator cancels their executions, and nobody else's" {
+  with_server(() => {
+    t = team()
+    (hers, his) = (t.olga.schedule([destructive("a", 5s)]), t.root.schedule([destructive("b", 5s)]))
+    expect t.root.client.post("/members/{t.olga.id}/disable", "").status() == 204
+    expect his.reaches("succeeded")
+    expect t.root.client.get("/executions/{hers.id}").text_at("state") == "canceled"
+    expect t.root.client.post("/members/{t.root.id}/disable", "").status() == 403
   })
 }

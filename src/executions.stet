@@ -79,9 +79,14 @@ fn schedule(operator: Operator, edit tx: Tx, new: NewExecution) -> Created<Added
 
 fn cancel(user: MaybeStaff<Text>, edit tx: Tx, id: Int) {
   check_in_charge(edit tx, user, id)
-  if steps.cancel_unstarted(edit tx, id) == 0 {
+  if steps.cancel_unstarted(edit tx, [id]) == 0 {
     fail error.conflict("No step is left to start.", code: "nothing_to_cancel")
   }
+}
+
+pub fn cancel_all_of(edit tx: Tx, owner_id: Str) {
+  ids = tx.all<Int>("select id from {access.executions()} where owner_id = {owner_id}")
+  _ = steps.cancel_unstarted(edit tx, ids)
 }
 
 data Finding is Json { succeeded: Bool }

@@ -92,3 +92,10 @@ fn take_off_call(admin: Staff<Text>, edit tx: Tx, system: SystemName, member_id:
   tx.must_change("delete from {shifts} where system = {system} and member_id = {member_id}")
   _ = steps.wake_for_system(edit tx, system)
 }
+
+pub fn end_shifts_of(admin: Staff<Text>, edit tx: Tx, member_id: Str) {
+  shifts = access.shifts_for_admin(admin)
+  systems =
+    tx.execute_all<Text>("delete from {shifts} where member_id = {member_id} returning system")
+  for system in systems { _ = steps.wake_for_system(edit tx, system) }
+}

@@ -93,15 +93,15 @@ pub fn end(edit tx: Tx, step: Step, outcome: Outcome) {
       update {rows} set due_at = now()
       where execution_id = {step.execution_id} and number = {step.number + 1} and state = 'pending'
       """)
-    :failed => _ = cancel_unstarted(edit tx, step.execution_id)
+    :failed => _ = cancel_unstarted(edit tx, [step.execution_id])
     :unknown => {}
   }
 }
 
 // Returns how many were canceled. A step that has started is left to end.
-pub fn cancel_unstarted(edit tx: Tx, execution_id: Int) -> Int {
+pub fn cancel_unstarted(edit tx: Tx, execution_ids: [Int]) -> Int {
   tx.execute_and_count("""
     update {access.steps_to_advance()} set state = 'canceled', due_at = null, ended_at = now()
-    where execution_id = {execution_id} and state in ('pending', 'waiting')
+    where execution_id = any({execution_ids}) and state in ('pending', 'waiting')
     """)
 }
