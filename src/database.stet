@@ -1,5 +1,6 @@
 // The tables, and how accounts are kept.
 import server/db
+import server/db_rules
 import server/idempotency_sql
 import server/jobs_sql
 import server/members
@@ -128,6 +129,63 @@ pub Migrations is db.Schema {
           answer text,
           check ((closed_at is null) = (closed_by is null)));
         create index objection_by_step on objection (step_id, id)
+        """,
+    ),
+
+    // The database checks these at each commit, whatever made the change. They say again what the
+    // gate and the routes decide, in case one of those is given the wrong rows.
+    db_rules.on_update(
+      "step_only_moves_forward",
+      "step",
+      """
+        new.state = old.state
+        or (old.state = 'pending' and new.state in ('waiting', 'running', 'canceled'))
+        or (old.state = 'waiting' and new.state in ('running', 'canceled'))
+        or (old.state = 'running' and new.state in ('unknown', 'succeeded', 'failed'))
+        or (old.state = 'unknown' and new.state in ('succeeded', 'failed'))
+        """,
+    ),
+    db_rules.on_update(
+      "step_starts_in_turn",
+      "step",
+      """
+        new.state <> 'running' or old.state = 'running' or not exists (
+          select 1 from step earlier
+          where earlier.execution_id = new.execution_id and earlier.number < new.number
+            and earlier.state <> 'succeeded')
+        """,
+    ),
+    db_rules.on_update(
+      "step_starts_unopposed",
+      "step",
+      """
+        new.state <> 'running' or old.state = 'running' or not exists (
+          select 1 from objection where objection.step_id = new.id and objection.closed_at is null)
+        """,
+    ),
+    db_rules.on_update(
+      "step_starts_after_notice",
+      "step",
+      """
+        new.state <> 'running' or old.state = 'running' or new.notice_seconds is null or (
+          exists (select 1 from shift where shift.system = any(new.systems))
+          and not exists (
+            select 1 from shift where shift.system = any(new.systems) and not exists (
+              select 1 from notice
+              where notice.step_id = new.id and notice.member_id = shift.member_id
+                and shift.id = any(notice.shift_ids)
+                and notice.accepted_at + new.notice_seconds * interval '1 second' <= new.started_at)))
+        """,
+    ),
+    db_rules.on_update(
+      "objection_closed_by_author_or_owner",
+      "objection",
+      """
+        old.closed_at is null and (
+          (new.answer is null and new.closed_by = new.author_id)
+          or (new.answer is not null and exists (
+            select 1 from step join execution on execution.id = step.execution_id
+            where step.id = new.step_id and execution.owner_id = new.closed_by)))
         """,
     ),
   ]
