@@ -1,5 +1,6 @@
 // Who has an account, and how they sign in. An admin invites each member, who chooses a password
 // with a mailed code. So nobody else can approve, object or withdraw in their name.
+import backoff
 import json { Json }
 import server/account { Password }
 import server/db { Page, Tx }
@@ -32,8 +33,14 @@ pub fn add_routes(edit router: http.Router<Text>) {
   router.change("POST /members/:id/enable", enable)
 }
 
-// This admin outranks those who are invited, and so can disable them.
+// The database may drop a connection as the server starts. Each address is only ever added once, so
+// it's safe to try again.
 pub fn add_first_admin() {
+  backoff.retry(try_to_add_first_admin, should_retry: e => e.status == 503, max_attempts: 10)
+}
+
+// This admin outranks those who are invited, and so can disable them.
+fn try_to_add_first_admin() {
   rank = Int(Role.admin) + 1
   members.add_admin_from_env_with("ADMIN_EMAIL", "ADMIN_PASSWORD", logins, rank, (tx, admin) => {
     add_person(edit tx, admin.id, admin.name)

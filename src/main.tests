@@ -1,0 +1,173 @@
+// The rules in NOTES.md, under races, faults and generated histories.
+import tasks
+import time
+import server/access_test { Customer }
+import server/scenarios { Checkpoint, checkpoint, kill, set_peer, start, wait }
+import ./scene {
+  Person, commands_run, destructive, join, last_run_at, mailed_at, ordinary, sign_in, team,
+  with_server,
+}
+
+with scenarios
+
+// Whether the relay got a mail for this member at least `period` before the last step ran.
+fn had_notice(since: Checkpoint, member: Person, period: Duration) -> Bool {
+  mailed_at(since, member).last() is some(at) and at + period.ms() <= last_run_at(since)
+}
+
+test "whatever fails, no step runs twice, out of turn or without its notice" {
+  set_time_limit(5m)
+  with_server(() => {
+    root = sign_in("root")
+    root.put_on_call("db", root)
+    since = checkpoint()
+    run = root.schedule([ordinary("a"), destructive("b", 2s)], Clock.now() + 1s)
+    simulate(() => wait(6s))
+
+    // A step is left in doubt, or has failed, if the fault struck its call to the runner.
+    ends = [
+      "succeeded succeeded",
+      "succeeded unknown",
+      "succeeded failed",
+      "unknown pending",
+      "failed canceled",
+    ]
+    expect scenarios.becomes_true(20m, () => ends.has(run.states()))
+    (states, commands) = (run.states(), commands_run(since))
+    expect match states {
+      "succeeded succeeded" => commands == "a b"
+      "succeeded unknown" | "succeeded failed" => commands is "a" | "a b"
+      else => commands is "" | "a"
+    }
+
+    if commands == "a b" { expect had_notice(since, root, 2s) }
+  })
+}
+
+// Waits until just before, at or just after the poll that would start a step.
+fn wait_for_last_moment(client: scenarios.TestClient, step: Str, offset: Duration) {
+  expect scenarios.becomes_true(5s, () => client.get(step).contains("period_ends_at"))
+  ends = time.parse(client.get(step).text_at("period_ends_at")) else panic("that isn't a time")
+  wait(ends - Clock.now() + offset)
+}
+
+test "an objection at the last moment either blocks the step or is refused" {
+  set_time_limit(5m)
+  offset = each(0ms, 400ms, 500ms)
+  with_server(() => {
+    (t, since) = (team(), checkpoint())
+    step = t.olga.schedule([destructive("drop", 2s)]).step(0)
+    wait_for_last_moment(t.olga.client, step, offset)
+    members = [t.ann, t.bo]
+    statuses = simulate(only: [], () => tasks.map_index(2, i => members[i].object(step).status()))
+
+    wait(5s)
+    expect (statuses, commands_run(since)) is ([201, 201], "") | ([409, 409], "drop")
+  })
+}
+
+test "someone who's put on call at the last moment gets full notice, or came after the start" {
+  set_time_limit(5m)
+  offset = each(0ms, 400ms, 500ms)
+  with_server(() => {
+    (t, since) = (team(), checkpoint())
+    run = t.olga.schedule([destructive("drop", 2s)])
+    wait_for_last_moment(t.olga.client, run.step(0), offset)
+    simulate(only: [], () => t.root.put_on_call("db", t.cy))
+
+    has_started = run.states() != "waiting"
+    expect run.reaches("succeeded") and commands_run(since) == "drop"
+    expect if has_started { mailed_at(since, t.cy).is_empty() } else { had_notice(since, t.cy, 2s) }
+  })
+}
+
+type Who = Int where 0 <= it < 3
+type Pause = Int where 1 <= it <= 8
+
+type Event =
+  | add(Who)
+  | remove(Who)
+  | object(Who)
+  | withdraw
+  | answer
+  | relay(is_up: Bool)
+  | restart
+  | pause(Pause)
+
+type History = List<Event> where it.size <= 12
+
+// The test keeps its own account of who's on call and what's open, from the spec's words.
+test "in any history, a step starts only once everyone has had notice and nobody objects" (
+  history: History,
+  is_relay_down: Bool,
+) {
+  set_time_limit(5m)
+  with_server(() => {
+    (t, since) = (team(), checkpoint())
+    if is_relay_down { set_peer("smtp", :down) }
+    (members, run) = ([t.ann, t.bo, t.cy], t.olga.schedule([destructive("drop", 10s)]))
+    step = run.step(0)
+    var on_call_since = Map.of_pairs([(0, since), (1, since)]), open = List<(Int, Int)>()
+
+    for event in history {
+      if run.states() is not "pending" | "waiting" { break }
+      match event {
+        :add(who) => if not on_call_since.has(who) {
+          on_call_since[who] = checkpoint()
+          t.root.put_on_call("db", members[who])
+        }
+        :remove(who) => if on_call_since.swap_remove(who) is not none {
+          t.root.take_off_call("db", members[who])
+        }
+        :object(who) => if on_call_since.has(who) {
+          open.push((who, members[who].object(step).int_at("id")))
+        }
+        :withdraw => if open.pop() is some((who, id)) { expect members[who].withdraw(id) == 204 }
+        :answer => if open.pop() is some((_, id)) { expect t.olga.answer(id) == 204 }
+        :relay(is_up) => set_peer("smtp", if is_up { :ok } else { :down })
+        :restart => {
+          kill()
+          start([])
+        }
+        :pause(seconds) => wait(1s * seconds)
+      }
+
+      // This lets the scheduler act on the event, so that the next one isn't a race.
+      wait(1s)
+    }
+
+    set_peer("smtp", :ok)
+    if not open.is_empty() or on_call_since.is_empty() {
+      wait(1m)
+      expect commands_run(since) == ""
+      return
+    }
+
+    expect run.reaches("succeeded", within: 7m) and commands_run(since) == "drop"
+    for who, added in on_call_since { expect had_notice(added, members[who], 10s) }
+  })
+}
+
+fn set_up_team(name: Str) -> Customer {
+  root = sign_in("root")
+  (operator, responder) =
+    (join(root, "{name}-operator", "operator"), join(root, "{name}-responder"))
+  root.put_on_call(name, responder)
+  step = operator.schedule([destructive(name, 1h, [name])]).step(0)
+  _ = responder.approve(step)
+  _ = responder.withdraw(responder.object(step).int_at("id"))
+  _ = operator.answer(responder.object(step).int_at("id"))
+  _ = responder.object(step)
+  Customer {
+    people: [root.client, operator.client, responder.client],
+    refused: [
+      (operator.client, "POST PUT DELETE /members/* /systems/*"),
+      (responder.client, "POST PUT DELETE /members/* /systems/* /runbooks/* /executions/*"),
+    ],
+  }
+}
+
+test "each route refuses strangers, and the roles that may not use it" {
+  set_time_limit(5m)
+  access_test.run(with_server, set_up_team, [:shared("/*")])
+}
