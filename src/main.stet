@@ -23,6 +23,9 @@ import ./runner { Runner }
 import ./scheduler
 import ./status
 
+// Only the scheduler reaches the runner.
+claim never uses Http except [scheduler.run_steps]
+
 fn add_routes(edit router: http.Router<Text>, outbox: Mailer, executor: Runner) {
   from outbox, executor
 

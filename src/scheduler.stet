@@ -27,6 +27,7 @@ pub fn run_steps(executor: Runner) {
 fn begin(edit tx: Tx, step: Step, _was_cut_short: Bool) -> Step? {
   // A step that has started is never sent again.
   claim if succeeds and result is some(sent) { sent == step and step.state is :pending | :waiting }
+  claim if succeeds and result is not none { try_to_start(_, step) returned true }
 
   match step.state {
     :pending | :waiting => if try_to_start(edit tx, step) { return copy step }
@@ -38,6 +39,14 @@ fn begin(edit tx: Tx, step: Step, _was_cut_short: Bool) -> Step? {
 }
 
 fn try_to_start(edit tx: Tx, step: Step) -> Bool {
+  // A destructive step starts only if the gate allows it, going by this transaction's rows and time.
+  claim if succeeds and result and step.notice_seconds is not none {
+    any notices.facts_about(_, asked) returned some(facts) {
+      any steps.now(_) returned now { asked == step and gate.may_start(facts, now) }
+    }
+  }
+  claim if succeeds { result == (steps.start(_, step) returned _) }
+
   if step.state == :pending and step.notice_seconds is not none { notices.announce(edit tx, step) }
   if notices.facts_about(edit tx, step) is some(facts) {
     now = steps.now(edit tx)
