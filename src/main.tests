@@ -48,12 +48,13 @@ test "whatever fails, no step runs twice, out of turn or without its notice" {
 fn wait_for_last_moment(client: scenarios.TestClient, step: Str, offset: Duration) {
   expect scenarios.becomes_true(5s, () => client.get(step).contains("period_ends_at"))
   ends = time.parse(client.get(step).text_at("period_ends_at")) else panic("that isn't a time")
-  wait(ends - Clock.now() + offset)
+  poll = Moment.from_ms(ends.ms().round_up(500))
+  wait(poll - Clock.now() + offset)
 }
 
 test "an objection at the last moment either blocks the step or is refused" {
   set_time_limit(5m)
-  offset = each(0ms, 400ms, 500ms)
+  offset = each(-20ms, 20ms, 80ms)
   with_server(() => {
     (t, since) = (team(), checkpoint())
     step = t.olga.schedule([destructive("drop", 2s)]).step(0)
@@ -68,7 +69,7 @@ test "an objection at the last moment either blocks the step or is refused" {
 
 test "someone who's put on call at the last moment gets full notice, or came after the start" {
   set_time_limit(5m)
-  offset = each(0ms, 400ms, 500ms)
+  offset = each(-20ms, 20ms, 80ms)
   with_server(() => {
     (t, since) = (team(), checkpoint())
     run = t.olga.schedule([destructive("drop", 2s)])

@@ -39,12 +39,14 @@ fn begin(edit tx: Tx, step: Step, _was_cut_short: Bool) -> Step? {
 }
 
 fn try_to_start(edit tx: Tx, step: Step) -> Bool {
-  // A destructive step starts only if the gate allows it, going by this transaction's rows and time.
+  // A destructive step starts only if the gate allows it, going by this transaction's rows and
+  // time.
   claim if succeeds and result and step.notice_seconds is not none {
     any notices.facts_about(_, asked) returned some(facts) {
       any steps.now(_) returned now { asked == step and gate.may_start(facts, now) }
     }
   }
+
   claim if succeeds { result == (steps.start(_, step) returned _) }
 
   if step.state == :pending and step.notice_seconds is not none { notices.announce(edit tx, step) }
