@@ -11,6 +11,9 @@
   approval doesn't shorten the period.
 - **What if someone leaves an on-call list?** The step no longer waits for their mail. A period that
   they restarted stays restarted, and their objection stands.
+- **Does closing an objection restart the period?** No. If the period has run, the step starts at
+  once. Nobody is mailed about an objection or its answer, so an owner has to look.
+- **Does the period run while this service is down?** Yes, though nobody can object in that time.
 
 ## What must always hold
 1. A destructive step never starts until the relay has accepted a mail to everyone who's on call for
@@ -20,3 +23,26 @@
 4. If my objection was taken, the step doesn't start until I withdraw it or the execution's owner
    answers it. Nobody else can close it.
 5. No step is run twice, or before the one ahead of it has succeeded, even after a crash.
+
+## Other rules
+- A runbook can't be edited or deleted, and nor can a system. Add a new one.
+- A `start_at` in the past means now.
+- Someone who's on call for several of a step's systems gets one mail. Putting them on another of
+  its lists, or back on one, sends a new mail and restarts the period. Putting them on a list that
+  they're already on changes nothing.
+- A mail that the relay defers, rejects or doesn't confirm is tried again after 5 seconds, then every
+  30 seconds four times, and then every 5 minutes, for as long as the step waits and its reader is
+  on call. So one may arrive twice. To get past an address that's always rejected, take its owner
+  off call.
+- Anyone who's on call for a step's systems, or has a notice of it, may approve or object, from when
+  it's scheduled until it starts. After that they get 409.
+- Objecting takes back one's approval, and nobody can approve while their own objection is open.
+- An admin can cancel someone else's execution, but can't answer its objections.
+- Canceling doesn't interrupt a step that has started.
+- A step counts as started before it reaches the runner. If the runner can't be reached for a minute,
+  the step fails. To try again, schedule a new execution, which gives new notice.
+- Only a member who has chosen a password, and isn't disabled, can be put on call.
+- Disabling a member takes them off call and cancels their executions. Enabling them restores neither.
+- A member keeps the role that they were invited with. Only the first admin can disable other admins.
+- A runbook has up to 100 steps, and a step up to 20 systems, a command of 10,000 bytes and a period
+  of 1 second to 366 days. A system has up to 100 people on call.

@@ -8,3 +8,8 @@ limits src/main.stet
   // One file says which rows a statement can reach. Plain SQL can reach any (stet doc POSTGRES).
   only src/access may use server/tables
   nobody may use db.unchecked
+
+  // Only the module that asks the gate can start a step, and only the one that hears from the relay
+  // can start the clock.
+  only src/scheduler may use src/steps.start
+  only src/notices may use src/access.notices_to_send
