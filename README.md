@@ -16,13 +16,14 @@ Build it with `stet release`, and run `out/main` with these settings:
 | `SMTP_LOGIN` | `user:password@HOST`, if the relay needs a login |
 | `PUBLIC_URL` | This service's address, for the links in mails |
 | `RUNNER_URL`, `RUNNER_TOKEN` | Your runner, and the bearer token that it's sent. Use https, unless it's on the same machine |
+| `RUNNER_TIMEOUT` | How long the runner may take over one step, such as `90m`. It's an hour if it isn't set |
 | `HOST`, `PORT`, `HOSTS` | Where to listen (127.0.0.1:8080), and the names that it answers to |
 
 **The runner** is your own service, which does the work. Each step is posted to it once, as
-`{step_id, execution_id, name, command, systems}`, and it has 24 hours to answer. 200 or 204 means
-that the step succeeded, and a 4xx that it failed, which cancels the rest. After any other answer,
-or none, or a restart of this service in the meantime, the step is `unknown`. The execution then
-waits until its owner or an admin says how the step ended.
+`{step_id, execution_id, name, command, systems}`, and it answers when the step has ended. 200 or
+204 means that the step succeeded, and a 4xx that it failed, which cancels the rest. After any other
+answer, or none in time, or a restart of this service in the meantime, the step is `unknown`. The
+execution then waits until its owner or an admin says how the step ended.
 
 This puts the admin on call, schedules a step, and objects to it:
 

@@ -16,7 +16,7 @@ fn had_notice(since: Checkpoint, member: Person, period: Duration) -> Bool {
 }
 
 test "whatever fails, no step runs twice, out of turn or without its notice" {
-  set_time_limit(5m)
+  set_time_limit(10m)
   with_server(() => {
     root = sign_in("root")
     root.put_on_call("db", root)

@@ -1,19 +1,22 @@
 // The runner is the team's own service, which carries out a step's command and answers when that
 // has ended.
 import json { Json }
+import settings
 import tasks
 import web
+import server/config
 import ./steps { Outcome, Step }
-
-pub const time_limit = 24h  // for one step
 
 // Before each try. They add up to a minute, which is enough for the runner to restart.
 const pauses: [Duration] = [0s, 1s, 2s, 4s, 8s, 15s, 30s]
 
-pub type Runner { api: web.Client }
+// A dead connection looks like a long step, so only `time_limit` ends the wait on one.
+pub type Runner { api: web.Client, pub readonly time_limit: Duration }
 
 pub fn from_settings() -> Runner {
-  Runner { api: web.from_env(url: "RUNNER_URL", bearer: "RUNNER_TOKEN") }
+  time_limit = settings.duration("RUNNER_TIMEOUT") else 1h
+  if time_limit < 1s { fail config.invalid("RUNNER_TIMEOUT", "it's under a second") }
+  Runner { api: web.from_env(url: "RUNNER_URL", bearer: "RUNNER_TOKEN"), time_limit }
 }
 
 data Order is Json {
@@ -38,7 +41,7 @@ pub fn Runner.run(self, step: Step) -> Outcome {
     method: "POST",
     body: :json(body),
     effect: :once,
-    timeout: time_limit,
+    timeout: @time_limit,
     status_only: true,
   }
 

@@ -19,6 +19,7 @@ pub fn with_server(scene: fn()) {
     "PUBLIC_URL=https://notice.example.com",
     "RUNNER_URL={peer_address("runner")}",
     "RUNNER_TOKEN=runner-token",
+    "RUNNER_TIMEOUT=3m",
   ]
   test_db.run(main.main, database.Migrations.steps, settings: settings, scene)
 }

@@ -19,7 +19,7 @@ pub fn run_steps(executor: Runner) {
     job => executor.run(job.value),
     save,
     // A step is cut short if the database is away for longer than the lease.
-    jobs.Options { try_timeout: runner.time_limit, lease: 1m },
+    jobs.Options { try_timeout: executor.time_limit, lease: 1m },
   )
 }
 

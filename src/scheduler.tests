@@ -75,6 +75,17 @@ test "a step that may have run isn't sent again, and its owner says how it ended
   })
 }
 
+test "a step whose runner goes silent is in doubt once its time is up" {
+  with_server(() => {
+    (root, since) = (sign_in("root"), checkpoint())
+    set_peer("runner", :stall)
+    run = root.schedule([ordinary("a"), ordinary("b")])
+    wait(170s)
+    expect run.states() == "running pending"
+    expect run.reaches("unknown pending", within: 20s) and commands_run(since) == "a"
+  })
+}
+
 test "a step that a crash cut short isn't sent again" {
   with_server(() => {
     (root, since) = (sign_in("root"), checkpoint())
