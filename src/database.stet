@@ -188,5 +188,35 @@ pub Migrations is db.Schema {
             where step.id = new.step_id and execution.owner_id = new.closed_by)))
         """,
     ),
+
+    // With these three, the rules about a start say all that the gate does.
+    db_rules.on_update(
+      "step_starts_staffed",
+      "step",
+      """
+        new.state <> 'running' or old.state = 'running' or new.notice_seconds is null
+        or cardinality(new.systems) = (
+          select count(*) from unnest(new.systems) as affected (name)
+          where exists (select 1 from shift where shift.system = affected.name))
+        """,
+    ),
+    db_rules.on_update(
+      "step_starts_after_last_notice",
+      "step",
+      """
+        new.state <> 'running' or old.state = 'running' or new.notice_seconds is null or not exists (
+          select 1 from notice
+          where notice.step_id = new.id and new.started_at <
+            greatest(notice.queued_at, notice.accepted_at) + new.notice_seconds * interval '1 second')
+        """,
+    ),
+    db_rules.on_update(
+      "step_start_is_dated_now",
+      "step",
+      """
+        case when new.state = 'running' and old.state <> 'running' then new.started_at = now()
+        else new.started_at is not distinct from old.started_at end
+        """,
+    ),
   ]
 }
