@@ -218,5 +218,60 @@ pub Migrations is db.Schema {
         else new.started_at is not distinct from old.started_at end
         """,
     ),
+
+    // A start is judged by other rows, so these keep those from being forged, changed or deleted.
+    db_rules.on_insert(
+      "step_begins_pending",
+      "step",
+      "new.state = 'pending' and new.started_at is null",
+    ),
+    db_rules.on_update(
+      "step_keeps_its_definition",
+      "step",
+      """
+        (new.id, new.execution_id, new.number, new.name, new.command, new.notice_seconds, new.systems)
+        is not distinct from
+        (old.id, old.execution_id, old.number, old.name, old.command, old.notice_seconds, old.systems)
+        """,
+    ),
+    db_rules.on_delete("step_is_never_deleted", "step", "false"),
+    db_rules.on_insert(
+      "notice_begins_unaccepted",
+      "notice",
+      "new.accepted_at is null and new.queued_at = now()",
+    ),
+    db_rules.on_update(
+      "notice_keeps_its_reader",
+      "notice",
+      """
+        (new.step_id, new.member_id, new.shift_ids, new.queued_at)
+          = (old.step_id, old.member_id, old.shift_ids, old.queued_at)
+        """,
+    ),
+    db_rules.on_update(
+      "notice_is_never_backdated",
+      "notice",
+      """
+        new.accepted_at is not distinct from old.accepted_at
+        or new.accepted_at >= greatest(old.accepted_at, now())
+        """,
+    ),
+    db_rules.on_delete("notice_is_never_deleted", "notice", "false"),
+    db_rules.on_insert(
+      "objection_begins_open_and_in_time",
+      "objection",
+      """
+        new.closed_at is null and exists (
+          select 1 from step where step.id = new.step_id and step.state in ('pending', 'waiting'))
+        """,
+    ),
+    db_rules.on_update(
+      "objection_keeps_its_step_and_author",
+      "objection",
+      "new.step_id = old.step_id and new.author_id = old.author_id",
+    ),
+    db_rules.on_delete("objection_is_never_deleted", "objection", "false"),
+    db_rules.on_update("execution_keeps_its_owner", "execution", "new.owner_id = old.owner_id"),
+    db_rules.on_update("shift_is_never_edited", "shift", "false"),
   ]
 }

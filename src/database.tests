@@ -112,3 +112,90 @@ test "the database refuses to have anyone else close an objection" {
       == "saved"
   })
 }
+
+test "a step can't be added as started, made ordinary, or moved ahead of its turn" {
+  with_server(() => {
+    _ = team().olga.schedule([ordinary("back up"), destructive("drop", 1h)], Clock.now() + 1h)
+    for state in ["pending", "waiting", "running", "unknown", "succeeded"] {
+      expect verdict("""
+        insert into step (execution_id, number, name, command, systems, state)
+        select 1, max(number) + 1, 'extra', 'extra', array[]::text[], {state} from step
+        """)
+        == if state == "pending" { "saved" } else { "step_begins_pending" }
+    }
+
+    edits: [Sql] = [
+      "update step set notice_seconds = null, systems = array[]::text[] where id = 2",
+      "update step set notice_seconds = 1 where id = 2",
+      "update step set systems = array['cache'] where id = 2",
+      "update step set command = 'drop all' where id = 2",
+      "update step set number = 0 where id = 2",
+    ]
+    for statement in edits { expect verdict(statement) == "step_keeps_its_definition" }
+    expect verdict("delete from step where id = 1") == "step_is_never_deleted"
+  })
+}
+
+test "a notice can't be forged, backdated, handed to someone else or deleted" {
+  with_server(() => {
+    t = team()
+    set_peer("smtp", :down)
+    _ = t.olga.schedule([destructive("drop", 1h)])
+    wait(2s)
+    kill()
+
+    expect verdict("""
+      insert into notice (step_id, member_id, shift_ids, fate, accepted_at)
+      values (1, {t.ann.id}, array[1], 'accepted', now())
+      """)
+      == "notice_begins_unaccepted"
+    expect verdict("""
+      insert into notice (step_id, member_id, shift_ids, queued_at)
+      values (1, {t.ann.id}, array[1], now() - interval '1 hour')
+      """)
+      == "notice_begins_unaccepted"
+
+    expect verdict("update notice set fate = 'accepted', accepted_at = queued_at")
+      == "notice_is_never_backdated"
+    expect verdict("update notice set fate = 'accepted', accepted_at = now()") == "saved"
+    expect verdict("update notice set accepted_at = accepted_at - interval '1 microsecond'")
+      == "notice_is_never_backdated"
+    expect verdict("update notice set fate = 'unknown', accepted_at = null")
+      == "notice_is_never_backdated"
+
+    edits: [Sql] = [
+      "update notice set queued_at = queued_at - interval '1 hour'",
+      "update notice set shift_ids = array[1, 2, 3]",
+      "update notice set member_id = {t.cy.id}",
+    ]
+    for statement in edits { expect verdict(statement) == "notice_keeps_its_reader" }
+    expect verdict("update shift set member_id = {t.cy.id} where id = 1") == "shift_is_never_edited"
+    expect verdict("delete from notice") == "notice_is_never_deleted"
+  })
+}
+
+test "an objection can't be deleted, moved, taken over, or taken once its step has started" {
+  with_server(() => {
+    t = team()
+    (held, done) =
+      (t.olga.schedule([destructive("a", 1h)]), t.olga.schedule([destructive("b", 1s)]))
+    _ = t.ann.object(held.step(0))
+    expect done.reaches("succeeded")
+
+    expect verdict("delete from objection") == "objection_is_never_deleted"
+    expect verdict("update objection set step_id = 2, closed_at = now(), closed_by = author_id")
+      == "objection_keeps_its_step_and_author"
+    expect verdict(
+      "update objection set author_id = {t.bo.id}, closed_at = now(), closed_by = {t.bo.id}"
+    ) == "objection_keeps_its_step_and_author"
+    expect verdict("update execution set owner_id = {t.bo.id}") == "execution_keeps_its_owner"
+
+    expect verdict("insert into objection (step_id, author_id, reason) values (2, {t.bo.id}, 'No')")
+      == "objection_begins_open_and_in_time"
+    expect verdict("""
+      insert into objection (step_id, author_id, reason, closed_at, closed_by)
+      values (1, {t.bo.id}, 'No', now(), {t.cy.id})
+      """)
+      == "objection_begins_open_and_in_time"
+  })
+}
