@@ -273,5 +273,30 @@ pub Migrations is db.Schema {
     db_rules.on_delete("objection_is_never_deleted", "objection", "false"),
     db_rules.on_update("execution_keeps_its_owner", "execution", "new.owner_id = old.owner_id"),
     db_rules.on_update("shift_is_never_edited", "shift", "false"),
+
+    // A step that's waiting has a notice for every shift of its systems, whichever came first.
+    db_rules.on_update(
+      "step_waits_with_notices",
+      "step",
+      """
+        new.state <> 'waiting' or old.state = 'waiting' or not exists (
+          select 1 from shift where shift.system = any(new.systems) and not exists (
+            select 1 from notice
+            where notice.step_id = new.id and notice.member_id = shift.member_id
+              and shift.id = any(notice.shift_ids)))
+        """,
+    ),
+    db_rules.on_insert(
+      "shift_begins_with_notices",
+      "shift",
+      """
+        not exists (
+          select 1 from step where step.state = 'waiting' and new.system = any(step.systems)
+          and not exists (
+            select 1 from notice
+            where notice.step_id = step.id and notice.member_id = new.member_id
+              and new.id = any(notice.shift_ids)))
+        """,
+    ),
   ]
 }

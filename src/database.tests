@@ -2,7 +2,7 @@
 import sql
 import server/scenarios { kill, set_peer, wait }
 import server/test_db
-import ./scene { destructive, ordinary, team, with_server }
+import ./scene { Person, destructive, ordinary, team, with_server }
 
 with scenarios
 
@@ -19,6 +19,13 @@ fn verdict(statement: Sql) -> Text {
 
 const start_first: Sql = "update step set state = 'running', started_at = now() where id = 1"
 
+fn add_to_db_with_notice(member: Person) -> Sql {
+  """
+    with added as (insert into shift (system, member_id) values ('db', {member.id}) returning id)
+    insert into notice (step_id, member_id, shift_ids) select 1, {member.id}, array[id] from added
+    """
+}
+
 test "the database refuses to start a step early, over an objection, or twice" {
   with_server(() => {
     t = team()
@@ -33,7 +40,8 @@ test "the database refuses to start a step early, over an objection, or twice" {
     expect verdict(
       "update step set state = 'running', started_at = now() - interval '10 seconds' where id = 1"
     ) == "step_starts_after_notice"
-    expect verdict("insert into shift (system, member_id) values ('db', {t.cy.id})") == "saved"
+    expect verdict(add_to_db_with_notice(t.cy)) == "saved"
+    wait(30s)
     expect verdict(start_first) == "step_starts_after_notice"
     expect verdict("delete from shift where member_id = {t.cy.id}") == "saved"
     expect verdict(start_first) == "saved"
@@ -197,5 +205,21 @@ test "an objection can't be deleted, moved, taken over, or taken once its step h
       values (1, {t.bo.id}, 'No', now(), {t.cy.id})
       """)
       == "objection_begins_open_and_in_time"
+  })
+}
+
+test "the database refuses to leave anyone on call without notice of a waiting step" {
+  with_server(() => {
+    t = team()
+    _ = t.olga.schedule([destructive("a", 1h), destructive("b", 1h)])
+    wait(2s)
+    expect verdict("update step set state = 'waiting' where id = 2") == "step_waits_with_notices"
+    expect verdict("insert into shift (system, member_id) values ('db', {t.cy.id})")
+      == "shift_begins_with_notices"
+    expect verdict(add_to_db_with_notice(t.cy)) == "saved"
+
+    // A notice of one waiting step won't do for another.
+    expect t.olga.schedule([destructive("c", 1h)]).reaches("waiting")
+    expect verdict(add_to_db_with_notice(t.olga)) == "shift_begins_with_notices"
   })
 }

@@ -58,6 +58,19 @@ pub fn Facts.hold(self, now: Moment) -> Hold? {
     if notice.accepted_at is some(at) and now < at + @period { result is not none }
   }
 
+  // Or someone is put on call, and it starts before they're told or within a period of that change.
+  claim every shift in @shifts {
+    if every notice in @notices {
+      notice.accepted_at is none or not notice.shift_ids.has(shift.id)
+    } {
+      result is not none
+    }
+  }
+
+  claim every notice in @notices {
+    if now < notice.queued_at + @period { result is not none }
+  }
+
   if @open_objections > 0 { return :objection }
   if not @is_staffed() { return :nobody_on_call }
   ends = @period_ends_at() else return :mail_not_accepted

@@ -26,6 +26,13 @@ import ./status
 // Only the scheduler reaches the runner.
 claim never uses Http except [scheduler.run_steps]
 
+// Only these change an on-call list. Each has a claim that the steps which wait on it hear of that.
+claim never uses access.shifts_for_admin except [
+  on_call.put_on_call,
+  on_call.take_off_call,
+  on_call.end_shifts_of,
+]
+
 fn add_routes(edit router: http.Router<Text>, outbox: Mailer, executor: Runner) {
   from outbox, executor
 

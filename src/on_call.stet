@@ -66,6 +66,15 @@ fn on_call_for(edit tx: Tx, system: Str) -> List<OnCall> {
 
 // Someone who's already on the list stays as they are.
 fn put_on_call(admin: Staff<Text>, edit tx: Tx, system: SystemName, member_id: Str) {
+  // A new shift is announced to its member, for each step that's waiting on its system.
+  claim after add_shift(_, _, listed_for, newcomer) returned shift_id {
+    if succeeds {
+      any steps.wake_for_system(_, woken) returned step_ids {
+        woken == listed_for and notices.announce_to_newcomer(_, step_ids, newcomer, shift_id) called
+      }
+    }
+  }
+
   if not has_system(edit tx, system) { fail error.not_found() }
   listed = on_call_for(edit tx, system)
   if listed.any(each => each.member_id == member_id) { return }
@@ -77,25 +86,47 @@ fn put_on_call(admin: Staff<Text>, edit tx: Tx, system: SystemName, member_id: S
     fail error.conflict("No member who can sign in has that id.", code: "cannot_sign_in")
   }
 
-  shifts = access.shifts_for_admin(admin)
-  shift_id = row.required(
-    tx.execute_one<Int>(
-      "insert into {shifts} (system, member_id) values ({system}, {member_id}) returning id"
-    )
-  )
+  shift_id = add_shift(admin, edit tx, system, member_id)
   step_ids = steps.wake_for_system(edit tx, system)
   notices.announce_to_newcomer(edit tx, step_ids, member_id, shift_id)
 }
 
+// Returns the shift's id.
+fn add_shift(admin: Staff<Text>, edit tx: Tx, system: Str, member_id: Str) -> Int {
+  shifts = access.shifts_for_admin(admin)
+  row.required(
+    tx.execute_one<Int>(
+      "insert into {shifts} (system, member_id) values ({system}, {member_id}) returning id"
+    )
+  )
+}
+
 fn take_off_call(admin: Staff<Text>, edit tx: Tx, system: SystemName, member_id: Str) {
+  claim if succeeds { steps.wake_for_system(_, system) returned _ }
+
   shifts = access.shifts_for_admin(admin)
   tx.must_change("delete from {shifts} where system = {system} and member_id = {member_id}")
   _ = steps.wake_for_system(edit tx, system)
 }
 
 pub fn end_shifts_of(admin: Staff<Text>, edit tx: Tx, member_id: Str) {
+  claim if succeeds {
+    any delete_shifts_of(_, _, leaver) returned systems {
+      leaver == member_id
+        and every system in systems { steps.wake_for_system(_, system) returned _ }
+    }
+  }
+
+  systems = delete_shifts_of(admin, edit tx, member_id)
+  for at, system in systems {
+    invariant every done in systems[..at] { steps.wake_for_system(_, done) returned _ }
+
+    _ = steps.wake_for_system(edit tx, system)
+  }
+}
+
+// Returns the systems that they were on call for.
+fn delete_shifts_of(admin: Staff<Text>, edit tx: Tx, member_id: Str) -> List<Text> {
   shifts = access.shifts_for_admin(admin)
-  systems =
-    tx.execute_all<Text>("delete from {shifts} where member_id = {member_id} returning system")
-  for system in systems { _ = steps.wake_for_system(edit tx, system) }
+  tx.execute_all<Text>("delete from {shifts} where member_id = {member_id} returning system")
 }

@@ -49,6 +49,12 @@ fn try_to_start(edit tx: Tx, step: Step) -> Bool {
 
   claim if succeeds { result == (steps.start(_, step) returned _) }
 
+  // Notice is queued when a destructive step's turn comes, and counts in that first decision.
+  claim before notices.facts_about(_, _) {
+    (notices.announce(_, step) called)
+      == (step.state == :pending and step.notice_seconds is not none)
+  }
+
   if step.state == :pending and step.notice_seconds is not none { notices.announce(edit tx, step) }
   if notices.facts_about(edit tx, step) is some(facts) {
     now = steps.now(edit tx)
