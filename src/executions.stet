@@ -93,6 +93,10 @@ data Finding is Json { succeeded: Bool }
 
 // Records how a step ended, once a person has found that out.
 fn settle(user: MaybeStaff<Text>, edit tx: Tx, id: Int, finding: Finding) {
+  claim before steps.end(_, ended, outcome) {
+    ended.state == :unknown and outcome == if finding.succeeded { :succeeded } else { :failed }
+  }
+
   step = steps.find(edit tx, id)
   check_in_charge(edit tx, user, step.execution_id)
   if step.state != :unknown {

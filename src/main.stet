@@ -22,9 +22,13 @@ import ./runbooks
 import ./runner { Runner }
 import ./scheduler
 import ./status
+import ./steps
 
 // Only the scheduler reaches the runner.
 claim never uses Http except [scheduler.run_steps]
+
+// A step ends only by the runner's answer, by the loss of that, or by a person's finding.
+claim never uses steps.end except [scheduler.begin, scheduler.save, executions.settle]
 
 // Only these change an on-call list. Each has a claim that the steps which wait on it hear of that.
 claim never uses access.shifts_for_admin except [

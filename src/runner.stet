@@ -27,7 +27,35 @@ data Order is Json {
   systems: List<Text>,
 }
 
+spec fn never_left(sent: web.SendResult) -> Bool { sent is :not_sent(_) | :invalid(_) }
+
+// The runner got the step, and answered with a status in this range.
+spec fn answered(least: Int, most: Int) -> Bool {
+  any web.Client.send(_, _, _) returned sent {
+    sent.status() is some(code) and least <= code <= most
+  }
+}
+
 pub fn Runner.run(self, step: Step) -> Outcome {
+  // Once a request may have reached the runner, no other follows, and the client repeats none.
+  claim before web.Client.send(_, _, call) {
+    call.effect == :once and every web.Client.send(_, _, _) returned earlier { never_left(earlier) }
+  }
+
+  claim never uses Http except [web.Client.send]
+
+  // The execution goes on exactly when the runner says that the step is done.
+  claim (result == :succeeded) == (answered(200, 200) or answered(204, 204))
+
+  // A step that may have run is never called a failure, unless the runner says so.
+  claim (result == :failed)
+    == (answered(400, 499) or every web.Client.send(_, _, _) returned sent { never_left(sent) })
+
+  // It gives up only when every try has failed to leave, or the server is stopping or out of time.
+  claim if result == :failed and not answered(400, 499) {
+    web.Client.send.calls.size == pauses.size or wait_out returned false
+  }
+
   order = Order {
     step_id: step.id,
     execution_id: step.execution_id,
@@ -47,7 +75,7 @@ pub fn Runner.run(self, step: Step) -> Outcome {
 
   // Only a request that never left is tried again.
   for pause in pauses {
-    if tasks.sleep(pause) is not :woke { break }
+    if not wait_out(pause) { break }
     sent = @api.send("/", request)
     if sent is :not_sent(_) | :invalid(_) { continue }
     return outcome_of(sent.status() else return :unknown)
@@ -55,6 +83,9 @@ pub fn Runner.run(self, step: Step) -> Outcome {
 
   :failed
 }
+
+// Returns false if the pause was cut short.
+fn wait_out(pause: Duration) -> Bool { tasks.sleep(pause) is :woke }
 
 // A 202 doesn't say that the step has ended, and a 5xx may be from a proxy that gave up waiting.
 table outcome_of(status: u16) -> Outcome {

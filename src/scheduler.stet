@@ -16,7 +16,12 @@ pub fn run_steps(executor: Runner) {
     "due_at",
     once_per: "id",
     begin,
-    job => executor.run(job.value),
+    job => {
+      claim Runner.run.calls.size <= 1
+      claim if succeeds { Runner.run(_, job.value) returned result }
+
+      executor.run(job.value)
+    },
     save,
     // A step is cut short if the database is away for longer than the lease.
     jobs.Options { try_timeout: executor.time_limit, lease: 1m },
@@ -28,6 +33,13 @@ fn begin(edit tx: Tx, step: Step, _was_cut_short: Bool) -> Step? {
   // A step that has started is never sent again.
   claim if succeeds and result is some(sent) { sent == step and step.state is :pending | :waiting }
   claim if succeeds and result is not none { try_to_start(_, step) returned true }
+
+  // One whose answer was never saved is put in doubt, and no other outcome is made up here.
+  claim before steps.end(_, ended, outcome) {
+    ended == step and step.state == :running and outcome == :unknown
+  }
+
+  claim if succeeds and step.state == :running { steps.end called }
 
   match step.state {
     :pending | :waiting => if try_to_start(edit tx, step) { return copy step }
@@ -79,5 +91,8 @@ fn next_look(facts: Facts, hold: Hold, now: Moment) -> Moment? {
 }
 
 fn save(edit tx: Tx, found: Step?, outcome: Outcome) {
+  claim before steps.end(_, step, saved) { found == some(step) and saved == outcome }
+  claim steps.end called
+
   steps.end(edit tx, found else panic("steps are never deleted"), outcome)
 }

@@ -1,4 +1,6 @@
-import server/scenarios { checkpoint, consistently, kill, move_clock, set_peer, start, wait }
+import server/scenarios {
+  Behavior, checkpoint, consistently, kill, move_clock, set_peer, set_peer_behavior, start, wait,
+}
 import ./scene { Person, Run, commands_run, join, ordinary, sign_in, with_server }
 
 with scenarios
@@ -71,6 +73,34 @@ test "a step that may have run isn't sent again, and its owner says how it ended
 
       expect settle(otto, run, 0, true) == 403 and settle(olga, run, 0, true) == 204
       expect run.reaches("succeeded succeeded") and commands_run(since) == "a b"
+    }
+  })
+}
+
+test "only a 200 or a 204 lets the next step go on, and no answer has a step sent again" {
+  answers: List<(Int, Text)> = [
+    (200, "succeeded succeeded"),
+    (204, "succeeded succeeded"),
+    (201, "unknown pending"),
+    (303, "unknown pending"),
+    (307, "unknown pending"),
+    (400, "failed canceled"),
+    (401, "failed canceled"),
+    (429, "failed canceled"),
+    (499, "failed canceled"),
+    (500, "unknown pending"),
+    (504, "unknown pending"),
+  ]
+  with_server(() => {
+    root = sign_in("root")
+    for (status, states) in answers {
+      since = checkpoint()
+      headers: List<(Text, Text)> = [("location", "/elsewhere"), ("retry-after", "1")]
+      set_peer_behavior("runner", Behavior { response: :status(status), headers })
+      run = root.schedule([ordinary("a"), ordinary("b")])
+      wait(5s)
+      expect run.states() == states
+      expect since.outgoing_calls("").size == if status is 200 | 204 { 2 } else { 1 }
     }
   })
 }

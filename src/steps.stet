@@ -74,28 +74,47 @@ pub fn start(edit tx: Tx, step: Step) {
   tx.log_after_commit("step {step.id} of execution {step.execution_id} started")
 }
 
-// Only a success lets the execution go on.
 pub fn end(edit tx: Tx, step: Step, outcome: Outcome) {
-  rows = access.steps_to_advance()
-  state: State = match outcome {
+  // Only a success lets the execution go on, and only a failure ends it.
+  claim if outcome == :succeeded {
+    make_next_due(_, step) called
+  } else {
+    make_next_due never called
+  }
+
+  claim if outcome != :failed { cancel_unstarted never called }
+  claim if succeeds and outcome == :failed {
+    any cancel_unstarted(_, ids) returned _ { ids == [step.execution_id] }
+  }
+
+  claim before set_ended(_, ended, state) { ended == step and state.name == outcome.name }
+
+  set_ended(edit tx, step, match outcome {
     :succeeded => :succeeded
     :failed => :failed
     :unknown => :unknown
-  }
-
-  tx.must_change(
-    "update {rows} set state = {state}, due_at = null, ended_at = now() where id = {step.id}"
-  )
-  tx.log_after_commit("step {step.id} of execution {step.execution_id} ended: {state}")
+  })
 
   match outcome {
-    :succeeded => tx.execute("""
-      update {rows} set due_at = now()
-      where execution_id = {step.execution_id} and number = {step.number + 1} and state = 'pending'
-      """)
+    :succeeded => make_next_due(edit tx, step)
     :failed => _ = cancel_unstarted(edit tx, [step.execution_id])
     :unknown => {}
   }
+}
+
+fn set_ended(edit tx: Tx, step: Step, state: State) {
+  tx.must_change("""
+    update {access.steps_to_advance()} set state = {state}, due_at = null, ended_at = now()
+    where id = {step.id}
+    """)
+  tx.log_after_commit("step {step.id} of execution {step.execution_id} ended: {state}")
+}
+
+fn make_next_due(edit tx: Tx, step: Step) {
+  tx.execute("""
+    update {access.steps_to_advance()} set due_at = now()
+    where execution_id = {step.execution_id} and number = {step.number + 1} and state = 'pending'
+    """)
 }
 
 // Returns how many were canceled. A step that has started is left to end.
