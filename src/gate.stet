@@ -47,6 +47,31 @@ pub spec fn may_start(facts: Facts, now: Moment) -> Bool {
     and has_been_quiet(facts, now)
 }
 
+// `later` is how things stand after `now` if nobody does anything but the relay, which may accept
+// some of the mails.
+spec fn is_left_alone(facts: Facts, later: Facts, now: Moment) -> Bool {
+  later.period == facts.period
+    and later.systems == facts.systems
+    and later.shifts == facts.shifts
+    and later.open_objections == facts.open_objections
+    and later.notices.size == facts.notices.size
+    and every i, was in facts.notices {
+      later.notices[i].shift_ids == was.shift_ids
+        and later.notices[i].queued_at == was.queued_at
+        and (later.notices[i].accepted_at == was.accepted_at
+          or was.accepted_at is none and later.notices[i].accepted_at is some(at) and now <= at)
+    }
+}
+
+// A step that's left alone can't become free to start before `look`, or ever if that's none.
+pub spec fn is_soon_enough(look: Moment?, facts: Facts, now: Moment) -> Bool {
+  every later: Facts, then: Moment {
+    if is_left_alone(facts, later, now) and may_start(later, then) {
+      look is some(at) and at <= then
+    }
+  }
+}
+
 // Returns what keeps the step from starting, or none if it may start.
 pub fn Facts.hold(self, now: Moment) -> Hold? {
   claim (result is none) == may_start(self, now)

@@ -27,6 +27,15 @@ import ./steps
 // Only the scheduler reaches the runner.
 claim never uses Http except [scheduler.run_steps]
 
+// Only these reach an objection to change it. Closing one has a claim that its step is woken.
+claim never uses access.own_objections except [
+  responses.approve,
+  responses.object,
+  responses.withdraw,
+]
+
+claim never uses access.objections_to_answer except [responses.answer]
+
 // A step ends only by the runner's answer, by the loss of that, or by a person's finding.
 claim never uses steps.end except [scheduler.begin, scheduler.save, executions.settle]
 

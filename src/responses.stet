@@ -96,6 +96,12 @@ fn list_objections(
 }
 
 fn withdraw(member: SignedIn<Text>, edit tx: Tx, id: Int) {
+  claim before close(_, _, objection, closer, text) {
+    closer == member.id and closer == objection.author_id and text is none
+  }
+
+  claim if succeeds { close returned _ }
+
   objection = error.found(tx.find<Objection>(access.objections(), id))
   if objection.author_id != member.id { fail error.forbidden("Only its author can withdraw it.") }
   close(edit tx, access.own_objections(member), objection, member.id, none)
@@ -104,6 +110,14 @@ fn withdraw(member: SignedIn<Text>, edit tx: Tx, id: Int) {
 data Answer is Json { answer: Remark }
 
 fn answer(member: SignedIn<Text>, edit tx: Tx, id: Int, given: Answer) {
+  claim before close(_, _, objection, closer, text) {
+    closer == member.id and text is not none and any steps.find(_, step_id) returned step {
+      step_id == objection.step_id and executions.owner_of(_, step.execution_id) returned member.id
+    }
+  }
+
+  claim if succeeds { close returned _ }
+
   objection = error.found(tx.find<Objection>(access.objections(), id))
   step = steps.find(edit tx, objection.step_id)
   if executions.owner_of(edit tx, step.execution_id) != member.id {
@@ -120,6 +134,8 @@ fn close(
   member_id: Str,
   answer_text: Str?,
 ) {
+  claim if succeeds { steps.wake(_, objection.step_id) called }
+
   if objection.closed_at is not none {
     fail error.conflict("That objection is already closed.", code: "already_closed")
   }

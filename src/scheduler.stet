@@ -34,6 +34,13 @@ fn begin(edit tx: Tx, step: Step, _was_cut_short: Bool) -> Step? {
   claim if succeeds and result is some(sent) { sent == step and step.state is :pending | :waiting }
   claim if succeeds and result is not none { try_to_start(_, step) returned true }
 
+  // One that hasn't started is always considered, and is sent if it starts.
+  claim if succeeds and step.state is :pending | :waiting {
+    any try_to_start(_, asked) returned started {
+      asked == step and started == (result is not none)
+    }
+  }
+
   // One whose answer was never saved is put in doubt, and no other outcome is made up here.
   claim before steps.end(_, ended, outcome) {
     ended == step and step.state == :running and outcome == :unknown
@@ -59,6 +66,25 @@ fn try_to_start(edit tx: Tx, step: Step) -> Bool {
     }
   }
 
+  // It does start if it's ordinary, or if the gate allows it. Otherwise it's looked at again in
+  // time.
+  claim if succeeds and not result {
+    any notices.facts_about(_, asked) returned some(facts) {
+      any steps.now(_) returned now {
+        any steps.wait(_, held, look) returned _ {
+          asked == step
+            and held == step
+            and step.notice_seconds is not none
+            and not gate.may_start(facts, now)
+            and gate.is_soon_enough(look, facts, now)
+        }
+      }
+    }
+  }
+
+  claim notices.facts_about.calls.size <= 1
+    and steps.now.calls.size <= 1
+    and steps.wait.calls.size <= 1
   claim if succeeds { result == (steps.start(_, step) returned _) }
 
   // Notice is queued when a destructive step's turn comes, and counts in that first decision.
@@ -83,6 +109,8 @@ fn try_to_start(edit tx: Tx, step: Step) -> Bool {
 // Whatever ends one of the first two holds wakes the step. A mail that's accepted doesn't have to,
 // since a whole period is still to run after it.
 fn next_look(facts: Facts, hold: Hold, now: Moment) -> Moment? {
+  claim if facts.hold(now) == some(hold) { gate.is_soon_enough(result, facts, now) }
+
   match hold {
     :objection | :nobody_on_call => none
     :mail_not_accepted => now + facts.period
