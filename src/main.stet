@@ -36,6 +36,9 @@ claim never uses access.own_objections except [
 
 claim never uses access.objections_to_answer except [responses.answer]
 
+// Only the saving of a mail's fate starts the clock.
+claim never uses notices.mark_accepted except [notices.save]
+
 // A step ends only by the runner's answer, by the loss of that, or by a person's finding.
 claim never uses steps.end except [scheduler.begin, scheduler.save, executions.settle]
 

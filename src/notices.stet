@@ -37,6 +37,13 @@ pub fn facts_about(edit tx: Tx, step: Step) -> Facts? {
     facts.period == Duration.from_seconds(seconds) and facts.systems == step.systems
   }
 
+  // The gate is given every row that was found, unchanged.
+  claim if succeeds and result is some(facts) {
+    Tx.all<gate.Shift>(_, _) returned facts.shifts
+      and Tx.all<gate.Notice>(_, _) returned facts.notices
+      and Tx.one<Size>(_, _) returned some(facts.open_objections)
+  }
+
   period = Duration.from_seconds(try step.notice_seconds)
   shifts =
     tx.all<gate.Shift>("select * from {access.shifts()} where system = any({step.systems}::text[])")
@@ -76,19 +83,42 @@ pub fn send_queued(outbox: Mailer) {
 
 // A try that a crash cut short is made again, since a second copy does no harm.
 fn begin(edit tx: Tx, notice: Queued, _was_cut_short: Bool) -> Letter? {
-  step = steps.find(edit tx, notice.step_id)
-  address = tx.one<Text>("""
-    select email from {access.people()} where id = {notice.member_id}
-    and exists (select 1 from {access.shifts()} where shift.id = any({notice.shift_ids}))
-    """)
+  // A mail is sent while its step waits and its reader is on call, and is only dropped otherwise.
+  claim if succeeds {
+    any steps.find(_, step_id) returned step {
+      any address_if_on_call(_, asked) returned address {
+        step_id == notice.step_id and asked == notice and match result {
+          some(letter) =>
+            step.state == :waiting and letter.step == step and address == some(letter.to)
+          none => step.state != :waiting or address is none
+        }
+      }
+    }
+  }
 
+  step = steps.find(edit tx, notice.step_id)
+  address = address_if_on_call(edit tx, notice)
   if step.state == :waiting and address is some(to) { return Letter { to, step } }
   tx.must_change("update {access.notices_to_send()} set due_at = null where id = {notice.id}")
   none
 }
 
+// Returns none if all of the notice's shifts have ended.
+fn address_if_on_call(edit tx: Tx, notice: Queued) -> Text? {
+  tx.one<Text>("""
+    select email from {access.people()} where id = {notice.member_id}
+    and exists (select 1 from {access.shifts()} where shift.id = any({notice.shift_ids}))
+    """)
+}
+
 fn send(outbox: Mailer, job: jobs.Job<Letter>) -> Fate {
-  claim if result is :accepted { mail.try_send_smtp returned :done(_) }
+  claim (result is :accepted) == (mail.try_send_smtp returned :done(_))
+
+  // A relay's yes is about everyone that a mail is addressed to, so that has to be its reader
+  // alone.
+  claim before mail.try_send_smtp(_, _, sent, _, _) {
+    sent.to is [reader] and smtp.Address.parse_international(job.value.to) == some(reader.address)
+  }
 
   step = job.value.step
   address = smtp.Address.parse_international(job.value.to) else return :rejected
@@ -134,17 +164,37 @@ fn notice_text(step: Step, link: Str) -> Text {
     """
 }
 
-// The time is read after the relay's answer, and from the database, whose clock the gate goes by.
 fn save(edit tx: Tx, found: Queued?, fate: Fate) {
-  notice = found else panic("notices are never deleted")
-  var changes: sql.Assign<access.Notices, sql.Everyone> = "fate = {fate}, tries = tries + 1"
-  if fate == :accepted {
-    changes.add("accepted_at = now(), due_at = null")
-  } else {
-    changes.add("due_at = now() + {wait_after(notice.tries)}")
+  // Only the relay's yes starts the clock. After any other fate, the mail is tried again.
+  claim before mark_accepted(_, marked) { fate == :accepted and found == some(marked) }
+  claim if found is some(saved) {
+    if fate == :accepted { mark_accepted called } else { try_again_later(_, saved, fate) called }
   }
 
-  tx.must_change("update {access.notices_to_send()} set {changes} where id = {notice.id}")
+  notice = found else panic("notices are never deleted")
+  if fate == :accepted {
+    mark_accepted(edit tx, notice)
+  } else {
+    try_again_later(edit tx, notice, fate)
+  }
+}
+
+// The time is from the database, whose clock the gate goes by. It's read as this statement runs, so
+// it's after the relay's answer whenever the transaction began.
+fn mark_accepted(edit tx: Tx, notice: Queued) {
+  tx.must_change("""
+    update {access.notices_to_send()}
+    set fate = 'accepted', tries = tries + 1, accepted_at = clock_timestamp(), due_at = null
+    where id = {notice.id}
+    """)
+}
+
+fn try_again_later(edit tx: Tx, notice: Queued, fate: Fate) {
+  tx.must_change("""
+    update {access.notices_to_send()}
+    set fate = {fate}, tries = tries + 1, due_at = now() + {wait_after(notice.tries)}
+    where id = {notice.id}
+    """)
 }
 
 table wait_after(earlier_tries: Int) -> Duration {

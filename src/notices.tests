@@ -1,5 +1,8 @@
+import time
 import server/scenarios { checkpoint, consistently, kill, move_clock, set_peer, start, wait }
-import ./scene { commands_run, destructive, last_run_at, mailed_at, ordinary, team, with_server }
+import ./scene {
+  commands_run, destructive, last_run_at, mailed_at, ordinary, sign_in, team, with_server,
+}
 
 with scenarios
 
@@ -56,6 +59,37 @@ test "a slow relay's answer starts the clock, and not the sending" {
     set_peer("smtp", :slow(15s))
     expect t.olga.schedule([destructive("drop", 10s)]).reaches("succeeded", within: 1m)
     expect last_run_at(since) - mailed_at(since, t.ann)[0] >= 25_000
+  })
+}
+
+test "the time that's saved for a mail is just after the relay's answer" {
+  delay = each(0s, 3s, 15s)
+  began = Clock.now()  // A call's time is counted from here.
+  with_server(() => {
+    root = sign_in("root")
+    root.put_on_call("db", root)
+    set_peer("smtp", :slow(delay))
+    since = checkpoint()
+    step = root.schedule([destructive("drop", 1h)]).step(0)
+    wait(delay + 2s)
+    answered_at = began + Duration.from_ms(mailed_at(since, root)[0]) + delay
+    saved = time.parse(root.client.get(step).text_at("notices.0.accepted_at"))
+      else panic("that isn't a time")
+    expect answered_at <= saved <= answered_at + 100ms
+  })
+}
+
+test "a mail that isn't accepted is tried again at the times that NOTES.md gives" {
+  with_server(() => {
+    root = sign_in("root")
+    root.put_on_call("db", root)
+    set_peer("smtp", :drop)
+    since = checkpoint()
+    _ = root.schedule([destructive("drop", 1s)])
+    wait(8m)
+    times = mailed_at(since, root)
+    expect List.filled_by(times.size - 1, i => (times[i + 1] - times[i]) / 1_000)
+      == [5, 30, 30, 30, 30, 300]
   })
 }
 
