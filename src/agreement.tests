@@ -1,0 +1,155 @@
+// A proof can't see which rows a statement finds. So this changes the rows at random, keeps its own
+// account of them, and checks that the gate is given the same, and that the database's rules decide
+// as the gate does.
+import random
+import sql
+import server/db
+import server/row
+import server/scenarios { kill, move_clock }
+import server/test_db
+import ./gate
+import ./notices
+import ./scene { destructive, join, sign_in, with_server }
+import ./steps
+
+const systems: List<Text> = ["db", "cache", "web"]
+
+// The steps share systems, so each has other steps' rows around it. Their ids count from 1.
+const affected: List<List<Text>> = [["db"], ["db", "cache"], ["cache", "web"], ["web", "web"]]
+
+data Shift { id: Int, system: Text, member: Text }
+data Notice { id: Int, step: Int, row: gate.Notice }
+data Objection { id: Int, step: Int }
+
+type Ledger {
+  shifts: List<Shift> = [],
+  notices: List<Notice> = [],
+  open_objections: List<Objection> = [],
+}
+
+fn returning<T: sql.Row + Owned>(statement: Sql) -> T {
+  row.required(db.execute_one<T>(db.unchecked(statement)))
+}
+
+fn Ledger.toggle_shift(edit self, system: Str, member: Str) {
+  if @shifts.find_where(shift => shift.system == system and shift.member == member) is some(at) {
+    _ = returning<Int>("delete from shift where id = {@shifts.remove(at).id} returning id")
+    return
+  }
+
+  id = returning<Int>(
+    "insert into shift (system, member_id) values ({system}, {member}) returning id"
+  )
+  @shifts.push(Shift { id, system, member })
+}
+
+fn Ledger.shifts_of(self, step: Int) -> List<Shift> {
+  @shifts.filter(shift => affected[step - 1].has(shift.system))
+}
+
+// Queues a notice for each of the step's shifts that has none.
+fn Ledger.announce(edit self, step: Int) {
+  for shift in @shifts_of(step) {
+    if @notices.any(notice => notice.step == step and notice.row.shift_ids.has(shift.id)) {
+      continue
+    }
+
+    id = returning<Int>("""
+      insert into notice (step_id, member_id, shift_ids)
+      values ({step}, {shift.member}, array[{shift.id}::bigint]) returning id
+      """)
+    queued_at = returning<Moment>("select queued_at from notice where id = {id}")
+    @notices.push(Notice {
+      id,
+      step,
+      row: gate.Notice { shift_ids: [shift.id], queued_at, accepted_at: none },
+    })
+  }
+}
+
+fn Ledger.accept_most(edit self, edit rng: random.Rng) {
+  for edit notice in @notices {
+    if notice.row.accepted_at is not none or rng.chance(0.3) { continue }
+    notice.row.accepted_at = returning<Moment>(
+      "update notice set fate = 'accepted', accepted_at = now() where id = {notice.id} returning accepted_at"
+    )
+  }
+}
+
+fn Ledger.toggle_objection(edit self, step: Int, member: Str) {
+  if @open_objections.find_where(objection => objection.step == step) is some(at) {
+    id = @open_objections.remove(at).id
+    _ = returning<Int>(
+      "update objection set closed_at = now(), closed_by = author_id where id = {id} returning id"
+    )
+    return
+  }
+
+  id = returning<Int>(
+    "insert into objection (step_id, author_id, reason) values ({step}, {member}, 'No') returning id"
+  )
+  @open_objections.push(Objection { id, step })
+}
+
+// Returns whether the step started.
+fn Ledger.check_and_try_to_start(self, step: Int) -> Bool {
+  (facts, now) = db.snapshot(tx => {
+    found = notices.facts_about(edit tx, steps.find(edit tx, step)) else panic("it's destructive")
+    (found, steps.now(edit tx))
+  })
+
+  expect facts.shifts.sorted_by(shift => shift.id)
+    == @shifts_of(step).map(shift => gate.Shift { id: shift.id, system: shift.system })
+  expect facts.notices.sorted_by(notice => notice.queued_at)
+    == @notices.filter(notice => notice.step == step).map(notice => notice.row)
+  expect facts.open_objections == @open_objections.count(objection => objection.step == step)
+
+  start: Sql = "update step set state = 'running', started_at = now() where id = {step}"
+  changed = db.execute(db.unchecked(start)) catch e {
+    expect "{e}".starts_with("it broke the rule step_starts_")
+    0
+  }
+
+  expect (changed == 1) == (facts.hold(now) is none)
+  changed == 1
+}
+
+test "the gate is given all of a step's rows and no others, and the database agrees with it" (
+  seed: u64,
+) with scenarios {
+  set_time_limit(2m)
+  with_server(() => {
+    root = sign_in("root")
+    members = [root.id, join(root, "ann").id]
+    for system in systems {
+      expect root.client.put("/systems/{system}", "").status() == 204
+    }
+
+    for names in affected {
+      _ = root.schedule([destructive("drop", 1h, names)], Clock.now() + 24h)
+    }
+
+    kill()
+
+    with db.Pool = db.new_pool(), db.Db = test_db.of_scene() {
+      var rng = random.new(seed)
+      var ledger = Ledger {}
+      var unstarted = List.filled_by(affected.size, i => i + 1)
+      for _ in 0..80 {
+        (step, member) = (rng.choice(unstarted) else break, members[rng.below(2)])
+        match rng.below(10) {
+          0..=1 => ledger.toggle_shift(systems[rng.below(3)], member)
+          2..=3 => ledger.announce(step)
+          4..=5 => ledger.accept_most(edit rng)
+          6 => ledger.toggle_objection(step, member)
+          // No number of these comes near the period, so it can't end between two statements.
+          else => move_clock(40m)
+        }
+
+        for id in copy unstarted {
+          if ledger.check_and_try_to_start(id) { unstarted.retain(other => other != id) }
+        }
+      }
+    }
+  })
+}
