@@ -1,0 +1,284 @@
+// Plays histories against a runbook of two destructive steps. The test keeps its own account from
+// what it did and what the relay and the runner saw, and judges each mail and each start by that.
+import json
+import server/scenarios {
+  Behavior, Checkpoint, OutgoingCall, checkpoint, kill, set_peer, set_peer_behavior, start, wait,
+}
+import ./scene { Person, Team, destructive, email_of, sign_in, team, with_server }
+
+with scenarios
+
+type Who = ann | bo | cy
+type System = db | cache
+
+table Task | period: Duration {
+  drop     | 6s
+  wipe     | 4s
+}
+
+fn Task.affects(self, system: System) -> Bool { self == :drop or system == :cache }
+
+// With `unconfirmed`, the relay takes the whole mail and hangs up.
+type Relay = up | down | unconfirmed
+
+table Mailbox | status: Int {
+  open        | 250
+  deferring   | 451
+  rejecting   | 550
+}
+
+type Pause = Int where 1 <= it <= 8
+
+type Event =
+  | add(Who, System)
+  | remove(Who, System)
+  | disable(Who)
+  | enable(Who)
+  | object(Who, Task)
+  | withdraw
+  | answer
+  | relay(Relay)
+  | mailbox(Who, Mailbox)
+  | restart
+  | pause(Pause)
+
+data Shift { who: Who, system: System, since: Moment }
+data Mail { who: Who, task: Task, at: Moment }
+data Objection { id: Int, who: Who, task: Task }
+
+type Story {
+  began: Moment,  // A call's time is counted from here.
+  team: Team,
+  members: List<Person>,
+  steps: List<Text>,
+  unread: Checkpoint,
+  started: Size = 0,  // how many steps
+  relay: Relay = :up,
+  disabled: Set<Who> = Set(),
+  on_call: List<Shift>,
+  every_shift: List<Shift>,  // including those that have ended
+  accepted: List<Mail> = [],
+  open: List<Objection> = [],
+  released_at: Moment,  // the latest event that could have ended a hold
+}
+
+// ## Judging
+
+fn Story.is_on_call(self, who: Who, task: Task) -> Bool {
+  @on_call.any(shift => shift.who == who and task.affects(shift.system))
+}
+
+fn Story.is_staffed(self, system: System) -> Bool { @on_call.any(shift => shift.system == system) }
+
+fn Story.judge_mail(edit self, call: OutgoingCall, task: Task, at: Moment) {
+  who = Who.all.first_where(who => call.text.words().get(1) == some(email_of(who.name)))
+    else panic("a mail went to a stranger")
+  expect @is_on_call(who, task)
+  if call.text.starts_with("RCPT") { return }  // The relay refused their address.
+  expect call.header("subject").ends_with(task.name)
+  if @relay == :up { @accepted.push(Mail { who, task, at }) }
+}
+
+fn Story.judge_start(edit self, call: OutgoingCall, task: Task, at: Moment) {
+  expect json.parse(call.body).at("command").text() == task.name
+  expect not @open.any(objection => objection.task == task)
+  expect System.all.all(system => not task.affects(system) or @is_staffed(system))
+
+  mails = @accepted.filter(mail => mail.task == task)
+  for shift in @on_call.filter(shift => task.affects(shift.system)) {
+    expect mails.any(mail => mail.who == shift.who and mail.at >= shift.since)
+  }
+
+  // It's no earlier than a period after the last mail or newcomer, and no later than the next poll
+  // after nothing held it.
+  newcomers = @every_shift.filter(shift => task.affects(shift.system)).map(shift => shift.since)
+  last_news = (mails.map(mail => mail.at) + newcomers).max() else panic("nobody was told")
+  expect last_news + task.period <= at <= max(last_news + task.period, @released_at) + 800ms
+  @started += 1
+}
+
+// The server works just after each half second. Events come between those times, so that none is a
+// race, and main.tests has the races.
+fn wait_for_next_lull() {
+  wait(Moment.from_ms(Clock.now().ms().round_up(1_000) + 350) - Clock.now())
+}
+
+fn Story.pass_a_second(edit self) {
+  wait_for_next_lull()
+  for call in replace(edit @unread, checkpoint()).outgoing_calls("") {
+    task = Task.all.get(@started) else panic("there was a call after the last step")
+    at = @began + Duration.from_ms(call.at)
+    if call.peer == "smtp" { @judge_mail(call, task, at) } else { @judge_start(call, task, at) }
+  }
+}
+
+// ## Playing
+
+fn Story.add(edit self, who: Who, system: System) {
+  shift = Shift { who, system, since: Clock.now() }
+  reply = @team.root.client.put("/systems/{system}/on-call/{@members[Int(who)].id}", "")
+  expect reply.status() == if @disabled.has(who) { 409 } else { 204 }
+  if @disabled.has(who) or @on_call.any(had => had.who == who and had.system == system) { return }
+  @on_call.push(shift)
+  @every_shift.push(shift)
+}
+
+fn Story.end_shifts(edit self, has_ended: fn(Shift) -> Bool) {
+  if @on_call.any(shift => has_ended(shift)) { @released_at = Clock.now() }
+  @on_call.retain(shift => not has_ended(shift))
+}
+
+fn Story.object(edit self, who: Who, task: Task) {
+  if not @is_on_call(who, task) { return }
+  reply = @members[Int(who)].object(@steps[Int(task)])
+  expect reply.status() == if Int(task) < @started { 409 } else { 201 }
+  if reply.status() == 201 { @open.push(Objection { id: reply.int_at("id"), who, task }) }
+}
+
+fn Story.close_oldest(edit self, is_answer: Bool) {
+  Objection { id, who, .. } = @open.first() else return
+  status = if is_answer { @team.olga.answer(id) } else { @members[Int(who)].withdraw(id) }
+  expect status == if not is_answer and @disabled.has(who) { 401 } else { 204 }
+  if status == 204 {
+    _ = @open.remove(0)
+    @released_at = Clock.now()
+  }
+}
+
+fn Story.play(edit self, event: Event) {
+  root = copy @team.root.client
+  match event {
+    :add(who, system) => @add(who, system)
+    :remove(who, system) => {
+      _ = root.delete("/systems/{system}/on-call/{@members[Int(who)].id}")
+      @end_shifts(shift => shift.who == who and shift.system == system)
+    }
+    :disable(who) => if @disabled.add(who) {
+      expect root.post("/members/{@members[Int(who)].id}/disable", "").status() == 204
+      @end_shifts(shift => shift.who == who)
+    }
+    :enable(who) => if @disabled.swap_remove(who) {
+      expect root.post("/members/{@members[Int(who)].id}/enable", "").status() == 204
+      @members[Int(who)] = sign_in(who.name)
+    }
+    :object(who, task) => @object(who, task)
+    :withdraw => @close_oldest(is_answer: false)
+    :answer => @close_oldest(is_answer: true)
+    :relay(relay) => {
+      @relay = relay
+      set_peer(
+        "smtp",
+        match relay {
+          :up => :ok
+          :down => :down
+          :unconfirmed => :drop
+        },
+        optional: true,
+      )
+    }
+    :mailbox(who, mailbox) => {
+      behavior = Behavior { response: :status(mailbox.status), path: email_of(who.name) }
+      set_peer_behavior("smtp", behavior, optional: true)
+    }
+    :restart => {
+      kill()
+      start([])
+      @released_at = Clock.now()
+    }
+    :pause(seconds) => for _ in 1..seconds { @pass_a_second() }
+  }
+
+  @pass_a_second()
+}
+
+// Ends every hold, one at a time. Both steps then have to run.
+fn Story.finish(edit self) {
+  for who in Who.all { @play(:mailbox(who, :open)) }
+  @play(:relay(:up))
+  @play(:pause(8))
+  for system in System.all {
+    if @is_staffed(system) { continue }
+    @play(:enable(:cy))
+    @play(:add(:cy, system))
+  }
+
+  while not @open.is_empty() { @play(:answer) }
+  deadline = Clock.now() + 6m  // A mail may be 5 minutes from its next try.
+  while @started < 2 and Clock.now() < deadline { @pass_a_second() }
+  expect @started == 2
+}
+
+// Ann is on call for db, and Bo for both systems. The first step's turn comes just after the
+// history's first event, so that event can stop its first mails.
+fn play_all(history: [Event]) {
+  began = Clock.now()
+  with_server(() => {
+    t = team()
+    t.root.put_on_call("cache", t.bo)
+    runbook = [
+      destructive("drop", Task.drop.period, ["db", "cache"]),
+      destructive("wipe", Task.wipe.period, ["cache"]),
+    ]
+    wait_for_next_lull()
+    run = t.olga.schedule(runbook, Clock.now() + 1500ms)
+    shifts: List<Shift> = [
+      Shift { who: :ann, system: :db, since: began },
+      Shift { who: :bo, system: :db, since: began },
+      Shift { who: :bo, system: :cache, since: began },
+    ]
+    var story = Story {
+      began,
+      team: t,
+      members: [t.ann, t.bo, t.cy],
+      steps: [run.step(0), run.step(1)],
+      unread: checkpoint(),
+      on_call: shifts,
+      every_shift: shifts,
+      released_at: began,
+    }
+
+    story.pass_a_second()
+    for event in history { story.play(event) }
+    story.finish()
+    expect run.states() == "succeeded succeeded"
+  })
+}
+
+type History = List<Event> where 10 <= it.size <= 24
+
+test "in any history, each of two steps starts when nothing holds it, and not before" (
+  history: History,
+) {
+  set_time_limit(5m)
+  play_all(history)
+}
+
+test "one member's mail is deferred or rejected, while the others' are accepted" {
+  trouble = each(Mailbox.deferring, :rejecting)
+  play_all([:mailbox(:ann, trouble), :pause(8), :pause(8)])
+}
+
+test "the second step's mail is unconfirmed, though the first step's was accepted" {
+  play_all([:pause(5), :relay(:unconfirmed), :pause(8), :restart, :pause(8)])
+}
+
+test "someone on two of a step's lists leaves one, and is still owed their mail" {
+  left = each(System.all)
+  play_all([:mailbox(:bo, :deferring), :add(:cy, :cache), :remove(:bo, left), :pause(8), :pause(8)])
+}
+
+test "someone who was told joins another of the step's lists, and their new mail is deferred" {
+  play_all([:pause(4), :mailbox(:ann, :deferring), :add(:ann, :cache), :pause(8), :pause(8)])
+}
+
+test "disabling the member whose mail holds a step lets it start" {
+  play_all([:mailbox(:ann, :rejecting), :pause(8), :pause(2), :disable(:ann), :pause(8)])
+}
+
+test "a disabled member's objection holds the second step, and not the first" {
+  play_all([:add(:cy, :cache), :object(:cy, :wipe), :disable(:cy), :withdraw, :pause(8), :pause(8)])
+}
+
+test "a newcomer who's disabled before their mail goes out has still restarted the period" {
+  play_all([:pause(4), :relay(:down), :add(:cy, :db), :disable(:cy), :relay(:up), :pause(8)])
+}
