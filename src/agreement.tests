@@ -106,7 +106,8 @@ fn Ledger.check_and_try_to_start(self, step: Int) -> Bool {
 
   start: Sql = "update step set state = 'running', started_at = now() where id = {step}"
   changed = db.execute(db.unchecked(start)) catch e {
-    expect "{e}".starts_with("it broke the rule step_starts_")
+    expect "{e}".trim_prefix("it broke the rule ") is "step_gives_full_notice"
+      | "step_starts_unopposed"
     0
   }
 

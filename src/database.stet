@@ -189,27 +189,36 @@ pub Migrations is db.Schema {
         """,
     ),
 
-    // With these three, the rules about a start say all that the gate does.
+    // A step waits only with a notice for every shift. With the rule about objections, what this
+    // asks of a start is all that the gate does. It's one rule because each that reads the shifts
+    // makes every change to a step wait its turn.
     db_rules.on_update(
-      "step_starts_staffed",
+      "step_gives_full_notice",
       "step",
       """
-        new.state <> 'running' or old.state = 'running' or new.notice_seconds is null
-        or cardinality(new.systems) = (
-          select count(*) from unnest(new.systems) as affected (name)
-          where exists (select 1 from shift where shift.system = affected.name))
+        case when new.notice_seconds is null or new.state = old.state then true
+        when new.state = 'waiting' then not exists (
+          select 1 from shift where shift.system = any(new.systems) and not exists (
+            select 1 from notice
+            where notice.step_id = new.id and notice.member_id = shift.member_id
+              and shift.id = any(notice.shift_ids)))
+        when new.state = 'running' then
+          not exists (
+            select 1 from unnest(new.systems) as affected (name)
+            where not exists (select 1 from shift where shift.system = affected.name))
+          and not exists (
+            select 1 from shift where shift.system = any(new.systems) and not exists (
+              select 1 from notice
+              where notice.step_id = new.id and notice.member_id = shift.member_id
+                and shift.id = any(notice.shift_ids) and notice.accepted_at is not null))
+          and not exists (
+            select 1 from notice
+            where notice.step_id = new.id and now() <
+              greatest(notice.queued_at, notice.accepted_at) + new.notice_seconds * interval '1 second')
+        else true end
         """,
     ),
-    db_rules.on_update(
-      "step_starts_after_last_notice",
-      "step",
-      """
-        new.state <> 'running' or old.state = 'running' or new.notice_seconds is null or not exists (
-          select 1 from notice
-          where notice.step_id = new.id and new.started_at <
-            greatest(notice.queued_at, notice.accepted_at) + new.notice_seconds * interval '1 second')
-        """,
-    ),
+    db_rules.drop("step_starts_after_notice"),
     db_rules.on_update(
       "step_start_is_dated_now",
       "step",
@@ -257,14 +266,7 @@ pub Migrations is db.Schema {
         """,
     ),
     db_rules.on_delete("notice_is_never_deleted", "notice", "false"),
-    db_rules.on_insert(
-      "objection_begins_open_and_in_time",
-      "objection",
-      """
-        new.closed_at is null and exists (
-          select 1 from step where step.id = new.step_id and step.state in ('pending', 'waiting'))
-        """,
-    ),
+    db_rules.on_insert("objection_begins_open", "objection", "new.closed_at is null"),
     db_rules.on_update(
       "objection_keeps_its_step_and_author",
       "objection",
@@ -274,28 +276,29 @@ pub Migrations is db.Schema {
     db_rules.on_update("execution_keeps_its_owner", "execution", "new.owner_id = old.owner_id"),
     db_rules.on_update("shift_is_never_edited", "shift", "false"),
 
-    // A step that's waiting has a notice for every shift of its systems, whichever came first.
-    db_rules.on_update(
-      "step_waits_with_notices",
-      "step",
-      """
-        new.state <> 'waiting' or old.state = 'waiting' or not exists (
-          select 1 from shift where shift.system = any(new.systems) and not exists (
-            select 1 from notice
-            where notice.step_id = new.id and notice.member_id = shift.member_id
-              and shift.id = any(notice.shift_ids)))
-        """,
-    ),
-    db_rules.on_insert(
+    // A new shift comes with a notice of each step that's waiting on its system. As one of
+    // db_rules, this would have every change to a step or a notice wait its turn. If another
+    // program's insert gets past it by a race, the step still can't start. It has their error code,
+    // so it's reported as they are.
+    db.step(
       "shift_begins_with_notices",
-      "shift",
       """
-        not exists (
-          select 1 from step where step.state = 'waiting' and new.system = any(step.systems)
-          and not exists (
-            select 1 from notice
-            where notice.step_id = step.id and notice.member_id = new.member_id
-              and new.id = any(notice.shift_ids)))
+        create function check_shift_has_notices() returns trigger language plpgsql as $$
+        begin
+          if exists (
+            select 1 from step where step.state = 'waiting' and new.system = any(step.systems)
+            and not exists (
+              select 1 from notice
+              where notice.step_id = step.id and notice.member_id = new.member_id
+                and new.id = any(notice.shift_ids)))
+          then
+            raise 'a new shift has no notice'
+              using errcode = '23R01', constraint = 'shift_begins_with_notices';
+          end if;
+          return null;
+        end $$;
+        create constraint trigger shift_begins_with_notices after insert on shift
+          deferrable initially deferred for each row execute function check_shift_has_notices()
         """,
     ),
   ]

@@ -39,10 +39,10 @@ test "the database refuses to start a step early, over an objection, or twice" {
     expect verdict("update objection set closed_at = now(), closed_by = author_id") == "saved"
     expect verdict(
       "update step set state = 'running', started_at = now() - interval '10 seconds' where id = 1"
-    ) == "step_starts_after_notice"
+    ) == "step_start_is_dated_now"
     expect verdict(add_to_db_with_notice(t.cy)) == "saved"
     wait(30s)
-    expect verdict(start_first) == "step_starts_after_notice"
+    expect verdict(start_first) == "step_gives_full_notice"
     expect verdict("delete from shift where member_id = {t.cy.id}") == "saved"
     expect verdict(start_first) == "saved"
     expect verdict("update step set state = 'waiting'") == "step_only_moves_forward"
@@ -54,7 +54,7 @@ test "the database refuses to start a step out of turn, or with nobody on call" 
     t = team()
     _ = t.olga.schedule([destructive("drop", 1s), ordinary("check")], Clock.now() + 1h)
     expect verdict("delete from shift") == "saved"
-    expect verdict(start_first) == "step_starts_after_notice"
+    expect verdict(start_first) == "step_gives_full_notice"
     expect verdict("update step set state = 'running', started_at = now() where id = 2")
       == "step_starts_in_turn"
   })
@@ -68,7 +68,7 @@ test "the database refuses to start a step while any one of its systems has nobo
     wait(2s)
     t.root.take_off_call("cache", t.cy)
     wait(10s)
-    expect verdict(start_first) == "step_starts_staffed"
+    expect verdict(start_first) == "step_gives_full_notice"
   })
 }
 
@@ -85,7 +85,7 @@ test "the database sees a period that was restarted by someone who has since gon
     kill()
 
     wait(8s)
-    expect verdict(start_first) == "step_starts_after_last_notice"
+    expect verdict(start_first) == "step_gives_full_notice"
     wait(2s)
     expect verdict(start_first) == "saved"
   })
@@ -97,9 +97,10 @@ test "the database goes by its own clock, and not by the time that a start claim
     wait(2s)
     kill()
     expect verdict("update step set state = 'running', started_at = now() + interval '1 hour'")
-      == "step_start_is_dated_now"
+      == "step_gives_full_notice"
 
     wait(10s)
+    expect verdict("update step set state = 'running'") == "step_start_is_dated_now"
     expect verdict("update step set state = 'running', started_at = now() - interval '1 second'")
       == "step_start_is_dated_now"
     expect verdict(start_first) == "saved"
@@ -182,7 +183,7 @@ test "a notice can't be forged, backdated, handed to someone else or deleted" {
   })
 }
 
-test "an objection can't be deleted, moved, taken over, or taken once its step has started" {
+test "an objection can't be deleted, moved, taken over, or added as closed" {
   with_server(() => {
     t = team()
     (held, done) =
@@ -198,13 +199,11 @@ test "an objection can't be deleted, moved, taken over, or taken once its step h
     ) == "objection_keeps_its_step_and_author"
     expect verdict("update execution set owner_id = {t.bo.id}") == "execution_keeps_its_owner"
 
-    expect verdict("insert into objection (step_id, author_id, reason) values (2, {t.bo.id}, 'No')")
-      == "objection_begins_open_and_in_time"
     expect verdict("""
       insert into objection (step_id, author_id, reason, closed_at, closed_by)
       values (1, {t.bo.id}, 'No', now(), {t.cy.id})
       """)
-      == "objection_begins_open_and_in_time"
+      == "objection_begins_open"
   })
 }
 
@@ -213,7 +212,7 @@ test "the database refuses to leave anyone on call without notice of a waiting s
     t = team()
     _ = t.olga.schedule([destructive("a", 1h), destructive("b", 1h)])
     wait(2s)
-    expect verdict("update step set state = 'waiting' where id = 2") == "step_waits_with_notices"
+    expect verdict("update step set state = 'waiting' where id = 2") == "step_gives_full_notice"
     expect verdict("insert into shift (system, member_id) values ('db', {t.cy.id})")
       == "shift_begins_with_notices"
     expect verdict(add_to_db_with_notice(t.cy)) == "saved"

@@ -65,6 +65,11 @@ fn approve(member: SignedIn<Text>, edit tx: Tx, id: Int) {
 data NewObjection is Json { reason: Remark }
 
 fn object(member: SignedIn<Text>, edit tx: Tx, id: Int, new: NewObjection) -> Created<Added> {
+  // An objection is only taken while it can still stop its step.
+  claim if succeeds {
+    any steps.find(_, asked) returned step { asked == id and step.state is :pending | :waiting }
+  }
+
   check_may_respond(edit tx, member, steps.find(edit tx, id))
   steps.wake(edit tx, id)
   tx.execute("delete from {access.own_approvals(member)} where step_id = {id}")
