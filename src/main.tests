@@ -82,6 +82,36 @@ test "someone who's put on call at the last moment gets full notice, or came aft
   })
 }
 
+test "someone who's put on call just as a step's turn comes gets one mail, and full notice" {
+  set_time_limit(5m)
+  offset = each(0ms, 30ms, 60ms)
+  with_server(() => {
+    (t, since) = (team(), checkpoint())
+    poll = Moment.from_ms(Clock.now().ms().round_up(500)) + 1s
+    run = t.olga.schedule([destructive("drop", 2s)], poll - 100ms)
+    wait(poll - Clock.now() + offset)
+    simulate(only: [], () => t.root.put_on_call("db", t.cy))
+
+    expect run.reaches("succeeded") and commands_run(since) == "drop"
+    expect mailed_at(since, t.cy).size == 1 and had_notice(since, t.cy, 2s)
+  })
+}
+
+test "a cancel at the last moment either stops the step or is refused" {
+  set_time_limit(5m)
+  offset = each(-20ms, 20ms, 80ms)
+  with_server(() => {
+    (t, since) = (team(), checkpoint())
+    run = t.olga.schedule([destructive("drop", 2s)])
+    wait_for_last_moment(t.olga.client, run.step(0), offset)
+    status = simulate(only: [], () => run.cancel(t.olga))
+
+    wait(5s)
+    expect (status, run.states(), commands_run(since)) is (204, "canceled", "")
+      | (409, "succeeded", "drop")
+  })
+}
+
 type Who = Int where 0 <= it < 3
 type Pause = Int where 1 <= it <= 8
 
