@@ -113,6 +113,7 @@ fn address_if_on_call(edit tx: Tx, notice: Queued) -> Text? {
 
 fn send(outbox: Mailer, job: jobs.Job<Letter>) -> Fate {
   claim (result is :accepted) == (mail.try_send_smtp returned :done(_))
+  claim (mail.try_send_smtp called) == (smtp.Address.parse_international(job.value.to) is not none)
 
   // A relay's yes is about everyone that a mail is addressed to, so that has to be its reader
   // alone.

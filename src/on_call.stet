@@ -66,6 +66,12 @@ fn on_call_for(edit tx: Tx, system: Str) -> List<OnCall> {
 
 // Someone who's already on the list stays as they are.
 fn put_on_call(admin: Staff<Text>, edit tx: Tx, system: SystemName, member_id: Str) {
+  claim if succeeds {
+    add_shift(_, _, system, member_id) called or any on_call_for(_, asked) returned found {
+      asked == system and found.any(each => each.member_id == member_id)
+    }
+  }
+
   // A new shift is announced to its member, for each step that's waiting on its system.
   claim after add_shift(_, _, listed_for, newcomer) returned shift_id {
     if succeeds {

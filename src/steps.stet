@@ -88,6 +88,7 @@ pub fn end(edit tx: Tx, step: Step, outcome: Outcome) {
   }
 
   claim before set_ended(_, ended, state) { ended == step and state.name == outcome.name }
+  claim set_ended called
 
   set_ended(edit tx, step, match outcome {
     :succeeded => :succeeded
