@@ -26,6 +26,7 @@
 
 ## Other rules
 - A runbook can't be edited or deleted, and nor can a system. Add a new one.
+- Steps, notices and objections are kept for good. The database refuses to delete one, even by hand.
 - A `start_at` in the past means now.
 - Someone who's on call for several of a step's systems gets one mail. Putting them on another of
   its lists, or back on one, sends a new mail and restarts the period. Putting them on a list that

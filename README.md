@@ -71,24 +71,63 @@ anything but an account can be sent again safely under an `Idempotency-Key` head
 | `GET /healthz` | anyone | |
 
 ## How sure it is
-**Proved**
-- Given a step's shifts, mails and count of open objections, the gate lets it start exactly when no
-  objection is open, each system has someone on call, each shift has a mail that was accepted at
-  least a period ago, and no mail was queued or accepted less than a period ago.
-- The scheduler picks a destructive step to run only when the gate allows it, and never picks a step
-  that it reads as already started.
-- A try at a mail is reported as accepted only if the mail library said that the relay took it.
+A proof sees which statements are sent, but not which rows they find or change. So the decisions are
+proved, and the database checks the rows.
 
-**Checked by the database at each commit**
-- A step starts only after those before it have succeeded, with no open objection, and a full period
-  after an accepted mail to everyone on call. Its state never goes back.
-- An objection is closed only in the name of its author, or of the owner with an answer.
+**Proved**
+- *The gate.* Given a step's shifts, mails and count of open objections, it lets the step start
+  exactly when no objection is open, each system has someone on call, each shift has a mail that was
+  accepted at least a period ago, and no mail was queued or accepted less than a period ago. It's
+  given every row that its queries found.
+- *Starting.* When the scheduler looks at a step that hasn't started, it starts it exactly when it's
+  ordinary or the gate allows it, unless the database fails. It never sends a step that it reads as
+  already started.
+- *Waiting.* A held step's next look is set no later than it could be free to start, whenever the
+  relay goes on to accept its mails. The routes that close an objection or change an on-call list
+  wake the steps that they affect.
+- *Notice.* A destructive step's notices are queued when its turn comes. Someone who's put on call
+  has one queued for each step that's found waiting on that system.
+- *Mail.* Each is addressed to its reader alone, and is sent if the step is waiting and they're
+  found to be on call with a valid address. A try is reported as accepted exactly when the mail
+  library says that the relay took it. Only that report is saved as an acceptance, and any other is
+  saved for another try.
+- *The runner.* In a step's attempt, a request is repeated only if all the earlier ones never left.
+  It succeeds exactly on a 200 or a 204, and fails exactly on a 4xx or if no request left. Only a
+  success, or a person's finding of one, makes the next step due. A step whose answer was never
+  saved is put in doubt.
+- *Objections.* One is taken only for a step that's read as not yet started. The caller who
+  withdraws it is its author, and the one who answers it is the execution's owner.
+
+The proofs stop at each SQL statement, at the mail and HTTP libraries' reports of what happened, and
+at the job library. That's trusted to look at a step or a mail when it's due, to make at most one
+call once a start has committed, and to pass each answer on to be saved for the right row.
+
+**Checked by the database at each commit,** whichever program made the change
+- A step is added as pending, and its state never goes back. It starts only after those before it
+  have succeeded, and only if all that the gate asks is true of the tables, by the database's own
+  clock. `started_at` has to be that time.
+- Everyone who's on call for a waiting step has a notice of it. (A program whose transactions aren't
+  serializable could get a new shift past this by a race. The step still couldn't start.)
+- A notice is added as not accepted. Its acceptance can't be dated before the transaction that saves
+  it, moved earlier or taken back.
+- An objection is added as open, and is closed only in the name of its author, or of the owner with
+  an answer.
+- No step, notice or objection is deleted. Nothing changes a step's command, period, systems or
+  place, a notice's reader or shifts, an objection's step or author, an execution's owner, or a
+  shift.
+
+The database can't know what the relay said, or who really closed an objection.
 
 **Only tested**
-- All of the SQL, which includes finding the rows that the gate is given, saving a mail's fate, and
-  queuing notice for someone who's put on call.
-- That a step is sent to the runner at most once, and that it does start when it's due.
-- Sign-in and roles.
+- What each statement does. That includes finding the gate's rows, which are compared with a
+  separate account of them, and finding the steps to wake.
+- That the time saved for a mail is after the relay's answer. It's read by the statement that saves
+  that answer.
+- That a step starts within a poll of its time, and reaches the runner at most once across crashes
+  and copies.
+- The waits between tries, what a mail or the runner's request says, and canceling.
+- Sign-in, roles, and who may object or approve.
 
-The tests include crashes, lost replies, races and generated histories, and two built copies on one
-database.
+The tests include crashes, lost replies, races, and two built copies on one database. Generated
+histories cover two destructive steps on two systems, members who are disabled or on both lists, and
+mail that's deferred, rejected or unconfirmed.
