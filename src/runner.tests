@@ -1,7 +1,9 @@
 // How long a step waits for a runner that's away.
 import net
-import server/scenarios { checkpoint, consistently, heal_network, main_host, peer_address, wait }
-import ./scene { commands_run, ordinary, sign_in, with_server }
+import server/scenarios {
+  checkpoint, consistently, heal_network, main_host, now, peer_address, set_peer, wait,
+}
+import ./scene { commands_run, last_run_at, ordinary, sign_in, with_server }
 
 with scenarios
 
@@ -21,5 +23,50 @@ test "a step fails after about a minute if the runner's machine is silent, and i
     expect run.reaches("failed canceled", within: 12s)
     heal_network()
     expect consistently(30s, () => commands_run(since) == "")
+  })
+}
+
+type Absence = refusing | silent
+type Seconds = Int where 10 <= it <= 45
+type Outage = List<(Absence, Seconds)> where 2 <= it.size <= 5
+
+// Returns how long that took.
+fn keep_runner_away(outage: Outage) -> Duration {
+  for (absence, seconds) in outage {
+    match absence {
+      :refusing => {
+        set_peer("runner", :down, optional: true)
+        heal_network()
+      }
+      :silent => {
+        cut_off_runner()
+        set_peer("runner", :ok, optional: true)
+      }
+    }
+
+    wait(1s * seconds)
+  }
+
+  set_peer("runner", :ok, optional: true)
+  heal_network()
+  1s * outage.sum(((_, seconds)) => seconds)
+}
+
+// Nobody can object to a step that has started, so it mustn't be kept for later.
+test "however the runner is away, a step reaches it in about a minute or never" (outage: Outage) {
+  set_time_limit(2m)
+  with_server(() => {
+    (root, since) = (sign_in("root"), checkpoint())
+    set_peer("runner", :down, optional: true)
+    run = root.schedule([ordinary("a")])
+    expect run.reaches("running")
+    started_at = now()
+    away_for = keep_runner_away(outage)
+    wait(max(75s - away_for, 1s))
+
+    outcome = (run.states(), commands_run(since))
+    expect outcome is ("succeeded", "a") | ("failed", "")
+    if away_for < 59s { expect outcome.0 == "succeeded" }
+    if outcome.0 == "succeeded" { expect last_run_at(since) - started_at <= 70_000 }
   })
 }
