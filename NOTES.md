@@ -41,7 +41,8 @@
 - An admin can cancel someone else's execution, but can't answer its objections.
 - Canceling doesn't interrupt a step that has started.
 - A step counts as started before it reaches the runner. If the runner can't be reached for a minute,
-  the step fails. To try again, schedule a new execution, which gives new notice.
+  the step fails. A try that's under way by then gets 10 seconds to connect, and 10 more for TLS. To
+  try again, schedule a new execution, which gives new notice.
 - Only a member who has chosen a password, and isn't disabled, can be put on call.
 - Disabling a member takes them off call and cancels their executions. Enabling them restores neither.
 - A member keeps the role that they were invited with. Only the first admin can disable other admins.

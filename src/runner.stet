@@ -7,7 +7,12 @@ import web
 import server/config
 import ./steps { Outcome, Step }
 
-// Before each try. They add up to a minute, which is enough for the runner to restart.
+// How long a step waits for the runner to be reachable. That's enough for it to restart, and is
+// kept short because nobody can object to a step that has started.
+const patience = 1m
+const connect_timeout = 10s
+
+// Before each try. They add up to `patience`.
 const pauses: [Duration] = [0s, 1s, 2s, 4s, 8s, 15s, 30s]
 
 // A dead connection looks like a long step, so only `time_limit` ends the wait on one.
@@ -16,7 +21,8 @@ pub type Runner { api: web.Client, pub readonly time_limit: Duration }
 pub fn from_settings() -> Runner {
   time_limit = settings.duration("RUNNER_TIMEOUT") else 1h
   if time_limit < 1s { fail config.invalid("RUNNER_TIMEOUT", "it's under a second") }
-  Runner { api: web.from_env(url: "RUNNER_URL", bearer: "RUNNER_TOKEN"), time_limit }
+  api = web.from_env(url: "RUNNER_URL", bearer: "RUNNER_TOKEN")
+  Runner { api: web.Client { ..api, network: web.Network { connect_timeout } }, time_limit }
 }
 
 data Order is Json {
@@ -74,8 +80,9 @@ pub fn Runner.run(self, step: Step) -> Outcome {
   }
 
   // Only a request that never left is tried again.
+  deadline = Clock.monotonic() + patience
   for pause in pauses {
-    if not wait_out(pause) { break }
+    if not wait_out(pause, deadline) { break }
     sent = @api.send("/", request)
     if sent is :not_sent(_) | :invalid(_) { continue }
     return outcome_of(sent.status() else return :unknown)
@@ -84,8 +91,12 @@ pub fn Runner.run(self, step: Step) -> Outcome {
   :failed
 }
 
-// Returns false if the pause was cut short.
-fn wait_out(pause: Duration) -> Bool { tasks.sleep(pause) is :woke }
+// The pause ends early at the deadline. Returns false if that has passed, or the server is
+// stopping.
+fn wait_out(pause: Duration, deadline: MonotonicTime) -> Bool {
+  left = deadline - Clock.monotonic()
+  left >= 0s and tasks.sleep(min(pause, left)) is :woke
+}
 
 // A 202 doesn't say that the step has ended, and a 5xx may be from a proxy that gave up waiting.
 table outcome_of(status: u16) -> Outcome {
