@@ -70,3 +70,14 @@ test "however the runner is away, a step reaches it in about a minute or never" 
     if outcome.0 == "succeeded" { expect last_run_at(since) - started_at <= 70_000 }
   })
 }
+
+test "a step that had to wait for the runner still gets its whole time limit" {
+  with_server(() => {
+    root = sign_in("root")
+    set_peer("runner", :down)
+    run = root.schedule([ordinary("a")])
+    wait(40s)
+    set_peer("runner", :slow(150s))
+    expect run.reaches("succeeded", within: 3m)
+  })
+}
