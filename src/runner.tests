@@ -1,7 +1,8 @@
 // How long a step waits for a runner that's away.
 import net
 import server/scenarios {
-  checkpoint, consistently, heal_network, main_host, now, peer_address, set_peer, wait,
+  checkpoint, consistently, heal_network, kill, main_host, now, peer_address, set_peer, start, wait,
+  wait_for,
 }
 import ./scene { commands_run, last_run_at, ordinary, sign_in, with_server }
 
@@ -79,5 +80,27 @@ test "a step that had to wait for the runner still gets its whole time limit" {
     wait(40s)
     set_peer("runner", :slow(150s))
     expect run.reaches("succeeded", within: 3m)
+  })
+}
+
+type Limit = Int where 1 <= it <= 90
+type Restart = Int where 1 <= it <= 59
+
+test "a step is in doubt exactly when the runner itself takes longer than the limit" (
+  limit: Limit,
+  restart: Restart,
+  is_in_time: Bool,
+) {
+  set_time_limit(2m)
+  with_server(() => {
+    kill()
+    start(["RUNNER_TIMEOUT={limit}s"])
+    set_peer("runner", :down)
+    (since, run) = (checkpoint(), sign_in("root").schedule([ordinary("a")]))
+    wait(1s * restart)
+    set_peer("runner", :slow(1s * limit + if is_in_time { -500ms } else { 500ms }))
+    wait_for(31s, () => commands_run(since) == "a")
+    wait(1s * limit + 1s)
+    expect run.states() == if is_in_time { "succeeded" } else { "unknown" }
   })
 }
