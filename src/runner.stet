@@ -16,7 +16,7 @@ const connect_timeout = 10s
 const pauses: [Duration] = [0s, 1s, 2s, 4s, 8s, 15s, 30s]
 
 // A dead connection looks like a long step, so only `time_limit` ends the wait on one.
-pub type Runner { api: web.Client, pub readonly time_limit: Duration }
+pub type Runner { api: web.Client, time_limit: Duration }
 
 pub fn from_settings() -> Runner {
   time_limit = settings.duration("RUNNER_TIMEOUT") else 1h
