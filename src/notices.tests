@@ -1,5 +1,8 @@
 import time
-import server/scenarios { checkpoint, consistently, kill, move_clock, set_peer, start, wait }
+import server/scenarios {
+  Checkpoint, checkpoint, consistently, kill, move_clock, set_peer, start, wait,
+}
+import server/test_db
 import ./scene {
   commands_run, destructive, last_run_at, mailed_at, ordinary, sign_in, team, with_server,
 }
@@ -132,5 +135,36 @@ test "a canceled step sends no more mail, and never starts" {
     expect run.states() == "waiting" and run.cancel(t.olga) == 204
     set_peer("smtp", :ok)
     expect consistently(1m, () => since.outgoing_calls("").is_empty())
+  })
+}
+
+// Leaves the notices as a restore from before the first one would, so their ids are used again.
+fn lose_notices() {
+  statements: [Sql] = [
+    "alter table notice disable trigger user",
+    "delete from notice",
+    "alter table notice enable trigger user",
+    "alter sequence notice_id_seq restart",
+  ]
+  kill()
+  with db.Pool = db.new_pool(), db.Db = test_db.of_scene() {
+    for statement in statements { _ = db.execute(db.unchecked(statement)) }
+  }
+
+  start([])
+}
+
+fn message_ids(since: Checkpoint) -> List<Text> {
+  since.outgoing_calls("MAIL").map(call => call.header("message-id"))
+}
+
+test "a notice that's sent after a restore doesn't have an earlier mail's id" {
+  with_server(() => {
+    (root, since) = (sign_in("root"), checkpoint())
+    root.put_on_call("db", root)
+    expect root.schedule([destructive("fail over", 1s)]).reaches("succeeded")
+    lose_notices()
+    expect root.schedule([destructive("drop", 1s)]).reaches("succeeded")
+    expect message_ids(since) is [before, after] and before != after
   })
 }
