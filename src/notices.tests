@@ -168,3 +168,35 @@ test "a notice that's sent after a restore doesn't have an earlier mail's id" {
     expect message_ids(since) is [before, after] and before != after
   })
 }
+
+type Cause = new_step | back_on_call | new_step_after_restore
+type Causes = List<Cause> where 2 <= it.size <= 6
+
+// A mailbox may hide any mail whose id it has seen, which is only right for a second copy.
+test "two mails have the same id exactly when they're tries of one notice" (causes: Causes) {
+  set_time_limit(2m)
+  with_server(() => {
+    root = sign_in("root")
+    root.put_on_call("db", root)
+    var run = root.schedule([destructive("drop", 1h)])
+    wait(2s)
+    var seen = Set<Text>()
+    for cause in causes {
+      since = checkpoint()
+      set_peer("smtp", :drop)
+      if cause == :back_on_call {
+        root.take_off_call("db", root)
+        root.put_on_call("db", root)
+      } else {
+        expect run.cancel(root) == 204
+        if cause == :new_step_after_restore { lose_notices() }
+        run = root.schedule([destructive("drop", 1h)])
+      }
+
+      wait(2s)
+      set_peer("smtp", :ok)
+      wait(6s)
+      expect message_ids(since) is [first, second] and first == second and seen.add(first)
+    }
+  })
+}
