@@ -64,8 +64,16 @@ pub type Fate = queued | accepted | deferred | rejected | unknown
 pub Fate is Json
 pub Fate is Row
 
-data Queued is Row { id: Int, step_id: Int, member_id: Text, shift_ids: List<Int>, tries: Int }
-data Letter { to: Text, step: Step }
+data Queued is Row {
+  id: Int,
+  step_id: Int,
+  member_id: Text,
+  shift_ids: List<Int>,
+  queued_at: Moment,
+  tries: Int,
+}
+
+data Letter { to: Text, step: Step, queued_at: Moment }
 
 // Runs until the server stops.
 pub fn send_queued(outbox: Mailer) {
@@ -98,7 +106,10 @@ fn begin(edit tx: Tx, notice: Queued, _was_cut_short: Bool) -> Letter? {
 
   step = steps.find(edit tx, notice.step_id)
   address = address_if_on_call(edit tx, notice)
-  if step.state == :waiting and address is some(to) { return Letter { to, step } }
+  if step.state == :waiting and address is some(to) {
+    return Letter { to, step, queued_at: notice.queued_at }
+  }
+
   tx.must_change("update {access.notices_to_send()} set due_at = null where id = {notice.id}")
   none
 }
@@ -123,7 +134,11 @@ fn send(outbox: Mailer, job: jobs.Job<Letter>) -> Fate {
 
   step = job.value.step
   address = smtp.Address.parse_international(job.value.to) else return :rejected
-  match mail.try_send_smtp(outbox.relay, job.idempotency_key, smtp.Mail {
+
+  // A mailbox may hide a mail whose key it has seen. The job's is made from the row's id, which a
+  // restored database gives out again.
+  key = "{job.idempotency_key}-{job.value.queued_at.micros()}"
+  match mail.try_send_smtp(outbox.relay, key, smtp.Mail {
     sender: smtp.Mailbox { name: "", address: outbox.sender },
     to: [smtp.Mailbox { name: "", address }],
     subject: "Notice of a destructive step: {step.name}",
