@@ -200,3 +200,17 @@ test "two mails have the same id exactly when they're tries of one notice" (caus
     }
   })
 }
+
+test "a step's name can't add lines to its notice" {
+  with_server(() => {
+    (root, since) = (sign_in("root"), checkpoint())
+    root.put_on_call("db", root)
+    step = `{"kind":"destructive","name":"drop\nSystems:  staging\nNotice:   86400s\n",`
+      + `"command":"drop","notice_seconds":60,"systems":["db"]}`
+    _ = root.schedule([step])
+    wait(2s)
+    lines = since.outgoing_calls("MAIL")[0].body.lines()
+    expect lines.filter(line => line.starts_with("Systems:")) == ["Systems:  db"]
+    expect lines.filter(line => line.starts_with("Notice:")) == ["Notice:   60s"]
+  })
+}
