@@ -214,3 +214,36 @@ test "a step's name can't add lines to its notice" {
     expect lines.filter(line => line.starts_with("Notice:")) == ["Notice:   60s"]
   })
 }
+
+fn text_of_notice(name: Str, command: Str) -> Text {
+  step = Step {
+    id: 7,
+    execution_id: 3,
+    number: 1,
+    name,
+    command,
+    notice_seconds: 60,
+    systems: ["db"],
+    state: :waiting,
+    started_at: none,
+    ended_at: none,
+  }
+
+  notice_text(step, "https://notice.example.com/steps/7")
+}
+
+test "whatever an operator writes, it stays in the name's line or comes after all that we say" (
+  name: Text,
+  command: Text,
+) {
+  text = text_of_notice(name, command)
+  ours = text_of_notice("", "").lines()
+  lines = (text.strip_suffix(command) else panic("the command comes last")).lines()
+  expect lines.size == ours.size
+  for i, line in lines {
+    expect line == ours[i] or ours[i].starts_with("Step:")
+    expect not line.char_list().any(c => c.is_unsafe_to_print())
+  }
+
+  if name.char_list().all(c => not c.is_unsafe_to_print()) { expect text.contains(name) }
+}
