@@ -35,6 +35,7 @@
   30 seconds four times, and then every 5 minutes, for as long as the step waits and its reader is
   on call. So one may arrive twice. To get past an address that's always rejected, take its owner
   off call.
+- In a notice, a step's name is shown on one line, with a space for each control character.
 - Anyone who's on call for a step's systems, or has a notice of it, may approve or object, from when
   it's scheduled until it starts. After that they get 409.
 - Objecting takes back one's approval, and nobody can approve while their own objection is open.

@@ -163,7 +163,7 @@ fn notice_text(step: Step, link: Str) -> Text {
   """
     You're on call for a system that this step affects. It can't be undone.
 
-    Step:     {step.name} (step {step.number} of execution {step.execution_id})
+    Step:     {on_one_line(step.name)} (step {step.number} of execution {step.execution_id})
     Systems:  {step.systems.join(", ")}
     Notice:   {period}
 
@@ -178,6 +178,16 @@ fn notice_text(step: Step, link: Str) -> Text {
 
     {step.command}
     """
+}
+
+// A line break or a change of direction would let a step's name pass for the mail's own words.
+fn on_one_line(name: Str) -> Text {
+  var line = ""
+  for c in name.chars {
+    line.push_char(if c.is_unsafe_to_print() { ' ' } else { c })
+  }
+
+  line
 }
 
 fn save(edit tx: Tx, found: Queued?, fate: Fate) {
