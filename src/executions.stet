@@ -53,6 +53,15 @@ fn new_step(execution_id: Int, number: Int, definition: Definition) -> NewStep {
 }
 
 fn schedule(operator: Operator, edit tx: Tx, new: NewExecution) -> Created<Added> {
+  // The gate only holds a step that's saved as destructive, so each is saved as its runbook has it.
+  claim before Tx.insert_all<access.Steps, sql.Everyone, NewStep>(_, _, saved) {
+    any runbooks.find(_, asked) returned some(found) {
+      asked == new.runbook_id
+        and saved.size == found.steps.size
+        and every i, each in saved { each == new_step(each.execution_id, i + 1, found.steps[i]) }
+    }
+  }
+
   runbook = runbooks.find(edit tx, new.runbook_id)
     else fail error.bad_request("No runbook has that id.", code: "unknown_runbook")
 
@@ -64,6 +73,9 @@ fn schedule(operator: Operator, edit tx: Tx, new: NewExecution) -> Created<Added
 
   var new_steps = List<NewStep>()
   for index, definition in runbook.steps {
+    invariant new_steps.size == index
+    invariant every i, each in new_steps { each == new_step(added.id, i + 1, runbook.steps[i]) }
+
     new_steps.push(new_step(added.id, index + 1, definition))
   }
 

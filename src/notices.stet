@@ -83,7 +83,14 @@ pub fn send_queued(outbox: Mailer) {
     "due_at",
     once_per: "id",
     begin,
-    job => send(outbox, job),
+    job => {
+      claim send.calls.size <= 1
+      claim if succeeds {
+        any send(_, sent) returned fate { sent.value == job.value and fate == result }
+      }
+
+      send(outbox, job)
+    },
     save,
     jobs.Options { try_timeout: mail.try_timeout, max_concurrent: 16 },
   )
@@ -129,7 +136,10 @@ fn send(outbox: Mailer, job: jobs.Job<Letter>) -> Fate {
   // A relay's yes is about everyone that a mail is addressed to, so that has to be its reader
   // alone.
   claim before mail.try_send_smtp(_, _, sent, _, _) {
-    sent.to is [reader] and smtp.Address.parse_international(job.value.to) == some(reader.address)
+    sent.to is [reader]
+      and smtp.Address.parse_international(job.value.to) == some(reader.address)
+      and sent.cc.is_empty()
+      and sent.bcc.is_empty()
   }
 
   step = job.value.step

@@ -23,8 +23,8 @@ pub fn run_steps(executor: Runner) {
       executor.run(job.value)
     },
     save,
-    // `Runner.run` limits its own waits. A step is also cut short if the database is away for longer
-    // than the lease.
+    // `Runner.run` limits its own waits. A step is also cut short if the database is away for
+    // longer than the lease.
     jobs.Options { try_timeout: forever, lease: 1m },
   )
 }
