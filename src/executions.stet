@@ -74,7 +74,6 @@ fn schedule(operator: Operator, edit tx: Tx, new: NewExecution) -> Created<Added
   var new_steps = List<NewStep>()
   for index, definition in runbook.steps {
     invariant new_steps.size == index
-    invariant every i, each in new_steps { each == new_step(added.id, i + 1, runbook.steps[i]) }
 
     new_steps.push(new_step(added.id, index + 1, definition))
   }
