@@ -13,7 +13,17 @@
   they restarted stays restarted, and their objection stands.
 - **Does closing an objection restart the period?** No. If the period has run, the step starts at
   once. Nobody is mailed about an objection or its answer, so an owner has to look.
-- **Does the period run while this service is down?** Yes, though nobody can object in that time.
+- **Does the period run while this service or its database is down?** Yes, though nobody can object
+  in that time. A step whose period ended meanwhile starts as soon as the service is back. The
+  alternative is to give notice again after an outage.
+- **Can a step be stopped while it waits for the runner?** No, since it counts as started. For about
+  a minute an objection gets 409, a cancel doesn't stop it and a newcomer isn't told, and it's then
+  sent if the runner is back. The alternative is to ask the gate again before each try.
+- **What happens after a backup is restored?** The service goes by the restored rows. So it runs a
+  step that has since been run, canceled or objected to, unless that's canceled by hand first, as
+  README.md says. The alternative is to cancel such steps whenever a restored copy starts.
+- **Does an invitation end when the admin who sent it is disabled?** No, even if it's for another
+  admin. So look through `GET /members` when an admin leaves. The alternative is to end it with them.
 
 ## What must always hold
 1. A destructive step never starts until the relay has accepted a mail to everyone who's on call for
@@ -47,5 +57,7 @@
 - Only a member who has chosen a password, and isn't disabled, can be put on call.
 - Disabling a member takes them off call and cancels their executions. Enabling them restores neither.
 - A member keeps the role that they were invited with. Only the first admin can disable other admins.
-- A runbook has up to 100 steps, and a step up to 20 systems, a command of 10,000 bytes and a period
-  of 1 second to 366 days. A system has up to 100 people on call.
+- A runbook has up to 100 steps and 2 MB of JSON, and a step up to 20 systems, a command of 10,000
+  bytes and a period of 1 second to 366 days. A system has up to 100 people on call.
+- Each copy runs up to 512 steps and sends up to 16 notices at once, and the rest wait. So mails that
+  the relay is slow to answer can delay other steps' notices, and with them those steps.

@@ -23,7 +23,16 @@ Build it with `stet release`, and run `out/main` with these settings:
 `{step_id, execution_id, name, command, systems}`, and it answers when the step has ended. 200 or
 204 means that the step succeeded, and a 4xx that it failed, which cancels the rest. After any other
 answer, or none in time, or a restart of this service in the meantime, the step is `unknown`. The
-execution then waits until its owner or an admin says how the step ended.
+execution then waits until its owner or an admin says how the step ended. Only the status is read,
+so a runner mustn't send 200 early and then stream its output: the next step would start at once.
+
+**After restoring a backup,** cancel the steps that it has as not started, before you start the
+service. They may have been run or objected to since. New steps also get the lost ones' `step_id`s.
+
+```sql
+update step set state = 'canceled', due_at = null, ended_at = now() where state in ('pending', 'waiting');
+update st_origin set is_copy = true;  -- ends the backup's sessions and codes
+```
 
 This puts the admin on call, schedules a step, and objects to it:
 
@@ -68,13 +77,15 @@ anything but an account can be sent again safely under an `Idempotency-Key` head
 | `POST /objections/:id/answer` `{answer}` | owner | |
 | `GET /steps/:id` | member | What holds it, when its period ends, each mail's fate, and approvals |
 | `GET /steps/:id/objections`, `/members`, `/systems`, `/systems/:name/on-call`, `/runbooks`, `/runbooks/:id`, `/executions`, `/executions/:id` | member | |
-| `GET /healthz` | anyone | |
+| `GET /healthz` | anyone | It doesn't check the database |
 
 ## How sure it is
 A proof sees which statements are sent, but not which rows they find or change. So the decisions are
 proved, and the database checks the rows.
 
 **Proved**
+- *Scheduling.* Each step is passed on to be saved with the kind, period and systems that its runbook
+  gives it.
 - *The gate.* Given a step's shifts, mails and count of open objections, it lets the step start
   exactly when no objection is open, each system has someone on call, each shift has a mail that was
   accepted at least a period ago, and no mail was queued or accepted less than a period ago. It's
@@ -125,8 +136,11 @@ The database can't know what the relay said, or who really closed an objection.
   that answer.
 - That a step starts within a poll of its time, and reaches the runner at most once across crashes
   and copies.
+- That a step which has started reaches the runner in about a minute or never, and that the runner
+  then has its whole time limit.
 - The waits between tries, what a mail or the runner's request says, and canceling.
-- Sign-in, roles, and who may object or approve.
+- That no two notices share a Message-ID, even across a restore.
+- Sign-in, roles, and who may object, approve, cancel or say how a step ended.
 
 The tests include crashes, lost replies, races, and two built copies on one database. Generated
 histories cover two destructive steps on two systems, members who are disabled or on both lists, and
