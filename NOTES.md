@@ -1,18 +1,6 @@
 # Notes
 
 ## Open questions about the spec
-- **What runs a step?** The spec doesn't say. The service posts each step to one runner, which the
-  team provides, and takes its answer as the step's outcome. It runs no command itself.
-- **When is notice sent?** When the destructive step's turn comes, and not when the execution is
-  scheduled. So two destructive steps' periods run one after the other.
-- **What if nobody is on call?** The step waits until every affected system has someone, since
-  otherwise it would start with nobody told.
-- **Does an approval do anything?** It's recorded and shown. It isn't required, and even everyone's
-  approval doesn't shorten the period.
-- **What if someone leaves an on-call list?** The step no longer waits for their mail. A period that
-  they restarted stays restarted, and their objection stands.
-- **Does closing an objection restart the period?** No. If the period has run, the step starts at
-  once. Nobody is mailed about an objection or its answer, so an owner has to look.
 - **Does the period run while this service or its database is down?** Yes, though nobody can object
   in that time. A step whose period ended meanwhile starts as soon as the service is back. The
   alternative is to give notice again after an outage.
@@ -33,10 +21,20 @@
 4. If my objection was taken, the step doesn't start until I withdraw it or the execution's owner
    answers it. Nobody else can close it.
 5. No step is run twice, or before the one ahead of it has succeeded, even after a crash.
+6. Steps, notices and objections are kept for good. The database refuses to delete one, even by hand.
 
 ## Other rules
+- Notice is sent when a destructive step's turn comes, and not when its execution is scheduled. So
+  two destructive steps' periods run one after the other.
+- A destructive step waits until each of its systems has someone on call.
+- An approval is recorded and shown. It isn't required, and even everyone's doesn't shorten the period.
+- When someone leaves an on-call list, the step no longer waits for their mail. A period that they
+  restarted stays restarted, and their objection stands.
+- Closing an objection doesn't restart the period, so if that has run, the step starts at once. Nobody
+  is mailed about an objection or its answer, so an owner has to look.
+- The service runs no command itself. It posts each step to the team's one runner, and takes its
+  answer as the step's outcome.
 - A runbook can't be edited or deleted, and nor can a system. Add a new one.
-- Steps, notices and objections are kept for good. The database refuses to delete one, even by hand.
 - A `start_at` in the past means now.
 - Someone who's on call for several of a step's systems gets one mail. Putting them on another of
   its lists, or back on one, sends a new mail and restarts the period. Putting them on a list that
