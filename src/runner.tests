@@ -1,10 +1,13 @@
-// How long a step waits for a runner that's away.
+// How long a step waits for a runner that's away, and how it can be stopped meanwhile.
 import net
 import server/scenarios {
   checkpoint, consistently, heal_network, kill, main_host, now, peer_address, set_peer, start, wait,
   wait_for,
 }
-import ./scene { commands_run, last_run_at, ordinary, sign_in, with_server }
+import ./scene {
+  commands_run, destructive, last_run_at, mailed_at, ordinary, sign_in, team_with_only_ann,
+  with_server,
+}
 
 with scenarios
 
@@ -102,5 +105,55 @@ test "a step is in doubt exactly when the runner itself takes longer than the li
     wait_for(31s, () => commands_run(since) == "a")
     wait(1s * limit + 1s)
     expect run.states() == if is_in_time { "succeeded" } else { "unknown" }
+  })
+}
+
+test "an objection stops a step that's waiting for the runner" {
+  with_server(() => {
+    (t, since) = (team_with_only_ann(), checkpoint())
+    set_peer("runner", :down)
+    run = t.olga.schedule([destructive("drop", 2s)])
+    wait(9s)
+    expect run.held_by(0) == "runner" and not run.show().contains("started_at")
+    id = t.ann.object(run.step(0)).int_at("id")
+
+    set_peer("runner", :ok)
+    wait(90s)
+    expect commands_run(since) == "" and run.states() == "waiting" and run.held_by(0) == "objection"
+    expect t.ann.withdraw(id) == 204
+    expect run.reaches("succeeded") and commands_run(since) == "drop"
+  })
+}
+
+test "a step of either kind that's waiting for the runner can be canceled, and otherwise fails" {
+  (step, period) = each((destructive("drop", 2s), 2s), (ordinary("check"), 0s))
+  with_server(() => {
+    (t, since) = (team_with_only_ann(), checkpoint())
+    set_peer("runner", :down)
+    left = t.olga.schedule([step])
+    wait(period + 59s)
+    expect left.held_by(0) == "runner"
+    expect left.reaches("failed", within: 4s) and not left.show().contains("started_at")
+
+    run = t.olga.schedule([step])
+    wait(period + 7s)
+    expect run.cancel(t.olga) == 204 and run.states() == "canceled"
+    set_peer("runner", :ok)
+    expect consistently(70s, () => commands_run(since) == "")
+  })
+}
+
+test "someone who's put on call while a step waits for the runner gets full notice" {
+  with_server(() => {
+    (t, since) = (team_with_only_ann(), checkpoint())
+    set_peer("runner", :down)
+    run = t.olga.schedule([destructive("drop", 20s)])
+    wait(27s)
+    t.root.put_on_call("db", t.bo)
+    set_peer("runner", :ok)
+
+    expect run.reaches("succeeded", within: 25s) and commands_run(since) == "drop"
+    expect mailed_at(since, t.bo) is [at] and last_run_at(since) - at >= 20_000
+    expect mailed_at(since, t.ann).size == 1
   })
 }

@@ -121,6 +121,11 @@ pub fn Run.reaches(self, states: Str, within: Duration = 10s) -> Bool {
 // Returns the address of the step at this index.
 pub fn Run.step(self, index: Int) -> Text { "/steps/{@show().int_at("steps.{index}.id")}" }
 
+// Returns what holds the step at this index, or "" if nothing does.
+pub fn Run.held_by(self, index: Int) -> Text {
+  json.parse(@owner.client.get(@step(index)).body).at("held_by").opt_text() else ""
+}
+
 // Returns the commands that the runner has been sent, with spaces between them.
 pub fn commands_run(since: Checkpoint) -> Text {
   since.outgoing_calls("POST").map(call => json.parse(call.body).at("command").text()).join(" ")
@@ -135,6 +140,13 @@ pub fn team() -> Team {
   root.put_on_call("db", ann)
   root.put_on_call("db", bo)
   Team { root, olga: join(root, "olga", "operator"), ann, bo, cy }
+}
+
+// The same, with Ann alone on call.
+pub fn team_with_only_ann() -> Team {
+  t = team()
+  t.root.take_off_call("db", t.bo)
+  t
 }
 
 // Returns when the relay got each mail to this person, in milliseconds.
