@@ -1,12 +1,12 @@
 // How long a step waits for a runner that's away, and how it can be stopped meanwhile.
 import net
 import server/scenarios {
-  checkpoint, consistently, heal_network, kill, main_host, now, peer_address, set_peer, start, wait,
-  wait_for,
+  becomes_true, checkpoint, consistently, heal_network, kill, main_host, now, peer_address,
+  set_peer, start, wait, wait_for,
 }
 import ./scene {
-  commands_run, destructive, last_run_at, mailed_at, ordinary, sign_in, team_with_only_ann,
-  with_server,
+  Run, Team, commands_run, destructive, last_run_at, mailed_at, ordinary, sign_in,
+  team_with_only_ann, with_server,
 }
 
 with scenarios
@@ -156,4 +156,63 @@ test "someone who's put on call while a step waits for the runner gets full noti
     expect mailed_at(since, t.bo) is [at] and last_run_at(since) - at >= 20_000
     expect mailed_at(since, t.ann).size == 1
   })
+}
+
+type Stop = object | cancel | disable_owner | add_newcomer
+type Delay = Int where 0 <= it <= 45
+
+// Returns whether it was taken.
+fn try_to_stop(t: Team, run: Run, stop: Stop) -> Bool {
+  status = match stop {
+    :object => t.ann.object(run.step(0)).status()
+    :cancel => run.cancel(t.olga)
+    :disable_owner => t.root.client.post("/members/{t.olga.id}/disable", "").status()
+    :add_newcomer => t.root.client.put("/systems/db/on-call/{t.bo.id}", "").status()
+  }
+
+  expect status is 201 | 204 | 409
+  status != 409
+}
+
+// A silent runner keeps each try under way for 10 seconds, so many of these come during one.
+fn stop_while_runner_is_away(absence: Absence, seconds: Int, stop: Stop, has_next_step: Bool) {
+  with_server(() => {
+    (t, since) = (team_with_only_ann(), checkpoint())
+    if absence == :silent { cut_off_runner() } else { set_peer("runner", :down) }
+    next: List<Text> = if has_next_step { [ordinary("check")] } else { [] }
+    run = Run { ..t.olga.schedule([destructive("drop", 5s)] + next), owner: t.root }
+    wait(7s + 1s * seconds)
+    expect becomes_true(10500ms, () => try_to_stop(t, run, stop))
+
+    // A try that's under way is left to fail, so that no request has left.
+    wait_for(10500ms, () => not run.states().starts_with("running"))
+    heal_network()
+    set_peer("runner", :ok, optional: true)
+    wait(70s)
+
+    state = run.show().text_at("steps.0.state")
+    match stop {
+      :object => expect commands_run(since) == "" and run.held_by(0) == "objection"
+      :cancel | :disable_owner => expect commands_run(since) == "" and state == "canceled"
+      :add_newcomer => {
+        expect commands_run(since) == if has_next_step { "drop check" } else { "drop" }
+        expect mailed_at(since, t.bo) is [at] and since.outgoing_calls("POST")[0].at - at >= 5_000
+      }
+    }
+  })
+}
+
+test "until a request has left, whatever should stop a step is soon taken, and does" (
+  absence: Absence,
+  seconds: Delay,
+  stop: Stop,
+  has_next_step: Bool,
+) {
+  set_time_limit(3m)
+  stop_while_runner_is_away(absence, seconds, stop, has_next_step)
+}
+
+test "what's taken during a try that never connects applies to the next try" {
+  set_time_limit(2m)
+  stop_while_runner_is_away(:silent, 3, each(Stop.all), each(true, false))
 }
