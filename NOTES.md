@@ -4,9 +4,6 @@
 - **Does the period run while this service or its database is down?** Yes, though nobody can object
   in that time. A step whose period ended meanwhile starts as soon as the service is back. The
   alternative is to give notice again after an outage.
-- **Can a step be stopped while it waits for the runner?** No, since it counts as started. For about
-  a minute an objection gets 409, a cancel doesn't stop it and a newcomer isn't told, and it's then
-  sent if the runner is back. The alternative is to ask the gate again before each try.
 - **What happens after a backup is restored?** The service goes by the restored rows. So it runs a
   step that has since been run, canceled or objected to, unless that's canceled by hand first, as
   README.md says. The alternative is to cancel such steps whenever a restored copy starts.
@@ -22,6 +19,7 @@
    answers it. Nobody else can close it.
 5. No step is run twice, or before the one ahead of it has succeeded, even after a crash.
 6. Steps, notices and objections are kept for good. The database refuses to delete one, even by hand.
+7. Until a request may have left for the runner, an objection or a cancel that's taken stops the step.
 
 ## Other rules
 - Notice is sent when a destructive step's turn comes, and not when its execution is scheduled. So
@@ -48,10 +46,14 @@
   it's scheduled until it starts. After that they get 409.
 - Objecting takes back one's approval, and nobody can approve while their own objection is open.
 - An admin can cancel someone else's execution, but can't answer its objections.
-- Canceling doesn't interrupt a step that has started.
-- A step counts as started before it reaches the runner. If the runner can't be reached for a minute,
-  the step fails. A try that's under way by then gets 10 seconds to connect, and 10 more for TLS. To
-  try again, schedule a new execution, which gives new notice.
+- A step has started only while a try is under way, or once one may have reached the runner. Between
+  tries it's `waiting`, with no `started_at`, and is held by `runner` unless something else holds it.
+  Each try has to pass all that the first did.
+- Canceling doesn't interrupt a try. If a cancel is taken during one that then never leaves, the step
+  is canceled. Someone who's put on call during such a try is mailed when it ends.
+- If the runner can't be reached, a step is tried again after 1, 2, 4, 8, 15 and up to 30 seconds. It
+  fails when a try ends a minute or more after the first began, counted afresh if anything else has
+  held it. To try again, schedule a new execution, which gives new notice.
 - Only a member who has chosen a password, and isn't disabled, can be put on call.
 - Disabling a member takes them off call and cancels their executions. Enabling them restores neither.
 - A member keeps the role that they were invited with. Only the first admin can disable other admins.

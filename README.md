@@ -22,9 +22,13 @@ Build it with `stet release`, and run `out/main` with these settings:
 **The runner** is your own service, which does the work. Each step is posted to it once, as
 `{step_id, execution_id, name, command, systems}`, and it answers when the step has ended. 200 or
 204 means that the step succeeded, and a 4xx that it failed, which cancels the rest. After any other
-answer, or none in time, or a restart of this service in the meantime, the step is `unknown`. The
+answer, or none in time, or a restart of this service during the try, the step is `unknown`. The
 execution then waits until its owner or an admin says how the step ended. Only the status is read,
 so a runner mustn't send 200 early and then stream its output: the next step would start at once.
+
+While the runner can't be reached, the step is tried for about a minute, and can be objected to or
+canceled between tries. A try that never connects can make someone get 409 for up to 10 seconds, or
+20 with https, since the handshake gets 10 more. It's longer only if the database is away just then.
 
 **After restoring a backup,** cancel the steps that it has as not started, before you start the
 service. They may have been run or objected to since. New steps also get the lost ones' `step_id`s.
@@ -92,7 +96,7 @@ proved, and the database checks the rows.
   given every row that its queries found.
 - *Starting.* When the scheduler looks at a step that hasn't started, it starts it exactly when it's
   ordinary or the gate allows it, unless the database fails. It never sends a step that it reads as
-  already started.
+  already started. That goes for every try.
 - *Waiting.* A held step's next look is set no later than it could be free to start, whenever the
   relay goes on to accept its mails. The routes that close an objection or change an on-call list
   wake the steps that they affect.
@@ -102,10 +106,11 @@ proved, and the database checks the rows.
   found to be on call with a valid address. A try is reported as accepted exactly when the mail
   library says that the relay took it. Only that report is saved as an acceptance, and any other is
   saved for another try.
-- *The runner.* In a step's attempt, a request is repeated only if all the earlier ones never left.
-  It succeeds exactly on a 200 or a 204, and fails exactly on a 4xx or if no request left. Only a
-  success, or a person's finding of one, makes the next step due. A step whose answer was never
-  saved is put in doubt.
+- *The runner.* A try makes one request. The step succeeds exactly on a 200 or a 204, and a 4xx
+  fails it. It goes back to waiting exactly when the request never left. It's then canceled if it's
+  read as canceled during the try. Otherwise it waits if the gate holds it or its minute isn't up, and
+  fails if not. Only a success, or a person's finding of one, makes the next step due. A step whose
+  answer was never saved is put in doubt.
 - *Objections.* One is taken only for a step that's read as not yet started. The caller who
   withdraws it is its author, and the one who answers it is the execution's owner.
 
@@ -114,9 +119,10 @@ at the job library. That's trusted to look at a step or a mail when it's due, to
 call once a start has committed, and to pass each answer on to be saved for the right row.
 
 **Checked by the database at each commit,** whichever program made the change
-- A step is added as pending, and its state never goes back. It starts only after those before it
-  have succeeded, and only if all that the gate asks is true of the tables, by the database's own
-  clock. `started_at` has to be that time.
+- A step is added as pending, and its state never goes back, except from running to waiting with one
+  more try counted as never having left. Each try starts only after the steps before it have
+  succeeded, and only if all that the gate asks is true of the tables, by the database's own clock.
+  `started_at` has to be that time. No try follows one that's marked as canceled while under way.
 - Everyone who's on call for a waiting step has a notice of it. (A program whose transactions aren't
   serializable could get a new shift past this by a race. The step still couldn't start.)
 - A notice is added as not accepted. Its acceptance can't be dated before the transaction that saves
@@ -127,7 +133,7 @@ call once a start has committed, and to pass each answer on to be saved for the 
   place, a notice's reader or shifts, an objection's step or author, an execution's owner, or a
   shift.
 
-The database can't know what the relay said, or who really closed an objection.
+The database can't know what the relay said, whether a request left, or who really closed an objection.
 
 **Only tested**
 - What each statement does. That includes finding the gate's rows, which are compared with a
@@ -136,8 +142,8 @@ The database can't know what the relay said, or who really closed an objection.
   that answer.
 - That a step starts within a poll of its time, and reaches the runner at most once across crashes
   and copies.
-- That a step which has started reaches the runner in about a minute or never, and that the runner
-  then has its whole time limit.
+- How long a try may take to connect, when the minute of tries is counted afresh, and that the runner
+  has its whole time limit.
 - The waits between tries, what a mail or the runner's request says, and canceling.
 - That no two notices share a Message-ID, even across a restore.
 - Sign-in, roles, and who may object, approve, cancel or say how a step ended.

@@ -301,5 +301,43 @@ pub Migrations is db.Schema {
           deferrable initially deferred for each row execute function check_shift_has_notices()
         """,
     ),
+
+    // A miss is a try whose request never left for the runner, after which its step waits again.
+    // The misses are those since anything else held it. `is_called_off` says that its execution was
+    // canceled during a try.
+    db.step(
+      "add_step_misses",
+      """
+        alter table step
+          add column misses bigint not null default 0,
+          add column first_missed_at timestamptz,
+          add column is_called_off boolean not null default false
+        """,
+    ),
+    db_rules.on_update(
+      "step_goes_back_only_after_a_miss",
+      "step",
+      """
+        new.state = old.state
+        or (old.state = 'pending' and new.state in ('waiting', 'running', 'canceled'))
+        or (old.state = 'waiting' and new.state = 'canceled')
+        or (old.state = 'waiting' and new.state = 'running' and not old.is_called_off)
+        or (old.state = 'waiting' and new.state = 'failed' and old.misses > 0)
+        or (old.state = 'running' and new.state = 'waiting' and new.misses = old.misses + 1)
+        or (old.state = 'running' and new.state in ('unknown', 'succeeded', 'failed'))
+        or (old.state = 'unknown' and new.state in ('succeeded', 'failed'))
+        """,
+    ),
+    db_rules.drop("step_only_moves_forward"),
+    db_rules.on_update(
+      "step_is_dated_by_its_try",
+      "step",
+      """
+        case when new.state = 'running' and old.state <> 'running' then new.started_at = now()
+        when new.state = 'waiting' then new.started_at is null
+        else new.started_at is not distinct from old.started_at end
+        """,
+    ),
+    db_rules.drop("step_start_is_dated_now"),
   ]
 }

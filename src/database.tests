@@ -39,13 +39,43 @@ test "the database refuses to start a step early, over an objection, or twice" {
     expect verdict("update objection set closed_at = now(), closed_by = author_id") == "saved"
     expect verdict(
       "update step set state = 'running', started_at = now() - interval '10 seconds' where id = 1"
-    ) == "step_start_is_dated_now"
+    ) == "step_is_dated_by_its_try"
     expect verdict(add_to_db_with_notice(t.cy)) == "saved"
     wait(30s)
     expect verdict(start_first) == "step_gives_full_notice"
     expect verdict("delete from shift where member_id = {t.cy.id}") == "saved"
     expect verdict(start_first) == "saved"
-    expect verdict("update step set state = 'waiting'") == "step_only_moves_forward"
+    expect verdict("update step set state = 'waiting', started_at = null")
+      == "step_goes_back_only_after_a_miss"
+  })
+}
+
+test "the database takes a step back only with a miss, and judges its next try like the first" {
+  with_server(() => {
+    t = team()
+    _ = t.olga.schedule([destructive("drop", 2s)])
+    wait(1500ms)
+    kill()
+    wait(2s)
+    miss: Sql = "update step set state = 'waiting', started_at = null, misses = misses + 1"
+    expect verdict("update step set state = 'failed'") == "step_goes_back_only_after_a_miss"
+    expect verdict(start_first) == "saved"
+    expect verdict("update step set state = 'waiting', misses = 1") == "step_is_dated_by_its_try"
+
+    // Cy is put on call during the try.
+    expect verdict("insert into shift (system, member_id) values ('db', {t.cy.id})") == "saved"
+    expect verdict(miss) == "step_gives_full_notice"
+    expect verdict("delete from shift where member_id = {t.cy.id}") == "saved"
+    expect verdict(miss) == "saved"
+
+    expect verdict("insert into objection (step_id, author_id, reason) values (1, {t.bo.id}, 'No')")
+      == "saved"
+    expect verdict(start_first) == "step_starts_unopposed"
+    expect verdict("update objection set closed_at = now(), closed_by = author_id") == "saved"
+    expect verdict(start_first) == "saved"
+
+    expect verdict("update step set is_called_off = true") == "saved" and verdict(miss) == "saved"
+    expect verdict(start_first) == "step_goes_back_only_after_a_miss"
   })
 }
 
@@ -100,12 +130,12 @@ test "the database goes by its own clock, and not by the time that a start claim
       == "step_gives_full_notice"
 
     wait(10s)
-    expect verdict("update step set state = 'running'") == "step_start_is_dated_now"
+    expect verdict("update step set state = 'running'") == "step_is_dated_by_its_try"
     expect verdict("update step set state = 'running', started_at = now() - interval '1 second'")
-      == "step_start_is_dated_now"
+      == "step_is_dated_by_its_try"
     expect verdict(start_first) == "saved"
     expect verdict("update step set started_at = started_at + interval '1 hour'")
-      == "step_start_is_dated_now"
+      == "step_is_dated_by_its_try"
   })
 }
 

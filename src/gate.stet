@@ -1,5 +1,4 @@
 // Decides whether a destructive step may start.
-import json { Json }
 import sql { Row }
 
 // One member's place on one system's on-call list.
@@ -20,7 +19,6 @@ pub data Facts {
 }
 
 pub type Hold = objection | nobody_on_call | mail_not_accepted | notice_period
-pub Hold is Json
 
 // The relay accepted a mail for this shift at least a whole period ago.
 spec fn has_had_full_notice(facts: Facts, shift: Shift, now: Moment) -> Bool {

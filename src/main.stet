@@ -39,7 +39,10 @@ claim never uses access.objections_to_answer except [responses.answer]
 // Only the saving of a mail's fate starts the clock.
 claim never uses notices.mark_accepted except [notices.save]
 
-// A step ends only by the runner's answer, by the loss of that, or by a person's finding.
+// A step goes back to waiting only when a try is saved, which has a claim that it was a miss.
+claim never uses steps.take_back except [scheduler.save]
+
+// A step ends only by what came of a try, by the loss of that, or by a person's finding.
 claim never uses steps.end except [scheduler.begin, scheduler.save, executions.settle]
 
 // Only these change an on-call list. Each has a claim that the steps which wait on it hear of that.

@@ -112,6 +112,47 @@ test "a cancel at the last moment either stops the step or is refused" {
   })
 }
 
+test "an objection and a cancel that race a later try either stop the step or are refused" {
+  set_time_limit(5m)
+  offset = each(-20ms, 20ms, 80ms)
+  with_server(() => {
+    (t, since) = (team(), checkpoint())
+    set_peer("runner", :down)
+    run = t.olga.schedule([destructive("drop", 2s)])
+    step = run.step(0)
+    wait_for_last_moment(t.olga.client, step, 1200ms)
+    expect run.held_by(0) == "runner"
+    set_peer("runner", :ok)
+    wait(Moment.from_ms(Clock.now().ms().round_up(500)) - Clock.now() + offset)
+    statuses = simulate(only: [], () => tasks.map_index(2, i => {
+      if i == 0 { t.ann.object(step).status() } else { run.cancel(t.olga) }
+    }))
+
+    wait(5s)
+    expect (statuses, commands_run(since)) is ([201 | 409, 204], "") | ([409, 409], "drop")
+  })
+}
+
+test "whatever fails as a try is taken back, the step reaches the runner at most once" {
+  set_time_limit(10m)
+  with_server(() => {
+    (root, since) = (sign_in("root"), checkpoint())
+    set_peer("runner", :down, optional: true)
+    run = root.schedule([ordinary("a")], Clock.now() + 400ms)
+    simulate(() => {
+      wait(1500ms)
+      set_peer("runner", :ok, optional: true)
+      wait(1500ms)
+    })
+
+    expect scenarios.becomes_true(20m, () => run.states() is not "pending" | "waiting" | "running")
+
+    // It fails if the fault is a 429 from the runner.
+    expect (run.states(), commands_run(since)) is ("succeeded" | "failed", "a")
+      | ("unknown", "" | "a")
+  })
+}
+
 type Who = Int where 0 <= it < 3
 type Pause = Int where 1 <= it <= 8
 

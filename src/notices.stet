@@ -13,12 +13,14 @@ import ./gate { Facts }
 import ./mailer { Mailer }
 import ./steps { Step }
 
-// Queues a mail to each member who's on call for the step's systems.
+// Queues a mail to each member who's on call for the step's systems, for the shifts that have none.
 pub fn announce(edit tx: Tx, step: Step) {
   tx.execute("""
     insert into {access.notices_to_send()} (step_id, member_id, shift_ids)
     select {step.id}, member_id, array_agg(id) from {access.shifts()}
-    where system = any({step.systems}::text[]) group by member_id
+    where system = any({step.systems}::text[]) and id not in (
+      select unnest(notice.shift_ids) from {access.notices()} where notice.step_id = {step.id})
+    group by member_id
     """)
 }
 

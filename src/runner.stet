@@ -2,18 +2,15 @@
 // has ended.
 import json { Json }
 import settings
-import tasks
 import web
 import server/config
-import ./steps { Outcome, Step }
+import ./steps { Missed, Outcome, Step }
 
-// How long a step waits for the runner to be reachable. That's enough for it to restart, and is
-// kept short because nobody can object to a step that has started.
+// How long a step waits for the runner to be reachable. That's enough for it to restart.
 const patience = 1m
-const connect_timeout = 10s
 
-// Before each try. They add up to `patience`.
-const pauses: [Duration] = [0s, 1s, 2s, 4s, 8s, 15s, 30s]
+// This is kept short because nobody can object during a try.
+const connect_timeout = 10s
 
 // A dead connection looks like a long step, so only `time_limit` ends the wait on one.
 pub type Runner { api: web.Client, time_limit: Duration }
@@ -42,25 +39,22 @@ spec fn answered(least: Int, most: Int) -> Bool {
   }
 }
 
-pub fn Runner.run(self, step: Step) -> Outcome {
-  // Once a request may have reached the runner, no other follows, and the client repeats none.
-  claim before web.Client.send(_, _, call) {
-    call.effect == :once and every web.Client.send(_, _, _) returned earlier { never_left(earlier) }
-  }
+pub type Try = ended(Outcome) | missed
 
+pub fn Runner.try_once(self, step: Step) -> Try {
+  // It makes one request, and the client doesn't repeat that.
+  claim web.Client.send.calls.size == 1
+  claim before web.Client.send(_, _, call) { call.effect == :once }
   claim never uses Http except [web.Client.send]
 
   // The execution goes on exactly when the runner says that the step is done.
-  claim (result == :succeeded) == (answered(200, 200) or answered(204, 204))
+  claim (result is :ended(:succeeded)) == (answered(200, 200) or answered(204, 204))
 
   // A step that may have run is never called a failure, unless the runner says so.
-  claim (result == :failed)
-    == (answered(400, 499) or every web.Client.send(_, _, _) returned sent { never_left(sent) })
+  claim (result is :ended(:failed)) == answered(400, 499)
 
-  // It gives up only when every try has failed to leave, or the server is stopping or out of time.
-  claim if result == :failed and not answered(400, 499) {
-    web.Client.send.calls.size == pauses.size or wait_out returned false
-  }
+  // Nor is it called a miss, which would have it sent again.
+  claim (result is :missed) == every web.Client.send(_, _, _) returned sent { never_left(sent) }
 
   order = Order {
     step_id: step.id,
@@ -79,23 +73,9 @@ pub fn Runner.run(self, step: Step) -> Outcome {
     status_only: true,
   }
 
-  // Only a request that never left is tried again.
-  deadline = Clock.monotonic() + patience
-  for pause in pauses {
-    if not wait_out(pause, deadline) { break }
-    sent = @api.send("/", request)
-    if sent is :not_sent(_) | :invalid(_) { continue }
-    return outcome_of(sent.status() else return :unknown)
-  }
-
-  :failed
-}
-
-// The pause ends early at the deadline. Returns false if that has passed, or the server is
-// stopping.
-fn wait_out(pause: Duration, deadline: MonotonicTime) -> Bool {
-  left = deadline - Clock.monotonic()
-  left >= 0s and tasks.sleep(min(pause, left)) is :woke
+  sent = @api.send("/", request)
+  if sent is :not_sent(_) | :invalid(_) { return :missed }
+  :ended(outcome_of(sent.status() else return :ended(:unknown)))
 }
 
 // A 202 doesn't say that the step has ended, and a 5xx may be from a proxy that gave up waiting.
@@ -103,4 +83,22 @@ table outcome_of(status: u16) -> Outcome {
   200 or 204 => :succeeded
   400..=499  => :failed
   else       => :unknown
+}
+
+// Returns none if the step is to be given up.
+pub fn next_try_at(missed: Missed, now: Moment) -> Moment? {
+  claim (result is none) == (now >= missed.first_missed_at + 1m)
+  claim if result is some(at) { now < at <= missed.first_missed_at + 1m }
+
+  deadline = missed.first_missed_at + patience
+  if now < deadline { min(now + pause_after(missed.misses), deadline) } else { none }
+}
+
+table pause_after(misses: Int) -> Duration {
+  1    => 1s
+  2    => 2s
+  3    => 4s
+  4    => 8s
+  5    => 15s
+  else => 30s
 }

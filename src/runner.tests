@@ -56,14 +56,13 @@ fn keep_runner_away(outage: Outage) -> Duration {
   1s * outage.sum(((_, seconds)) => seconds)
 }
 
-// Nobody can object to a step that has started, so it mustn't be kept for later.
 test "however the runner is away, a step reaches it in about a minute or never" (outage: Outage) {
   set_time_limit(2m)
   with_server(() => {
     (root, since) = (sign_in("root"), checkpoint())
     set_peer("runner", :down, optional: true)
     run = root.schedule([ordinary("a")])
-    expect run.reaches("running")
+    expect becomes_true(10s, () => run.held_by(0) == "runner")
     started_at = now()
     away_for = keep_runner_away(outage)
     wait(max(75s - away_for, 1s))
@@ -215,4 +214,42 @@ test "until a request has left, whatever should stop a step is soon taken, and d
 test "what's taken during a try that never connects applies to the next try" {
   set_time_limit(2m)
   stop_while_runner_is_away(:silent, 3, each(Stop.all), each(true, false))
+}
+
+test "the minute of tries is counted afresh once anything else has held the step" {
+  hold = each("objection", "brief objection", "newcomer")
+  with_server(() => {
+    t = team_with_only_ann()
+    set_peer("runner", :down)
+    run = t.olga.schedule([destructive("drop", 2s)])
+    wait(50s)
+    if hold == "newcomer" {
+      t.root.put_on_call("db", t.bo)
+      wait(2s)
+    } else {
+      id = t.ann.object(run.step(0)).int_at("id")
+      if hold == "objection" { wait(90s) }
+      expect t.ann.withdraw(id) == 204
+    }
+
+    wait(59s)
+    expect run.held_by(0) == "runner" and run.reaches("failed", within: 4s)
+  })
+}
+
+test "a restart between tries leaves the step to be sent, and one during a try leaves it in doubt" {
+  absence = each(Absence.all)
+  with_server(() => {
+    (root, since) = (sign_in("root"), checkpoint())
+    if absence == :silent { cut_off_runner() } else { set_peer("runner", :down) }
+    run = root.schedule([ordinary("a")])
+    wait(7s)
+    kill()
+    heal_network()
+    set_peer("runner", :ok, optional: true)
+    start([])
+    wait(70s)
+    expect (run.states(), commands_run(since))
+      == if absence == :silent { ("unknown", "") } else { ("succeeded", "a") }
+  })
 }

@@ -5,8 +5,8 @@ import server/jobs_sql
 import ./access
 import ./gate { Facts, Hold }
 import ./notices
-import ./runner { Runner }
-import ./steps { Outcome, Step }
+import ./runner { Runner, Try }
+import ./steps { Step }
 
 // Runs until the server stops.
 pub fn run_steps(executor: Runner) {
@@ -17,13 +17,13 @@ pub fn run_steps(executor: Runner) {
     once_per: "id",
     begin,
     job => {
-      claim Runner.run.calls.size <= 1
-      claim if succeeds { Runner.run(_, job.value) returned result }
+      claim Runner.try_once.calls.size <= 1
+      claim if succeeds { Runner.try_once(_, job.value) returned result }
 
-      executor.run(job.value)
+      executor.try_once(job.value)
     },
     save,
-    // `Runner.run` limits its own waits. A step is also cut short if the database is away for
+    // `Runner.try_once` limits its own waits. A step is also cut short if the database is away for
     // longer than the lease.
     jobs.Options { try_timeout: forever, lease: 1m },
   )
@@ -95,15 +95,17 @@ fn try_to_start(edit tx: Tx, step: Step) -> Bool {
   }
 
   if step.state == :pending and step.notice_seconds is not none { notices.announce(edit tx, step) }
-  if notices.facts_about(edit tx, step) is some(facts) {
-    now = steps.now(edit tx)
-    if facts.hold(now) is some(hold) {
-      steps.wait(edit tx, step, next_look(facts, hold, now))
-      return false
-    }
-  }
-
+  if wait_if_held(edit tx, step) { return false }
   steps.start(edit tx, step)
+  true
+}
+
+// Returns whether the gate holds the step.
+fn wait_if_held(edit tx: Tx, step: Step) -> Bool {
+  facts = notices.facts_about(edit tx, step) else return false
+  now = steps.now(edit tx)
+  hold = facts.hold(now) else return false
+  steps.wait(edit tx, step, next_look(facts, hold, now))
   true
 }
 
@@ -119,9 +121,55 @@ fn next_look(facts: Facts, hold: Hold, now: Moment) -> Moment? {
   }
 }
 
-fn save(edit tx: Tx, found: Step?, outcome: Outcome) {
-  claim before steps.end(_, step, saved) { found == some(step) and saved == outcome }
-  claim steps.end called
+fn save(edit tx: Tx, found: Step?, tried: Try) {
+  // Only a miss lets a step be sent again. Any other try ends it, as the runner's answer says.
+  claim before steps.take_back(_, step) { found == some(step) and tried is :missed }
+  claim before steps.end(_, step, saved) {
+    found == some(step) and saved == if tried is :ended(outcome) { outcome } else { :failed }
+  }
 
-  steps.end(edit tx, found else panic("steps are never deleted"), outcome)
+  claim if tried is :missed { save_miss called } else { steps.end called }
+
+  step = found else panic("steps are never deleted")
+  match tried {
+    :ended(outcome) => steps.end(edit tx, step, outcome)
+    :missed => save_miss(edit tx, step)
+  }
+}
+
+// The step hasn't started after all, so what happened during the try now applies to it.
+fn save_miss(edit tx: Tx, step: Step) {
+  claim if succeeds {
+    steps.take_back(_, step) returned _
+      and (step.notice_seconds is none or notices.announce(_, step) called)
+  }
+
+  // It's canceled if it was called off, and otherwise it waits or has had its minute of tries.
+  claim after steps.take_back(_, _) returned missed {
+    if succeeds {
+      if missed.is_called_off {
+        any steps.cancel_unstarted(_, ids) returned _ { ids == [step.execution_id] }
+      } else {
+        wait_if_held(_, step) returned true or any steps.now(_) returned now {
+          match runner.next_try_at(missed, now) {
+            some(at) => steps.wait_for_runner(_, step, at) called
+            none => steps.end(_, step, :failed) called
+          }
+        }
+      }
+    }
+  }
+
+  missed = steps.take_back(edit tx, step)
+  if step.notice_seconds is not none { notices.announce(edit tx, step) }
+  if missed.is_called_off {
+    _ = steps.cancel_unstarted(edit tx, [step.execution_id])
+    return
+  }
+
+  if wait_if_held(edit tx, step) { return }
+  match runner.next_try_at(missed, steps.now(edit tx)) {
+    some(at) => steps.wait_for_runner(edit tx, step, at)
+    none => steps.end(edit tx, step, :failed)
+  }
 }

@@ -6,7 +6,6 @@ import server/db { Tx }
 import server/http { SignedIn }
 import server/verbs { Verbs }
 import ./access
-import ./gate { Hold }
 import ./notices { Fate }
 import ./steps { Step }
 
@@ -25,7 +24,7 @@ data Approval is Json, Row { member_id: Text, approved_at: Moment }
 // Only a step that's waiting has the two optional fields.
 data Status is Json {
   step: format.Flat<Step>,
-  held_by: Hold?,
+  held_by: Text?,
   period_ends_at: Moment?,
   notices: List<Notice>,
   approvals: List<Approval>,
@@ -34,10 +33,17 @@ data Status is Json {
 fn show_step(_: SignedIn<Text>, edit tx: Tx, id: Int) -> Status {
   step = steps.find(edit tx, id)
   facts = if step.state == :waiting { notices.facts_about(edit tx, step) } else { none }
-  now = steps.now(edit tx)
+  hold = facts?.hold(steps.now(edit tx))
+  is_between_tries = step.state == :waiting and steps.has_missed(edit tx, step)
   Status {
     step: format.Flat(step),
-    held_by: facts?.hold(now),
+    held_by: if hold is some(held) {
+      held.name
+    } else if is_between_tries {
+      "runner"
+    } else {
+      none
+    },
     period_ends_at: facts?.period_ends_at(),
     notices: tx.all<Notice>("""
       select member_id, email, fate, tries, accepted_at

@@ -1,5 +1,5 @@
-// A step of an execution, and the states that it goes through. It never goes back to an earlier
-// one.
+// A step of an execution, and the states that it goes through. It only goes back to an earlier
+// one after a miss, which is a try whose request never left for the runner.
 import error
 import json { Json }
 import sql { Row }
@@ -9,8 +9,8 @@ import ./access
 
 pub type State =
   | pending  // Its turn hasn't come.
-  | waiting  // It's destructive, and notice is being given.
-  | running
+  | waiting  // Notice is being given, or it's between tries.
+  | running  // A try is under way.
   | unknown  // It may or may not have run, and a person has to say how it ended.
   | succeeded
   | failed
@@ -40,21 +40,37 @@ pub fn now(edit tx: Tx) -> Moment { row.required(tx.one<Moment>("select now()"))
 
 pub type Outcome = succeeded | failed | unknown
 
-// Has the step wait for its notice. If there's no time to look at it again, only a change wakes it.
+// Has the step wait for something other than the runner, so its misses are counted afresh. If
+// there's no time to look at it again, only a change wakes it.
 pub fn wait(edit tx: Tx, step: Step, look_again_at: Moment?) {
   tx.must_change("""
-    update {access.steps_to_advance()} set state = 'waiting', due_at = {look_again_at}
+    update {access.steps_to_advance()}
+    set state = 'waiting', due_at = {look_again_at}, misses = 0, first_missed_at = null
     where id = {step.id}
     """)
+}
+
+pub fn wait_for_runner(edit tx: Tx, step: Step, try_again_at: Moment) {
+  tx.must_change(
+    "update {access.steps_to_advance()} set due_at = {try_again_at} where id = {step.id}"
+  )
+}
+
+pub fn has_missed(edit tx: Tx, step: Step) -> Bool {
+  row.required(tx.one<Bool>("select misses > 0 from {access.steps()} where id = {step.id}"))
 }
 
 // Has the scheduler look at a step again, if it's waiting. Every change to what holds a step calls
 // this or `wake_for_system`. They also lock it, so the change comes either before it starts or
 // after.
+//
+// This one is for an objection, which may be closed before the scheduler has seen it. So it counts
+// the misses afresh itself.
 pub fn wake(edit tx: Tx, id: Int) {
-  tx.execute(
-    "update {access.steps_to_advance()} set due_at = now() where id = {id} and state = 'waiting'"
-  )
+  tx.execute("""
+    update {access.steps_to_advance()} set due_at = now(), misses = 0, first_missed_at = null
+    where id = {id} and state = 'waiting'
+    """)
 }
 
 // Wakes the steps that are waiting on a system's staff, and returns their ids.
@@ -72,6 +88,21 @@ pub fn start(edit tx: Tx, step: Step) {
     where id = {step.id}
     """)
   tx.log_after_commit("step {step.id} of execution {step.execution_id} started")
+}
+
+// `first_missed_at` is when the first of those tries began.
+pub data Missed is Row { misses: Int, first_missed_at: Moment, is_called_off: Bool }
+
+// Undoes `start`, after a miss.
+pub fn take_back(edit tx: Tx, step: Step) -> Missed {
+  tx.log_after_commit("step {step.id} of execution {step.execution_id} didn't reach the runner")
+  row.required(tx.execute_one<Missed>("""
+    update {access.steps_to_advance()}
+    set state = 'waiting', started_at = null, misses = misses + 1,
+      first_missed_at = coalesce(first_missed_at, started_at, now())
+    where id = {step.id} and state = 'running'
+    returning misses, first_missed_at, is_called_off
+    """))
 }
 
 pub fn end(edit tx: Tx, step: Step, outcome: Outcome) {
@@ -118,8 +149,12 @@ fn make_next_due(edit tx: Tx, step: Step) {
     """)
 }
 
-// Returns how many were canceled. A step that has started is left to end.
+// Returns how many were canceled. A try that's under way is left to end, and is its step's last.
 pub fn cancel_unstarted(edit tx: Tx, execution_ids: [Int]) -> Int {
+  tx.execute("""
+    update {access.steps_to_advance()} set is_called_off = true
+    where execution_id = any({execution_ids}) and state = 'running'
+    """)
   tx.execute_and_count("""
     update {access.steps_to_advance()} set state = 'canceled', due_at = null, ended_at = now()
     where execution_id = any({execution_ids}) and state in ('pending', 'waiting')
