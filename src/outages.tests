@@ -1,0 +1,99 @@
+// Time in which no copy is running with its database doesn't count as notice.
+import time
+import server/scenarios {
+  checkpoint, consistently, kill, now, send_sigterm, set_peer, start, start_command, wait,
+}
+import ./scene {
+  Run, commands_run, destructive, last_run_at, mailed_at, ordinary, sign_in, team_with_only_ann,
+  with_server,
+}
+
+with scenarios
+
+type Cause = stopped | killed | database_down | database_silent
+
+fn be_away(cause: Cause, length: Duration) {
+  match cause {
+    :stopped => send_sigterm()
+    :killed => kill()
+    :database_down => set_peer("sql", :down)
+    :database_silent => set_peer("sql", :stall)
+  }
+
+  wait(length)
+  if cause is :stopped | :killed { start([]) } else { set_peer("sql", :ok) }
+}
+
+fn period_ends_at(run: Run) -> Moment {
+  time.parse(run.owner.client.get(run.step(0)).text_at("period_ends_at"))
+    else panic("that isn't a time")
+}
+
+test "a period goes on where it was after an outage, and nobody is mailed again" {
+  cause = each(Cause.all)
+  with_server(() => {
+    (t, since) = (team_with_only_ann(), checkpoint())
+    run = t.olga.schedule([destructive("drop", 60s)])
+    wait(3s)
+    was_to_end = period_ends_at(run)
+    be_away(cause, 90s)
+    back_at = now()
+    wait(1s)
+    expect commands_run(since) == ""
+    expect 90s <= period_ends_at(run) - was_to_end <= 105s
+
+    expect run.reaches("succeeded", within: 75s) and mailed_at(since, t.ann).size == 1
+    expect 57_500 <= last_run_at(since) - back_at <= 73_000
+  })
+}
+
+test "there's no outage while a second copy is running" {
+  with_server(() => {
+    (t, since) = (team_with_only_ann(), checkpoint())
+    send_sigterm()
+    (first, _) = (start_command(""), start_command("PORT=9000"))
+    wait(2s)
+    _ = t.olga.schedule([destructive("drop", 60s)])
+    wait(3s)
+    first.signal(:term)
+    wait(90s)
+    expect first.exit_code() == some(0) and commands_run(since) == "drop"
+    expect 60_000 <= last_run_at(since) - mailed_at(since, t.ann)[0] <= 61_000
+  })
+}
+
+test "outages add up, and a period that starts again after them has its usual length" {
+  set_time_limit(2m)
+  has_newcomer = each(false, true)
+  with_server(() => {
+    (t, since) = (team_with_only_ann(), checkpoint())
+    run = t.olga.schedule([destructive("drop", 300s)])
+    wait(10s)
+    be_away(:killed, 40s)
+    wait(10s)
+    be_away(:stopped, 50s)
+    if has_newcomer { t.root.put_on_call("db", t.bo) }
+
+    expect run.reaches("succeeded", within: 6m)
+    if has_newcomer {
+      expect 300_000 <= last_run_at(since) - mailed_at(since, t.bo)[0] <= 301_000
+    } else {
+      expect 390_000 <= last_run_at(since) - mailed_at(since, t.ann)[0] <= 420_000
+    }
+  })
+}
+
+test "an outage delays neither a period that had ended, an ordinary step nor a start_at" {
+  with_server(() => {
+    t = team_with_only_ann()
+    opposed = t.olga.schedule([destructive("drop", 5s)])
+    id = t.ann.object(opposed.step(0)).int_at("id")
+    later = t.olga.schedule([ordinary("a"), ordinary("b")], Clock.now() + 1m)
+    wait(25s)
+    ended_at = period_ends_at(opposed)
+    be_away(:killed, 90s)
+
+    expect later.reaches("succeeded succeeded", within: 2s) and period_ends_at(opposed) == ended_at
+    expect t.ann.withdraw(id) == 204 and opposed.reaches("succeeded", within: 2s)
+  })
+}
