@@ -97,3 +97,37 @@ test "an outage delays neither a period that had ended, an ordinary step nor a s
     expect t.ann.withdraw(id) == 204 and opposed.reaches("succeeded", within: 2s)
   })
 }
+
+type Seconds = Int where 1 <= it <= 50
+data Spell { up_for: Seconds, cause: Cause, away_for: Seconds }
+type Spells = List<Spell> where 2 <= it.size <= 4
+
+// The test keeps its own account of when the service was away, in milliseconds.
+test "however the service comes and goes, staff have a whole period in which they could object" (
+  spells: Spells,
+  period: Seconds,
+) {
+  set_time_limit(5m)
+  with_server(() => {
+    root = sign_in("root")
+    root.put_on_call("db", root)
+    since = checkpoint()
+    run = root.schedule([destructive("drop", 1s * period + 10s)])
+    wait(2s)
+    var absences = List<(Int, Int)>()
+    for spell in spells {
+      wait(500ms * spell.up_for)
+      left_at = now()
+      be_away(spell.cause, 1s * spell.away_for + 15s)
+      absences.push((left_at, now()))
+      if commands_run(since) != "" { break }
+    }
+
+    expect run.reaches("succeeded", within: 2m) and mailed_at(since, root).size == 1
+    (told_at, run_at) = (mailed_at(since, root)[0], last_run_at(since))
+    lengths = absences.filter(((from, _)) => from < run_at).map(((from, to)) => to - from)
+    beyond_period = run_at - told_at - (period + 10) * 1_000
+    expect beyond_period >= lengths.filter(length => length > 30_000).sum()
+    expect beyond_period <= lengths.sum(length => length + 15_000) + 1_000
+  })
+}
