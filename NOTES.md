@@ -1,9 +1,10 @@
 # Notes
 
 ## Open questions about the spec
-- **Does the period run while this service or its database is down?** Yes, though nobody can object
-  in that time. A step whose period ended meanwhile starts as soon as the service is back. The
-  alternative is to give notice again after an outage.
+- **What about the time before the first start of a build that records outages?** Earlier builds kept
+  no record of when they ran. So the time since the last notice, start or end of a step is taken for an
+  outage, and a period that's running at that upgrade may end up to its whole length later. The
+  alternative is to trust that time, which would count a real outage as notice.
 - **What happens after a backup is restored?** The service goes by the restored rows. So it runs a
   step that has since been run, canceled or objected to, unless that's canceled by hand first, as
   README.md says. The alternative is to cancel such steps whenever a restored copy starts.
@@ -20,6 +21,7 @@
 5. No step is run twice, or before the one ahead of it has succeeded, even after a crash.
 6. Steps, notices and objections are kept for good. The database refuses to delete one, even by hand.
 7. Until a request may have left for the runner, an objection or a cancel that's taken stops the step.
+8. An outage never counts as notice. That's over 30 seconds in which no copy is running with its database.
 
 ## Other rules
 - Notice is sent when a destructive step's turn comes, and not when its execution is scheduled. So
@@ -32,6 +34,9 @@
   is mailed about an objection or its answer, so an owner has to look.
 - The service runs no command itself. It posts each step to the team's one runner, and takes its
   answer as the step's outcome.
+- A period that's running when an outage begins ends later by its length, or by up to 15 seconds more,
+  and nobody is mailed again. One that had ended stays ended, give or take those 15 seconds. Ordinary
+  steps and `start_at` aren't delayed. A stretch of up to about 28 seconds counts as notice.
 - A runbook can't be edited or deleted, and nor can a system. Add a new one.
 - A `start_at` in the past means now.
 - Someone who's on call for several of a step's systems gets one mail. Putting them on another of
@@ -52,8 +57,8 @@
 - Canceling doesn't interrupt a try. If a cancel is taken during one that then never leaves, the step
   is canceled. Someone who's put on call during such a try is mailed when it ends.
 - If the runner can't be reached, a step is tried again after 1, 2, 4, 8, 15 and up to 30 seconds. It
-  fails when a try ends a minute or more after the first began, counted afresh if anything else has
-  held it. To try again, schedule a new execution, which gives new notice.
+  fails when a try ends a minute or more after the first began, counted afresh after an outage or
+  if anything else has held it. To try again, schedule a new execution, which gives new notice.
 - Only a member who has chosen a password, and isn't disabled, can be put on call.
 - Disabling a member takes them off call and cancels their executions. Enabling them restores neither.
 - A member keeps the role that they were invited with. Only the first admin can disable other admins.

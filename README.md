@@ -30,6 +30,12 @@ While the runner can't be reached, the step is tried for about a minute, and can
 canceled between tries. A try that never connects can make someone get 409 for up to 10 seconds, or
 20 with https, since the handshake gets 10 more. It's longer only if the database is away just then.
 
+**An outage** is a stretch of over 30 seconds in which no copy is running with its database. It doesn't
+count as notice, so each period that was running ends that much later, as its `period_ends_at` shows.
+Each copy saves a heartbeat every 2 seconds, and a gap in those is an outage. So a copy that's running
+but that nobody can reach, as behind a broken proxy, doesn't make one. Builds from before this rule
+can't be started again, and upgrading from one may lengthen the periods that are running (NOTES.md).
+
 **After restoring a backup,** cancel the steps that it has as not started, before you start the
 service. They may have been run or objected to since. New steps also get the lost ones' `step_id`s.
 
@@ -90,10 +96,11 @@ proved, and the database checks the rows.
 **Proved**
 - *Scheduling.* Each step is passed on to be saved with the kind, period and systems that its runbook
   gives it.
-- *The gate.* Given a step's shifts, mails and count of open objections, it lets the step start
+- *The gate.* Given a step's shifts, mails, outages and count of open objections, it lets it start
   exactly when no objection is open, each system has someone on call, each shift has a mail that was
-  accepted at least a period ago, and no mail was queued or accepted less than a period ago. It's
-  given every row that its queries found.
+  accepted at least a period ago, and no mail was queued or accepted less than a period ago. Time in
+  an outage counts towards neither. The end that it gives for a period is the first moment at which
+  the last of those is true. It's given every row that its queries found.
 - *Starting.* When the scheduler looks at a step that hasn't started, it starts it exactly when it's
   ordinary or the gate allows it, unless the database fails. It never sends a step that it reads as
   already started. That goes for every try.
@@ -108,9 +115,9 @@ proved, and the database checks the rows.
   saved for another try.
 - *The runner.* A try makes one request. The step succeeds exactly on a 200 or a 204, and a 4xx
   fails it. It goes back to waiting exactly when the request never left. It's then canceled if it's
-  read as canceled during the try. Otherwise it waits if the gate holds it or its minute isn't up, and
-  fails if not. Only a success, or a person's finding of one, makes the next step due. A step whose
-  answer was never saved is put in doubt.
+  read as canceled during the try. Otherwise it waits if the gate holds it, an outage is found since
+  its first try or its minute isn't up, and fails if not. Only a success, or a person's finding of
+  one, makes the next step due. A step whose answer was never saved is put in doubt.
 - *Objections.* One is taken only for a step that's read as not yet started. The caller who
   withdraws it is its author, and the one who answers it is the execution's owner.
 
@@ -127,17 +134,22 @@ call once a start has committed, and to pass each answer on to be saved for the 
   serializable could get a new shift past this by a race. The step still couldn't start.)
 - A notice is added as not accepted. Its acceptance can't be dated before the transaction that saves
   it, moved earlier or taken back.
+- The heartbeat can't pass over a gap of more than 30 seconds unless that's saved as an outage. An
+  outage can't be changed, or deleted once its end is in the past.
 - An objection is added as open, and is closed only in the name of its author, or of the owner with
   an answer.
 - No step, notice or objection is deleted. Nothing changes a step's command, period, systems or
   place, a notice's reader or shifts, an objection's step or author, an execution's owner, or a
   shift.
 
-The database can't know what the relay said, whether a request left, or who really closed an objection.
+The database can't know what the relay said, whether a request left, whether a heartbeat came from a
+copy, or who really closed an objection.
 
 **Only tested**
 - What each statement does. That includes finding the gate's rows, which are compared with a
   separate account of them, and finding the steps to wake.
+- That each outage is found, with at most 15 seconds added, whether the copies are stopped, killed or
+  cut off.
 - That the time saved for a mail is after the relay's answer. It's read by the statement that saves
   that answer.
 - That a step starts within a poll of its time, and reaches the runner at most once across crashes

@@ -124,3 +124,21 @@ pub fn objections_to_answer(member: SignedIn<Text>) -> sql.Writable<Objections, 
       where step.id = objection.step_id and execution.owner_id = {member.id})
     """)
 }
+
+pub type Heartbeat {}
+Heartbeat is tables.Shared { name = "heartbeat" }
+
+pub fn heartbeat() -> sql.Rows<Heartbeat> { Heartbeat.rows().read_only() }
+
+pub fn heartbeat_to_record() -> sql.Writable<Heartbeat, sql.Everyone> { Heartbeat.rows() }
+
+pub type Outages {}
+
+Outages is tables.Shared {
+  name = "outage"
+  fixed = ["began_at", "ended_at"]
+}
+
+pub fn outages() -> sql.Rows<Outages> { Outages.rows().read_only() }
+
+pub fn outages_to_record() -> sql.Writable<Outages, sql.Everyone> { Outages.rows() }

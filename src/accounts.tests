@@ -59,6 +59,7 @@ test "someone who's disabled goes off call, and their objection stands" {
   with_server(() => {
     t = team()
     run = t.olga.schedule([destructive("drop", 5s)])
+    expect run.reaches("waiting")
     id = t.ann.object(run.step(0)).int_at("id")
     expect t.olga.client.post("/members/{t.ann.id}/disable", "").status() == 403
     expect t.root.client.post("/members/{t.ann.id}/disable", "").status() == 204

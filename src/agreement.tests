@@ -9,7 +9,7 @@ import server/scenarios { kill, move_clock }
 import server/test_db
 import ./gate
 import ./notices
-import ./scene { destructive, join, sign_in, with_server }
+import ./scene { count_as_up, destructive, join, sign_in, with_server }
 import ./steps
 
 const systems: List<Text> = ["db", "cache", "web"]
@@ -25,6 +25,7 @@ type Ledger {
   shifts: List<Shift> = [],
   notices: List<Notice> = [],
   open_objections: List<Objection> = [],
+  outages: List<gate.Outage> = [],
 }
 
 fn returning<T: sql.Row + Owned>(statement: Sql) -> T {
@@ -91,6 +92,28 @@ fn Ledger.toggle_objection(edit self, step: Int, member: Str) {
   @open_objections.push(Objection { id, step })
 }
 
+fn Ledger.have_outage(edit self) {
+  move_clock(25m)
+  @outages.push(returning<gate.Outage>("""
+    with beat as (update heartbeat set seen_at = now())
+    insert into outage (began_at, ended_at) select seen_at, now() from heartbeat returning *
+    """))
+}
+
+// An outage that begins as another ends is given as part of that one.
+fn joined(outages: [gate.Outage]) -> List<gate.Outage> {
+  var all = List<gate.Outage>()
+  for outage in outages {
+    if all.last()?.ended_at == some(outage.began_at) {
+      all[all.size - 1].ended_at = outage.ended_at
+    } else {
+      all.push(outage)
+    }
+  }
+
+  all
+}
+
 // Returns whether the step started.
 fn Ledger.check_and_try_to_start(self, step: Int) -> Bool {
   (facts, now) = db.snapshot(tx => {
@@ -103,11 +126,14 @@ fn Ledger.check_and_try_to_start(self, step: Int) -> Bool {
   expect facts.notices.sorted_by(notice => notice.queued_at)
     == @notices.filter(notice => notice.step == step).map(notice => notice.row)
   expect facts.open_objections == @open_objections.count(objection => objection.step == step)
+  expect facts.outages == joined(
+    @outages.filter(outage => facts.notices.any(notice => notice.queued_at < outage.ended_at))
+  )
 
   start: Sql = "update step set state = 'running', started_at = now() where id = {step}"
   changed = db.execute(db.unchecked(start)) catch e {
     expect "{e}".trim_prefix("it broke the rule ") is "step_gives_full_notice"
-      | "step_starts_unopposed"
+      | "step_starts_unopposed" | "step_leaves_out_outages"
     0
   }
 
@@ -138,13 +164,17 @@ test "the gate is given all of a step's rows and no others, and the database agr
       var unstarted = List.filled_by(affected.size, i => i + 1)
       for _ in 0..80 {
         (step, member) = (rng.choice(unstarted) else break, members[rng.below(2)])
-        match rng.below(10) {
+        match rng.below(11) {
           0..=1 => ledger.toggle_shift(systems[rng.below(3)], member)
           2..=3 => ledger.announce(step)
           4..=5 => ledger.accept_most(edit rng)
           6 => ledger.toggle_objection(step, member)
+          7 => ledger.have_outage()
           // No number of these comes near the period, so it can't end between two statements.
-          else => move_clock(40m)
+          else => {
+            move_clock(40m)
+            count_as_up()
+          }
         }
 
         for id in copy unstarted {

@@ -339,5 +339,68 @@ pub Migrations is db.Schema {
         """,
     ),
     db_rules.drop("step_start_is_dated_now"),
+
+    // The heartbeat is one row, with the last time that a copy was seen running. Builds from before
+    // it left only the times of their work to go by. They mustn't start again, since all of their
+    // time would be taken for an outage.
+    db.step(
+      "create_heartbeat_and_outage",
+      """
+        create table heartbeat (
+          id boolean primary key default true check (id),
+          seen_at timestamptz not null);
+        insert into heartbeat (seen_at) select coalesce(greatest(
+          (select max(greatest(queued_at, accepted_at)) from notice),
+          (select max(greatest(started_at, ended_at)) from step)), now());
+        create table outage (
+          id bigserial primary key,
+          began_at timestamptz not null,
+          ended_at timestamptz not null,
+          check (began_at < ended_at))
+        """,
+    ).block_rollback(),
+    db_rules.on_update(
+      "heartbeat_skips_no_outage",
+      "heartbeat",
+      """
+        new.seen_at = now() and (new.seen_at - old.seen_at <= interval '30 seconds' or exists (
+          select 1 from outage where outage.began_at = old.seen_at and outage.ended_at = new.seen_at))
+        """,
+    ),
+    db_rules.on_delete("heartbeat_is_never_deleted", "heartbeat", "false"),
+    db_rules.on_update("outage_is_never_edited", "outage", "false"),
+
+    // One that ends in the future is from a clock that was wrong, and would hold every period until
+    // then.
+    db_rules.on_delete("past_outage_is_never_deleted", "outage", "old.ended_at > now()"),
+
+    // As one of db_rules, this would have every heartbeat wait its turn among the changes to steps.
+    // It needs no turn, since it sees an outage whether or not a beat has recorded that yet.
+    db.step(
+      "step_leaves_out_outages",
+      """
+        create function check_step_leaves_out_outages() returns trigger language plpgsql as $$
+        declare
+          told_at timestamptz :=
+            (select max(greatest(queued_at, accepted_at)) from notice where step_id = new.id);
+          away interval := (
+            select sum(least(ended_at, now()) - greatest(began_at, told_at)) from (
+              select began_at, ended_at from outage
+              union all
+              select seen_at, now() from heartbeat where now() - seen_at > interval '30 seconds') known
+            where ended_at > told_at and began_at < now());
+        begin
+          if now() - told_at - away < new.notice_seconds * interval '1 second' then
+            raise 'an outage was counted as notice'
+              using errcode = '23R01', constraint = 'step_leaves_out_outages';
+          end if;
+          return null;
+        end $$;
+        create constraint trigger step_leaves_out_outages after update on step
+          deferrable initially deferred for each row
+          when (new.state = 'running' and old.state <> 'running' and new.notice_seconds is not null)
+          execute function check_step_leaves_out_outages()
+        """,
+    ),
   ]
 }

@@ -1,8 +1,8 @@
 // These send the database writes that no route should be able to make.
 import sql
-import server/scenarios { kill, set_peer, wait }
+import server/scenarios { kill, set_peer, start, wait }
 import server/test_db
-import ./scene { Person, destructive, ordinary, team, with_server }
+import ./scene { Person, count_as_up, destructive, ordinary, team, with_server }
 
 with scenarios
 
@@ -35,6 +35,7 @@ test "the database refuses to start a step early, over an objection, or twice" {
     kill()
 
     wait(30s)
+    count_as_up()
     expect verdict(start_first) == "step_starts_unopposed"
     expect verdict("update objection set closed_at = now(), closed_by = author_id") == "saved"
     expect verdict(
@@ -42,6 +43,7 @@ test "the database refuses to start a step early, over an objection, or twice" {
     ) == "step_is_dated_by_its_try"
     expect verdict(add_to_db_with_notice(t.cy)) == "saved"
     wait(30s)
+    count_as_up()
     expect verdict(start_first) == "step_gives_full_notice"
     expect verdict("delete from shift where member_id = {t.cy.id}") == "saved"
     expect verdict(start_first) == "saved"
@@ -136,6 +138,31 @@ test "the database goes by its own clock, and not by the time that a start claim
     expect verdict(start_first) == "saved"
     expect verdict("update step set started_at = started_at + interval '1 hour'")
       == "step_is_dated_by_its_try"
+  })
+}
+
+test "the database doesn't count an outage as notice, or let one be hidden" {
+  with_server(() => {
+    _ = team().olga.schedule([destructive("drop", 20s)])
+    wait(2s)
+    kill()
+    wait(40s)
+    expect verdict(start_first) == "step_leaves_out_outages"
+    expect verdict("update heartbeat set seen_at = now()") == "heartbeat_skips_no_outage"
+    expect verdict("update heartbeat set seen_at = seen_at + interval '20 seconds'")
+      == "heartbeat_skips_no_outage"
+    expect verdict("delete from heartbeat") == "heartbeat_is_never_deleted"
+
+    start([])
+    wait(1s)
+    kill()
+    expect verdict("update outage set began_at = began_at + interval '39 seconds'")
+      == "outage_is_never_edited"
+    expect verdict("delete from outage") == "past_outage_is_never_deleted"
+    wait(16s)
+    expect verdict(start_first) == "step_leaves_out_outages"
+    wait(4s)
+    expect verdict(start_first) == "saved"
   })
 }
 

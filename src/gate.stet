@@ -8,6 +8,14 @@ pub data Shift is Row { id: Int, system: Text }
 // until the relay has confirmed it.
 pub data Notice is Row { shift_ids: List<Int>, queued_at: Moment, accepted_at: Moment? }
 
+// A stretch in which nobody could object.
+pub data Outage is Row { began_at: Moment, ended_at: Moment }
+
+fn are_in_order(outages: [Outage]) -> Bool {
+  outages.all(outage => outage.began_at <= outage.ended_at)
+    and every i in 1..outages.size { outages[i - 1].ended_at <= outages[i].began_at }
+}
+
 // `shifts` are the current ones of the step's systems. `notices` are all that the step has had,
 // including those to people who have since gone off call.
 pub data Facts {
@@ -16,22 +24,55 @@ pub data Facts {
   shifts: List<Shift>,
   notices: List<Notice>,
   open_objections: Size,
-}
+  outages: List<Outage>,
+} where period > 0s and are_in_order(outages)
 
 pub type Hold = objection | nobody_on_call | mail_not_accepted | notice_period
+
+// How many microseconds between two times were in an outage.
+spec fn time_away(outages: [Outage], from: Moment, to: Moment) -> Int {
+  outages.sum(
+    outage => max(min(outage.ended_at, to).micros() - max(outage.began_at, from).micros(), 0)
+  )
+}
+
+// A whole period has passed since `from`, not counting outages.
+spec fn has_run(period: Duration, outages: [Outage], from: Moment, now: Moment) -> Bool {
+  now.micros() - from.micros() - time_away(outages, from, now) >= period.micros()
+}
+
+// Going further back adds no more time away than it adds time. So an earlier period never ends
+// later.
+proof fn earlier_loses_no_more(outages: [Outage], earlier: Moment, later: Moment, now: Moment) {
+  require earlier <= later
+  require every outage in outages { outage.began_at <= outage.ended_at }
+  require every i in 1..outages.size { outages[i - 1].ended_at <= outages[i].began_at }
+  claim time_away(outages, earlier, now) - time_away(outages, later, now)
+    <= max(min(outages.last()?.ended_at else earlier, later).micros() - earlier.micros(), 0)
+
+  if not outages.is_empty() {
+    earlier_loses_no_more(outages[..outages.size - 1], earlier, later, now)
+  }
+}
 
 // The relay accepted a mail for this shift at least a whole period ago.
 spec fn has_had_full_notice(facts: Facts, shift: Shift, now: Moment) -> Bool {
   any notice in facts.notices {
-    notice.shift_ids.has(shift.id) and notice.accepted_at is some(at) and at + facts.period <= now
+    notice.shift_ids.has(shift.id)
+      and notice.accepted_at is some(at)
+      and has_run(facts.period, facts.outages, at, now)
   }
 }
 
 // In the last period, nobody was added and no mail was accepted.
 spec fn has_been_quiet(facts: Facts, now: Moment) -> Bool {
   every notice in facts.notices {
-    notice.queued_at + facts.period <= now
-      and if notice.accepted_at is some(at) { at + facts.period <= now } else { true }
+    has_run(facts.period, facts.outages, notice.queued_at, now)
+      and if notice.accepted_at is some(at) {
+        has_run(facts.period, facts.outages, at, now)
+      } else {
+        true
+      }
   }
 }
 
@@ -52,6 +93,7 @@ spec fn is_left_alone(facts: Facts, later: Facts, now: Moment) -> Bool {
     and later.systems == facts.systems
     and later.shifts == facts.shifts
     and later.open_objections == facts.open_objections
+    and later.outages == facts.outages
     and later.notices.size == facts.notices.size
     and every i, was in facts.notices {
       later.notices[i].shift_ids == was.shift_ids
@@ -94,6 +136,17 @@ pub fn Facts.hold(self, now: Moment) -> Hold? {
     if now < notice.queued_at + @period { result is not none }
   }
 
+  // Or an outage begins during someone's period, and they don't get that time back.
+  claim every notice in @notices {
+    every outage in @outages {
+      if notice.accepted_at is some(at)
+          and at <= outage.began_at < at + @period
+          and now < at + @period + (outage.ended_at - outage.began_at) {
+        result is not none
+      }
+    }
+  }
+
   if @open_objections > 0 { return :objection }
   if not @is_staffed() { return :nobody_on_call }
   ends = @period_ends_at() else return :mail_not_accepted
@@ -106,9 +159,53 @@ fn Facts.is_staffed(self) -> Bool {
 
 // Returns none while the clock hasn't started.
 pub fn Facts.period_ends_at(self) -> Moment? {
+  claim if result is some(ends) {
+    every now: Moment { (ends <= now) == has_been_quiet(self, now) }
+  }
+
   if not @is_staffed() or not @shifts.all(shift => @was_told(shift)) { return none }
   latest = try @notices.max_by(notice => notice.last_event_at())
-  latest.last_event_at() + @period
+  prove every earlier: Moment, now: Moment {
+    if earlier <= latest.last_event_at()
+        and has_run(@period, @outages, latest.last_event_at(), now) {
+      has_run(@period, @outages, earlier, now)
+    }
+  } by {
+    earlier_loses_no_more(@outages, earlier, latest.last_event_at(), now)
+  }
+
+  @end_of_period(latest.last_event_at())
+}
+
+// Each outage that comes while the period is running puts off its end.
+fn Facts.end_of_period(self, from: Moment) -> Moment {
+  claim every now: Moment { (result <= now) == has_run(@period, @outages, from, now) }
+
+  var end = from.micros() + @period.micros()
+  spec var away = 0
+  for at, outage in @outages {
+    invariant every now: Moment {
+      (end <= now.micros()) == has_run(@period, @outages[..at], from, now)
+    }
+
+    invariant every now: Moment {
+      if at == 0 or @outages[at - 1].ended_at <= now {
+        time_away(@outages[..at], from, now) == away
+      }
+    }
+
+    invariant end == from.micros() + @period.micros() + away
+      or at > 0 and end <= @outages[at - 1].ended_at.micros()
+
+    prove (end <= outage.began_at.micros())
+      == has_run(@period, @outages[..at], from, outage.began_at)
+    spec away += max(outage.ended_at.micros() - max(outage.began_at, from).micros(), 0)
+    if outage.began_at.micros() < end and from < outage.ended_at {
+      end += (outage.ended_at - max(outage.began_at, from)).micros()
+    }
+  }
+
+  Moment.checked_from_micros(end) else panic("a period ends within thousands of years")
 }
 
 fn Facts.was_told(self, shift: Shift) -> Bool {

@@ -11,7 +11,7 @@ fn unconfirmed(shift_id: Int, queued_after: Duration = 0s) -> Notice {
 // A step with an hour's notice, on one system that has these shifts.
 fn step_with(shift_ids: [Int], notices: List<Notice>) -> Facts {
   shifts = shift_ids.map(id => Shift { id, system: "db" })
-  Facts { period: 1h, systems: ["db"], shifts, notices, open_objections: 0 }
+  Facts { period: 1h, systems: ["db"], shifts, notices, open_objections: 0, outages: [] }
 }
 
 test "the period runs from the last mail, in whatever order they're listed" {
@@ -54,4 +54,31 @@ test "each system needs someone on call" {
 test "an objection outlasts the period" {
   expect Facts { ..step_with([1], [accepted(1, 0s)]), open_objections: 1 }.hold(noon + 9h)
     == :objection
+}
+
+// Returns how long after noon a period ends, if it began at 10 past and has these outages, in
+// minutes after noon.
+fn ends_after(outages: [(Int, Int)]) -> Duration? {
+  facts = Facts {
+    ..step_with([1], [accepted(1, 10m)]),
+    outages: outages.map(((from, to)) => Outage {
+      began_at: noon + 1m * from,
+      ended_at: noon + 1m * to,
+    }),
+  }
+
+  facts.period_ends_at().map(at => at - noon)
+}
+
+test "an outage puts off a period's end by the part of it that the period was running for" {
+  expect ends_after([(20, 25)]) == 75m and ends_after([(69, 1_069)]) == 1_070m
+  expect ends_after([(0, 5)]) == 70m
+    and ends_after([(0, 10)]) == 70m
+    and ends_after([(0, 15)]) == 75m
+  expect ends_after([(70, 90)]) == 70m
+}
+
+test "one outage can put a period's end off into another" {
+  expect ends_after([(20, 30), (75, 95)]) == 100m
+  expect ends_after([(20, 30), (30, 40), (90, 95)]) == 90m
 }

@@ -17,6 +17,7 @@ import ./executions
 import ./mailer { Mailer }
 import ./notices
 import ./on_call
+import ./outages
 import ./responses
 import ./runbooks
 import ./runner { Runner }
@@ -62,6 +63,7 @@ fn add_routes(edit router: http.Router<Text>, outbox: Mailer, executor: Runner) 
   responses.add_routes(edit router)
   status.add_routes(edit router)
   router.background(() => accounts.mail_codes(outbox))
+  router.background(() => outages.keep_beating())
   router.background(() => scheduler.run_steps(executor))
   router.background(() => notices.send_queued(outbox))
   router.health("/healthz", () => true)

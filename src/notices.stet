@@ -11,6 +11,7 @@ import server/row
 import ./access
 import ./gate { Facts }
 import ./mailer { Mailer }
+import ./outages
 import ./steps { Step }
 
 // Queues a mail to each member who's on call for the step's systems, for the shifts that have none.
@@ -46,6 +47,13 @@ pub fn facts_about(edit tx: Tx, step: Step) -> Facts? {
       and Tx.one<Size>(_, _) returned some(facts.open_objections)
   }
 
+  // It's also given the outages since the first notice.
+  claim if succeeds and result is some(facts) and not facts.notices.is_empty() {
+    any outages.since(_, time) returned found {
+      found == facts.outages and every notice in facts.notices { time <= notice.queued_at }
+    }
+  }
+
   period = Duration.from_seconds(try step.notice_seconds)
   shifts =
     tx.all<gate.Shift>("select * from {access.shifts()} where system = any({step.systems}::text[])")
@@ -55,7 +63,9 @@ pub fn facts_about(edit tx: Tx, step: Step) -> Facts? {
       "select count(*) from {access.objections()} where step_id = {step.id} and closed_at is null"
     )
   )
-  Facts { period, systems: step.systems, shifts, notices, open_objections }
+  first = notices.map(notice => notice.queued_at).min()
+  away = if first is some(time) { outages.since(edit tx, time) } else { [] }
+  Facts { period, systems: step.systems, shifts, notices, open_objections, outages: away }
 }
 
 // ## Sending

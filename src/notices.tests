@@ -4,7 +4,8 @@ import server/scenarios {
 }
 import server/test_db
 import ./scene {
-  commands_run, destructive, last_run_at, mailed_at, ordinary, sign_in, team, with_server,
+  commands_run, count_as_up, destructive, last_run_at, mailed_at, ordinary, sign_in, team,
+  with_server,
 }
 
 with scenarios
@@ -120,6 +121,7 @@ test "a long period outlasts a restart" {
     wait(5s)
     kill()
     move_clock(48h - 30s)
+    count_as_up()
     start([])
     expect consistently(20s, () => commands_run(since) == "")
     expect run.reaches("succeeded") and since.outgoing_calls("MAIL").size == 2

@@ -3,9 +3,11 @@ import time
 import server/scenarios {
   checkpoint, consistently, kill, now, send_sigterm, set_peer, start, start_command, wait,
 }
+import server/db { Schema }
+import ./database
 import ./scene {
-  Run, commands_run, destructive, last_run_at, mailed_at, ordinary, sign_in, team_with_only_ann,
-  with_server,
+  with_server_after, Run, commands_run, destructive, last_run_at, mailed_at, ordinary, sign_in,
+  team_with_only_ann, with_server,
 }
 
 with scenarios
@@ -129,5 +131,52 @@ test "however the service comes and goes, staff have a whole period in which the
     beyond_period = run_at - told_at - (period + 10) * 1_000
     expect beyond_period >= lengths.filter(length => length > 30_000).sum()
     expect beyond_period <= lengths.sum(length => length + 15_000) + 1_000
+  })
+}
+
+test "an outage doesn't use up a step's minute of tries" {
+  with_server(() => {
+    set_peer("runner", :down)
+    run = sign_in("root").schedule([ordinary("a")])
+    wait(10s)
+    be_away(:killed, 90s)
+    wait(58s)
+    expect run.held_by(0) == "runner" and run.reaches("failed", within: 6s)
+  })
+}
+
+test "a restart of under half a minute delays nothing" {
+  with_server(() => {
+    run = team_with_only_ann().olga.schedule([destructive("drop", 60s)])
+    wait(3s)
+    was_to_end = period_ends_at(run)
+    be_away(:stopped, 27s)
+    wait(3s)
+    expect period_ends_at(run) == was_to_end
+  })
+}
+
+test "the time since an older build's last work is an outage" {
+  landed = 33  // the migrations of the last build without a heartbeat
+  inserts: [Sql] = [
+    "insert into st_member (id, name, login_name, stamp) values ('ann', 'ann', 'ann', '')",
+    "insert into person (id, email) values ('ann', 'ann@example.com')",
+    "insert into system values ('db')",
+    "insert into shift (system, member_id) values ('db', 'ann')",
+    "insert into runbook (name, author_id, steps) values ('Upkeep', 'ann', '[]')",
+    "insert into execution (runbook_id, owner_id, start_at) values (1, 'ann', now())",
+    """
+      insert into step (execution_id, number, name, command, notice_seconds, systems)
+      values (1, 1, 'drop', 'drop', 20, array['db'])
+      """,
+    "insert into notice (step_id, member_id, shift_ids) values (1, 'ann', array[1])",
+    "update notice set fate = 'accepted', accepted_at = now(), due_at = null",
+    "update step set state = 'waiting', due_at = now()",
+  ]
+  with_server_after(database.Migrations.steps[..landed], inserts, () => {
+    since = checkpoint()
+    expect consistently(18s, () => commands_run(since) == "")
+    wait(4s)
+    expect commands_run(since) == "drop"
   })
 }

@@ -1,6 +1,7 @@
 // Helpers for tests that run the real server beside an empty database, on a simulated network and
 // clock.
 import json
+import sql
 import server/db { Schema }
 import server/scenarios {
   Reply, TestClient, Checkpoint, anonymous, as_user, becomes_true, checkpoint, mail_relay_address,
@@ -10,7 +11,11 @@ import server/test_db
 import ./database
 import ./main
 
-pub fn with_server(scene: fn()) {
+pub fn with_server(scene: fn()) { with_server_after(database.Migrations.steps, [], scene) }
+
+// The server starts on a database that has had these migrations, and then these statements an hour
+// ago.
+pub fn with_server_after(migrations: [db.Step], inserts: [Sql], scene: fn()) {
   settings: [Str] = [
     "ADMIN_EMAIL=root@example.com",
     "ADMIN_PASSWORD=the password of root",
@@ -21,7 +26,19 @@ pub fn with_server(scene: fn()) {
     "RUNNER_TOKEN=runner-token",
     "RUNNER_TIMEOUT=3m",
   ]
-  test_db.run(main.main, database.Migrations.steps, settings: settings, scene)
+  test_db.run(main.main, migrations, settings: settings, inserts: inserts, scene)
+}
+
+// Has the time since the server was killed count as notice, as if another copy had been running.
+pub fn count_as_up() {
+  statements: [Sql] = [
+    "alter table heartbeat disable trigger user",
+    "update heartbeat set seen_at = now()",
+    "alter table heartbeat enable trigger user",
+  ]
+  with db.Pool = db.new_pool(), db.Db = test_db.of_scene() {
+    for statement in statements { _ = db.execute(db.unchecked(statement)) }
+  }
 }
 
 pub fn email_of(name: Str) -> Text { "{name}@example.com" }

@@ -5,6 +5,7 @@ import server/jobs_sql
 import ./access
 import ./gate { Facts, Hold }
 import ./notices
+import ./outages
 import ./runner { Runner, Try }
 import ./steps { Step }
 
@@ -151,9 +152,12 @@ fn save_miss(edit tx: Tx, step: Step) {
         any steps.cancel_unstarted(_, ids) returned _ { ids == [step.execution_id] }
       } else {
         wait_if_held(_, step) returned true or any steps.now(_) returned now {
-          match runner.next_try_at(missed, now) {
-            some(at) => steps.wait_for_runner(_, step, at) called
-            none => steps.end(_, step, :failed) called
+          any outages.since(_, time) returned away {
+            time == missed.first_missed_at and match runner.next_try_at(missed, now) {
+              _ if not away.is_empty() => steps.wait(_, step, some(now)) called
+              some(at) => steps.wait_for_runner(_, step, at) called
+              none => steps.end(_, step, :failed) called
+            }
           }
         }
       }
@@ -168,7 +172,14 @@ fn save_miss(edit tx: Tx, step: Step) {
   }
 
   if wait_if_held(edit tx, step) { return }
-  match runner.next_try_at(missed, steps.now(edit tx)) {
+
+  // An outage isn't time spent on tries, so it has them counted afresh.
+  now = steps.now(edit tx)
+  if not outages.since(edit tx, missed.first_missed_at).is_empty() {
+    return steps.wait(edit tx, step, now)
+  }
+
+  match runner.next_try_at(missed, now) {
     some(at) => steps.wait_for_runner(edit tx, step, at)
     none => steps.end(edit tx, step, :failed)
   }
