@@ -39,3 +39,62 @@ test "the first start on a marked backup stops all of its steps, and later start
     expect later.reaches("succeeded", within: 15s) and commands_run(since) == "later"
   })
 }
+
+type Peer = up | slow | down
+type Seconds = Int where 0 <= it <= 8
+
+data Backup {
+  are_destructive: List<Bool>,
+  starts_after: Seconds,
+  taken_after: Seconds,
+  runner: Peer,
+  is_relay_down: Bool,
+} where 1 <= are_destructive.size <= 4
+
+// A copy that was left running comes upon the marked database before any start does.
+test "no step of a marked backup is sent, whatever it was doing" (
+  backup: Backup,
+  is_left_running: Bool,
+) {
+  set_time_limit(3m)
+  with_server(() => {
+    root = sign_in("root")
+    root.put_on_call("db", root)
+    if backup.is_relay_down { set_peer("smtp", :down, optional: true) }
+    if backup.runner != :up {
+      set_peer("runner", if backup.runner == :slow { :slow(3s) } else { :down }, optional: true)
+    }
+
+    steps = backup.are_destructive.map(is_so => if is_so {
+      destructive("drop", 2s)
+    } else {
+      ordinary("check")
+    })
+
+    scheduled = root.schedule(steps, Clock.now() + 500ms * backup.starts_after)
+
+    // This is between two polls, so that no request is on its way.
+    wait(
+      Moment.from_ms(Clock.now().ms().round_up(500) + 350) - Clock.now() + 1s * backup.taken_after
+    )
+    if not is_left_running { kill() }
+    mark_as_copy()
+    marked = checkpoint()
+    for peer in ["runner", "smtp"] { set_peer(peer, :ok, optional: true) }
+    wait(10s)
+    if is_left_running { kill() }
+    started = checkpoint()
+    start([])
+
+    // Saying that a step in doubt succeeded would otherwise make the next one due.
+    run = Run { ..scheduled, owner: sign_in("root") }
+    if run.states().words().list().find("unknown") is some(index) {
+      expect run.owner.client.post("{run.step(index)}/outcome", `{"succeeded":true}`).status()
+        == 204
+    }
+
+    wait(70s)
+    expect commands_run(marked) == "" and started.outgoing_calls("").is_empty()
+    expect run.states().words().all(state => state is "succeeded" | "canceled")
+  })
+}
