@@ -5,9 +5,6 @@
   no record of when they ran. So the time since the last notice, start or end of a step is taken for an
   outage, and a period that's running at that upgrade may end up to its whole length later. The
   alternative is to trust that time, which would count a real outage as notice.
-- **What happens after a backup is restored?** The service goes by the restored rows. So it runs a
-  step that has since been run, canceled or objected to, unless that's canceled by hand first, as
-  README.md says. The alternative is to cancel such steps whenever a restored copy starts.
 - **Does an invitation end when the admin who sent it is disabled?** No, even if it's for another
   admin. So look through `GET /members` when an admin leaves. The alternative is to end it with them.
 
@@ -22,6 +19,7 @@
 6. Steps, notices and objections are kept for good. The database refuses to delete one, even by hand.
 7. Until a request may have left for the runner, an objection or a cancel that's taken stops the step.
 8. An outage never counts as notice. That's over 30 seconds in which no copy is running with its database.
+9. No step that a backup holds is ever sent to the runner, once that's marked as a copy.
 
 ## Other rules
 - Notice is sent when a destructive step's turn comes, and not when its execution is scheduled. So
@@ -37,6 +35,8 @@
 - A period that's running when an outage begins ends later by its length, or by up to 15 seconds more,
   and nobody is mailed again. One that had ended stays ended, give or take those 15 seconds. Ordinary
   steps and `start_at` aren't delayed. A stretch of up to about 28 seconds counts as notice.
+- A server that's still running when its database is marked as a copy starts no step until one has been
+  restarted. That start also cancels whatever was scheduled in between.
 - A runbook can't be edited or deleted, and nor can a system. Add a new one.
 - A `start_at` in the past means now.
 - Someone who's on call for several of a step's systems gets one mail. Putting them on another of

@@ -36,13 +36,17 @@ Each copy saves a heartbeat every 2 seconds, and a gap in those is an outage. So
 but that nobody can reach, as behind a broken proxy, doesn't make one. Builds from before this rule
 can't be started again, and upgrading from one may lengthen the periods that are running (NOTES.md).
 
-**After restoring a backup,** cancel the steps that it has as not started, before you start the
-service. They may have been run or objected to since. New steps also get the lost ones' `step_id`s.
+**After restoring a backup,** mark it as a copy before you start the service. That's the one thing
+to do by hand, since the service can't tell an unmarked restore from an outage, and would run steps
+that have been run or objected to since.
 
 ```sql
-update step set state = 'canceled', due_at = null, ended_at = now() where state in ('pending', 'waiting');
-update st_origin set is_copy = true;  -- ends the backup's sessions and codes
+update st_origin set is_copy = true;
 ```
+
+The first start then cancels every step that hadn't started, before any is run or any notice is
+mailed. One that was running becomes `unknown`, and the backup's sessions and codes end. Later starts
+cancel nothing. New steps get the lost ones' `step_id`s.
 
 This puts the admin on call, schedules a step, and objects to it:
 
@@ -136,6 +140,7 @@ call once a start has committed, and to pass each answer on to be saved for the 
   it, moved earlier or taken back.
 - The heartbeat can't pass over a gap of more than 30 seconds unless that's saved as an outage. An
   outage can't be changed, or deleted once its end is in the past.
+- No step starts while the database is marked as a copy.
 - An objection is added as open, and is closed only in the name of its author, or of the owner with
   an answer.
 - No step, notice or objection is deleted. Nothing changes a step's command, period, systems or
@@ -157,6 +162,7 @@ copy, or who really closed an objection.
 - How long a try may take to connect, when the minute of tries is counted afresh, and that the runner
   has its whole time limit.
 - The waits between tries, what a mail or the runner's request says, and canceling.
+- What the first start on a marked backup does to its steps.
 - That no two notices share a Message-ID, even across a restore.
 - Sign-in, roles, and who may object, approve, cancel or say how a step ended.
 

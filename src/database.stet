@@ -402,5 +402,34 @@ pub Migrations is db.Schema {
           execute function check_step_leaves_out_outages()
         """,
     ),
+
+    // These run at the first start on a backup that's marked as a copy, before anything else does.
+    // Its steps may have been run, canceled or objected to since it was taken.
+    db.clear_in_copies("""
+      update step set state = 'canceled', due_at = null, ended_at = now()
+      where state in ('pending', 'waiting')
+      """),
+    db.clear_in_copies(
+      "update step set state = 'unknown', due_at = null, ended_at = now() where state = 'running'"
+    ),
+
+    // A server that was left running could find the backup before that start.
+    db.step(
+      "step_never_starts_in_a_copy",
+      """
+        create function check_database_is_no_copy() returns trigger language plpgsql as $$
+        begin
+          if exists (select 1 from st_origin where is_copy) then
+            raise 'the database has been restored, so the server has to be restarted'
+              using errcode = '23R01', constraint = 'step_never_starts_in_a_copy';
+          end if;
+          return null;
+        end $$;
+        create constraint trigger step_never_starts_in_a_copy after update on step
+          deferrable initially deferred for each row
+          when (new.state = 'running' and old.state <> 'running')
+          execute function check_database_is_no_copy()
+        """,
+    ),
   ]
 }
