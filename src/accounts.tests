@@ -1,7 +1,8 @@
-import server/scenarios { anonymous, checkpoint, consistently }
+import json
+import server/scenarios { anonymous, checkpoint, consistently, move_clock }
 import ./scene {
-  destructive, join, team, sign_in, mailed_code, password_of, choose_password, try_login,
-  with_server,
+  Person, email_of, destructive, join, team, sign_in, mailed_code, password_of, choose_password,
+  try_login, with_server,
 }
 
 with scenarios
@@ -83,5 +84,50 @@ test "disabling an operator cancels their executions, and nobody else's" {
     expect his.reaches("succeeded")
     expect t.root.client.get("/executions/{hers.id}").text_at("state") == "canceled"
     expect t.root.client.post("/members/{t.root.id}/disable", "").status() == 403
+  })
+}
+
+fn set_disabled(by: Person, id: Str, is_disabled: Bool) -> Int {
+  by.client.post("/members/{id}/{if is_disabled { "disable" } else { "enable" }}", "").status()
+}
+
+// Returns the code.
+fn invite_and_read(by: Person, name: Str, role: Str) -> Text {
+  since = checkpoint()
+  expect by.invite(name, role).status() == 201
+  mailed_code(since, name)
+}
+
+fn is_bad_code(code: Str) -> Bool {
+  reply = choose_password(code, "a password for a guest")
+  reply.status() == 403 and reply.contains("bad_code")
+}
+
+fn forget_password(name: Str) {
+  expect anonymous()
+      .post("/password/forgot", json.object().put("email", email_of(name)).finish())
+      .status()
+    == 202
+}
+
+test "disabling an admin ends the unused invitations that they were the last to send" {
+  with_server(() => {
+    root = sign_in("root")
+    eve = join(root, "eve", "admin")
+    guss = invite_and_read(eve, "gus", "admin")
+    _ = join(eve, "hal")
+    _ = invite_and_read(eve, "ida", "operator")
+    idas = invite_and_read(root, "ida", "operator")
+
+    expect set_disabled(root, eve.id, true) == 204 and is_bad_code(guss)
+    expect set_disabled(root, eve.id, false) == 204 and is_bad_code(guss)
+    move_clock(1h)  // A code that's newer than this would stop another mail anyway.
+    since = checkpoint()
+    forget_password("gus")
+    expect consistently(10s, () => since.outgoing_calls("MAIL").is_empty())
+
+    expect try_login("hal", password_of("hal")).status() == 200
+    expect choose_password(idas, password_of("ida")).status() == 204
+    _ = join(root, "gus", "admin")
   })
 }
