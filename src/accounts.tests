@@ -1,5 +1,6 @@
 import json
-import server/scenarios { anonymous, checkpoint, consistently, move_clock }
+import tasks
+import server/scenarios { anonymous, checkpoint, consistently, move_clock, wait }
 import ./scene {
   Person, email_of, destructive, join, team, sign_in, mailed_code, password_of, choose_password,
   try_login, with_server,
@@ -129,5 +130,98 @@ test "disabling an admin ends the unused invitations that they were the last to 
     expect try_login("hal", password_of("hal")).status() == 200
     expect choose_password(idas, password_of("ida")).status() == 204
     _ = join(root, "gus", "admin")
+  })
+}
+
+type Sender = root | eve | fay
+type Guest = gus | hal
+
+type Event =
+  | invite(Sender, Guest, as_admin: Bool)
+  | disable(Sender)
+  | enable(Sender)
+  | forget(Guest)
+  | accept(Guest)
+
+type History = List<Event> where 6 <= it.size <= 14
+data Unused { sender: Sender, as_admin: Bool, code: Text }
+
+// The test keeps its own account of the invitations, from the ticket's words.
+test "in any history, a code works only if its sender hasn't been disabled since" (
+  history: History,
+) {
+  set_time_limit(3m)
+  with_server(() => {
+    root = sign_in("root")
+    var admins: List<Person> = [root, join(root, "eve", "admin"), join(root, "fay", "admin")]
+    var disabled = Set<Sender>(), joined = Set<Guest>()
+    var unused = Map<Guest, Unused>(), ended = List<Text>()
+
+    for event in history + [:accept(:gus), :accept(:hal)] {
+      match event {
+        :invite(sender, guest, as_admin) => {
+          if disabled.has(sender) or joined.has(guest) { continue }
+          (by, role) = (admins[Int(sender)], if as_admin { "admin" } else { "responder" })
+          if sender != :root and unused.get(guest)?.as_admin == some(true) {
+            expect by.invite(guest.name, role).status() == 403
+            continue
+          }
+
+          unused[guest] = Unused { sender, as_admin, code: invite_and_read(by, guest.name, role) }
+        }
+        :disable(sender) => if sender != :root and disabled.add(sender) {
+          expect set_disabled(root, admins[Int(sender)].id, true) == 204
+          for _, each in unused {
+            if each.sender == sender { ended.push(each.code) }
+          }
+
+          unused.retain((_, each) => each.sender != sender)
+        }
+        :enable(sender) => if disabled.swap_remove(sender) {
+          expect set_disabled(root, admins[Int(sender)].id, false) == 204
+          admins[Int(sender)] = sign_in(sender.name)
+        }
+        :forget(guest) => if not joined.has(guest) {
+          move_clock(11m)
+          since = checkpoint()
+          forget_password(guest.name)
+          if edit unused.get(guest) is some(each) {
+            each.code = mailed_code(since, guest.name)
+          } else {
+            expect consistently(2s, () => since.outgoing_calls("MAIL").is_empty())
+          }
+        }
+        :accept(guest) => if unused.swap_remove(guest) is some(each) {
+          expect choose_password(each.code, password_of(guest.name)).status() == 204
+          _ = joined.add(guest)
+        }
+      }
+
+      for code in ended { expect is_bad_code(code) }
+    }
+
+    for guest in joined {
+      expect try_login(guest.name, password_of(guest.name)).status() == 200
+    }
+  })
+}
+
+test "an invitation that's sent or used as its sender is disabled comes wholly before or after" {
+  set_time_limit(3m)
+  with_server(() => {
+    root = sign_in("root")
+    eve = join(root, "eve", "admin")
+    (code, since) = (invite_and_read(eve, "gus", "admin"), checkpoint())
+    statuses = simulate(only: [], () => tasks.map_index(3, i => match i {
+      0 => set_disabled(root, eve.id, true)
+      1 => eve.invite("hal", "admin").status()
+      else => choose_password(code, password_of("gus")).status()
+    }))
+
+    expect statuses is [204, 201 | 401, 204 | 403]
+    expect try_login("gus", password_of("gus")).status()
+      == if statuses[2] == 204 { 200 } else { 401 }
+    wait(2s)
+    expect since.outgoing_calls("MAIL").is_empty() or is_bad_code(mailed_code(since, "hal"))
   })
 }
