@@ -5,8 +5,6 @@
   no record of when they ran. So the time since the last notice, start or end of a step is taken for an
   outage, and a period that's running at that upgrade may end up to its whole length later. The
   alternative is to trust that time, which would count a real outage as notice.
-- **Does an invitation end when the admin who sent it is disabled?** No, even if it's for another
-  admin. So look through `GET /members` when an admin leaves. The alternative is to end it with them.
 
 ## What must always hold
 1. A destructive step never starts until the relay has accepted a mail to everyone who's on call for
@@ -20,6 +18,8 @@
 7. Until a request may have left for the runner, an objection or a cancel that's taken stops the step.
 8. An outage never counts as notice. That's over 30 seconds in which no copy is running with its database.
 9. No step that a backup holds is ever sent to the runner, once that's marked as a copy.
+10. No invitation can be used once its last sender has been disabled, unless it's from before senders
+    were recorded.
 
 ## Other rules
 - Notice is sent when a destructive step's turn comes, and not when its execution is scheduled. So
@@ -60,7 +60,10 @@
   fails when a try ends a minute or more after the first began, counted afresh after an outage or
   if anything else has held it. To try again, schedule a new execution, which gives new notice.
 - Only a member who has chosen a password, and isn't disabled, can be put on call.
-- Disabling a member takes them off call and cancels their executions. Enabling them restores neither.
+- Disabling a member takes them off call, cancels their executions, and ends each unused invitation
+  that they were the last to send. Enabling them restores none of those.
+- Someone whose invitation has ended is no longer in `GET /members`. Any admin can invite them again,
+  and they get a new id.
 - A member keeps the role that they were invited with. Only the first admin can disable other admins.
 - A runbook has up to 100 steps and 2 MB of JSON, and a step up to 20 systems, a command of 10,000
   bytes and a period of 1 second to 366 days. A system has up to 100 people on call.

@@ -78,7 +78,7 @@ anything but an account can be sent again safely under an `Idempotency-Key` head
 | `POST /password/forgot` `{email}` | anyone | Mails a code |
 | `POST /password` `{code, password}` | anyone | Takes that code, or an invitation's |
 | `POST /members` `{email, role}` | admin | Mails an invitation |
-| `POST /members/:id/disable`, `/enable` | admin | |
+| `POST /members/:id/disable`, `/enable` | admin | Disabling also ends the unused invitations that they sent last |
 | `PUT /systems/:name` | admin | A name has lower-case letters, digits, `-` and `_` |
 | `PUT`, `DELETE /systems/:name/on-call/:member_id` | admin | |
 | `POST /runbooks` `{name, steps}` | operator | |
@@ -92,6 +92,9 @@ anything but an account can be sent again safely under an `Idempotency-Key` head
 | `GET /steps/:id` | member | What holds it, when its period ends, each mail's fate, and approvals |
 | `GET /steps/:id/objections`, `/members`, `/systems`, `/systems/:name/on-call`, `/runbooks`, `/runbooks/:id`, `/executions`, `/executions/:id` | member | |
 | `GET /healthz` | anyone | It doesn't check the database |
+
+Invitations from before this service recorded their senders don't end when the sender is disabled.
+Look for them in `GET /members`, and disable the invitee.
 
 ## How sure it is
 A proof sees which statements are sent, but not which rows they find or change. So the decisions are
@@ -141,6 +144,7 @@ call once a start has committed, and to pass each answer on to be saved for the 
 - The heartbeat can't pass over a gap of more than 30 seconds unless that's saved as an outage. An
   outage can't be changed, or deleted once its end is in the past.
 - No step starts while the database is marked as a copy.
+- No invitation is on record from a member who's disabled.
 - An objection is added as open, and is closed only in the name of its author, or of the owner with
   an answer.
 - No step, notice or objection is deleted. Nothing changes a step's command, period, systems or
@@ -164,6 +168,7 @@ copy, or who really closed an objection.
 - The waits between tries, what a mail or the runner's request says, and canceling.
 - What the first start on a marked backup does to its steps.
 - That no two notices share a Message-ID, even across a restore.
+- That an invitation's code ends with its sender.
 - Sign-in, roles, and who may object, approve, cancel or say how a step ended.
 
 The tests include crashes, lost replies, races, and two built copies on one database. Generated

@@ -28,6 +28,17 @@ People is tables.Shared {
 
 pub fn people() -> sql.Writable<People, sql.Everyone> { People.rows() }
 
+pub type Invitations {}
+
+Invitations is tables.Shared {
+  name = "invitation"
+  fixed = ["member_id"]
+}
+
+pub fn invitations_for_admin(_: Staff<Text>) -> sql.Writable<Invitations, sql.Everyone> {
+  Invitations.rows()
+}
+
 pub type Systems {}
 Systems is tables.Shared { name = "system" }
 

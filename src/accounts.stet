@@ -120,6 +120,10 @@ fn invite(admin: Staff<Text>, edit tx: Tx, new: Invitation) -> Response {
   permission = members.as_staff(admin)
   member = password_reset.invite(edit tx, new.email, permission, logins)
   members.set_role(edit tx, member.id, Int(new.role), permission, logins)
+  tx.execute("""
+    insert into {access.invitations_for_admin(admin)} (member_id, sender_id) values ({member.id}, {admin.id})
+    on conflict (member_id) do update set sender_id = excluded.sender_id
+    """)
   http.json(201, json.object().put("id", member.id).finish())
 }
 
@@ -140,12 +144,28 @@ fn list_members(_: SignedIn<Text>, paging: owned.Wanted<100>) -> Page<Member> {
 }
 
 // For someone who has left. They could no longer object or answer an objection, so their shifts and
-// their executions end too. Their own objections stand.
+// their executions end too, as do their invitations. Their own objections stand.
 fn disable(admin: Staff<Text>, edit tx: Tx, id: Str) {
   members.disable(edit tx, id, members.as_staff(admin), logins)
   tx.execute("update {access.people()} set is_disabled = true where id = {id}")
   on_call.end_shifts_of(admin, edit tx, id)
   executions.cancel_all_of(edit tx, id)
+  end_invitations_from(admin, edit tx, id)
+}
+
+// Whoever hasn't used theirs is removed. That ends their code, leaves them no way to ask for
+// another, and frees their address for any admin to invite.
+fn end_invitations_from(admin: Staff<Text>, edit tx: Tx, sender_id: Str) {
+  invitations = access.invitations_for_admin(admin)
+  unused = tx.all<Text>("""
+    select member_id from {invitations} where sender_id = {sender_id}
+    and not exists (select 1 from {access.people()} where person.id = invitation.member_id)
+    """)
+  for id in unused {
+    members.remove_account(edit tx, id, members.as_staff(admin), logins)
+  }
+
+  tx.execute("delete from {invitations} where sender_id = {sender_id}")
 }
 
 fn enable(admin: Staff<Text>, edit tx: Tx, id: Str) {

@@ -225,3 +225,15 @@ test "an invitation that's sent or used as its sender is disabled comes wholly b
     expect since.outgoing_calls("MAIL").is_empty() or is_bad_code(mailed_code(since, "hal"))
   })
 }
+
+test "an invitation to someone who's disabled ends with its sender too, and any admin can send another" {
+  with_server(() => {
+    root = sign_in("root")
+    (eve, fay) = (join(root, "eve", "admin"), join(root, "fay", "admin"))
+    gus = eve.invite("gus", "admin").text_at("id")
+    expect set_disabled(root, gus, true) == 204 and set_disabled(root, eve.id, true) == 204
+    expect set_disabled(root, gus, false) == 404
+      and not root.client.get("/members").contains("gus@")
+    _ = join(fay, "gus")
+  })
+}

@@ -431,5 +431,22 @@ pub Migrations is db.Schema {
           execute function check_database_is_no_copy()
         """,
     ),
+
+    // Who was the last to invite each member. An invitation is unused until its member is in
+    // `person`.
+    db.step(
+      "create_invitation",
+      """
+        create table invitation (
+          member_id text primary key references st_member on delete cascade,
+          sender_id text not null references person);
+        create index invitation_by_sender on invitation (sender_id)
+        """,
+    ),
+    db_rules.always(
+      "invitation_ends_with_its_sender",
+      "invitation",
+      "not exists (select 1 from person where person.id = invitation.sender_id and person.is_disabled)",
+    ),
   ]
 }

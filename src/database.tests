@@ -279,3 +279,14 @@ test "the database refuses to leave anyone on call without notice of a waiting s
     expect verdict(add_to_db_with_notice(t.olga)) == "shift_begins_with_notices"
   })
 }
+
+test "the database refuses to keep an invitation from someone who's disabled" {
+  with_server(() => {
+    t = team()
+    expect verdict("update person set is_disabled = true where id = {t.root.id}")
+      == "invitation_ends_with_its_sender"
+    expect verdict("update person set is_disabled = true where id = {t.ann.id}") == "saved"
+    expect verdict("update invitation set sender_id = {t.ann.id}")
+      == "invitation_ends_with_its_sender"
+  })
+}
