@@ -16,7 +16,8 @@
 5. No step is run twice, or before the one ahead of it has succeeded, even after a crash.
 6. Steps, notices and objections are kept for good. The database refuses to delete one, even by hand.
 7. Until a request may have left for the runner, an objection or a cancel that's taken stops the step.
-8. An outage never counts as notice. That's over 30 seconds in which no copy is running with its database.
+8. An outage never counts as notice. That's a stretch of over 30 seconds in which no copy is running
+   with its database.
 9. No step that a backup holds is ever sent to the runner, once that's marked as a copy.
 10. No invitation can be used once its last sender has been disabled, unless it's from before senders
     were recorded.

@@ -28,7 +28,8 @@ so a runner mustn't send 200 early and then stream its output: the next step wou
 
 While the runner can't be reached, the step is tried for about a minute, and can be objected to or
 canceled between tries. A try that never connects can make someone get 409 for up to 10 seconds, or
-20 with https, since the handshake gets 10 more. It's longer only if the database is away just then.
+20 with https, since the handshake gets 10 more. It's longer only if the database is away just then,
+or the copy that's trying stops, which leaves the step `unknown`.
 
 **An outage** is a stretch of over 30 seconds in which no copy is running with its database. It doesn't
 count as notice, so each period that was running ends that much later, as its `period_ends_at` shows.
@@ -103,11 +104,12 @@ proved, and the database checks the rows.
 **Proved**
 - *Scheduling.* Each step is passed on to be saved with the kind, period and systems that its runbook
   gives it.
-- *The gate.* Given a step's shifts, mails, outages and count of open objections, it lets it start
+- *The gate.* Given the shifts, mails, outages and count of open objections, it lets a step start
   exactly when no objection is open, each system has someone on call, each shift has a mail that was
   accepted at least a period ago, and no mail was queued or accepted less than a period ago. Time in
-  an outage counts towards neither. The end that it gives for a period is the first moment at which
-  the last of those is true. It's given every row that its queries found.
+  an outage counts towards neither. When it gives a period's end, that's the first moment at which
+  a whole period has passed since the last mail was queued or accepted. It's given every row that its
+  queries found.
 - *Starting.* When the scheduler looks at a step that hasn't started, it starts it exactly when it's
   ordinary or the gate allows it, unless the database fails. It never sends a step that it reads as
   already started. That goes for every try.

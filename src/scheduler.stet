@@ -164,6 +164,17 @@ fn save_miss(edit tx: Tx, step: Step) {
     }
   }
 
+  // The harm: it fails while something else holds it, or before it has had that minute.
+  claim before steps.end(_, _, _) {
+    wait_if_held(_, step) returned false
+      and (any outages.since(_, _) returned away { away.is_empty() })
+      and any steps.take_back(_, _) returned missed {
+        any steps.now(_) returned now {
+          not missed.is_called_off and now >= missed.first_missed_at + 1m
+        }
+      }
+  }
+
   missed = steps.take_back(edit tx, step)
   if step.notice_seconds is not none { notices.announce(edit tx, step) }
   if missed.is_called_off {

@@ -90,7 +90,7 @@ pub fn start(edit tx: Tx, step: Step) {
   tx.log_after_commit("step {step.id} of execution {step.execution_id} started")
 }
 
-// `first_missed_at` is when the first of those tries began.
+// A step's misses since anything else held it. `first_missed_at` is when the first one's try began.
 pub data Missed is Row { misses: Int, first_missed_at: Moment, is_called_off: Bool }
 
 // Undoes `start`, after a miss.
