@@ -36,6 +36,8 @@
 - A period that's running when an outage begins ends later by its length, or by up to 15 seconds more,
   and nobody is mailed again. One that had ended stays ended, give or take those 15 seconds. Ordinary
   steps and `start_at` aren't delayed. A stretch of up to about 28 seconds counts as notice.
+- After the database has been silent, and not just down, a step that's due may start up to about 45
+  seconds after it's back.
 - A server that's still running when its database is marked as a copy starts no step until one has been
   restarted. That start also cancels whatever was scheduled in between.
 - A runbook can't be edited or deleted, and nor can a system. Add a new one.

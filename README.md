@@ -163,8 +163,8 @@ copy, or who really closed an objection.
   cut off.
 - That the time saved for a mail is after the relay's answer. It's read by the statement that saves
   that answer.
-- That a step starts within a poll of its time, and reaches the runner at most once across crashes
-  and copies.
+- That a step starts within a poll of its time, unless the database has just been silent, and reaches
+  the runner at most once across crashes and copies.
 - How long a try may take to connect, when the minute of tries is counted afresh, and that the runner
   has its whole time limit.
 - The waits between tries, what a mail or the runner's request says, and canceling.

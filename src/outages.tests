@@ -1,7 +1,7 @@
 // Time in which no copy is running with its database doesn't count as notice.
 import time
 import server/scenarios {
-  checkpoint, consistently, kill, now, send_sigterm, set_peer, start, start_command, wait,
+  Reply, checkpoint, consistently, kill, now, send_sigterm, set_peer, start, start_command, wait,
 }
 import server/db { Schema }
 import ./database
@@ -26,9 +26,12 @@ fn be_away(cause: Cause, length: Duration) {
   if cause is :stopped | :killed { start([]) } else { set_peer("sql", :ok) }
 }
 
+fn time_in(reply: Reply, path: Str) -> Moment {
+  time.parse(reply.text_at(path)) else panic("that isn't a time")
+}
+
 fn period_ends_at(run: Run) -> Moment {
-  time.parse(run.owner.client.get(run.step(0)).text_at("period_ends_at"))
-    else panic("that isn't a time")
+  time_in(run.owner.client.get(run.step(0)), "period_ends_at")
 }
 
 test "a period goes on where it was after an outage, and nobody is mailed again" {
@@ -116,21 +119,36 @@ test "however the service comes and goes, staff have a whole period in which the
     since = checkpoint()
     run = root.schedule([destructive("drop", 1s * period + 10s)])
     wait(2s)
-    var absences = List<(Int, Int)>()
+    var absences = List<(Int, Int)>(), polling_by = 0
     for spell in spells {
       wait(500ms * spell.up_for)
       left_at = now()
       be_away(spell.cause, 1s * spell.away_for + 15s)
       absences.push((left_at, now()))
+
+      // The job library's poll can hang on a silent connection for some time after the database is
+      // back.
+      if spell.cause == :database_silent { polling_by = now() + 45_000 }
       if commands_run(since) != "" { break }
     }
 
+    wait(1s)
+    shown = root.client.get(run.step(0))
     expect run.reaches("succeeded", within: 2m) and mailed_at(since, root).size == 1
     (told_at, run_at) = (mailed_at(since, root)[0], last_run_at(since))
-    lengths = absences.filter(((from, _)) => from < run_at).map(((from, to)) => to - from)
-    beyond_period = run_at - told_at - (period + 10) * 1_000
-    expect beyond_period >= lengths.filter(length => length > 30_000).sum()
-    expect beyond_period <= lengths.sum(length => length + 15_000) + 1_000
+
+    // A step can start as the service is stopping or starting, so this goes by each absence's
+    // middle.
+    lengths =
+      absences.filter(((from, to)) => (from + to) / 2 < run_at).map(((from, to)) => to - from)
+    least = (period + 10) * 1_000 + lengths.filter(length => length > 30_000).sum()
+    most = (period + 10) * 1_000 + lengths.sum(length => length + 15_000)
+    if shown.contains("period_ends_at") {
+      expect (time_in(shown, "period_ends_at") - time_in(shown, "notices.0.accepted_at")).ms()
+        <= most
+    }
+
+    expect told_at + least <= run_at <= max(told_at + most, polling_by) + 1_000
   })
 }
 
