@@ -1,10 +1,10 @@
 # Notes
 
 ## Open questions about the spec
-- **What about the time before the first start of a build that records outages?** Earlier builds kept
-  no record of when they ran. So the time since the last notice, start or end of a step is taken for an
-  outage, and a period that's running at that upgrade may end up to its whole length later. The
-  alternative is to trust that time, which would count a real outage as notice.
+- **Does an owner use up a step's one mail about being stuck by causing that themselves?** An admin can,
+  by taking the last person off call. They aren't mailed then, and the mail is kept for the next change
+  or rejection that leaves the step stuck. The alternative is to count that as the first time, after
+  which they'd never hear that it's stuck for another reason.
 
 ## What must always hold
 1. A destructive step never starts until the relay has accepted a mail to everyone who's on call for
@@ -21,21 +21,53 @@
 9. No step that a backup holds is ever sent to the runner, once that's marked as a copy.
 10. No invitation can be used once its last sender has been disabled, unless it's from before senders
     were recorded.
+11. Once my objection is answered, the step doesn't start until I've had my whole reply time, unless I
+    approve. An outage doesn't count towards it.
+12. Whatever is owed a mail gets one, even across a crash, and no mail tells of something that didn't
+    happen.
+13. No mail to an owner or an objector counts as notice, and a mail to an owner never holds a step.
 
 ## Other rules
 - Notice is sent when a destructive step's turn comes, and not when its execution is scheduled. So
   two destructive steps' periods run one after the other.
 - A destructive step waits until each of its systems has someone on call.
 - An approval is recorded and shown. It isn't required, and even everyone's doesn't shorten the period.
+  It only ends its giver's own reply time, which stays ended if they object again.
 - When someone leaves an on-call list, the step no longer waits for their mail. A period that they
   restarted stays restarted, and their objection stands.
-- Closing an objection doesn't restart the period, so if that has run, the step starts at once. Nobody
-  is mailed about an objection or its answer, so an owner has to look.
+- Closing an objection doesn't restart the period. If that has run, the step starts at once after a
+  withdrawal, and after the objector's reply time after an answer.
+- A reply time is 15 minutes, or the step's notice period if that's shorter. It runs from when the relay
+  accepts the mail with the answer, alongside the period and even before the step's turn. Each answered
+  objection has its own, and objecting again doesn't end it. There's no reply time and no mail for an
+  answer to one's own objection, to a canceled step's, or from before there were reply times.
+- While an objector is on call for none of the step's systems, the step doesn't wait for the relay. Their
+  time runs from the answer, and starts again if the mail is accepted. If they're put back on call first,
+  the step waits for that mail again.
+- `held_by` is `reply_time` only if nothing else but `runner` holds a waiting step. A pending step has
+  `reply_ends_at` too. That's the latest end, even if it's past, and is absent while any isn't known. A
+  reply time that an approval cut short ended at that approval.
+- An owner gets one mail for each objection, each withdrawal and each step that becomes `failed` or
+  `unknown`, and one the first time that a step is stuck, unless they did it themselves.
+- A waiting step is stuck while one of its systems has nobody on call, or it waits for a notice or an
+  answer whose latest try was `rejected`, even if an objection holds it too. One that's stuck at the
+  upgrade to these mails counts as stuck for the first time.
+- Mails to owners and objectors are tried again at the same times as notices. An owner's is given up a
+  day after its cause, though it always gets one try. An objector's is tried until the step starts or
+  is canceled.
+- A disabled member gets no mail. An owner's is dropped, and an objector's is sent within 30 seconds if
+  they're enabled before the step starts.
+- The first start on a marked backup drops its unsent mails, and sends the owner one for each execution
+  that it stops. That names the first step that hadn't succeeded.
+- The inbox is in order of rising step id. It has nothing for a step that's running or canceled.
 - The service runs no command itself. It posts each step to the team's one runner, and takes its
   answer as the step's outcome.
 - A period that's running when an outage begins ends later by its length, or by up to 15 seconds more,
   and nobody is mailed again. One that had ended stays ended, give or take those 15 seconds. Ordinary
   steps and `start_at` aren't delayed. A stretch of up to about 28 seconds counts as notice.
+- Builds from before outages were recorded kept no record of when they ran. So at the upgrade from one,
+  the time since the last notice, start or end of a step counts as an outage, and a period that's
+  running may end up to its whole length later.
 - After the database has been silent, and not just down, a step that's due may start up to about 45
   seconds after it's back.
 - A server that's still running when its database is marked as a copy starts no step until one has been
@@ -49,9 +81,10 @@
   30 seconds four times, and then every 5 minutes, for as long as the step waits and its reader is
   on call. So one may arrive twice. To get past an address that's always rejected, take its owner
   off call.
-- In a notice, a step's name is shown on one line, with a space for each control character.
-- Anyone who's on call for a step's systems, or has a notice of it, may approve or object, from when
-  it's scheduled until it starts. After that they get 409.
+- In a mail, a runbook's or a step's name is in quotes at the end of its line, and each line of a command,
+  a reason or an answer begins with `>`. Any other control character is shown as a space.
+- Anyone who's on call for a step's systems, has a notice of it, or was given a reply time for it, may
+  approve or object, from when it's scheduled until it starts. After that they get 409.
 - Objecting takes back one's approval, and nobody can approve while their own objection is open.
 - An admin can cancel someone else's execution, but can't answer its objections.
 - A step has started only while a try is under way, or once one may have reached the runner. Between
@@ -70,5 +103,6 @@
 - A member keeps the role that they were invited with. Only the first admin can disable other admins.
 - A runbook has up to 100 steps and 2 MB of JSON, and a step up to 20 systems, a command of 10,000
   bytes and a period of 1 second to 366 days. A system has up to 100 people on call.
-- Each copy runs up to 512 steps and sends up to 16 notices at once, and the rest wait. So mails that
-  the relay is slow to answer can delay other steps' notices, and with them those steps.
+- Each copy runs up to 512 steps at once, and sends up to 16 notices, 16 answers and 16 mails to owners.
+  The rest wait. So mails that the relay is slow to answer can delay others of their kind, and with
+  notices or answers, those steps.
