@@ -1,7 +1,4 @@
 // The mails that give notice of a destructive step, and what the gate needs to know about them.
-import error
-import json { Json }
-import smtp
 import sql { Row }
 import server/db { Tx }
 import server/jobs
@@ -10,6 +7,7 @@ import server/mail
 import server/row
 import ./access
 import ./gate { Facts }
+import ./letters { Fate, Letter }
 import ./mailer { Mailer }
 import ./outages
 import ./steps { Step }
@@ -70,12 +68,6 @@ pub fn facts_about(edit tx: Tx, step: Step) -> Facts? {
 
 // ## Sending
 
-// How the latest try went. Every fate but `accepted` is tried again for as long as the step waits
-// and the reader is on call, since a relay that's over its limit may say that it rejects a mail.
-pub type Fate = queued | accepted | deferred | rejected | unknown
-pub Fate is Json
-pub Fate is Row
-
 data Queued is Row {
   id: Int,
   step_id: Int,
@@ -84,8 +76,6 @@ data Queued is Row {
   queued_at: Moment,
   tries: Int,
 }
-
-data Letter { to: Text, step: Step, queued_at: Moment }
 
 // Runs until the server stops.
 pub fn send_queued(outbox: Mailer) {
@@ -96,12 +86,12 @@ pub fn send_queued(outbox: Mailer) {
     once_per: "id",
     begin,
     job => {
-      claim send.calls.size <= 1
+      claim letters.send.calls.size <= 1
       claim if succeeds {
-        any send(_, sent) returned fate { sent.value == job.value and fate == result }
+        any letters.send(_, sent) returned fate { sent.value == job.value and fate == result }
       }
 
-      send(outbox, job)
+      letters.send(outbox, job)
     },
     save,
     jobs.Options { try_timeout: mail.try_timeout, max_concurrent: 16 },
@@ -116,7 +106,7 @@ fn begin(edit tx: Tx, notice: Queued, _was_cut_short: Bool) -> Letter? {
       any address_if_on_call(_, asked) returned address {
         step_id == notice.step_id and asked == notice and match result {
           some(letter) =>
-            step.state == :waiting and letter.step == step and address == some(letter.to)
+            step.state == :waiting and letter.topic.step == step and address == some(letter.to)
           none => step.state != :waiting or address is none
         }
       }
@@ -126,7 +116,12 @@ fn begin(edit tx: Tx, notice: Queued, _was_cut_short: Bool) -> Letter? {
   step = steps.find(edit tx, notice.step_id)
   address = address_if_on_call(edit tx, notice)
   if step.state == :waiting and address is some(to) {
-    return Letter { to, step, queued_at: notice.queued_at }
+    return Letter {
+      to,
+      topic: letters.topic_of(edit tx, step),
+      news: :notice,
+      queued_at: notice.queued_at,
+    }
   }
 
   tx.must_change("update {access.notices_to_send()} set due_at = null where id = {notice.id}")
@@ -139,77 +134,6 @@ fn address_if_on_call(edit tx: Tx, notice: Queued) -> Text? {
     select email from {access.people()} where id = {notice.member_id}
     and exists (select 1 from {access.shifts()} where shift.id = any({notice.shift_ids}))
     """)
-}
-
-fn send(outbox: Mailer, job: jobs.Job<Letter>) -> Fate {
-  claim (result is :accepted) == (mail.try_send_smtp returned :done(_))
-  claim (mail.try_send_smtp called) == (smtp.Address.parse_international(job.value.to) is not none)
-
-  // A relay's yes is about everyone that a mail is addressed to, so that has to be its reader
-  // alone.
-  claim before mail.try_send_smtp(_, _, sent, _, _) {
-    sent.to is [reader]
-      and smtp.Address.parse_international(job.value.to) == some(reader.address)
-      and sent.cc.is_empty()
-      and sent.bcc.is_empty()
-  }
-
-  step = job.value.step
-  address = smtp.Address.parse_international(job.value.to) else return :rejected
-
-  // A mailbox may hide a mail whose key it has seen. The job's is made from the row's id, which a
-  // restored database gives out again.
-  key = "{job.idempotency_key}-{job.value.queued_at.micros()}"
-  match mail.try_send_smtp(outbox.relay, key, smtp.Mail {
-    sender: smtp.Mailbox { name: "", address: outbox.sender },
-    to: [smtp.Mailbox { name: "", address }],
-    subject: "Notice of a destructive step: {step.name}",
-    text: notice_text(step, outbox.link("/steps/{step.id}")),
-  }) {
-    :done(_) => :accepted
-    :retry(e) | :busy(e) => logged(:deferred, step, e)
-    :give_up(e, _) => logged(:rejected, step, e)
-    :outcome_unknown(e) => logged(:unknown, step, e)
-  }
-}
-
-fn logged(fate: Fate, step: Step, reason: error.Error) -> Fate {
-  Log.line("the relay didn't confirm a notice of step {step.id}: {reason}")
-  fate
-}
-
-// The text is the same at every try, so that a mailbox may hide a second copy.
-fn notice_text(step: Step, link: Str) -> Text {
-  period =
-    Duration.from_seconds(step.notice_seconds else panic("only a destructive step has notices"))
-  """
-    You're on call for a system that this step affects. It can't be undone.
-
-    Step:     {on_one_line(step.name)} (step {step.number} of execution {step.execution_id})
-    Systems:  {step.systems.join(", ")}
-    Notice:   {period}
-
-    It starts by itself once that long has passed since the last of these mails was sent, unless
-    an objection is open. Sign in, and then:
-
-      To see when it starts:  GET {link}
-      To approve it:          PUT {link}/approval
-      To object:              POST {link}/objections with \{"reason": "..."\}
-
-    Its command is:
-
-    {step.command}
-    """
-}
-
-// A line break or a change of direction would let a step's name pass for the mail's own words.
-fn on_one_line(name: Str) -> Text {
-  var line = ""
-  for c in name.chars {
-    line.push_char(if c.is_unsafe_to_print() { ' ' } else { c })
-  }
-
-  line
 }
 
 fn save(edit tx: Tx, found: Queued?, fate: Fate) {
@@ -240,13 +164,7 @@ fn mark_accepted(edit tx: Tx, notice: Queued) {
 fn try_again_later(edit tx: Tx, notice: Queued, fate: Fate) {
   tx.must_change("""
     update {access.notices_to_send()}
-    set fate = {fate}, tries = tries + 1, due_at = now() + {wait_after(notice.tries)}
+    set fate = {fate}, tries = tries + 1, due_at = now() + {letters.wait_after(notice.tries)}
     where id = {notice.id}
     """)
-}
-
-table wait_after(earlier_tries: Int) -> Duration {
-  0     => 5s
-  1..=4 => 30s
-  else  => 5m
 }

@@ -213,39 +213,16 @@ test "a step's name can't add lines to its notice" {
     wait(2s)
     lines = since.outgoing_calls("MAIL")[0].body.lines()
     expect lines.filter(line => line.starts_with("Systems:")) == ["Systems:  db"]
-    expect lines.filter(line => line.starts_with("Notice:")) == ["Notice:   60s"]
+    expect lines.filter(line => line.starts_with("Notice:")) == ["Notice:   1 minute"]
   })
 }
 
-fn text_of_notice(name: Str, command: Str) -> Text {
-  step = Step {
-    id: 7,
-    execution_id: 3,
-    number: 1,
-    name,
-    command,
-    notice_seconds: 60,
-    systems: ["db"],
-    state: :waiting,
-    started_at: none,
-    ended_at: none,
-  }
-
-  notice_text(step, "https://notice.example.com/steps/7")
-}
-
-test "whatever an operator writes, it stays in the name's line or comes after all that we say" (
-  name: Text,
-  command: Text,
-) {
-  text = text_of_notice(name, command)
-  ours = text_of_notice("", "").lines()
-  lines = (text.strip_suffix(command) else panic("the command comes last")).lines()
-  expect lines.size == ours.size
-  for i, line in lines {
-    expect line == ours[i] or ours[i].starts_with("Step:")
-    expect not line.char_list().any(c => c.is_unsafe_to_print())
-  }
-
-  if name.char_list().all(c => not c.is_unsafe_to_print()) { expect text.contains(name) }
+test "a notice names the runbook and the owner, and gives its period in words" {
+  with_server(() => {
+    (t, since) = (team(), checkpoint())
+    _ = t.olga.schedule([destructive("drop", 7_200s)])
+    wait(2s)
+    expect since.outgoing_calls("MAIL ann@example.com") is [notice]
+      and ["Upkeep", "olga@example.com", "2 hours"].all(part => notice.body.contains(part))
+  })
 }

@@ -6,7 +6,8 @@ import server/db { Tx }
 import server/http { SignedIn }
 import server/verbs { Verbs }
 import ./access
-import ./notices { Fate }
+import ./letters { Fate }
+import ./notices
 import ./steps { Step }
 
 pub fn add_routes(edit router: http.Router<Text>) { router.query("GET /steps/:id", show_step) }

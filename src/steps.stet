@@ -33,6 +33,10 @@ pub data Step is Json, Row {
   ended_at: Moment?,
 }
 
+pub fn Step.period(self) -> Duration {
+  Duration.from_seconds(@notice_seconds else panic("only a destructive step has a period"))
+}
+
 pub fn find(edit tx: Tx, id: Int) -> Step { error.found(tx.find<Step>(access.steps(), id)) }
 
 // Every time that the gate compares is from the database's clock, so the servers' needn't agree.

@@ -1,0 +1,77 @@
+// What the mails about a step say. Whatever someone typed is either in quotes at the end of a line,
+// or on lines that begin with ">", so that it can't pass for the mail's own words.
+import ./steps { Step }
+
+// What a mail has to tell its reader.
+pub type News = | notice
+
+// A step, with its runbook's name and its owner's address.
+pub data Topic { step: Step, runbook: Text, owner: Text }
+
+pub fn subject(news: News, step: Step) -> Text {
+  heading = match news {
+    :notice => "Notice of a destructive step"
+  }
+
+  "{heading}: {on_one_line(step.name)}"
+}
+
+// The text is the same at every try, so that a mailbox may hide a second copy. `site` is this
+// service's address.
+pub fn text(news: News, topic: Topic, site: Str) -> Text {
+  step = topic.step
+  link = "{site}/steps/{step.id}"
+  about = """
+    Runbook:  "{on_one_line(topic.runbook)}"
+    Step:     {step.number} of execution {step.execution_id}, "{on_one_line(step.name)}"
+    Owner:    {on_one_line(topic.owner)}
+    Link:     {link}
+    """
+
+  match news {
+    :notice => """
+      You're on call for a system that this step affects. It can't be undone.
+
+      {about}
+      Systems:  {step.systems.join(", ")}
+      Notice:   {in_words(step.period())}
+
+      It starts by itself once that long has passed since the last of these mails was sent, unless
+      an objection is open. Sign in, and then:
+
+        To see when it starts:  GET {link}
+        To approve it:          PUT {link}/approval
+        To object:              POST {link}/objections with \{"reason": "..."\}
+
+      Its command is:
+
+      {quoted(step.command)}
+      """
+  }
+}
+
+// Line breaks and changes of direction become spaces, like any other control character.
+fn on_one_line(typed: Str) -> Text {
+  var line = ""
+  for c in typed.chars {
+    line.push_char(if c.is_unsafe_to_print() { ' ' } else { c })
+  }
+
+  line
+}
+
+fn quoted(typed: Str) -> Text {
+  typed.lines().map(line => "> {on_one_line(line)}").join("\n")
+}
+
+// For a whole number of seconds, from one up.
+fn in_words(length: Duration) -> Text {
+  seconds = length.seconds()
+  parts = [
+    (seconds / 86_400, "day"),
+    (seconds / 3_600 % 24, "hour"),
+    (seconds / 60 % 60, "minute"),
+    (seconds % 60, "second"),
+  ]
+  parts.filter(((count, _)) => count > 0).map(((count, unit)) => count.with_noun(unit)).join(" ")
+}
