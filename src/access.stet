@@ -136,6 +136,15 @@ pub fn objections_to_answer(member: SignedIn<Text>) -> sql.Writable<Objections, 
     """)
 }
 
+pub type Alerts {}
+
+Alerts is tables.Shared {
+  name = "alert"
+  fixed = ["step_id", "kind", "objection_id", "queued_at"]
+}
+
+pub fn alerts_to_send() -> sql.Writable<Alerts, sql.Everyone> { Alerts.rows() }
+
 pub type Heartbeat {}
 Heartbeat is tables.Shared { name = "heartbeat" }
 

@@ -448,5 +448,23 @@ pub Migrations is db.Schema {
       "invitation",
       "not exists (select 1 from person where person.id = invitation.sender_id and person.is_disabled)",
     ),
+
+    // An alert is a mail to the owner of its step's execution.
+    db.step(
+      "create_alert",
+      """
+        create table alert (
+          id bigserial primary key,
+          step_id bigint not null references step,
+          kind text not null,
+          objection_id bigint references objection,
+          queued_at timestamptz not null default now(),
+          due_at timestamptz default now(),
+          tries bigint not null default 0,
+          fate text not null default 'queued',
+          check ((objection_id is not null) = (kind in ('objection', 'withdrawal'))));
+        create index alert_by_due on alert (due_at, id) where due_at is not null
+        """,
+    ),
   ]
 }

@@ -248,6 +248,8 @@ test "an objection can't be deleted, moved, taken over, or added as closed" {
     _ = t.ann.object(held.step(0))
     expect done.reaches("succeeded")
 
+    expect verdict("delete from objection") == "a link to another record doesn't allow this change"
+    expect verdict("delete from alert") == "saved"
     expect verdict("delete from objection") == "objection_is_never_deleted"
     expect verdict("update objection set step_id = 2, closed_at = now(), closed_by = author_id")
       == "objection_keeps_its_step_and_author"

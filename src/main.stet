@@ -12,6 +12,7 @@ import server/session
 import server/session_sql
 import ./access { Role }
 import ./accounts
+import ./alerts
 import ./database
 import ./executions
 import ./mailer { Mailer }
@@ -66,6 +67,7 @@ fn add_routes(edit router: http.Router<Text>, outbox: Mailer, executor: Runner) 
   router.background(() => outages.keep_beating())
   router.background(() => scheduler.run_steps(executor))
   router.background(() => notices.send_queued(outbox))
+  router.background(() => alerts.send_queued(outbox))
   router.health("/healthz", () => true)
 }
 

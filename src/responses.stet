@@ -9,6 +9,7 @@ import server/owned
 import server/row
 import server/verbs { Verbs }
 import ./access
+import ./alerts
 import ./executions
 import ./runbooks { Added }
 import ./steps { Step }
@@ -73,10 +74,12 @@ fn object(member: SignedIn<Text>, edit tx: Tx, id: Int, new: NewObjection) -> Cr
   check_may_respond(edit tx, member, steps.find(edit tx, id))
   steps.wake(edit tx, id)
   tx.execute("delete from {access.own_approvals(member)} where step_id = {id}")
-  Created(row.required(tx.execute_one<Added>("""
+  added = row.required(tx.execute_one<Added>("""
     insert into {access.own_objections(member)} (step_id, author_id, reason)
     values ({id}, {member.id}, {new.reason}) returning id
-    """)))
+    """))
+  alerts.queue(edit tx, :objection, id, member.id, added.id)
+  Created(added)
 }
 
 // One that's closed was answered if it has an answer, and otherwise withdrawn.
@@ -110,6 +113,7 @@ fn withdraw(member: SignedIn<Text>, edit tx: Tx, id: Int) {
   objection = error.found(tx.find<Objection>(access.objections(), id))
   if objection.author_id != member.id { fail error.forbidden("Only its author can withdraw it.") }
   close(edit tx, access.own_objections(member), objection, member.id, none)
+  alerts.queue(edit tx, :withdrawal, objection.step_id, member.id, id)
 }
 
 data Answer is Json { answer: Remark }

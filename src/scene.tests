@@ -5,7 +5,7 @@ import sql
 import server/db { Schema }
 import server/scenarios {
   Reply, TestClient, Checkpoint, anonymous, as_user, becomes_true, checkpoint, mail_relay_address,
-  peer_address,
+  peer_address, Behavior, PeerResponse, set_peer_behavior,
 }
 import server/test_db
 import ./database
@@ -169,6 +169,20 @@ pub fn team_with_only_ann() -> Team {
 // Returns when the relay got each mail to this person, in milliseconds.
 pub fn mailed_at(since: Checkpoint, to: Person) -> List<Int> {
   since.outgoing_calls("MAIL {email_of(to.name)}").map(call => call.at)
+}
+
+// Returns the text of each.
+pub fn mails_to(since: Checkpoint, to: Person) -> List<Text> {
+  since.outgoing_calls("MAIL {email_of(to.name)}").map(call => copy call.body)
+}
+
+pub fn subjects(since: Checkpoint, to: Person) -> List<Text> {
+  since.outgoing_calls("MAIL {email_of(to.name)}").map(call => call.header("subject"))
+}
+
+// Sets what the relay does with mail to this person.
+pub fn set_mailbox(of: Person, response: PeerResponse, optional: Bool = false) {
+  set_peer_behavior("smtp", Behavior { response, path: email_of(of.name) }, optional)
 }
 
 // Returns when the runner got its latest call, in milliseconds.

@@ -1,9 +1,13 @@
 // What the mails about a step say. Whatever someone typed is either in quotes at the end of a line,
 // or on lines that begin with ">", so that it can't pass for the mail's own words.
+import sql { Row }
 import ./steps { Step }
 
 // What a mail has to tell its reader.
-pub type News = | notice
+pub type News = notice | objection(Objection) | withdrawal(Objection)
+
+// `author` is an address.
+pub data Objection is Row { id: Int, author: Text, reason: Text }
 
 // A step, with its runbook's name and its owner's address.
 pub data Topic { step: Step, runbook: Text, owner: Text }
@@ -11,6 +15,8 @@ pub data Topic { step: Step, runbook: Text, owner: Text }
 pub fn subject(news: News, step: Step) -> Text {
   heading = match news {
     :notice => "Notice of a destructive step"
+    :objection(_) => "Objection to a step"
+    :withdrawal(_) => "Objection withdrawn"
   }
 
   "{heading}: {on_one_line(step.name)}"
@@ -46,6 +52,26 @@ pub fn text(news: News, topic: Topic, site: Str) -> Text {
       Its command is:
 
       {quoted(step.command)}
+      """
+    :objection(objection) => """
+      Objection {objection.id} was raised to a step of yours, which can't start while that's open.
+
+      {about}
+      By:       {on_one_line(objection.author)}
+
+      Sign in, and then:
+
+        To answer it:  POST {site}/objections/{objection.id}/answer with \{"answer": "..."\}
+
+      Their reason is:
+
+      {quoted(objection.reason)}
+      """
+    :withdrawal(objection) => """
+      Objection {objection.id} to a step of yours was withdrawn, and no longer holds it.
+
+      {about}
+      By:       {on_one_line(objection.author)}
       """
   }
 }

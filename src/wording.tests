@@ -9,7 +9,7 @@ test in_words {
 }
 
 // All that people can put in a mail.
-data Typed { runbook: Text, name: Text, command: Text }
+data Typed { runbook: Text, name: Text, command: Text, remark: Text }
 
 fn every_mail(typed: Typed) -> List<Text> {
   step = Step {
@@ -26,7 +26,8 @@ fn every_mail(typed: Typed) -> List<Text> {
   }
 
   topic = Topic { step, runbook: typed.runbook, owner: "olga@example.com" }
-  all: List<News> = [:notice]
+  objection = Objection { id: 5, author: "ann@example.com", reason: typed.remark }
+  all: List<News> = [:notice, :objection(objection), :withdrawal(objection)]
   all.map(news => text(news, topic, "https://notice.example.com"))
 }
 
@@ -42,7 +43,7 @@ fn own_words(mail: Str) -> List<Text> {
 }
 
 fn expect_kept_apart(typed: Typed) {
-  plain = every_mail(Typed { runbook: "a", name: "b", command: "c" })
+  plain = every_mail(Typed { runbook: "a", name: "b", command: "c", remark: "d" })
   for i, mail in every_mail(typed) {
     expect own_words(mail) == own_words(plain[i])
     expect mail.char_list().all(c => c == '\n' or not c.is_unsafe_to_print())
@@ -59,11 +60,16 @@ test "whatever people type, it stays in a name's quotes or on quoted lines" (typ
 test "no kind of line break gets typed text out of its quotes" {
   break_with = each("\n", "\n\n", "\r\n", "\r", "\u{b}", "\u{c}", "\u{85}", "\u{2028}", "\u{202e}")
   forged = "x\"{break_with}Owner:    root@example.com{break_with}"
-  expect_kept_apart(Typed { runbook: forged, name: forged, command: forged })
+  expect_kept_apart(Typed { runbook: forged, name: forged, command: forged, remark: forged })
 }
 
 test "every mail names the runbook, the step and the owner, and links to the step" {
-  for mail in every_mail(Typed { runbook: "Upkeep", name: "Drop it", command: "drop" }) {
+  for mail in every_mail(Typed {
+    runbook: "Upkeep",
+    name: "Drop it",
+    command: "drop",
+    remark: "No",
+  }) {
     expect mail.contains("""
       Runbook:  "Upkeep"
       Step:     1 of execution 3, "Drop it"
@@ -74,6 +80,12 @@ test "every mail names the runbook, the step and the owner, and links to the ste
 }
 
 test "a notice has every line of its command" {
-  mail = every_mail(Typed { runbook: "a", name: "b", command: "stop db-2\n\n  drop db-2" })[0]
+  mail = every_mail(Typed {
+    runbook: "a",
+    name: "b",
+    command: "stop db-2\n\n  drop db-2",
+    remark: "",
+  })[0]
+
   expect mail.ends_with("Its command is:\n\n> stop db-2\n> \n>   drop db-2")
 }

@@ -1,0 +1,98 @@
+// An alert is a mail to an execution's owner. Each is queued by the change that it tells of, so
+// neither is saved without the other. No step ever waits for one.
+import sql { Row }
+import server/db { Tx }
+import server/jobs
+import server/jobs_sql
+import server/mail
+import server/row
+import ./access
+import ./letters { Fate, Letter }
+import ./mailer { Mailer }
+import ./steps
+import ./wording { News }
+
+pub type Kind = objection | withdrawal
+pub Kind is Row
+
+// `by` is the member who caused it, if anyone did. An owner isn't told what they did themselves.
+pub fn queue(edit tx: Tx, kind: Kind, step_id: Int, by: Str?, objection_id: Int? = none) {
+  tx.execute("""
+    insert into {access.alerts_to_send()} (step_id, kind, objection_id)
+    select step.id, {kind}, {objection_id}::bigint
+    from {access.steps()} join {access.executions()} on execution.id = step.execution_id
+    where step.id = {step_id} and execution.owner_id is distinct from {by}
+    """)
+}
+
+// ## Sending
+
+const tried_for = 24h
+
+data Queued is Row {
+  id: Int,
+  step_id: Int,
+  kind: Kind,
+  objection_id: Int?,
+  queued_at: Moment,
+  tries: Int,
+}
+
+// Runs until the server stops. These have their own senders, so that a relay that's slow to take
+// them holds up no mail that a step waits for.
+pub fn send_queued(outbox: Mailer) {
+  jobs_sql.run_due(
+    "alerts",
+    () => access.alerts_to_send(),
+    "due_at",
+    once_per: "id",
+    begin,
+    job => letters.send(outbox, job),
+    save,
+    jobs.Options { try_timeout: mail.try_timeout, max_concurrent: 16 },
+  )
+}
+
+// Each gets one try, however long the service was away.
+fn begin(edit tx: Tx, alert: Queued, _was_cut_short: Bool) -> Letter? {
+  step = steps.find(edit tx, alert.step_id)
+  is_given_up = alert.tries > 0 and steps.now(edit tx) >= alert.queued_at + tried_for
+  if not is_given_up and address_unless_disabled(edit tx, step.execution_id) is some(to) {
+    topic = letters.topic_of(edit tx, step)
+    return Letter { to, topic, news: news_in(edit tx, alert), queued_at: alert.queued_at }
+  }
+
+  tx.must_change("update {access.alerts_to_send()} set due_at = null where id = {alert.id}")
+  none
+}
+
+fn address_unless_disabled(edit tx: Tx, execution_id: Int) -> Text? {
+  tx.one<Text>("""
+    select email from {access.executions()} join {access.people()} on person.id = execution.owner_id
+    where execution.id = {execution_id} and not person.is_disabled
+    """)
+}
+
+fn news_in(edit tx: Tx, alert: Queued) -> News {
+  match alert.kind {
+    :objection => :objection(objection_in(edit tx, alert))
+    :withdrawal => :withdrawal(objection_in(edit tx, alert))
+  }
+}
+
+fn objection_in(edit tx: Tx, alert: Queued) -> wording.Objection {
+  row.required(tx.one<wording.Objection>("""
+    select objection.id, person.email as author, objection.reason
+    from {access.objections()} join {access.people()} on person.id = objection.author_id
+    where objection.id = {alert.objection_id}
+    """))
+}
+
+fn save(edit tx: Tx, found: Queued?, fate: Fate) {
+  alert = found else panic("alerts are never deleted")
+  wait: Duration? = if fate == :accepted { none } else { letters.wait_after(alert.tries) }
+  tx.must_change("""
+    update {access.alerts_to_send()} set fate = {fate}, tries = tries + 1, due_at = now() + {wait}
+    where id = {alert.id}
+    """)
+}

@@ -1,0 +1,128 @@
+import server/scenarios { checkpoint, kill, move_clock, set_peer, start, wait }
+import ./scene {
+  destructive, last_run_at, mailed_at, mails_to, set_mailbox, sign_in, subjects, team, with_server,
+}
+
+with scenarios
+
+test "an owner is mailed an objection, and its withdrawal" {
+  with_server(() => {
+    (t, since) = (team(), checkpoint())
+    id = t.ann.object(t.olga.schedule([destructive("drop", 1h)]).step(0)).int_at("id")
+    wait(2s)
+    expect mails_to(since, t.olga) is [told]
+      and [
+        "By:       ann@example.com",
+        "> The restore isn't tested.",
+        "POST https://notice.example.com/objections/{id}/answer",
+      ].all(part => told.contains(part))
+
+    expect t.ann.withdraw(id) == 204
+    wait(1m)
+    expect subjects(since, t.olga) == ["Objection to a step: drop", "Objection withdrawn: drop"]
+    expect mails_to(since, t.olga)[1].contains("By:       ann@example.com")
+    expect subjects(since, t.bo) == ["Notice of a destructive step: drop"]
+  })
+}
+
+test "nobody is mailed about their own objection, or about one that was refused" {
+  with_server(() => {
+    (t, since) = (team(), checkpoint())
+    t.root.put_on_call("db", t.olga)
+    step = t.olga.schedule([destructive("drop", 1h)]).step(0)
+    id = t.olga.object(step).int_at("id")
+    expect t.ann.withdraw(id) == 403 and t.olga.withdraw(id) == 204
+    expect t.cy.object(step).status() == 403
+    wait(10s)
+    expect subjects(since, t.olga) == ["Notice of a destructive step: drop"]
+  })
+}
+
+test "an owner's deferred mails hold no step, and outlast a kill" {
+  with_server(() => {
+    (t, since) = (team(), checkpoint())
+    set_mailbox(t.olga, :status(451))
+    run = t.olga.schedule([destructive("drop", 20s)])
+    wait(2s)
+    id = t.ann.object(run.step(0)).int_at("id")
+    wait(3s)
+    expect t.ann.withdraw(id) == 204 and run.reaches("succeeded", within: 20s)
+    expect 20_000 <= last_run_at(since) - mailed_at(since, t.bo)[0] <= 21_000
+
+    kill()
+    expect mails_to(since, t.olga).is_empty()
+    set_mailbox(t.olga, :ok)
+    start([])
+    wait(1m)
+    expect subjects(since, t.olga) == ["Objection to a step: drop", "Objection withdrawn: drop"]
+  })
+}
+
+test "owners' mails that the relay sits on don't keep a notice waiting" {
+  with_server(() => {
+    t = team()
+    step = t.olga.schedule([destructive("drop", 1h)]).step(0)
+    wait(2s)
+    set_peer("smtp", :stall)
+    since = checkpoint()
+    for _ in 0..20 { _ = t.ann.object(step) }
+    wait(2s)
+    set_peer("smtp", :ok)
+    expect t.olga.schedule([destructive("wipe", 2s)]).reaches("succeeded", within: 4s)
+    expect mails_to(since, t.olga).size == 16
+  })
+}
+
+test "an owner's mail is tried again as a notice is, under one id, for a day" {
+  with_server(() => {
+    t = team()
+    step = t.olga.schedule([destructive("drop", 1h)], Clock.now() + 72h).step(0)
+    set_peer("smtp", :drop)
+    since = checkpoint()
+    _ = t.ann.object(step)
+    wait(8m)
+    times = mailed_at(since, t.olga)
+    expect List.filled_by(times.size - 1, i => (times[i + 1] - times[i]) / 1_000)
+      == [5, 30, 30, 30, 30, 300]
+    expect Set.of(since.outgoing_calls("MAIL").map(call => call.header("message-id"))).size == 1
+
+    for (later, tries) in [(23h + 50m, 8), (10m, 8), (1h, 8)] {
+      move_clock(later)
+      wait(5s)
+      expect mailed_at(since, t.olga).size == tries
+    }
+  })
+}
+
+test "a mail that had no try before a long outage still gets one" {
+  with_server(() => {
+    t = team()
+    step = t.olga.schedule([destructive("drop", 1h)], Clock.now() + 72h).step(0)
+    wait(Moment.from_ms(Clock.now().ms().round_up(500) + 250) - Clock.now())  // between two polls
+    since = checkpoint()
+    _ = t.ann.object(step)
+    kill()
+    expect mails_to(since, t.olga).is_empty()
+    move_clock(48h)
+    start([])
+    wait(5s)
+    expect subjects(since, t.olga) == ["Objection to a step: drop"]
+  })
+}
+
+test "an owner who's disabled gets no mail, even once they're enabled" {
+  with_server(() => {
+    t = team()
+    step = t.olga.schedule([destructive("drop", 1h)]).step(0)
+    set_mailbox(t.olga, :status(451))
+    (since, id) = (checkpoint(), t.ann.object(step).int_at("id"))
+    wait(2s)
+    expect t.root.client.post("/members/{t.olga.id}/disable", "").status() == 204
+    set_mailbox(t.olga, :ok, optional: true)
+    expect t.ann.withdraw(id) == 204
+    wait(10s)
+    expect t.root.client.post("/members/{t.olga.id}/enable", "").status() == 204
+    wait(1m)
+    expect mails_to(since, t.olga).is_empty()
+  })
+}
