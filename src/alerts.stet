@@ -12,7 +12,7 @@ import ./mailer { Mailer }
 import ./steps
 import ./wording { News }
 
-pub type Kind = objection | withdrawal
+pub type Kind = objection | withdrawal | failed | unknown
 pub Kind is Row
 
 // `by` is the member who caused it, if anyone did. An owner isn't told what they did themselves.
@@ -77,6 +77,8 @@ fn news_in(edit tx: Tx, alert: Queued) -> News {
   match alert.kind {
     :objection => :objection(objection_in(edit tx, alert))
     :withdrawal => :withdrawal(objection_in(edit tx, alert))
+    :failed => :failed
+    :unknown => :unknown
   }
 }
 

@@ -1,6 +1,7 @@
 import server/scenarios { checkpoint, kill, move_clock, set_peer, start, wait }
 import ./scene {
-  destructive, last_run_at, mailed_at, mails_to, set_mailbox, sign_in, subjects, team, with_server,
+  destructive, last_run_at, mailed_at, mails_to, ordinary, set_mailbox, settle, sign_in, subjects,
+  team, with_server,
 }
 
 with scenarios
@@ -124,5 +125,57 @@ test "an owner who's disabled gets no mail, even once they're enabled" {
     expect t.root.client.post("/members/{t.olga.id}/enable", "").status() == 204
     wait(1m)
     expect mails_to(since, t.olga).is_empty()
+  })
+}
+
+const unknown = "A step's outcome is unknown: a"
+const failed = "A step failed: a"
+
+test "an owner is mailed a step that's unknown, and its failure unless they said so themselves" {
+  (is_owner, succeeded) = (each(true, false), each(false, true))
+  with_server(() => {
+    (t, since) = (team(), checkpoint())
+    set_peer("runner", :status(500))
+    run = t.olga.schedule([ordinary("a")])
+    wait(3s)
+    expect mails_to(since, t.olga) is [told]
+      and told.contains("POST https://notice.example.com{run.step(0)}/outcome")
+
+    expect settle(if is_owner { t.olga } else { t.root }, run, 0, succeeded) == 204
+    wait(10s)
+    expect subjects(since, t.olga).join(", ")
+      == if is_owner or succeeded { unknown } else { "{unknown}, {failed}" }
+    expect mails_to(since, t.root).is_empty()
+  })
+}
+
+test "an owner gets one mail however a step fails or is left in doubt, and none if it succeeds" {
+  set_time_limit(2m)
+  (response, told) = each<(scenarios.PeerResponse, Str)>(
+    (:status(409), failed),
+    (:down, failed),
+    (:drop, unknown),
+    (:stall, unknown),
+    (:ok, ""),
+  )
+  with_server(() => {
+    (root, since) = (sign_in("root"), checkpoint())
+    set_peer("runner", response)
+    _ = root.schedule([ordinary("a"), ordinary("b")])
+    wait(190s)
+    expect subjects(since, root).join(", ") == told
+  })
+}
+
+test "an owner is mailed a step that a crash cut short" {
+  with_server(() => {
+    (root, since) = (sign_in("root"), checkpoint())
+    set_peer("runner", :slow(30s))
+    _ = root.schedule([ordinary("a")])
+    wait(2s)
+    kill()
+    start([])
+    wait(90s)
+    expect subjects(since, root) == [unknown]
   })
 }

@@ -104,7 +104,7 @@ data Finding is Json { succeeded: Bool }
 
 // Records how a step ended, once a person has found that out.
 fn settle(user: MaybeStaff<Text>, edit tx: Tx, id: Int, finding: Finding) {
-  claim before steps.end(_, ended, outcome) {
+  claim before steps.end(_, ended, outcome, _) {
     ended.state == :unknown and outcome == if finding.succeeded { :succeeded } else { :failed }
   }
 
@@ -114,7 +114,7 @@ fn settle(user: MaybeStaff<Text>, edit tx: Tx, id: Int, finding: Finding) {
     fail error.conflict("That step's outcome isn't in doubt.", code: "not_unknown")
   }
 
-  steps.end(edit tx, step, if finding.succeeded { :succeeded } else { :failed })
+  steps.end(edit tx, step, if finding.succeeded { :succeeded } else { :failed }, user.caller.id)
 }
 
 fn check_in_charge(edit tx: Tx, user: MaybeStaff<Text>, execution_id: Int) {

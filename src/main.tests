@@ -4,15 +4,15 @@ import time
 import server/access_test { Customer }
 import server/scenarios { Checkpoint, checkpoint, kill, set_peer, start, wait }
 import ./scene {
-  Person, commands_run, destructive, join, last_run_at, mailed_at, ordinary, sign_in, team,
+  Person, commands_run, destructive, join, last_run_at, mailed_at, ordinary, sign_in, team, told_at,
   with_server,
 }
 
 with scenarios
 
-// Whether the relay got a mail for this member at least `period` before the last step ran.
+// Whether the relay got a notice for this member at least `period` before the last step ran.
 fn had_notice(since: Checkpoint, member: Person, period: Duration) -> Bool {
-  mailed_at(since, member).last() is some(at) and at + period.ms() <= last_run_at(since)
+  told_at(since, member, "Notice").last() is some(at) and at + period.ms() <= last_run_at(since)
 }
 
 test "whatever fails, no step runs twice, out of turn or without its notice" {
@@ -41,6 +41,14 @@ test "whatever fails, no step runs twice, out of turn or without its notice" {
     }
 
     if commands == "a b" { expect had_notice(since, root, 2s) }
+
+    // Its owner is told of whichever of those happened, and of nothing else.
+    wait(1s)
+    expect scenarios.becomes_true(6m, () => {
+      [("failed", "A step failed"), ("unknown", "A step's outcome")].all(((state, heading)) => {
+        states.contains(state) != told_at(since, root, heading).is_empty()
+      })
+    })
   })
 }
 

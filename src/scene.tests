@@ -131,6 +131,10 @@ pub fn Run.cancel(self, by: Person) -> Int {
   by.client.post("/executions/{@id}/cancel", "").status()
 }
 
+pub fn settle(by: Person, run: Run, index: Int, succeeded: Bool) -> Int {
+  by.client.post("{run.step(index)}/outcome", "\{\"succeeded\":{succeeded}\}").status()
+}
+
 pub fn Run.reaches(self, states: Str, within: Duration = 10s) -> Bool {
   becomes_true(within, () => @states() == states)
 }
@@ -169,6 +173,12 @@ pub fn team_with_only_ann() -> Team {
 // Returns when the relay got each mail to this person, in milliseconds.
 pub fn mailed_at(since: Checkpoint, to: Person) -> List<Int> {
   since.outgoing_calls("MAIL {email_of(to.name)}").map(call => call.at)
+}
+
+// The same, for those whose subject begins with this.
+pub fn told_at(since: Checkpoint, to: Person, heading: Str) -> List<Int> {
+  mails = since.outgoing_calls("MAIL {email_of(to.name)}")
+  mails.filter(call => call.header("subject").starts_with(heading)).map(call => call.at)
 }
 
 // Returns the text of each.

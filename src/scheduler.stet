@@ -44,7 +44,7 @@ fn begin(edit tx: Tx, step: Step, _was_cut_short: Bool) -> Step? {
   }
 
   // One whose answer was never saved is put in doubt, and no other outcome is made up here.
-  claim before steps.end(_, ended, outcome) {
+  claim before steps.end(_, ended, outcome, _) {
     ended == step and step.state == :running and outcome == :unknown
   }
 
@@ -125,7 +125,7 @@ fn next_look(facts: Facts, hold: Hold, now: Moment) -> Moment? {
 fn save(edit tx: Tx, found: Step?, tried: Try) {
   // Only a miss lets a step be sent again. Any other try ends it, as the runner's answer says.
   claim before steps.take_back(_, step) { found == some(step) and tried is :missed }
-  claim before steps.end(_, step, saved) {
+  claim before steps.end(_, step, saved, _) {
     found == some(step) and saved == if tried is :ended(outcome) { outcome } else { :failed }
   }
 
@@ -156,7 +156,7 @@ fn save_miss(edit tx: Tx, step: Step) {
             time == missed.first_missed_at and match runner.next_try_at(missed, now) {
               _ if not away.is_empty() => steps.wait(_, step, some(now)) called
               some(at) => steps.wait_for_runner(_, step, at) called
-              none => steps.end(_, step, :failed) called
+              none => steps.end(_, step, :failed, _) called
             }
           }
         }
@@ -165,7 +165,7 @@ fn save_miss(edit tx: Tx, step: Step) {
   }
 
   // The harm: it fails while something else holds it, or before it has had that minute.
-  claim before steps.end(_, _, _) {
+  claim before steps.end(_, _, _, _) {
     wait_if_held(_, step) returned false
       and (any outages.since(_, _) returned away { away.is_empty() })
       and any steps.take_back(_, _) returned missed {

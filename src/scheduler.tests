@@ -1,13 +1,9 @@
 import server/scenarios {
   Behavior, checkpoint, consistently, kill, move_clock, set_peer, set_peer_behavior, start, wait,
 }
-import ./scene { Person, Run, commands_run, join, ordinary, sign_in, with_server }
+import ./scene { commands_run, join, ordinary, settle, sign_in, with_server }
 
 with scenarios
-
-fn settle(by: Person, run: Run, index: Int, succeeded: Bool) -> Int {
-  by.client.post("{run.step(index)}/outcome", "\{\"succeeded\":{succeeded}\}").status()
-}
 
 test "an ordinary step runs as soon as the one before it has finished" {
   with_server(() => {
@@ -100,7 +96,8 @@ test "only a 200 or a 204 lets the next step go on, and no answer has a step sen
       run = root.schedule([ordinary("a"), ordinary("b")])
       wait(5s)
       expect run.states() == states
-      expect since.outgoing_calls("").size == if status is 200 | 204 { 2 } else { 1 }
+      expect since.outgoing_calls("").count(call => call.peer == "runner")
+        == if status is 200 | 204 { 2 } else { 1 }
     }
   })
 }

@@ -6,6 +6,7 @@ import sql { Row }
 import server/db { Tx }
 import server/row
 import ./access
+import ./alerts
 
 pub type State =
   | pending  // Its turn hasn't come.
@@ -109,7 +110,8 @@ pub fn take_back(edit tx: Tx, step: Step) -> Missed {
     """))
 }
 
-pub fn end(edit tx: Tx, step: Step, outcome: Outcome) {
+// `by` is the member who found out how it ended, if it took one.
+pub fn end(edit tx: Tx, step: Step, outcome: Outcome, by: Str? = none) {
   // Only a success lets the execution go on, and only a failure ends it.
   claim if outcome == :succeeded {
     make_next_due(_, step) called
@@ -133,8 +135,11 @@ pub fn end(edit tx: Tx, step: Step, outcome: Outcome) {
 
   match outcome {
     :succeeded => make_next_due(edit tx, step)
-    :failed => _ = cancel_unstarted(edit tx, [step.execution_id])
-    :unknown => {}
+    :failed => {
+      _ = cancel_unstarted(edit tx, [step.execution_id])
+      alerts.queue(edit tx, :failed, step.id, by)
+    }
+    :unknown => alerts.queue(edit tx, :unknown, step.id, by)
   }
 }
 

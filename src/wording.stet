@@ -4,7 +4,7 @@ import sql { Row }
 import ./steps { Step }
 
 // What a mail has to tell its reader.
-pub type News = notice | objection(Objection) | withdrawal(Objection)
+pub type News = notice | objection(Objection) | withdrawal(Objection) | failed | unknown
 
 // `author` is an address.
 pub data Objection is Row { id: Int, author: Text, reason: Text }
@@ -17,6 +17,8 @@ pub fn subject(news: News, step: Step) -> Text {
     :notice => "Notice of a destructive step"
     :objection(_) => "Objection to a step"
     :withdrawal(_) => "Objection withdrawn"
+    :failed => "A step failed"
+    :unknown => "A step's outcome is unknown"
   }
 
   "{heading}: {on_one_line(step.name)}"
@@ -73,7 +75,27 @@ pub fn text(news: News, topic: Topic, site: Str) -> Text {
       {about}
       By:       {on_one_line(objection.author)}
       """
+    :failed => """
+      A step of yours failed. That ends its execution, so no later step will run.
+
+      {about}
+      """
+    :unknown => """
+      A step of yours may or may not have run, so its outcome is unknown.
+
+      {about}
+
+      {how_to_give_outcome(link)}
+      """
   }
+}
+
+fn how_to_give_outcome(link: Str) -> Text {
+  """
+    It won't be sent again. Find out how it ended, sign in, and then:
+
+      To give the outcome:  POST {link}/outcome with \{"succeeded": true\} or \{"succeeded": false\}
+    """
 }
 
 // Line breaks and changes of direction become spaces, like any other control character.
