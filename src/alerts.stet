@@ -12,7 +12,14 @@ import ./mailer { Mailer }
 import ./steps
 import ./wording { News }
 
-pub type Kind = objection | withdrawal | failed | unknown
+pub type Kind =
+  | objection
+  | withdrawal
+  | failed
+  | unknown
+  | restored_as_canceled
+  | restored_as_unknown
+
 pub Kind is Row
 
 // `by` is the member who caused it, if anyone did. An owner isn't told what they did themselves.
@@ -79,6 +86,8 @@ fn news_in(edit tx: Tx, alert: Queued) -> News {
     :withdrawal => :withdrawal(objection_in(edit tx, alert))
     :failed => :failed
     :unknown => :unknown
+    :restored_as_canceled => :restored(is_unknown: false)
+    :restored_as_unknown => :restored(is_unknown: true)
   }
 }
 

@@ -404,7 +404,18 @@ pub Migrations is db.Schema {
     ),
 
     // These run at the first start on a backup that's marked as a copy, before anything else does.
-    // Its steps may have been run, canceled or objected to since it was taken.
+    // Its steps may have been run, canceled or objected to since it was taken. Each execution that
+    // they stop gets one alert, about its first step that hasn't succeeded.
+    db.clear_in_copies("update alert set due_at = null where due_at is not null"),
+    db.clear_in_copies("""
+      insert into alert (step_id, kind)
+      select distinct on (execution_id) id,
+        case when state in ('running', 'unknown') then 'restored_as_unknown' else 'restored_as_canceled' end
+      from step
+      where state <> 'succeeded' and execution_id in (
+        select execution_id from step where state in ('pending', 'waiting', 'running'))
+      order by execution_id, number
+      """),
     db.clear_in_copies("""
       update step set state = 'canceled', due_at = null, ended_at = now()
       where state in ('pending', 'waiting')

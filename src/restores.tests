@@ -3,9 +3,14 @@
 import server/db
 import server/scenarios { checkpoint, consistently, kill, set_peer, start, wait }
 import server/test_db
-import ./scene { Run, commands_run, destructive, ordinary, sign_in, with_server }
+import ./scene {
+  Run, commands_run, destructive, mails_to, ordinary, set_mailbox, sign_in, subjects, team,
+  with_server,
+}
 
 with scenarios
+
+const stopped_at = "A restore stopped an execution at this step: "
 
 fn mark_as_copy() {
   with db.Pool = db.new_pool(), db.Db = test_db.of_scene() {
@@ -32,11 +37,39 @@ test "the first start on a marked backup stops all of its steps, and later start
 
     owner = sign_in("root")  // The mark ends the backup's sessions.
     expect runs.map(run => Run { ..run, owner }.states()) == ["unknown", "canceled", "canceled"]
-    expect consistently(90s, () => since.outgoing_calls("").is_empty())
+    wait(90s)
+    expect since.outgoing_calls("").map(call => call.header("subject")).sorted()
+      == ["running", "scheduled", "waiting"].map(name => "{stopped_at}{name}")
 
     later = owner.schedule([ordinary("later")], Clock.now() + 10s)
     start([])
     expect later.reaches("succeeded", within: 15s) and commands_run(since) == "later"
+    expect since.outgoing_calls("MAIL").size == 3
+  })
+}
+
+test "a marked backup's unsent mails are dropped, and each stopped execution's owner gets one" {
+  with_server(() => {
+    t = team()
+    expect t.olga.schedule([ordinary("done")]).reaches("succeeded")
+    set_mailbox(t.olga, :status(451))
+    set_peer("runner", :slow(1m))
+    opposed = t.olga.schedule([destructive("a", 1h), ordinary("b"), ordinary("c")])
+    _ = t.ann.object(opposed.step(0))
+    running = t.olga.schedule([ordinary("d")]).step(0)
+    wait(2s)
+    kill()
+    mark_as_copy()
+    set_mailbox(t.olga, :ok)
+    since = checkpoint()
+    start([])
+    wait(1m)
+
+    expect subjects(since, t.olga).sorted() == ["{stopped_at}a", "{stopped_at}d"]
+    for mail in mails_to(since, t.olga) {
+      expect mail.contains("{running}/outcome") == mail.contains(`"d"`)
+      expect mail.contains("/outcome") == mail.contains(`"d"`)
+    }
   })
 }
 
@@ -83,6 +116,9 @@ test "no step of a marked backup is sent, whatever it was doing" (
     for peer in ["runner", "smtp"] { set_peer(peer, :ok, optional: true) }
     wait(10s)
     if is_left_running { kill() }
+    is_stopped = not test_db.rows(
+      "select 1 from step where state in ('pending', 'waiting', 'running')"
+    ).is_empty()
     started = checkpoint()
     start([])
 
@@ -94,7 +130,9 @@ test "no step of a marked backup is sent, whatever it was doing" (
     }
 
     wait(70s)
-    expect commands_run(marked) == "" and started.outgoing_calls("").is_empty()
+    expect commands_run(marked) == ""
+    expect started.outgoing_calls("").size == if is_stopped { 1 } else { 0 }
+    expect started.outgoing_calls("").all(call => call.header("subject").starts_with(stopped_at))
     expect run.states().words().all(state => state is "succeeded" | "canceled")
   })
 }

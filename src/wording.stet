@@ -4,7 +4,13 @@ import sql { Row }
 import ./steps { Step }
 
 // What a mail has to tell its reader.
-pub type News = notice | objection(Objection) | withdrawal(Objection) | failed | unknown
+pub type News =
+  | notice
+  | objection(Objection)
+  | withdrawal(Objection)
+  | failed
+  | unknown
+  | restored(is_unknown: Bool)
 
 // `author` is an address.
 pub data Objection is Row { id: Int, author: Text, reason: Text }
@@ -19,6 +25,7 @@ pub fn subject(news: News, step: Step) -> Text {
     :withdrawal(_) => "Objection withdrawn"
     :failed => "A step failed"
     :unknown => "A step's outcome is unknown"
+    :restored(_) => "A restore stopped an execution at this step"
   }
 
   "{heading}: {on_one_line(step.name)}"
@@ -81,18 +88,26 @@ pub fn text(news: News, topic: Topic, site: Str) -> Text {
       {about}
       """
     :unknown => """
-      A step of yours may or may not have run, so its outcome is unknown.
+      A step of yours may or may not have run, so its outcome is unknown. It won't be sent again.
 
       {about}
 
       {how_to_give_outcome(link)}
+      """
+    :restored(is_unknown) => """
+      This service was restored from a backup, which stopped an execution of yours. Any step that
+      hadn't started in the backup is canceled, though it may have been run since that was taken.
+
+      {about}
+
+      {if is_unknown { "This step's outcome is unknown. {how_to_give_outcome(link)}" } else { "This step is the first that was canceled." }}
       """
   }
 }
 
 fn how_to_give_outcome(link: Str) -> Text {
   """
-    It won't be sent again. Find out how it ended, sign in, and then:
+    Find out how it ended, sign in, and then:
 
       To give the outcome:  POST {link}/outcome with \{"succeeded": true\} or \{"succeeded": false\}
     """

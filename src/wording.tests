@@ -27,7 +27,15 @@ fn every_mail(typed: Typed) -> List<Text> {
 
   topic = Topic { step, runbook: typed.runbook, owner: "olga@example.com" }
   objection = Objection { id: 5, author: "ann@example.com", reason: typed.remark }
-  all: List<News> = [:notice, :objection(objection), :withdrawal(objection), :failed, :unknown]
+  all: List<News> = [
+    :notice,
+    :objection(objection),
+    :withdrawal(objection),
+    :failed,
+    :unknown,
+    :restored(true),
+    :restored(false),
+  ]
   all.map(news => text(news, topic, "https://notice.example.com"))
 }
 
