@@ -13,6 +13,7 @@ limits src/main.stet
   // can start the clock.
   only src/scheduler may use src/steps.start
   only src/notices may use src/access.notices_to_send
+  only src/replies may use src/access.replies_to_record
   only src/alerts may use src/access.alerts_to_send
 
   // Only one module says when the service was running.

@@ -136,6 +136,17 @@ pub fn objections_to_answer(member: SignedIn<Text>) -> sql.Writable<Objections, 
     """)
 }
 
+pub type Replies {}
+
+Replies is tables.Shared {
+  name = "reply"
+  fixed = ["objection_id", "step_id", "member_id", "answered_at"]
+}
+
+pub fn replies() -> sql.Rows<Replies> { Replies.rows().read_only() }
+
+pub fn replies_to_record() -> sql.Writable<Replies, sql.Everyone> { Replies.rows() }
+
 pub type Alerts {}
 
 Alerts is tables.Shared {

@@ -477,5 +477,24 @@ pub Migrations is db.Schema {
         create index alert_by_due on alert (due_at, id) where due_at is not null
         """,
     ),
+
+    // A reply is an objector's chance to respond to an answer, and has the fate of their mail.
+    db.step(
+      "create_reply",
+      """
+        create table reply (
+          objection_id bigint primary key references objection,
+          step_id bigint not null references step,
+          member_id text not null references person,
+          answered_at timestamptz not null default now(),
+          due_at timestamptz default now(),
+          tries bigint not null default 0,
+          fate text not null default 'queued',
+          accepted_at timestamptz,
+          check ((fate = 'accepted') = (accepted_at is not null)));
+        create index reply_by_step on reply (step_id, objection_id);
+        create index reply_by_due on reply (due_at, objection_id) where due_at is not null
+        """,
+    ),
   ]
 }

@@ -107,6 +107,7 @@ fn Story.pass_a_second(edit self) {
   wait_for_next_lull()
   for call in replace(edit @unread, checkpoint()).outgoing_calls("") {
     if call.text.words().get(1) == some("olga@example.com") { continue }
+    if call.peer == "smtp" and call.contains("Your objection was answered") { continue }
     task = Task.all.get(@started) else panic("there was a call after the last step")
     at = @began + Duration.from_ms(call.at)
     if call.peer == "smtp" { @judge_mail(call, task, at) } else { @judge_start(call, task, at) }

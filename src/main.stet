@@ -19,6 +19,7 @@ import ./mailer { Mailer }
 import ./notices
 import ./on_call
 import ./outages
+import ./replies
 import ./responses
 import ./runbooks
 import ./runner { Runner }
@@ -67,6 +68,7 @@ fn add_routes(edit router: http.Router<Text>, outbox: Mailer, executor: Runner) 
   router.background(() => outages.keep_beating())
   router.background(() => scheduler.run_steps(executor))
   router.background(() => notices.send_queued(outbox))
+  router.background(() => replies.send_queued(outbox))
   router.background(() => alerts.send_queued(outbox))
   router.health("/healthz", () => true)
 }

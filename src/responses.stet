@@ -11,6 +11,7 @@ import server/verbs { Verbs }
 import ./access
 import ./alerts
 import ./executions
+import ./replies
 import ./runbooks { Added }
 import ./steps { Step }
 
@@ -134,6 +135,7 @@ fn answer(member: SignedIn<Text>, edit tx: Tx, id: Int, given: Answer) {
   }
 
   close(edit tx, access.objections_to_answer(member), objection, member.id, given.answer)
+  if objection.author_id != member.id { replies.offer(edit tx, id) }
 }
 
 fn close(

@@ -20,6 +20,16 @@ data Notice is Json, Row {
   accepted_at: Moment?,
 }
 
+// The mail that tells an objector of the answer.
+data AnswerMail is Json, Row {
+  objection_id: Int,
+  member_id: Text,
+  email: Text,
+  fate: Fate,
+  tries: Int,
+  accepted_at: Moment?,
+}
+
 data Approval is Json, Row { member_id: Text, approved_at: Moment }
 
 // Only a step that's waiting has the two optional fields.
@@ -28,6 +38,7 @@ data Status is Json {
   held_by: Text?,
   period_ends_at: Moment?,
   notices: List<Notice>,
+  answer_mails: List<AnswerMail>,
   approvals: List<Approval>,
 }
 
@@ -50,6 +61,11 @@ fn show_step(_: SignedIn<Text>, edit tx: Tx, id: Int) -> Status {
       select member_id, email, fate, tries, accepted_at
       from {access.notices()} join {access.people()} on person.id = notice.member_id
       where step_id = {id} order by notice.id
+      """),
+    answer_mails: tx.all<AnswerMail>("""
+      select objection_id, member_id, email, fate, tries, accepted_at
+      from {access.replies()} join {access.people()} on person.id = reply.member_id
+      where step_id = {id} order by objection_id
       """),
     approvals: tx.all<Approval>(
       "select * from {access.approvals()} where step_id = {id} order by approved_at, member_id"

@@ -8,12 +8,14 @@ pub type News =
   | notice
   | objection(Objection)
   | withdrawal(Objection)
+  | answer(Answer)
   | failed
   | unknown
   | restored(is_unknown: Bool)
 
 // `author` is an address.
 pub data Objection is Row { id: Int, author: Text, reason: Text }
+pub data Answer is Row { objection_id: Int, text: Text }
 
 // A step, with its runbook's name and its owner's address.
 pub data Topic { step: Step, runbook: Text, owner: Text }
@@ -23,6 +25,7 @@ pub fn subject(news: News, step: Step) -> Text {
     :notice => "Notice of a destructive step"
     :objection(_) => "Objection to a step"
     :withdrawal(_) => "Objection withdrawn"
+    :answer(_) => "Your objection was answered"
     :failed => "A step failed"
     :unknown => "A step's outcome is unknown"
     :restored(_) => "A restore stopped an execution at this step"
@@ -81,6 +84,21 @@ pub fn text(news: News, topic: Topic, site: Str) -> Text {
 
       {about}
       By:       {on_one_line(objection.author)}
+      """
+    :answer(answer) => """
+      This step's owner answered your objection {answer.objection_id}, which closes it.
+
+      {about}
+
+      Sign in, and then:
+
+        To see when it starts:  GET {link}
+        To approve it:          PUT {link}/approval
+        To object again:        POST {link}/objections with \{"reason": "..."\}
+
+      Their answer is:
+
+      {quoted(answer.text)}
       """
     :failed => """
       A step of yours failed. That ends its execution, so no later step will run.

@@ -31,6 +31,7 @@ fn every_mail(typed: Typed) -> List<Text> {
     :notice,
     :objection(objection),
     :withdrawal(objection),
+    :answer(Answer { objection_id: 5, text: typed.remark }),
     :failed,
     :unknown,
     :restored(true),

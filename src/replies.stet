@@ -1,0 +1,110 @@
+// A reply is an objector's chance to respond to an answer. It has the mail that tells them of it.
+import sql { Row }
+import server/db { Tx }
+import server/jobs
+import server/jobs_sql
+import server/mail
+import server/row
+import ./access
+import ./letters { Fate, Letter }
+import ./mailer { Mailer }
+import ./steps
+import ./wording
+
+// For an objection that has just been answered.
+pub fn offer(edit tx: Tx, objection_id: Int) {
+  tx.must_change("""
+    insert into {access.replies_to_record()} (objection_id, step_id, member_id)
+    select id, step_id, author_id from {access.objections()} where id = {objection_id}
+    """)
+}
+
+// ## Sending
+
+data Queued is Row {
+  objection_id: Int,
+  step_id: Int,
+  member_id: Text,
+  answered_at: Moment,
+  tries: Int,
+}
+
+// Runs until the server stops.
+pub fn send_queued(outbox: Mailer) {
+  jobs_sql.run_due(
+    "replies",
+    () => access.replies_to_record(),
+    "due_at",
+    once_per: "objection_id",
+    begin,
+    job => letters.send(outbox, job),
+    save,
+    jobs.Options { try_timeout: mail.try_timeout, max_concurrent: 16 },
+    key: "objection_id",
+  )
+}
+
+fn begin(edit tx: Tx, reply: Queued, _was_cut_short: Bool) -> Letter? {
+  step = steps.find(edit tx, reply.step_id)
+  if step.state is :pending | :waiting and address_unless_disabled(edit tx, reply) is some(to) {
+    topic = letters.topic_of(edit tx, step)
+    return Letter {
+      to,
+      topic,
+      news: :answer(answer_in(edit tx, reply)),
+      queued_at: reply.answered_at,
+    }
+  }
+
+  // A try may turn out to be a miss, and a member may be enabled and put back on call. The step
+  // would then wait for this mail, so it's only dropped once the step has ended.
+  put_off(edit tx, reply, if step.state is :pending | :waiting | :running { 20s } else { none })
+  none
+}
+
+fn address_unless_disabled(edit tx: Tx, reply: Queued) -> Text? {
+  tx.one<Text>(
+    "select email from {access.people()} where id = {reply.member_id} and not is_disabled"
+  )
+}
+
+fn answer_in(edit tx: Tx, reply: Queued) -> wording.Answer {
+  row.required(tx.one<wording.Answer>("""
+    select id as objection_id, answer as text from {access.objections()}
+    where id = {reply.objection_id} and answer is not null
+    """))
+}
+
+// With no wait, it's never tried again.
+fn put_off(edit tx: Tx, reply: Queued, wait: Duration?) {
+  tx.must_change("""
+    update {access.replies_to_record()} set due_at = now() + {wait}
+    where objection_id = {reply.objection_id}
+    """)
+}
+
+fn save(edit tx: Tx, found: Queued?, fate: Fate) {
+  reply = found else panic("replies are never deleted")
+  if fate == :accepted {
+    mark_accepted(edit tx, reply)
+  } else {
+    try_again_later(edit tx, reply, fate)
+  }
+}
+
+// As for a notice, the time is read as this statement runs, so it's after the relay's answer.
+fn mark_accepted(edit tx: Tx, reply: Queued) {
+  tx.must_change("""
+    update {access.replies_to_record()}
+    set fate = 'accepted', tries = tries + 1, accepted_at = clock_timestamp(), due_at = null
+    where objection_id = {reply.objection_id}
+    """)
+}
+
+fn try_again_later(edit tx: Tx, reply: Queued, fate: Fate) {
+  tx.must_change("""
+    update {access.replies_to_record()}
+    set fate = {fate}, tries = tries + 1, due_at = now() + {letters.wait_after(reply.tries)}
+    where objection_id = {reply.objection_id}
+    """)
+}
