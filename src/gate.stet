@@ -8,6 +8,10 @@ pub data Shift is Row { id: Int, system: Text }
 // until the relay has confirmed it.
 pub data Notice is Row { shift_ids: List<Int>, queued_at: Moment, accepted_at: Moment? }
 
+// An objector's chance to respond to an answer. It has no `accepted_at` until the relay has
+// confirmed their mail. `is_on_call` is for any of the step's systems.
+pub data Reply is Row { answered_at: Moment, accepted_at: Moment?, is_on_call: Bool }
+
 // A stretch in which nobody could object.
 pub data Outage is Row { began_at: Moment, ended_at: Moment }
 
@@ -24,10 +28,11 @@ pub data Facts {
   shifts: List<Shift>,
   notices: List<Notice>,
   open_objections: Size,
+  replies: List<Reply>,
   outages: List<Outage>,
 } where period > 0s and are_in_order(outages)
 
-pub type Hold = objection | nobody_on_call | mail_not_accepted | notice_period
+pub type Hold = objection | nobody_on_call | mail_not_accepted | notice_period | reply_time
 
 // How many microseconds between two times were in an outage.
 spec fn time_away(outages: [Outage], from: Moment, to: Moment) -> Int {
@@ -76,6 +81,17 @@ spec fn has_been_quiet(facts: Facts, now: Moment) -> Bool {
   }
 }
 
+// The relay has accepted the objector's mail, unless they're off call, and their whole reply time
+// has passed since that and since the answer.
+spec fn has_had_reply_time(reply: Reply, period: Duration, outages: [Outage], now: Moment) -> Bool {
+  has_run(min(period, 15m), outages, reply.answered_at, now)
+    and if reply.accepted_at is some(at) {
+      has_run(min(period, 15m), outages, at, now)
+    } else {
+      not reply.is_on_call
+    }
+}
+
 pub spec fn may_start(facts: Facts, now: Moment) -> Bool {
   facts.open_objections == 0
     and not facts.shifts.is_empty()
@@ -84,6 +100,7 @@ pub spec fn may_start(facts: Facts, now: Moment) -> Bool {
     })
     and (every shift in facts.shifts { has_had_full_notice(facts, shift, now) })
     and has_been_quiet(facts, now)
+    and every reply in facts.replies { has_had_reply_time(reply, facts.period, facts.outages, now) }
 }
 
 // `later` is how things stand after `now` if nobody does anything but the relay, which may accept
@@ -95,6 +112,14 @@ spec fn is_left_alone(facts: Facts, later: Facts, now: Moment) -> Bool {
     and later.open_objections == facts.open_objections
     and later.outages == facts.outages
     and later.notices.size == facts.notices.size
+    and later.replies.size == facts.replies.size
+    and (every i, was in facts.replies {
+      later.replies[i] == was
+        or was.accepted_at is none
+          and later.replies[i].accepted_at is some(at)
+          and now <= at
+          and later.replies[i] == Reply { ..was, accepted_at: at }
+    })
     and every i, was in facts.notices {
       later.notices[i].shift_ids == was.shift_ids
         and later.notices[i].queued_at == was.queued_at
@@ -150,7 +175,12 @@ pub fn Facts.hold(self, now: Moment) -> Hold? {
   if @open_objections > 0 { return :objection }
   if not @is_staffed() { return :nobody_on_call }
   ends = @period_ends_at() else return :mail_not_accepted
-  if now < ends { :notice_period } else { none }
+  if now < ends { return :notice_period }
+  if @replies.any(reply => not reply.has_ended(@period, @outages, now)) {
+    :reply_time
+  } else {
+    none
+  }
 }
 
 fn Facts.is_staffed(self) -> Bool {
@@ -174,31 +204,29 @@ pub fn Facts.period_ends_at(self) -> Moment? {
     earlier_loses_no_more(@outages, earlier, latest.last_event_at(), now)
   }
 
-  @end_of_period(latest.last_event_at())
+  end_of_period(@period, @outages, latest.last_event_at())
 }
 
 // Each outage that comes while the period is running puts off its end.
-fn Facts.end_of_period(self, from: Moment) -> Moment {
-  claim every now: Moment { (result <= now) == has_run(@period, @outages, from, now) }
+fn end_of_period(period: Duration, outages: [Outage], from: Moment) -> Moment {
+  require period > 0s and are_in_order(outages)
+  claim every now: Moment { (result <= now) == has_run(period, outages, from, now) }
 
-  var end = from.micros() + @period.micros()
+  var end = from.micros() + period.micros()
   spec var away = 0
-  for at, outage in @outages {
+  for at, outage in outages {
     invariant every now: Moment {
-      (end <= now.micros()) == has_run(@period, @outages[..at], from, now)
+      (end <= now.micros()) == has_run(period, outages[..at], from, now)
     }
 
     invariant every now: Moment {
-      if at == 0 or @outages[at - 1].ended_at <= now {
-        time_away(@outages[..at], from, now) == away
-      }
+      if at == 0 or outages[at - 1].ended_at <= now { time_away(outages[..at], from, now) == away }
     }
 
-    invariant end == from.micros() + @period.micros() + away
-      or at > 0 and end <= @outages[at - 1].ended_at.micros()
+    invariant end == from.micros() + period.micros() + away
+      or at > 0 and end <= outages[at - 1].ended_at.micros()
 
-    prove (end <= outage.began_at.micros())
-      == has_run(@period, @outages[..at], from, outage.began_at)
+    prove (end <= outage.began_at.micros()) == has_run(period, outages[..at], from, outage.began_at)
     spec away += max(outage.ended_at.micros() - max(outage.began_at, from).micros(), 0)
     if outage.began_at.micros() < end and from < outage.ended_at {
       end += (outage.ended_at - max(outage.began_at, from)).micros()
@@ -216,4 +244,32 @@ fn Facts.was_told(self, shift: Shift) -> Bool {
 // taken off again before their mail goes out.
 fn Notice.last_event_at(self) -> Moment {
   if @accepted_at is some(at) and at > @queued_at { at } else { @queued_at }
+}
+
+// ## Reply time
+
+// Returns an objector's reply time, for a step with this notice period.
+pub fn reply_time(period: Duration) -> Duration { min(period, 15m) }
+
+// Returns none while the step waits for the relay to accept their mail.
+fn Reply.ends_at(self, period: Duration, outages: [Outage]) -> Moment? {
+  if @accepted_at is none and @is_on_call { return none }
+  after_answer = end_of_period(reply_time(period), outages, @answered_at)
+  accepted_at = @accepted_at else return after_answer
+  max(after_answer, end_of_period(reply_time(period), outages, accepted_at))
+}
+
+pub fn Reply.has_ended(self, period: Duration, outages: [Outage], now: Moment) -> Bool {
+  @ends_at(period, outages) is some(end) and end <= now
+}
+
+// Returns the latest end, or none if any isn't known or there are no replies.
+pub fn Facts.reply_ends_at(self) -> Moment? {
+  var latest: Moment? = none
+  for reply in @replies {
+    end = try reply.ends_at(@period, @outages)
+    latest = max(latest else end, end)
+  }
+
+  latest
 }

@@ -11,7 +11,15 @@ fn unconfirmed(shift_id: Int, queued_after: Duration = 0s) -> Notice {
 // A step with an hour's notice, on one system that has these shifts.
 fn step_with(shift_ids: [Int], notices: List<Notice>) -> Facts {
   shifts = shift_ids.map(id => Shift { id, system: "db" })
-  Facts { period: 1h, systems: ["db"], shifts, notices, open_objections: 0, outages: [] }
+  Facts {
+    period: 1h,
+    systems: ["db"],
+    shifts,
+    notices,
+    open_objections: 0,
+    replies: [],
+    outages: [],
+  }
 }
 
 test "the period runs from the last mail, in whatever order they're listed" {
@@ -81,4 +89,51 @@ test "an outage puts off a period's end by the part of it that the period was ru
 test "one outage can put a period's end off into another" {
   expect ends_after([(20, 30), (75, 95)]) == 100m
   expect ends_after([(20, 30), (30, 40), (90, 95)]) == 90m
+}
+
+// An answer at this many minutes past noon, whose mail was accepted at the second number.
+fn answered(at: Int, accepted_at: Int?, is_on_call: Bool = true) -> Reply {
+  Reply {
+    answered_at: noon + 1m * at,
+    accepted_at: accepted_at.map(n => noon + 1m * n),
+    is_on_call,
+  }
+}
+
+// Its period ends an hour after noon.
+fn step_after(replies: List<Reply>) -> Facts {
+  Facts { ..step_with([1], [accepted(1, 0s)]), replies }
+}
+
+test "a step waits for the latest reply time and for its period, and neither moves the other" {
+  (early, late) = (answered(9, 10), answered(40, 55))
+  expect step_after([early]).hold(noon + 20m) == :notice_period
+  expect step_after([early]).hold(noon + 1h) is none
+  for facts in [step_after([early, late]), step_after([late, early])] {
+    expect facts.period_ends_at() == noon + 1h and facts.reply_ends_at() == noon + 70m
+    expect facts.hold(noon + 70m - 1ms) == :reply_time and facts.hold(noon + 70m) is none
+  }
+
+  expect step_after([]).reply_ends_at() is none
+}
+
+test "a reply time is no longer than the period" {
+  expect Facts { ..step_after([answered(9, 10)]), period: 20s }.reply_ends_at() == noon + 10m + 20s
+}
+
+test "an unconfirmed answer holds the step for good, unless its reader is off call" {
+  unsure = step_after([answered(9, 10), answered(50, none)])
+  expect unsure.hold(noon + 24h * 9_999) == :reply_time and unsure.reply_ends_at() is none
+  expect step_after([answered(50, none, is_on_call: false)]).reply_ends_at() == noon + 65m
+  expect step_after([answered(50, 58, is_on_call: false)]).reply_ends_at() == noon + 73m
+}
+
+test "a mail that's dated before its answer doesn't shorten the reply time" {
+  expect step_after([answered(50, 10)]).reply_ends_at() == noon + 65m
+}
+
+test "an outage puts off a reply time's end" {
+  outage = Outage { began_at: noon + 65m, ended_at: noon + 66m }
+  facts = Facts { ..step_after([answered(55, 55)]), outages: [outage] }
+  expect facts.period_ends_at() == noon + 1h and facts.reply_ends_at() == noon + 71m
 }

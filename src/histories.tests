@@ -45,6 +45,7 @@ type Event =
 data Shift { who: Who, system: System, since: Moment }
 data Mail { who: Who, task: Task, at: Moment }
 data Objection { id: Int, who: Who, task: Task }
+data Answer { objection: Objection, at: Moment, accepted_at: Moment? = none }
 
 type Story {
   began: Moment,  // A call's time is counted from here.
@@ -59,6 +60,7 @@ type Story {
   every_shift: List<Shift>,  // including those that have ended
   accepted: List<Mail> = [],
   open: List<Objection> = [],
+  answers: List<Answer> = [],
   released_at: Moment,  // the latest event that could have ended a hold
 }
 
@@ -70,16 +72,49 @@ fn Story.is_on_call(self, who: Who, task: Task) -> Bool {
 
 fn Story.is_staffed(self, system: System) -> Bool { @on_call.any(shift => shift.system == system) }
 
-fn Story.judge_mail(edit self, call: OutgoingCall, task: Task, at: Moment) {
+fn Story.judge_mail(edit self, call: OutgoingCall, at: Moment) {
+  if call.text.words().get(1) == some("olga@example.com") { return }
   who = Who.all.first_where(who => call.text.words().get(1) == some(email_of(who.name)))
     else panic("a mail went to a stranger")
+  expect not @disabled.has(who)
+  is_refused = call.text.starts_with("RCPT")  // The relay refused their address.
+  if is_refused and @answers.any(each => each.objection.who == who and each.accepted_at is none) {
+    return
+  }
+
+  if not is_refused and call.header("subject").starts_with("Your objection") {
+    edit answer = @answers.first_where(each => call.contains("objection {each.objection.id},"))
+      else panic("that wasn't answered")
+    expect answer.objection.who == who and answer.accepted_at is none
+    if @relay == :up { answer.accepted_at = at }
+    return
+  }
+
+  task = @next_task()
   expect @is_on_call(who, task)
-  if call.text.starts_with("RCPT") { return }  // The relay refused their address.
-  expect call.header("subject").ends_with(task.name)
+  if is_refused { return }
+  expect call.header("subject") == "Notice of a destructive step: {task.name}"
   if @relay == :up { @accepted.push(Mail { who, task, at }) }
 }
 
-fn Story.judge_start(edit self, call: OutgoingCall, task: Task, at: Moment) {
+fn Story.next_task(self) -> Task {
+  Task.all.get(@started) else panic("there was a call after the last step")
+}
+
+// Returns when each reply time began, for a step that starts at this time.
+fn Story.reply_starts(self, task: Task, at: Moment) -> List<Moment> {
+  @answers.filter(answer => answer.objection.task == task).map(answer => {
+    if @is_on_call(answer.objection.who, task) {
+      return answer.accepted_at else panic("an objector wasn't told")
+    }
+
+    // The step doesn't wait for this mail, so it may start at the poll that sends it.
+    if answer.accepted_at is some(told) and told < at - 200ms { told } else { answer.at }
+  })
+}
+
+fn Story.judge_start(edit self, call: OutgoingCall, at: Moment) {
+  task = @next_task()
   expect json.parse(call.body).at("command").text() == task.name
   expect not @open.any(objection => objection.task == task)
   expect System.all.all(system => not task.affects(system) or @is_staffed(system))
@@ -89,10 +124,11 @@ fn Story.judge_start(edit self, call: OutgoingCall, task: Task, at: Moment) {
     expect mails.any(mail => mail.who == shift.who and mail.at >= shift.since)
   }
 
-  // It's no earlier than a period after the last mail or newcomer, and no later than the next poll
-  // after nothing held it.
+  // It's no earlier than a period after the last mail, newcomer or answer, and no later than the
+  // next poll after nothing held it.
   newcomers = @every_shift.filter(shift => task.affects(shift.system)).map(shift => shift.since)
-  last_news = (mails.map(mail => mail.at) + newcomers).max() else panic("nobody was told")
+  last_news = (mails.map(mail => mail.at) + newcomers + @reply_starts(task, at)).max()
+    else panic("nobody was told")
   expect last_news + task.period <= at <= max(last_news + task.period, @released_at) + 800ms
   @started += 1
 }
@@ -106,11 +142,8 @@ fn wait_for_next_lull() {
 fn Story.pass_a_second(edit self) {
   wait_for_next_lull()
   for call in replace(edit @unread, checkpoint()).outgoing_calls("") {
-    if call.text.words().get(1) == some("olga@example.com") { continue }
-    if call.peer == "smtp" and call.contains("Your objection was answered") { continue }
-    task = Task.all.get(@started) else panic("there was a call after the last step")
     at = @began + Duration.from_ms(call.at)
-    if call.peer == "smtp" { @judge_mail(call, task, at) } else { @judge_start(call, task, at) }
+    if call.peer == "smtp" { @judge_mail(call, at) } else { @judge_start(call, at) }
   }
 }
 
@@ -139,10 +172,12 @@ fn Story.object(edit self, who: Who, task: Task) {
 
 fn Story.close_oldest(edit self, is_answer: Bool) {
   Objection { id, who, .. } = @open.first() else return
+  at = Clock.now()
   status = if is_answer { @team.olga.answer(id) } else { @members[Int(who)].withdraw(id) }
   expect status == if not is_answer and @disabled.has(who) { 401 } else { 204 }
   if status == 204 {
-    _ = @open.remove(0)
+    objection = @open.remove(0)
+    if is_answer { @answers.push(Answer { objection, at }) }
     @released_at = Clock.now()
   }
 }
@@ -283,4 +318,29 @@ test "a disabled member's objection holds the second step, and not the first" {
 
 test "a newcomer who's disabled before their mail goes out has still restarted the period" {
   play_all([:pause(4), :relay(:down), :add(:cy, :db), :disable(:cy), :relay(:up), :pause(8)])
+}
+
+test "an objector who's disabled for their answer, and then comes back on call, is still mailed it" {
+  play_all([
+    :object(:bo, :wipe),
+    :add(:cy, :cache),
+    :disable(:bo),
+    :answer,
+    :enable(:bo),
+    :add(:bo, :cache),
+    :pause(8),
+  ])
+}
+
+test "an objector whose mail is deferred goes off call and comes back, and the step waits again" {
+  play_all([
+    :pause(2),
+    :object(:ann, :drop),
+    :mailbox(:ann, :deferring),
+    :answer,
+    :remove(:ann, :db),
+    :add(:ann, :cache),
+    :pause(8),
+    :pause(8),
+  ])
 }

@@ -10,6 +10,7 @@ import ./gate { Facts }
 import ./letters { Fate, Letter }
 import ./mailer { Mailer }
 import ./outages
+import ./replies
 import ./steps { Step }
 
 // Queues a mail to each member who's on call for the step's systems, for the shifts that have none.
@@ -42,13 +43,16 @@ pub fn facts_about(edit tx: Tx, step: Step) -> Facts? {
   claim if succeeds and result is some(facts) {
     Tx.all<gate.Shift>(_, _) returned facts.shifts
       and Tx.all<gate.Notice>(_, _) returned facts.notices
+      and Tx.all<gate.Reply>(_, _) returned facts.replies
       and Tx.one<Size>(_, _) returned some(facts.open_objections)
   }
 
-  // It's also given the outages since the first notice.
-  claim if succeeds and result is some(facts) and not facts.notices.is_empty() {
+  // It's also given the outages since the first notice or answer.
+  claim if succeeds and result is some(facts) and facts.notices.size + facts.replies.size > 0 {
     any outages.since(_, time) returned found {
-      found == facts.outages and every notice in facts.notices { time <= notice.queued_at }
+      found == facts.outages
+        and (every notice in facts.notices { time <= notice.queued_at })
+        and every reply in facts.replies { time <= reply.answered_at }
     }
   }
 
@@ -61,9 +65,19 @@ pub fn facts_about(edit tx: Tx, step: Step) -> Facts? {
       "select count(*) from {access.objections()} where step_id = {step.id} and closed_at is null"
     )
   )
-  first = notices.map(notice => notice.queued_at).min()
+  answered =
+    tx.all<gate.Reply>("select * from {replies.standings()} reply where step_id = {step.id}")
+  first = (notices.map(notice => notice.queued_at) + answered.map(reply => reply.answered_at)).min()
   away = if first is some(time) { outages.since(edit tx, time) } else { [] }
-  Facts { period, systems: step.systems, shifts, notices, open_objections, outages: away }
+  Facts {
+    period,
+    systems: step.systems,
+    shifts,
+    notices,
+    open_objections,
+    replies: answered,
+    outages: away,
+  }
 }
 
 // ## Sending

@@ -1,13 +1,12 @@
 // Time in which no copy is running with its database doesn't count as notice.
-import time
 import server/scenarios {
   Reply, checkpoint, consistently, kill, now, send_sigterm, set_peer, start, start_command, wait,
 }
 import server/db { Schema }
 import ./database
 import ./scene {
-  with_server_after, Run, commands_run, destructive, last_run_at, mailed_at, ordinary, sign_in,
-  team_with_only_ann, with_server,
+  with_server_after, time_in, Run, commands_run, destructive, last_run_at, mailed_at, ordinary,
+  sign_in, team_with_only_ann, with_server,
 }
 
 with scenarios
@@ -24,10 +23,6 @@ fn be_away(cause: Cause, length: Duration) {
 
   wait(length)
   if cause is :stopped | :killed { start([]) } else { set_peer("sql", :ok) }
-}
-
-fn time_in(reply: Reply, path: Str) -> Moment {
-  time.parse(reply.text_at(path)) else panic("that isn't a time")
 }
 
 fn period_ends_at(run: Run) -> Moment {

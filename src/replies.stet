@@ -1,4 +1,5 @@
-// A reply is an objector's chance to respond to an answer. It has the mail that tells them of it.
+// A reply is an objector's chance to respond to an answer. Its step waits for the mail that tells
+// them of it, and then for their reply time, as the gate decides.
 import sql { Row }
 import server/db { Tx }
 import server/jobs
@@ -6,6 +7,7 @@ import server/jobs_sql
 import server/mail
 import server/row
 import ./access
+import ./gate
 import ./letters { Fate, Letter }
 import ./mailer { Mailer }
 import ./steps
@@ -17,6 +19,18 @@ pub fn offer(edit tx: Tx, objection_id: Int) {
     insert into {access.replies_to_record()} (objection_id, step_id, member_id)
     select id, step_id, author_id from {access.objections()} where id = {objection_id}
     """)
+}
+
+pub data Standing is Row { step_id: Int, reply: gate.Reply }
+
+// Each reply, with whether its objector is on call for its step.
+pub fn standings() -> sql.Rows<Standing> {
+  """
+    select reply.*, exists (
+      select 1 from {access.shifts()}
+      where shift.member_id = reply.member_id and shift.system = any(step.systems)) as is_on_call
+    from {access.replies()} join {access.steps()} on step.id = reply.step_id
+    """
 }
 
 // ## Sending

@@ -1,6 +1,9 @@
-import server/scenarios { checkpoint, kill, set_peer, start, wait }
+import server/scenarios {
+  Checkpoint, checkpoint, consistently, kill, move_clock, set_peer, start, wait,
+}
 import ./scene {
-  Person, Team, destructive, mailed_at, mails_to, set_mailbox, subjects, team, told_at, with_server,
+  Person, Run, Team, commands_run, count_as_up, last_run_at, time_in, destructive, mailed_at,
+  mails_to, set_mailbox, subjects, team, told_at, with_server,
 }
 
 with scenarios
@@ -82,5 +85,150 @@ test "an objector gets no mail while they're disabled" {
     expect t.root.client.post("/members/{t.ann.id}/enable", "").status() == 204
     wait(30s)
     expect subjects(since, t.ann) == ["{answered}: drop"]
+  })
+}
+
+// ## Reply time
+
+// A step has 20 seconds' notice. Ann objects at 2 seconds, and Olga answers at 30. `relay` is
+// what's then done with Ann's mail.
+fn answer_late(t: Team, relay: scenarios.PeerResponse = :ok) -> Run {
+  run = t.olga.schedule([destructive("drop", 20s)])
+  wait(3s)
+  id = t.ann.object(run.step(0)).int_at("id")
+  wait(28s)
+  match relay {
+    :ok => {}
+    :status(_) => set_mailbox(t.ann, relay)
+    else => set_peer("smtp", relay)
+  }
+
+  expect t.olga.answer(id) == 204
+  run
+}
+
+// Whether the step ran within a poll of this long after the member's last mail with an answer.
+fn ran_after(since: Checkpoint, objector: Person, length: Duration) -> Bool {
+  told_at(since, objector, answered).last() is some(at)
+    and length.ms() <= last_run_at(since) - at <= length.ms() + 1_000
+}
+
+// Lets time pass with no outage, and without the polls.
+fn skip(length: Duration) {
+  kill()
+  move_clock(length)
+  count_as_up()
+  start([])
+}
+
+test "after an answer, a step waits for the objector's reply time" {
+  with_server(() => {
+    (t, since) = (team(), checkpoint())
+    run = answer_late(t)
+    wait(1s)
+    shown = t.cy.client.get(run.step(0))
+    expect shown.text_at("held_by") == "reply_time"
+    expect time_in(shown, "reply_ends_at") == time_in(shown, "answer_mails.0.accepted_at") + 20s
+    expect mails_to(since, t.ann) is [_, told] and told.contains("Your reply time is 20 seconds")
+
+    expect run.reaches("succeeded", within: 22s) and ran_after(since, t.ann, 20s)
+    expect mails_to(since, t.bo).size == 1 and mails_to(since, t.olga).size == 1
+  })
+}
+
+test "objecting again and withdrawing that leaves the reply time as it was" {
+  with_server(() => {
+    (t, since) = (team(), checkpoint())
+    run = answer_late(t)
+    wait(5s)
+    id = t.ann.object(run.step(0)).int_at("id")
+    wait(2s)
+    expect run.held_by(0) == "objection" and t.ann.withdraw(id) == 204
+    expect run.reaches("succeeded", within: 15s) and ran_after(since, t.ann, 20s)
+    expect mails_to(since, t.olga).size == 3
+  })
+}
+
+test "a reply time is 15 minutes at most, runs alongside the period, and leaves out an outage" {
+  set_time_limit(2m)
+  (answer_at, outage, start_at) = each((10m, 0s, 120m), (115m, 0s, 130m), (115m, 60s, 131m))
+  with_server(() => {
+    (t, since) = (team(), checkpoint())
+    run = t.olga.schedule([destructive("drop", 2h)])
+    wait(1500ms)
+    period_ends_at = time_in(t.cy.client.get(run.step(0)), "period_ends_at")
+    began = period_ends_at - 2h
+    skip(began + answer_at - Clock.now())
+    overrule(t, t.ann, run.step(0))
+    wait(1500ms)
+    expect mails_to(since, t.ann)[1].contains("Your reply time is 15 minutes")
+    if outage > 0s {
+      skip(began + 125m - Clock.now())
+      kill()
+      wait(outage)
+      start([])
+    }
+
+    skip(began + start_at - 5s - Clock.now())
+    expect time_in(t.cy.client.get(run.step(0)), "period_ends_at") == period_ends_at
+    expect run.reaches("succeeded")
+    expect start_at <= time_in(run.show(), "steps.0.started_at") - began <= start_at + 4s
+  })
+}
+
+test "a reply time runs before its step's turn, and its mail isn't notice" {
+  with_server(() => {
+    (t, since) = (team(), checkpoint())
+    run = t.olga.schedule([destructive("drop", 10s)], Clock.now() + 20s)
+    overrule(t, t.ann, run.step(0))
+    wait(1s)
+    shown = t.cy.client.get(run.step(0))
+    expect time_in(shown, "reply_ends_at") == time_in(shown, "answer_mails.0.accepted_at") + 10s
+    expect not shown.contains("held_by") and not shown.contains("period_ends_at")
+    expect run.reaches("succeeded", within: 32s)
+    expect told_at(since, t.ann, "Notice") is [at] and 10_000 <= last_run_at(since) - at <= 11_000
+  })
+}
+
+test "a step waits for an answer that the relay never confirms, until its reader is off call" {
+  set_time_limit(2m)
+  trouble = each(scenarios.PeerResponse.drop, :status(550))
+  with_server(() => {
+    t = team()
+    run = answer_late(t, trouble)
+    wait(10m)
+    expect run.held_by(0) == "reply_time"
+      and not t.cy.client.get(run.step(0)).contains("reply_ends_at")
+    t.root.take_off_call("db", t.ann)
+    expect run.reaches("succeeded", within: 1s)
+  })
+}
+
+test "an objector who's off call has their time from the answer, or from their mail if that comes" {
+  is_accepted = each(false, true)
+  with_server(() => {
+    (t, since) = (team(), checkpoint())
+    run = answer_late(t, :status(451))
+    answered_at = Clock.now()
+    t.root.take_off_call("db", t.ann)
+    wait(2s)
+    if is_accepted { set_mailbox(t.ann, :ok) }
+    expect run.reaches("succeeded", within: 26s)
+    expect if is_accepted {
+      ran_after(since, t.ann, 20s)
+    } else {
+      19900ms <= time_in(run.show(), "steps.0.started_at") - answered_at <= 21s
+    }
+  })
+}
+
+test "an answer to one's own objection has no reply time" {
+  with_server(() => {
+    t = team()
+    t.root.put_on_call("db", t.olga)
+    run = t.olga.schedule([destructive("drop", 5s)])
+    id = t.olga.object(run.step(0)).int_at("id")
+    wait(10s)
+    expect t.olga.answer(id) == 204 and run.reaches("succeeded", within: 1s)
   })
 }

@@ -13,7 +13,8 @@ test "a step is blocked until every objection is withdrawn or answered" {
     expect t.ann.withdraw(anns) == 204
     expect consistently(30s, () => commands_run(since) == "")
     expect t.olga.answer(bos) == 204
-    expect run.reaches("succeeded", within: 2s)
+    expect consistently(9s, () => commands_run(since) == "")
+    expect run.reaches("succeeded", within: 3s)
 
     listed = t.cy.client.get("{run.step(0)}/objections")
     expect listed.text_at("items.0.answer") == "It is now."

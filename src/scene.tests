@@ -2,6 +2,7 @@
 // clock.
 import json
 import sql
+import time
 import server/db { Schema }
 import server/scenarios {
   Reply, TestClient, Checkpoint, anonymous, as_user, becomes_true, checkpoint, mail_relay_address,
@@ -145,6 +146,10 @@ pub fn Run.step(self, index: Int) -> Text { "/steps/{@show().int_at("steps.{inde
 // Returns what holds the step at this index, or "" if nothing does.
 pub fn Run.held_by(self, index: Int) -> Text {
   json.parse(@owner.client.get(@step(index)).body).at("held_by").opt_text() else ""
+}
+
+pub fn time_in(reply: Reply, path: Str) -> Moment {
+  time.parse(reply.text_at(path)) else panic("that isn't a time")
 }
 
 // Returns the commands that the runner has been sent, with spaces between them.

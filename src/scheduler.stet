@@ -111,7 +111,7 @@ fn wait_if_held(edit tx: Tx, step: Step) -> Bool {
 }
 
 // Whatever ends one of the first two holds wakes the step. A mail that's accepted doesn't have to,
-// since a whole period is still to run after it.
+// since a whole period or reply time is still to run after it.
 fn next_look(facts: Facts, hold: Hold, now: Moment) -> Moment? {
   claim if facts.hold(now) == some(hold) { gate.is_soon_enough(result, facts, now) }
 
@@ -119,6 +119,10 @@ fn next_look(facts: Facts, hold: Hold, now: Moment) -> Moment? {
     :objection | :nobody_on_call => none
     :mail_not_accepted => now + facts.period
     :notice_period => facts.period_ends_at()
+    :reply_time => {
+      if_accepted_now = now + gate.reply_time(facts.period)
+      min(facts.reply_ends_at() else if_accepted_now, if_accepted_now)
+    }
   }
 }
 

@@ -32,11 +32,12 @@ data AnswerMail is Json, Row {
 
 data Approval is Json, Row { member_id: Text, approved_at: Moment }
 
-// Only a step that's waiting has the two optional fields.
+// Only a step that's waiting has the optional fields, though a pending one may have a reply time.
 data Status is Json {
   step: format.Flat<Step>,
   held_by: Text?,
   period_ends_at: Moment?,
+  reply_ends_at: Moment?,
   notices: List<Notice>,
   answer_mails: List<AnswerMail>,
   approvals: List<Approval>,
@@ -44,8 +45,8 @@ data Status is Json {
 
 fn show_step(_: SignedIn<Text>, edit tx: Tx, id: Int) -> Status {
   step = steps.find(edit tx, id)
-  facts = if step.state == :waiting { notices.facts_about(edit tx, step) } else { none }
-  hold = facts?.hold(steps.now(edit tx))
+  facts = if step.state is :pending | :waiting { notices.facts_about(edit tx, step) } else { none }
+  hold = if step.state == :waiting { facts?.hold(steps.now(edit tx)) } else { none }
   is_between_tries = step.state == :waiting and steps.has_missed(edit tx, step)
   Status {
     step: format.Flat(step),
@@ -57,6 +58,7 @@ fn show_step(_: SignedIn<Text>, edit tx: Tx, id: Int) -> Status {
       none
     },
     period_ends_at: facts?.period_ends_at(),
+    reply_ends_at: facts?.reply_ends_at(),
     notices: tx.all<Notice>("""
       select member_id, email, fate, tries, accepted_at
       from {access.notices()} join {access.people()} on person.id = notice.member_id

@@ -1,6 +1,7 @@
 // What the mails about a step say. Whatever someone typed is either in quotes at the end of a line,
 // or on lines that begin with ">", so that it can't pass for the mail's own words.
 import sql { Row }
+import ./gate
 import ./steps { Step }
 
 // What a mail has to tell its reader.
@@ -90,7 +91,8 @@ pub fn text(news: News, topic: Topic, site: Str) -> Text {
 
       {about}
 
-      Sign in, and then:
+      Your reply time is {in_words(gate.reply_time(step.period()))}, from when this mail was sent.
+      The step may start by itself once that has run. Sign in, and then:
 
         To see when it starts:  GET {link}
         To approve it:          PUT {link}/approval
