@@ -496,5 +496,9 @@ pub Migrations is db.Schema {
         create index reply_by_due on reply (due_at, objection_id) where due_at is not null
         """,
     ),
+
+    // An approval is deleted if its giver objects again, but the reply time that it ended stays
+    // ended.
+    db.step("add_reply_approved_at", "alter table reply add column approved_at timestamptz"),
   ]
 }

@@ -10,7 +10,12 @@ pub data Notice is Row { shift_ids: List<Int>, queued_at: Moment, accepted_at: M
 
 // An objector's chance to respond to an answer. It has no `accepted_at` until the relay has
 // confirmed their mail. `is_on_call` is for any of the step's systems.
-pub data Reply is Row { answered_at: Moment, accepted_at: Moment?, is_on_call: Bool }
+pub data Reply is Row {
+  answered_at: Moment,
+  accepted_at: Moment?,
+  approved_at: Moment?,
+  is_on_call: Bool,
+}
 
 // A stretch in which nobody could object.
 pub data Outage is Row { began_at: Moment, ended_at: Moment }
@@ -92,6 +97,10 @@ spec fn has_had_reply_time(reply: Reply, period: Duration, outages: [Outage], no
     }
 }
 
+spec fn is_over(reply: Reply, period: Duration, outages: [Outage], now: Moment) -> Bool {
+  has_had_reply_time(reply, period, outages, now) or reply.approved_at is some(at) and at <= now
+}
+
 pub spec fn may_start(facts: Facts, now: Moment) -> Bool {
   facts.open_objections == 0
     and not facts.shifts.is_empty()
@@ -100,7 +109,7 @@ pub spec fn may_start(facts: Facts, now: Moment) -> Bool {
     })
     and (every shift in facts.shifts { has_had_full_notice(facts, shift, now) })
     and has_been_quiet(facts, now)
-    and every reply in facts.replies { has_had_reply_time(reply, facts.period, facts.outages, now) }
+    and every reply in facts.replies { is_over(reply, facts.period, facts.outages, now) }
 }
 
 // `later` is how things stand after `now` if nobody does anything but the relay, which may accept
@@ -252,11 +261,17 @@ fn Notice.last_event_at(self) -> Moment {
 pub fn reply_time(period: Duration) -> Duration { min(period, 15m) }
 
 // Returns none while the step waits for the relay to accept their mail.
-fn Reply.ends_at(self, period: Duration, outages: [Outage]) -> Moment? {
+fn Reply.runs_out_at(self, period: Duration, outages: [Outage]) -> Moment? {
   if @accepted_at is none and @is_on_call { return none }
   after_answer = end_of_period(reply_time(period), outages, @answered_at)
   accepted_at = @accepted_at else return after_answer
   max(after_answer, end_of_period(reply_time(period), outages, accepted_at))
+}
+
+fn Reply.ends_at(self, period: Duration, outages: [Outage]) -> Moment? {
+  runs_out_at = @runs_out_at(period, outages)
+  approved_at = @approved_at else return runs_out_at
+  min(runs_out_at else approved_at, approved_at)
 }
 
 pub fn Reply.has_ended(self, period: Duration, outages: [Outage], now: Moment) -> Bool {

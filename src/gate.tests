@@ -96,6 +96,7 @@ fn answered(at: Int, accepted_at: Int?, is_on_call: Bool = true) -> Reply {
   Reply {
     answered_at: noon + 1m * at,
     accepted_at: accepted_at.map(n => noon + 1m * n),
+    approved_at: none,
     is_on_call,
   }
 }
@@ -136,4 +137,16 @@ test "an outage puts off a reply time's end" {
   outage = Outage { began_at: noon + 65m, ended_at: noon + 66m }
   facts = Facts { ..step_after([answered(55, 55)]), outages: [outage] }
   expect facts.period_ends_at() == noon + 1h and facts.reply_ends_at() == noon + 71m
+}
+
+test "an approval ends its own reply time, whether or not the mail has come, and no other" {
+  for reply in [answered(55, 55), answered(55, none)] {
+    approved = Reply { ..reply, approved_at: noon + 62m }
+    expect step_after([approved]).reply_ends_at() == noon + 62m
+    expect step_after([approved]).hold(noon + 62m) is none
+    expect step_after([approved, answered(50, 50)]).hold(noon + 62m) == :reply_time
+  }
+
+  late = Reply { ..answered(9, 10), approved_at: noon + 50m }
+  expect step_after([late]).reply_ends_at() == noon + 25m
 }

@@ -35,6 +35,7 @@ type Event =
   | disable(Who)
   | enable(Who)
   | object(Who, Task)
+  | approve(Who, Task)
   | withdraw
   | answer
   | relay(Relay)
@@ -45,7 +46,13 @@ type Event =
 data Shift { who: Who, system: System, since: Moment }
 data Mail { who: Who, task: Task, at: Moment }
 data Objection { id: Int, who: Who, task: Task }
-data Answer { objection: Objection, at: Moment, accepted_at: Moment? = none }
+
+data Answer {
+  objection: Objection,
+  at: Moment,
+  accepted_at: Moment? = none,
+  is_approved: Bool = false,
+}
 
 type Story {
   began: Moment,  // A call's time is counted from here.
@@ -103,14 +110,16 @@ fn Story.next_task(self) -> Task {
 
 // Returns when each reply time began, for a step that starts at this time.
 fn Story.reply_starts(self, task: Task, at: Moment) -> List<Moment> {
-  @answers.filter(answer => answer.objection.task == task).map(answer => {
-    if @is_on_call(answer.objection.who, task) {
-      return answer.accepted_at else panic("an objector wasn't told")
-    }
+  @answers
+    .filter(answer => answer.objection.task == task and not answer.is_approved)
+    .map(answer => {
+      if @is_on_call(answer.objection.who, task) {
+        return answer.accepted_at else panic("an objector wasn't told")
+      }
 
-    // The step doesn't wait for this mail, so it may start at the poll that sends it.
-    if answer.accepted_at is some(told) and told < at - 200ms { told } else { answer.at }
-  })
+      // The step doesn't wait for this mail, so it may start at the poll that sends it.
+      if answer.accepted_at is some(told) and told < at - 200ms { told } else { answer.at }
+    })
 }
 
 fn Story.judge_start(edit self, call: OutgoingCall, at: Moment) {
@@ -170,6 +179,18 @@ fn Story.object(edit self, who: Who, task: Task) {
   if reply.status() == 201 { @open.push(Objection { id: reply.int_at("id"), who, task }) }
 }
 
+fn Story.approve(edit self, who: Who, task: Task) {
+  was_answered = @answers.any(each => each.objection.who == who and each.objection.task == task)
+  if @disabled.has(who) or not (was_answered or @is_on_call(who, task)) { return }
+  is_refused = Int(task) < @started or @open.any(each => each.who == who and each.task == task)
+  expect @members[Int(who)].approve(@steps[Int(task)]) == if is_refused { 409 } else { 204 }
+  if is_refused or not was_answered { return }
+  @released_at = Clock.now()
+  for edit answer in @answers {
+    if answer.objection.who == who and answer.objection.task == task { answer.is_approved = true }
+  }
+}
+
 fn Story.close_oldest(edit self, is_answer: Bool) {
   Objection { id, who, .. } = @open.first() else return
   at = Clock.now()
@@ -199,6 +220,7 @@ fn Story.play(edit self, event: Event) {
       @members[Int(who)] = sign_in(who.name)
     }
     :object(who, task) => @object(who, task)
+    :approve(who, task) => @approve(who, task)
     :withdraw => @close_oldest(is_answer: false)
     :answer => @close_oldest(is_answer: true)
     :relay(relay) => {

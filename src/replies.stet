@@ -21,6 +21,15 @@ pub fn offer(edit tx: Tx, objection_id: Int) {
     """)
 }
 
+// Returns whether the member had any that an approval hadn't ended already.
+pub fn end_by_approval(edit tx: Tx, step_id: Int, member_id: Str) -> Bool {
+  tx.execute_and_count("""
+    update {access.replies_to_record()} set approved_at = now()
+    where step_id = {step_id} and member_id = {member_id} and approved_at is null
+    """)
+    > 0
+}
+
 pub data Standing is Row { step_id: Int, reply: gate.Reply }
 
 // Each reply, with whether its objector is on call for its step.

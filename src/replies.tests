@@ -232,3 +232,44 @@ test "an answer to one's own objection has no reply time" {
     expect t.olga.answer(id) == 204 and run.reaches("succeeded", within: 1s)
   })
 }
+
+test "the objector's approval ends their reply time, and nobody else's does" {
+  is_objector = each(true, false)
+  with_server(() => {
+    (t, since) = (team(), checkpoint())
+    run = answer_late(t)
+    wait(5s)
+    expect (if is_objector { t.ann } else { t.bo }).approve(run.step(0)) == 204
+    expect run.reaches("succeeded", within: if is_objector { 1s } else { 17s })
+    expect is_objector or ran_after(since, t.ann, 20s)
+  })
+}
+
+test "a reply time that an approval ended stays ended, and a later answer has its own" {
+  is_answered = each(false, true)
+  with_server(() => {
+    (t, since) = (team(), checkpoint())
+    run = answer_late(t)
+    step = run.step(0)
+    bos = t.bo.object(step).int_at("id")
+    expect t.ann.approve(step) == 204
+    anns = t.ann.object(step).int_at("id")
+    expect t.bo.withdraw(bos) == 204
+    wait(3s)
+    expect (if is_answered { t.olga.answer(anns) } else { t.ann.withdraw(anns) }) == 204
+    expect run.reaches("succeeded", within: if is_answered { 22s } else { 1s })
+    expect not is_answered or ran_after(since, t.ann, 20s)
+  })
+}
+
+test "an objector who went off call before they had notice can still object again or approve" {
+  with_server(() => {
+    t = team()
+    step = t.olga.schedule([destructive("drop", 1h)], Clock.now() + 1h).step(0)
+    id = t.ann.object(step).int_at("id")
+    t.root.take_off_call("db", t.ann)
+    expect t.olga.answer(id) == 204
+    expect t.ann.withdraw(t.ann.object(step).int_at("id")) == 204 and t.ann.approve(step) == 204
+    expect time_in(t.cy.client.get(step), "reply_ends_at") <= Clock.now()
+  })
+}

@@ -27,7 +27,8 @@ type Remark = Text
   where it.char_count() <= 4_000 and not unicode.trim(it).is_empty(),
     "must be 1 to 4000 characters, and not blank"
 
-// Someone who was sent notice may respond even once they're off call, since the mail said so.
+// Someone who was sent notice or an answer may respond even once they're off call, since the mail
+// said so.
 fn check_may_respond(edit tx: Tx, member: SignedIn<Text>, step: Step) {
   if step.notice_seconds is none {
     fail error.conflict("That step isn't destructive.", code: "not_destructive")
@@ -38,6 +39,7 @@ fn check_may_respond(edit tx: Tx, member: SignedIn<Text>, step: Step) {
       select 1 from {access.shifts()}
       where member_id = {member.id} and system = any({step.systems}::text[]))
     or exists (select 1 from {access.notices()} where member_id = {member.id} and step_id = {step.id})
+    or exists (select 1 from {access.replies()} where member_id = {member.id} and step_id = {step.id})
     """))
   if not is_concerned {
     fail error.forbidden("You aren't on call for that step's systems.")
@@ -48,7 +50,7 @@ fn check_may_respond(edit tx: Tx, member: SignedIn<Text>, step: Step) {
   }
 }
 
-// An approval is only recorded. The gate doesn't see it.
+// An approval ends its giver's own reply time, and is otherwise only recorded.
 fn approve(member: SignedIn<Text>, edit tx: Tx, id: Int) {
   check_may_respond(edit tx, member, steps.find(edit tx, id))
   own_objection = tx.one<Int>("""
@@ -62,6 +64,7 @@ fn approve(member: SignedIn<Text>, edit tx: Tx, id: Int) {
     insert into {access.own_approvals(member)} (step_id, member_id) values ({id}, {member.id})
     on conflict (step_id, member_id) do nothing
     """)
+  if replies.end_by_approval(edit tx, id, member.id) { steps.look_again(edit tx, id) }
 }
 
 data NewObjection is Json { reason: Remark }

@@ -66,8 +66,8 @@ pub fn has_missed(edit tx: Tx, step: Step) -> Bool {
 }
 
 // Has the scheduler look at a step again, if it's waiting. Every change to what holds a step calls
-// this or `wake_for_system`. They also lock it, so the change comes either before it starts or
-// after.
+// this, `look_again` or `wake_for_system`. They also lock it, so the change comes either before it
+// starts or after.
 //
 // This one is for an objection, which may be closed before the scheduler has seen it. So it counts
 // the misses afresh itself.
@@ -76,6 +76,13 @@ pub fn wake(edit tx: Tx, id: Int) {
     update {access.steps_to_advance()} set due_at = now(), misses = 0, first_missed_at = null
     where id = {id} and state = 'waiting'
     """)
+}
+
+// Wakes a step that may not have been held, so its misses still count.
+pub fn look_again(edit tx: Tx, id: Int) {
+  tx.execute(
+    "update {access.steps_to_advance()} set due_at = now() where id = {id} and state = 'waiting'"
+  )
 }
 
 // Wakes the steps that are waiting on a system's staff, and returns their ids.

@@ -92,7 +92,7 @@ pub fn text(news: News, topic: Topic, site: Str) -> Text {
       {about}
 
       Your reply time is {in_words(gate.reply_time(step.period()))}, from when this mail was sent.
-      The step may start by itself once that has run. Sign in, and then:
+      The step may start by itself once that has run, or you've approved it. Sign in, and then:
 
         To see when it starts:  GET {link}
         To approve it:          PUT {link}/approval
