@@ -20,11 +20,13 @@ const affected: List<List<Text>> = [["db"], ["db", "cache"], ["cache", "web"], [
 data Shift { id: Int, system: Text, member: Text }
 data Notice { id: Int, step: Int, row: gate.Notice }
 data Objection { id: Int, step: Int }
+data Reply { id: Int, step: Int, row: gate.Reply }
 
 type Ledger {
   shifts: List<Shift> = [],
   notices: List<Notice> = [],
   open_objections: List<Objection> = [],
+  replies: List<Reply> = [],
   outages: List<gate.Outage> = [],
 }
 
@@ -75,6 +77,14 @@ fn Ledger.accept_most(edit self, edit rng: random.Rng) {
       "update notice set fate = 'accepted', accepted_at = now() where id = {notice.id} returning accepted_at"
     )
   }
+
+  for edit reply in @replies {
+    if reply.row.accepted_at is not none or rng.chance(0.3) { continue }
+    reply.row.accepted_at = returning<Moment>("""
+      update reply set fate = 'accepted', accepted_at = now() where objection_id = {reply.id}
+      returning accepted_at
+      """)
+  }
 }
 
 fn Ledger.toggle_objection(edit self, step: Int, member: Str) {
@@ -90,6 +100,31 @@ fn Ledger.toggle_objection(edit self, step: Int, member: Str) {
     "insert into objection (step_id, author_id, reason) values ({step}, {member}, 'No') returning id"
   )
   @open_objections.push(Objection { id, step })
+}
+
+fn Ledger.object_and_answer(edit self, step: Int, objector: Str, owner: Str) {
+  id = returning<Int>(
+    "insert into objection (step_id, author_id, reason) values ({step}, {objector}, 'No') returning id"
+  )
+  answered_at = returning<Moment>("""
+    with closed as (
+      update objection set closed_at = now(), closed_by = {owner}, answer = 'Yes' where id = {id})
+    insert into reply (objection_id, step_id, member_id) values ({id}, {step}, {objector})
+    returning answered_at
+    """)
+  row = gate.Reply { answered_at, accepted_at: none, approved_at: none, is_on_call: false }
+  @replies.push(Reply { id, step, row })
+}
+
+fn Ledger.approve(edit self, step: Int, objector: Str) {
+  for edit reply in @replies {
+    if reply.step != step or reply.row.approved_at is not none { continue }
+    reply.row.approved_at = returning<Moment>("""
+      with given as (
+        insert into approval (step_id, member_id) values ({step}, {objector}) on conflict do nothing)
+      update reply set approved_at = now() where objection_id = {reply.id} returning approved_at
+      """)
+  }
 }
 
 fn Ledger.have_outage(edit self) {
@@ -115,7 +150,7 @@ fn joined(outages: [gate.Outage]) -> List<gate.Outage> {
 }
 
 // Returns whether the step started.
-fn Ledger.check_and_try_to_start(self, step: Int) -> Bool {
+fn Ledger.check_and_try_to_start(self, step: Int, objector: Str) -> Bool {
   (facts, now) = db.snapshot(tx => {
     found = notices.facts_about(edit tx, steps.find(edit tx, step)) else panic("it's destructive")
     (found, steps.now(edit tx))
@@ -126,14 +161,20 @@ fn Ledger.check_and_try_to_start(self, step: Int) -> Bool {
   expect facts.notices.sorted_by(notice => notice.queued_at)
     == @notices.filter(notice => notice.step == step).map(notice => notice.row)
   expect facts.open_objections == @open_objections.count(objection => objection.step == step)
-  expect facts.outages == joined(
-    @outages.filter(outage => facts.notices.any(notice => notice.queued_at < outage.ended_at))
-  )
+  is_on_call = @shifts_of(step).any(shift => shift.member == objector)
+  expect facts.replies.sorted_by(reply => reply.answered_at)
+    == @replies
+      .filter(reply => reply.step == step)
+      .map(reply => gate.Reply { ..reply.row, is_on_call })
+  expect facts.outages == joined(@outages.filter(outage => {
+    facts.notices.any(notice => notice.queued_at < outage.ended_at)
+      or facts.replies.any(reply => reply.answered_at < outage.ended_at)
+  }))
 
   start: Sql = "update step set state = 'running', started_at = now() where id = {step}"
   changed = db.execute(db.unchecked(start)) catch e {
     expect "{e}".trim_prefix("it broke the rule ") is "step_gives_full_notice"
-      | "step_starts_unopposed" | "step_leaves_out_outages"
+      | "step_starts_unopposed" | "step_leaves_out_outages" | "step_gives_reply_time"
     0
   }
 
@@ -164,13 +205,16 @@ test "the gate is given all of a step's rows and no others, and the database agr
       var unstarted = List.filled_by(affected.size, i => i + 1)
       for _ in 0..80 {
         (step, member) = (rng.choice(unstarted) else break, members[rng.below(2)])
-        match rng.below(11) {
+        match rng.below(13) {
           0..=1 => ledger.toggle_shift(systems[rng.below(3)], member)
           2..=3 => ledger.announce(step)
           4..=5 => ledger.accept_most(edit rng)
           6 => ledger.toggle_objection(step, member)
           7 => ledger.have_outage()
-          // No number of these comes near the period, so it can't end between two statements.
+          8 => ledger.object_and_answer(step, members[1], root.id)
+          9 => ledger.approve(step, members[1])
+          // No number of these comes near the period or a reply time, so neither can end between
+          // two statements.
           else => {
             move_clock(40m)
             count_as_up()
@@ -178,7 +222,9 @@ test "the gate is given all of a step's rows and no others, and the database agr
         }
 
         for id in copy unstarted {
-          if ledger.check_and_try_to_start(id) { unstarted.retain(other => other != id) }
+          if ledger.check_and_try_to_start(id, members[1]) {
+            unstarted.retain(other => other != id)
+          }
         }
       }
     }

@@ -500,5 +500,84 @@ pub Migrations is db.Schema {
     // An approval is deleted if its giver objects again, but the reply time that it ended stays
     // ended.
     db.step("add_reply_approved_at", "alter table reply add column approved_at timestamptz"),
+
+    // An older build would answer with no reply time, so it mustn't start again.
+    db_rules.on_update(
+      "answer_comes_with_reply_time",
+      "objection",
+      """
+        new.answer is null or new.closed_by = new.author_id
+        or exists (select 1 from reply where reply.objection_id = new.id)
+        """,
+    ).block_rollback(),
+    db_rules.on_insert(
+      "reply_begins_with_its_answer",
+      "reply",
+      """
+        new.accepted_at is null and new.approved_at is null and new.answered_at = now() and exists (
+          select 1 from objection
+          where objection.id = new.objection_id and objection.answer is not null
+            and objection.step_id = new.step_id and objection.author_id = new.member_id)
+        """,
+    ),
+    db_rules.on_update(
+      "reply_keeps_its_answer",
+      "reply",
+      """
+        (new.objection_id, new.step_id, new.member_id, new.answered_at)
+          = (old.objection_id, old.step_id, old.member_id, old.answered_at)
+        """,
+    ),
+    db_rules.on_update(
+      "reply_is_never_backdated",
+      "reply",
+      """
+        new.accepted_at is not distinct from old.accepted_at
+        or new.accepted_at >= greatest(old.accepted_at, now())
+        """,
+    ),
+    db_rules.on_update(
+      "reply_is_approved_by_its_objector",
+      "reply",
+      """
+        new.approved_at is not distinct from old.approved_at or (new.approved_at = now() and exists (
+          select 1 from approval
+          where approval.step_id = new.step_id and approval.member_id = new.member_id))
+        """,
+    ),
+    db_rules.on_delete("reply_is_never_deleted", "reply", "false"),
+
+    // Like the rule about outages, this needs no turn. A start that races an answer sees either the
+    // open objection or its reply.
+    db.step(
+      "step_gives_reply_time",
+      """
+        create function check_step_gives_reply_time() returns trigger language plpgsql as $$
+        begin
+          if exists (
+            select 1 from reply, greatest(answered_at, accepted_at) as told_at
+            where step_id = new.id and approved_at is null and (
+              (accepted_at is null and exists (
+                select 1 from shift
+                where shift.member_id = reply.member_id and shift.system = any(new.systems)))
+              or now() - told_at - (
+                select coalesce(sum(least(ended_at, now()) - greatest(began_at, told_at)), '0') from (
+                  select began_at, ended_at from outage
+                  union all
+                  select seen_at, now() from heartbeat where now() - seen_at > interval '30 seconds') known
+                where ended_at > told_at and began_at < now()
+              ) < least(new.notice_seconds, 900) * interval '1 second'))
+          then
+            raise 'an objector has not had their reply time'
+              using errcode = '23R01', constraint = 'step_gives_reply_time';
+          end if;
+          return null;
+        end $$;
+        create constraint trigger step_gives_reply_time after update on step
+          deferrable initially deferred for each row
+          when (new.state = 'running' and old.state <> 'running' and new.notice_seconds is not null)
+          execute function check_step_gives_reply_time()
+        """,
+    ),
   ]
 }

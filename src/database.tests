@@ -175,7 +175,62 @@ test "the database refuses to have anyone else close an objection" {
     expect verdict("update objection set closed_at = now(), closed_by = {t.ann.id}, answer = 'ok'")
       == "objection_closed_by_author_or_owner"
     expect verdict("update objection set closed_at = now(), closed_by = {t.olga.id}, answer = 'ok'")
+      == "answer_comes_with_reply_time"
+    expect verdict("""
+      with closed as (
+        update objection set closed_at = now(), closed_by = {t.olga.id}, answer = 'ok' returning *)
+      insert into reply (objection_id, step_id, member_id) select id, step_id, author_id from closed
+      """)
       == "saved"
+  })
+}
+
+test "the database refuses to start a step in a reply time, or to have that cut short" {
+  with_server(() => {
+    t = team()
+    id = t.ann.object(t.olga.schedule([destructive("drop", 10s)]).step(0)).int_at("id")
+    wait(12s)
+    set_peer("smtp", :down)
+    expect t.olga.answer(id) == 204
+    wait(12s)
+    expect t.bo.approve("/steps/1") == 204
+    kill()
+    expect verdict(start_first) == "step_gives_reply_time"
+
+    expect verdict("delete from reply") == "reply_is_never_deleted"
+    expect verdict("update reply set member_id = {t.cy.id}") == "reply_keeps_its_answer"
+    expect verdict("update reply set answered_at = answered_at - interval '1 hour'")
+      == "reply_keeps_its_answer"
+    expect verdict("update reply set approved_at = now()") == "reply_is_approved_by_its_objector"
+    expect verdict("update reply set fate = 'accepted', accepted_at = answered_at")
+      == "reply_is_never_backdated"
+    expect verdict("update reply set fate = 'accepted', accepted_at = now()") == "saved"
+    wait(9s)
+    expect verdict(start_first) == "step_gives_reply_time"
+    wait(1s)
+    expect verdict(start_first) == "saved"
+  })
+}
+
+test "a reply can't be added as accepted, as approved, for someone else or for an open objection" {
+  with_server(() => {
+    t = team()
+    _ = t.ann.object(t.olga.schedule([destructive("drop", 1h)]).step(0))
+    expect verdict("insert into reply (objection_id, step_id, member_id) values (1, 1, {t.ann.id})")
+      == "reply_begins_with_its_answer"
+    for (member, fate, is_approved) in [
+      (t.bo, "queued", false),
+      (t.ann, "accepted", false),
+      (t.ann, "queued", true),
+    ] {
+      expect verdict("""
+        with closed as (update objection set closed_at = now(), closed_by = {t.olga.id}, answer = 'ok')
+        insert into reply (objection_id, step_id, member_id, fate, accepted_at, approved_at)
+        values (1, 1, {member.id}, {fate},
+          case when {fate} = 'accepted' then now() end, case when {is_approved} then now() end)
+        """)
+        == "reply_begins_with_its_answer"
+    }
   })
 }
 

@@ -1,9 +1,11 @@
 import server/scenarios {
   Checkpoint, checkpoint, consistently, kill, move_clock, set_peer, start, wait,
 }
+import server/db { Schema }
+import ./database
 import ./scene {
-  Person, Run, Team, commands_run, count_as_up, last_run_at, time_in, destructive, mailed_at,
-  mails_to, set_mailbox, subjects, team, told_at, with_server,
+  with_server_after, Person, Run, Team, commands_run, count_as_up, last_run_at, time_in,
+  destructive, mailed_at, mails_to, set_mailbox, subjects, team, told_at, with_server,
 }
 
 with scenarios
@@ -271,5 +273,30 @@ test "an objector who went off call before they had notice can still object agai
     expect t.olga.answer(id) == 204
     expect t.ann.withdraw(t.ann.object(step).int_at("id")) == 204 and t.ann.approve(step) == 204
     expect time_in(t.cy.client.get(step), "reply_ends_at") <= Clock.now()
+  })
+}
+
+test "an answer from before there were reply times has none, and no mail" {
+  landed = 51  // the migrations of the last build without them
+  inserts: [Sql] = [
+    "insert into st_member (id, name, login_name, stamp) values ('ann', 'ann', 'ann', ''), ('olga', 'olga', 'olga', '')",
+    "insert into person (id, email) values ('ann', 'ann@example.com'), ('olga', 'olga@example.com')",
+    "insert into system values ('db')",
+    "insert into shift (system, member_id) values ('db', 'ann')",
+    "insert into runbook (name, author_id, steps) values ('Upkeep', 'olga', '[]')",
+    "insert into execution (runbook_id, owner_id, start_at) values (1, 'olga', now())",
+    """
+      insert into step (execution_id, number, name, command, notice_seconds, systems, due_at)
+      values (1, 1, 'drop', 'drop', 5, array['db'], now() + interval '1 hour 2 seconds')
+      """,
+    "insert into objection (step_id, author_id, reason) values (1, 'ann', 'No')",
+    "update objection set closed_at = now(), closed_by = 'olga', answer = 'Yes'",
+  ]
+  with_server_after(database.Migrations.steps[..landed], inserts, () => {
+    since = checkpoint()
+    wait(9s)
+    expect commands_run(since) == "drop"
+    expect since.outgoing_calls("MAIL").map(call => call.header("subject"))
+      == ["Notice of a destructive step: drop"]
   })
 }
