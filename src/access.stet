@@ -151,8 +151,10 @@ pub type Alerts {}
 
 Alerts is tables.Shared {
   name = "alert"
-  fixed = ["step_id", "kind", "objection_id", "queued_at"]
+  fixed = ["step_id", "kind", "objection_id", "unstaffed", "rejected", "queued_at"]
 }
+
+pub fn alerts() -> sql.Rows<Alerts> { Alerts.rows().read_only() }
 
 pub fn alerts_to_send() -> sql.Writable<Alerts, sql.Everyone> { Alerts.rows() }
 

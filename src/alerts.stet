@@ -10,6 +10,7 @@ import ./access
 import ./letters { Fate, Letter }
 import ./mailer { Mailer }
 import ./steps
+import ./stuck
 import ./wording { News }
 
 pub type Kind =
@@ -17,6 +18,7 @@ pub type Kind =
   | withdrawal
   | failed
   | unknown
+  | stuck
   | restored_as_canceled
   | restored_as_unknown
 
@@ -32,6 +34,25 @@ pub fn queue(edit tx: Tx, kind: Kind, step_id: Int, by: Str?, objection_id: Int?
     """)
 }
 
+// Every change that can make a step stuck calls this.
+pub fn queue_if_stuck(edit tx: Tx, step_ids: [Int], by: Str? = none) {
+  // This is asked first, so that many rejections of one step's mails needn't read each other's
+  // rows.
+  untold = tx.all<Int>("""
+    select step.id from {access.steps()} join {access.executions()} on execution.id = step.execution_id
+    where step.id = any({step_ids}) and execution.owner_id is distinct from {by}
+      and not exists (select 1 from {access.alerts()} where step_id = step.id and kind = 'stuck')
+    """)
+  if untold.is_empty() { return }
+  tx.execute("""
+    insert into {access.alerts_to_send()} (step_id, kind, unstaffed, rejected)
+    select step_id, 'stuck',
+      array_remove(array_agg(distinct system), null), array_remove(array_agg(distinct email), null)
+    from {stuck.causes()} cause where step_id = any({untold}) group by step_id
+    on conflict do nothing
+    """)
+}
+
 // ## Sending
 
 const tried_for = 24h
@@ -41,6 +62,8 @@ data Queued is Row {
   step_id: Int,
   kind: Kind,
   objection_id: Int?,
+  unstaffed: List<Text>,
+  rejected: List<Text>,
   queued_at: Moment,
   tries: Int,
 }
@@ -86,6 +109,7 @@ fn news_in(edit tx: Tx, alert: Queued) -> News {
     :withdrawal => :withdrawal(objection_in(edit tx, alert))
     :failed => :failed
     :unknown => :unknown
+    :stuck => :stuck(unstaffed: alert.unstaffed, rejected: alert.rejected)
     :restored_as_canceled => :restored(is_unknown: false)
     :restored_as_unknown => :restored(is_unknown: true)
   }

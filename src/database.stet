@@ -579,5 +579,23 @@ pub Migrations is db.Schema {
           execute function check_step_gives_reply_time()
         """,
     ),
+
+    // A step has at most one alert that it's stuck, which keeps why: the systems that had nobody on
+    // call, and the addresses whose mail was rejected. A step that's already held for a rejected
+    // mail gets its alert at that mail's next try.
+    db.step(
+      "add_stuck_alerts",
+      """
+        alter table alert
+          add column unstaffed text[] not null default array[]::text[],
+          add column rejected text[] not null default array[]::text[];
+        create unique index alert_once_stuck on alert (step_id) where kind = 'stuck';
+        insert into alert (step_id, kind, unstaffed)
+        select step.id, 'stuck', array_agg(distinct affected.name)
+        from step, unnest(step.systems) as affected (name)
+        where step.state = 'waiting' and not exists (select 1 from shift where system = affected.name)
+        group by step.id
+        """,
+    ),
   ]
 }

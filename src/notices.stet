@@ -6,6 +6,7 @@ import server/jobs_sql
 import server/mail
 import server/row
 import ./access
+import ./alerts
 import ./gate { Facts }
 import ./letters { Fate, Letter }
 import ./mailer { Mailer }
@@ -163,6 +164,8 @@ fn save(edit tx: Tx, found: Queued?, fate: Fate) {
   } else {
     try_again_later(edit tx, notice, fate)
   }
+
+  if fate == :rejected { alerts.queue_if_stuck(edit tx, [notice.step_id]) }
 }
 
 // The time is from the database, whose clock the gate goes by. It's read as this statement runs, so

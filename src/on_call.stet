@@ -9,6 +9,7 @@ import server/owned
 import server/row
 import server/verbs { Verbs }
 import ./access
+import ./alerts
 import ./notices
 import ./steps
 
@@ -95,6 +96,9 @@ fn put_on_call(admin: Staff<Text>, edit tx: Tx, system: SystemName, member_id: S
   shift_id = add_shift(admin, edit tx, system, member_id)
   step_ids = steps.wake_for_system(edit tx, system)
   notices.announce_to_newcomer(edit tx, step_ids, member_id, shift_id)
+
+  // A step may now wait for an answer's mail to them, which the relay has rejected.
+  alerts.queue_if_stuck(edit tx, step_ids, admin.id)
 }
 
 // Returns the shift's id.
@@ -112,7 +116,8 @@ fn take_off_call(admin: Staff<Text>, edit tx: Tx, system: SystemName, member_id:
 
   shifts = access.shifts_for_admin(admin)
   tx.must_change("delete from {shifts} where system = {system} and member_id = {member_id}")
-  _ = steps.wake_for_system(edit tx, system)
+  step_ids = steps.wake_for_system(edit tx, system)
+  alerts.queue_if_stuck(edit tx, step_ids, admin.id)
 }
 
 pub fn end_shifts_of(admin: Staff<Text>, edit tx: Tx, member_id: Str) {
@@ -127,7 +132,8 @@ pub fn end_shifts_of(admin: Staff<Text>, edit tx: Tx, member_id: Str) {
   for at, system in systems {
     invariant every done in systems[..at] { steps.wake_for_system(_, done) returned _ }
 
-    _ = steps.wake_for_system(edit tx, system)
+    step_ids = steps.wake_for_system(edit tx, system)
+    alerts.queue_if_stuck(edit tx, step_ids, admin.id)
   }
 }
 

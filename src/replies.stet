@@ -7,6 +7,7 @@ import server/jobs_sql
 import server/mail
 import server/row
 import ./access
+import ./alerts
 import ./gate
 import ./letters { Fate, Letter }
 import ./mailer { Mailer }
@@ -113,6 +114,8 @@ fn save(edit tx: Tx, found: Queued?, fate: Fate) {
   } else {
     try_again_later(edit tx, reply, fate)
   }
+
+  if fate == :rejected { alerts.queue_if_stuck(edit tx, [reply.step_id]) }
 }
 
 // As for a notice, the time is read as this statement runs, so it's after the relay's answer.

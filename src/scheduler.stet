@@ -3,6 +3,7 @@ import server/db { Tx }
 import server/jobs
 import server/jobs_sql
 import ./access
+import ./alerts
 import ./gate { Facts, Hold }
 import ./notices
 import ./outages
@@ -107,6 +108,9 @@ fn wait_if_held(edit tx: Tx, step: Step) -> Bool {
   now = steps.now(edit tx)
   hold = facts.hold(now) else return false
   steps.wait(edit tx, step, next_look(facts, hold, now))
+
+  // If it was already waiting, whatever made it stuck has said so.
+  if step.state != :waiting { alerts.queue_if_stuck(edit tx, [step.id]) }
   true
 }
 

@@ -12,6 +12,7 @@ pub type News =
   | answer(Answer)
   | failed
   | unknown
+  | stuck(unstaffed: List<Text>, rejected: List<Text>)  // systems and addresses
   | restored(is_unknown: Bool)
 
 // `author` is an address.
@@ -29,6 +30,7 @@ pub fn subject(news: News, step: Step) -> Text {
     :answer(_) => "Your objection was answered"
     :failed => "A step failed"
     :unknown => "A step's outcome is unknown"
+    :stuck(_, _) => "A step is stuck"
     :restored(_) => "A restore stopped an execution at this step"
   }
 
@@ -114,6 +116,16 @@ pub fn text(news: News, topic: Topic, site: Str) -> Text {
 
       {how_to_give_outcome(link)}
       """
+    :stuck(unstaffed, rejected) => """
+      A step of yours became stuck.
+
+      {about}
+
+      {why_stuck(unstaffed, rejected)}
+
+      It waits until that's mended, which an admin can do by changing who's on call. You won't be
+      mailed if it's stuck again, but GET {site}/inbox lists it whenever it is.
+      """
     :restored(is_unknown) => """
       This service was restored from a backup, which stopped an execution of yours. Any step that
       hadn't started in the backup is canceled, though it may have been run since that was taken.
@@ -123,6 +135,12 @@ pub fn text(news: News, topic: Topic, site: Str) -> Text {
       {if is_unknown { "This step's outcome is unknown. {how_to_give_outcome(link)}" } else { "This step is the first that was canceled." }}
       """
   }
+}
+
+fn why_stuck(unstaffed: [Text], rejected: [Text]) -> Text {
+  lines = unstaffed.map(system => "Nobody was on call for {system}.")
+    + rejected.map(address => "The relay rejected a mail to {on_one_line(address)}")
+  lines.join("\n")
 }
 
 fn how_to_give_outcome(link: Str) -> Text {

@@ -34,6 +34,7 @@ fn every_mail(typed: Typed) -> List<Text> {
     :answer(Answer { objection_id: 5, text: typed.remark }),
     :failed,
     :unknown,
+    :stuck(["dns"], ["ann@example.com"]),
     :restored(true),
     :restored(false),
   ]

@@ -1,0 +1,140 @@
+import server/db { Schema }
+import server/scenarios { Checkpoint, checkpoint, set_peer, wait }
+import ./database
+import ./scene { Person, destructive, mails_to, set_mailbox, team, with_server, with_server_after }
+
+with scenarios
+
+fn stuck_mails(since: Checkpoint, owner: Person) -> List<Text> {
+  mails_to(since, owner).filter(mail => mail.starts_with("A step of yours became stuck"))
+}
+
+test "an owner is mailed the first time that a step is stuck, with the system that has nobody" {
+  with_server(() => {
+    (t, since) = (team(), checkpoint())
+    expect t.root.client.put("/systems/dns", "").status() == 204
+    _ = t.olga.schedule([destructive("drop", 1h, ["db", "dns"])], Clock.now() + 5s)
+    wait(4s)
+    expect mails_to(since, t.olga).is_empty()
+    wait(3s)
+    expect stuck_mails(since, t.olga) is [told] and told.contains("Nobody was on call for dns.")
+
+    t.root.put_on_call("dns", t.cy)
+    wait(2s)
+    t.root.take_off_call("dns", t.cy)
+    wait(10s)
+    expect mails_to(since, t.olga).size == 1
+  })
+}
+
+test "a step is stuck once its last member on call leaves, however briefly" {
+  is_disabled = each(false, true)
+  with_server(() => {
+    (t, since) = (team(), checkpoint())
+    _ = t.olga.schedule([destructive("drop", 1h)])
+    wait(2s)
+    t.root.take_off_call("db", t.bo)
+    wait(2s)
+    expect mails_to(since, t.olga).is_empty()
+    if is_disabled {
+      expect t.root.client.post("/members/{t.ann.id}/disable", "").status() == 204
+    } else {
+      t.root.take_off_call("db", t.ann)
+    }
+
+    t.root.put_on_call("db", t.cy)
+    wait(2s)
+    expect stuck_mails(since, t.olga) is [told] and told.contains("Nobody was on call for db.")
+  })
+}
+
+test "an owner who makes their own step stuck is only mailed when something else does" {
+  with_server(() => {
+    (t, since) = (team(), checkpoint())
+    _ = t.root.schedule([destructive("drop", 1h)])
+    wait(2s)
+    for member in [t.ann, t.bo] { t.root.take_off_call("db", member) }
+    wait(10s)
+    expect mails_to(since, t.root).is_empty()
+    set_mailbox(t.cy, :status(550))
+    t.root.put_on_call("db", t.cy)
+    wait(2s)
+    expect stuck_mails(since, t.root) is [told] and told.contains("cy@example.com")
+  })
+}
+
+test "a notice or an answer makes a step stuck if it's rejected, and not if it's deferred" {
+  (is_answer, status) = (each(false, true), each(550, 451))
+  with_server(() => {
+    (t, since) = (team(), checkpoint())
+    if not is_answer { set_mailbox(t.ann, :status(status)) }
+    id = t.ann.object(t.olga.schedule([destructive("drop", 20s)]).step(0)).int_at("id")
+    wait(2s)
+    if is_answer {
+      set_mailbox(t.ann, :status(status))
+      expect t.olga.answer(id) == 204
+    }
+
+    wait(1m)
+    told = stuck_mails(since, t.olga)
+    expect told.size == if status == 550 { 1 } else { 0 }
+    expect told.all(mail => mail.contains("The relay rejected a mail to ann@example.com"))
+  })
+}
+
+test "a rejected answer makes its step stuck only once the step waits for it" {
+  excuse = each("not its turn", "off call", "approved")
+  with_server(() => {
+    (t, since) = (team(), checkpoint())
+    start_at = Clock.now() + if excuse == "not its turn" { 10s } else { 0s }
+    step = t.olga.schedule([destructive("drop", 1h)], start_at).step(0)
+    id = t.ann.object(step).int_at("id")
+    wait(2s)
+    set_mailbox(t.ann, :status(550))
+    if excuse == "off call" { t.root.take_off_call("db", t.ann) }
+    expect t.olga.answer(id) == 204
+    if excuse == "approved" { expect t.ann.approve(step) == 204 }
+    wait(7s)
+    expect stuck_mails(since, t.olga).is_empty()
+
+    // The answer's next try is some way off, and her notice gets through.
+    set_mailbox(t.ann, :ok, optional: true)
+    t.root.put_on_call("db", t.ann)
+    wait(3s)
+    expect stuck_mails(since, t.olga).size == if excuse == "approved" { 0 } else { 1 }
+  })
+}
+
+test "notices that are rejected together make one mail, in any order" {
+  set_time_limit(3m)
+  with_server(() => {
+    (t, since) = (team(), checkpoint())
+    for member in [t.ann, t.bo] { set_mailbox(member, :status(550)) }
+    _ = t.olga.schedule([destructive("drop", 1h)], Clock.now() + 500ms)
+    simulate(only: [], () => wait(2s))
+    wait(7s)
+    expect stuck_mails(since, t.olga).size == 1
+  })
+}
+
+test "the owner of a step that was stuck before the upgrade is mailed" {
+  landed = 51  // the migrations of the last build that didn't mail owners
+  inserts: [Sql] = [
+    "insert into st_member (id, name, login_name, stamp) values ('olga', 'olga', 'olga', '')",
+    "insert into person (id, email) values ('olga', 'olga@example.com')",
+    "insert into runbook (name, author_id, steps) values ('Upkeep', 'olga', '[]')",
+    "insert into execution (runbook_id, owner_id, start_at) values (1, 'olga', now())",
+    """
+      insert into step (execution_id, number, name, command, notice_seconds, systems)
+      values (1, 1, 'drop', 'drop', 20, array['dns']), (1, 2, 'wipe', 'wipe', 20, array['dns'])
+      """,
+    "update step set state = 'waiting' where number = 1",
+  ]
+  since = checkpoint()
+  with_server_after(database.Migrations.steps[..landed], inserts, () => {
+    wait(5s)
+    expect since.outgoing_calls("MAIL") is [told]
+      and told.header("subject") == "A step is stuck: drop"
+      and told.contains("Nobody was on call for dns.")
+  })
+}
