@@ -597,5 +597,19 @@ pub Migrations is db.Schema {
         group by step.id
         """,
     ),
+
+    // With these, an inbox is read without going through all that has ended.
+    db.step(
+      "index_unknown_steps",
+      "create index concurrently if not exists step_unknown on step (id) where state = 'unknown'",
+    ),
+    db.step(
+      "index_open_objections",
+      "create index concurrently if not exists objection_open on objection (step_id, id) where closed_at is null",
+    ),
+    db.step(
+      "index_replies_by_member",
+      "create index concurrently if not exists reply_by_member on reply (member_id)",
+    ),
   ]
 }

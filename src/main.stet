@@ -15,6 +15,7 @@ import ./accounts
 import ./alerts
 import ./database
 import ./executions
+import ./inbox
 import ./mailer { Mailer }
 import ./notices
 import ./on_call
@@ -64,6 +65,7 @@ fn add_routes(edit router: http.Router<Text>, outbox: Mailer, executor: Runner) 
   executions.add_routes(edit router)
   responses.add_routes(edit router)
   status.add_routes(edit router)
+  inbox.add_routes(edit router)
   router.background(() => accounts.mail_codes(outbox))
   router.background(() => outages.keep_beating())
   router.background(() => scheduler.run_steps(executor))

@@ -11,7 +11,8 @@ import ./alerts
 import ./gate
 import ./letters { Fate, Letter }
 import ./mailer { Mailer }
-import ./steps
+import ./outages
+import ./steps { State }
 import ./wording
 
 // For an objection that has just been answered.
@@ -31,16 +32,40 @@ pub fn end_by_approval(edit tx: Tx, step_id: Int, member_id: Str) -> Bool {
     > 0
 }
 
-pub data Standing is Row { step_id: Int, reply: gate.Reply }
+// `state` and `notice_seconds` are the step's.
+pub data Standing is Row {
+  step_id: Int,
+  state: State,
+  notice_seconds: Int?,
+  member_id: Text,
+  reply: gate.Reply,
+}
 
 // Each reply, with whether its objector is on call for its step.
 pub fn standings() -> sql.Rows<Standing> {
   """
-    select reply.*, exists (
+    select reply.*, step.state, step.notice_seconds, exists (
       select 1 from {access.shifts()}
       where shift.member_id = reply.member_id and shift.system = any(step.systems)) as is_on_call
     from {access.replies()} join {access.steps()} on step.id = reply.step_id
     """
+}
+
+// Returns the steps that haven't started, and whose reply time for this member hasn't ended.
+pub fn steps_open_to(edit tx: Tx, member_id: Str) -> List<Int> {
+  found = tx.all<Standing>("""
+    select * from {standings()} reply where member_id = {member_id} and state in ('pending', 'waiting')
+    """)
+  first = found.map(each => each.reply.answered_at).min() else return []
+  (away, now) = (outages.since(edit tx, first), steps.now(edit tx))
+  found.filter_map(each => {
+    seconds = each.notice_seconds else panic("only a destructive step is objected to")
+    if each.reply.has_ended(Duration.from_seconds(seconds), away, now) {
+      none
+    } else {
+      some(each.step_id)
+    }
+  })
 }
 
 // ## Sending

@@ -66,9 +66,9 @@ test "a marked backup's unsent mails are dropped, and each stopped execution's o
     wait(1m)
 
     expect subjects(since, t.olga).sorted() == ["{stopped_at}a", "{stopped_at}d"]
+    expect sign_in("olga").inbox() == "outcome {running.trim_prefix("/steps/")}"
     for mail in mails_to(since, t.olga) {
       expect mail.contains("{running}/outcome") == mail.contains(`"d"`)
-      expect mail.contains("/outcome") == mail.contains(`"d"`)
     }
   })
 }

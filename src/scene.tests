@@ -219,3 +219,17 @@ pub fn Person.answer(self, objection: Int) -> Int {
 }
 
 pub fn Person.approve(self, step: Str) -> Int { @client.put("{step}/approval", "").status() }
+
+// Reads every page, and returns each item's kind and step, with commas between the items.
+pub fn Person.inbox(self, limit: Int = 100) -> Text {
+  var items = List<Text>(), path = "/inbox?limit={limit}"
+  loop {
+    page = json.parse(@client.get(path).body)
+    for item in page.at("items").items() {
+      items.push("{item.at("kind").text()} {item.at("step_id").int()}")
+    }
+
+    next = page.at("next").opt_text() else return items.join(", ")
+    path = "/inbox?limit={limit}&after={next}"
+  }
+}
