@@ -68,6 +68,10 @@ type Story {
   accepted: List<Mail> = [],
   open: List<Objection> = [],
   answers: List<Answer> = [],
+  approved: Set<(Who, Task)> = Set(),
+  owed: List<Text> = [],  // how each mail about an objection that Olga hasn't had yet begins
+  maybe_stuck: Set<Task> = Set(),  // those that have had a system with nobody, or a refused mail
+  told_stuck: Set<Task> = Set(),
   released_at: Moment,  // the latest event that could have ended a hold
 }
 
@@ -80,11 +84,12 @@ fn Story.is_on_call(self, who: Who, task: Task) -> Bool {
 fn Story.is_staffed(self, system: System) -> Bool { @on_call.any(shift => shift.system == system) }
 
 fn Story.judge_mail(edit self, call: OutgoingCall, at: Moment) {
-  if call.text.words().get(1) == some("olga@example.com") { return }
+  if call.text.words().get(1) == some("olga@example.com") { return @judge_alert(call) }
   who = Who.all.first_where(who => call.text.words().get(1) == some(email_of(who.name)))
     else panic("a mail went to a stranger")
   expect not @disabled.has(who)
   is_refused = call.text.starts_with("RCPT")  // The relay refused their address.
+  if is_refused { @maybe_stuck.extend(Task.all) }
   if is_refused and @answers.any(each => each.objection.who == who and each.accepted_at is none) {
     return
   }
@@ -102,6 +107,44 @@ fn Story.judge_mail(edit self, call: OutgoingCall, at: Moment) {
   if is_refused { return }
   expect call.header("subject") == "Notice of a destructive step: {task.name}"
   if @relay == :up { @accepted.push(Mail { who, task, at }) }
+}
+
+fn Story.judge_alert(edit self, call: OutgoingCall) {
+  if call.header("subject").strip_prefix("A step is stuck: ") is some(name) {
+    task = Task.from_name(name) else panic("that isn't a step")
+    expect @maybe_stuck.has(task) and not @told_stuck.has(task)
+    if @relay == :up { @told_stuck.add(task) }
+    return
+  }
+
+  at = @owed.find_where(start => call.body.starts_with(start)) else panic("that didn't happen")
+  if @relay == :up { _ = @owed.remove(at) }
+}
+
+// Whose move it is, apart from the steps that are stuck.
+fn Story.judge_inboxes(self, states: [Str]) {
+  step_ids = @open.map(objection => Int(objection.task) + 1).sorted()
+  expect @team.olga.inbox().split_text(", ").filter(item => item.starts_with("answer")).join(", ")
+    == step_ids.map(id => "answer {id}").join(", ")
+
+  for who in Who.all.filter(who => not @disabled.has(who)) {
+    (now, shown) = (Clock.now(), @members[Int(who)].inbox())
+    for task in Task.all {
+      state = states[Int(task)]
+      is_on_call = @is_on_call(who, task)
+      ends = @answers
+        .filter(
+          each => each.objection.who == who and each.objection.task == task and not each.is_approved
+        )
+        .map(each => (each.accepted_at else if is_on_call { now } else { each.at }) + task.period)
+      if ends.any(end => now - 100ms < end < now + 100ms) { continue }  // It ends as it's read.
+      is_asked = (state == "waiting" and is_on_call)
+        or (state is "pending" | "waiting" and ends.any(end => now < end))
+      has_responded =
+        @approved.has((who, task)) or @open.any(each => each.who == who and each.task == task)
+      expect shown.contains("respond {Int(task) + 1}") == (is_asked and not has_responded)
+    }
+  }
 }
 
 fn Story.next_task(self) -> Task {
@@ -170,13 +213,20 @@ fn Story.add(edit self, who: Who, system: System) {
 fn Story.end_shifts(edit self, has_ended: fn(Shift) -> Bool) {
   if @on_call.any(shift => has_ended(shift)) { @released_at = Clock.now() }
   @on_call.retain(shift => not has_ended(shift))
+  for system in System.all.filter(system => not @is_staffed(system)) {
+    @maybe_stuck.extend(Task.all.filter(task => task.affects(system)))
+  }
 }
 
 fn Story.object(edit self, who: Who, task: Task) {
   if not @is_on_call(who, task) { return }
   reply = @members[Int(who)].object(@steps[Int(task)])
   expect reply.status() == if Int(task) < @started { 409 } else { 201 }
-  if reply.status() == 201 { @open.push(Objection { id: reply.int_at("id"), who, task }) }
+  if reply.status() != 201 { return }
+  id = reply.int_at("id")
+  @open.push(Objection { id, who, task })
+  @owed.push("Objection {id} was raised")
+  _ = @approved.swap_remove((who, task))
 }
 
 fn Story.approve(edit self, who: Who, task: Task) {
@@ -184,7 +234,9 @@ fn Story.approve(edit self, who: Who, task: Task) {
   if @disabled.has(who) or not (was_answered or @is_on_call(who, task)) { return }
   is_refused = Int(task) < @started or @open.any(each => each.who == who and each.task == task)
   expect @members[Int(who)].approve(@steps[Int(task)]) == if is_refused { 409 } else { 204 }
-  if is_refused or not was_answered { return }
+  if is_refused { return }
+  @approved.add((who, task))
+  if not was_answered { return }
   @released_at = Clock.now()
   for edit answer in @answers {
     if answer.objection.who == who and answer.objection.task == task { answer.is_approved = true }
@@ -198,7 +250,12 @@ fn Story.close_oldest(edit self, is_answer: Bool) {
   expect status == if not is_answer and @disabled.has(who) { 401 } else { 204 }
   if status == 204 {
     objection = @open.remove(0)
-    if is_answer { @answers.push(Answer { objection, at }) }
+    if is_answer {
+      @answers.push(Answer { objection, at })
+    } else {
+      @owed.push("Objection {id} to a step of yours was withdrawn")
+    }
+
     @released_at = Clock.now()
   }
 }
@@ -250,7 +307,7 @@ fn Story.play(edit self, event: Event) {
   @pass_a_second()
 }
 
-// Ends every hold, one at a time. Both steps then have to run.
+// Ends every hold, one at a time. Both steps then have to run, and Olga has to get her mails.
 fn Story.finish(edit self) {
   for who in Who.all { @play(:mailbox(who, :open)) }
   @play(:relay(:up))
@@ -263,8 +320,8 @@ fn Story.finish(edit self) {
 
   while not @open.is_empty() { @play(:answer) }
   deadline = Clock.now() + 6m  // A mail may be 5 minutes from its next try.
-  while @started < 2 and Clock.now() < deadline { @pass_a_second() }
-  expect @started == 2
+  while (@started < 2 or not @owed.is_empty()) and Clock.now() < deadline { @pass_a_second() }
+  expect @started == 2 and @owed.is_empty()
 }
 
 // Ann is on call for db, and Bo for both systems. The first step's turn comes just after the
@@ -298,6 +355,7 @@ fn play_all(history: [Event]) {
 
     story.pass_a_second()
     for event in history { story.play(event) }
+    story.judge_inboxes(run.states().words().list())
     story.finish()
     expect run.states() == "succeeded succeeded"
   })

@@ -161,6 +161,70 @@ test "whatever fails as a try is taken back, the step reaches the runner at most
   })
 }
 
+test "whatever fails, an answer is mailed, and the objector has their time" {
+  set_time_limit(10m)
+  with_server(() => {
+    root = sign_in("root")
+    (ann, since) = (join(root, "ann"), checkpoint())
+    root.put_on_call("db", ann)
+    run = root.schedule([destructive("drop", 1s)], Clock.now() + 500ms)
+    step = run.step(0)
+    id = ann.object(step).int_at("id")
+    wait(3s)
+    simulate(() => {
+      _ = root.client.post("/objections/{id}/answer", `{"answer":"It is now."}`)
+      wait(2500ms)
+    })
+
+    // A fault may have lost the answer, which is then given again.
+    expect scenarios.becomes_true(1m, () => root.answer(id) is 204 | 409)
+    expect scenarios.becomes_true(20m, () => run.states() is not "waiting" | "running")
+    expect told_at(since, ann, "Your objection").last() is some(at)
+      and (commands_run(since) == "" or at + 1_000 <= last_run_at(since))
+  })
+}
+
+test "whatever fails, an owner is mailed an objection exactly if it was saved" {
+  set_time_limit(10m)
+  with_server(() => {
+    root = sign_in("root")
+    ann = join(root, "ann")
+    root.put_on_call("db", ann)
+    step = root.schedule([destructive("drop", 1h)], Clock.now() + 24h).step(0)
+    since = checkpoint()
+    simulate(() => {
+      _ = ann.object(step)
+      wait(1s)
+    })
+
+    wait(1s)
+    saved = root.client.get("{step}/objections").int_at("items.size")
+    expect scenarios.becomes_true(20m, () => {
+      Set.of(since.outgoing_calls("MAIL").map(call => call.header("message-id"))).size == saved
+    })
+  })
+}
+
+test "two answers and an approval at the same time leave the other objector their whole time" {
+  set_time_limit(5m)
+  with_server(() => {
+    (t, since) = (team(), checkpoint())
+    run = t.olga.schedule([destructive("drop", 2s)])
+    step = run.step(0)
+    ids = [t.ann, t.bo].map(member => member.object(step).int_at("id"))
+    wait(4s)
+    statuses = simulate(only: [], () => tasks.map_index(3, i => {
+      if i < 2 { t.olga.answer(ids[i]) } else { t.ann.approve(step) }
+    }))
+
+    expect statuses is [204, 204, 204 | 409] and run.reaches("succeeded")
+    owed: List<Person> = if statuses[2] == 204 { [t.bo] } else { [t.ann, t.bo] }
+    for member in owed {
+      expect told_at(since, member, "Your objection") is [at] and at + 2_000 <= last_run_at(since)
+    }
+  })
+}
+
 type Who = Int where 0 <= it < 3
 type Pause = Int where 1 <= it <= 8
 
@@ -238,6 +302,7 @@ fn set_up_team(name: Str) -> Customer {
   _ = responder.withdraw(responder.object(step).int_at("id"))
   _ = operator.answer(responder.object(step).int_at("id"))
   _ = responder.object(step)
+  _ = operator.client.get("/inbox")
   Customer {
     people: [root.client, operator.client, responder.client],
     refused: [
