@@ -1,6 +1,7 @@
 #!/usr/bin/env python3
 # Runs two copies of the built server on one database, beside a mail relay and a runner. It gives
-# them the largest runbook and on-call lists that they allow, and races objections against starts.
+# them the largest runbook and on-call lists that they allow, races objections against starts, and
+# has a crowd object at length and be answered.
 import email
 import email.policy
 import http.server
@@ -168,6 +169,47 @@ def racing_objections(root, member, token):
     assert all(len(runs_of(step)) == 1 for step in steps)
 
 
+def whole_inbox(token):
+    items, query = [], ""
+    while True:
+        page = call(token, "GET", f"/inbox{query}")
+        items += page["items"]
+        if not page.get("next"):
+            return items
+        query = f"?after={page['next']}"
+
+
+# The longest reason, with the most lines, and the longest answer go through both copies at once.
+def longest_remarks(root, tokens):
+    [step] = schedule(root, [destructive([f"system-{n}" for n in range(20)], "\n" * 10_000)])
+    path = f"/steps/{step['id']}"
+    blocker = call(tokens[0], "POST", f"{path}/objections", {"reason": "Wait"})["id"]
+    until(lambda: "period_ends_at" in call(root, "GET", path))
+    until(lambda: any(f"Objection {blocker} " in text for _, _, text in mails))
+    mails.clear()
+    reason, answer = "x\n" * 2_000, "\U0001f6d1" * 4_000
+
+    def object_to(n):
+        body = {"reason": reason}
+        return call(tokens[n % len(tokens)], "POST", f"{path}/objections", body, port=COPIES[n % 2])["id"]
+
+    def answer_to(id):
+        call(root, "POST", f"/objections/{id}/answer", {"answer": answer}, port=COPIES[id % 2])
+
+    with ThreadPoolExecutor(8) as pool:
+        ids = sorted(pool.map(object_to, range(150)))
+        assert [item["objection_id"] for item in whole_inbox(root)] == [blocker] + ids
+        list(pool.map(answer_to, ids))
+    call(tokens[0], "POST", f"/objections/{blocker}/withdraw")
+
+    [ran_at] = until(lambda: runs_of(step))
+    answered_at = [at for at, _, text in mails if f"> {answer}" in text]
+    assert len(answered_at) == 150 and ran_at >= max(answered_at) + 2
+    until(lambda: len(mails) >= 301)
+    assert sum(to == "root@example.com" and text.count("> x") == 2_000 for _, to, text in mails) == 150
+    assert len(mails) == 301 and whole_inbox(root) == []
+
+
 def main():
     settings = {
         "ADMIN_EMAIL": "root@example.com",
@@ -189,6 +231,7 @@ def main():
             members = list(pool.map(lambda n: join(root, f"m{n}@example.com"), range(101)))
         largest_runbook(root, members)
         racing_objections(root, members[0], sign_in("m0@example.com"))
+        longest_remarks(root, [sign_in(f"m{n}@example.com") for n in range(10)])
     finally:
         for server in servers:
             server.terminate()
