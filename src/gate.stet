@@ -192,7 +192,7 @@ pub fn Facts.hold(self, now: Moment) -> Hold? {
   }
 }
 
-fn Facts.is_staffed(self) -> Bool {
+pub fn Facts.is_staffed(self) -> Bool {
   not @shifts.is_empty() and @systems.all(system => @shifts.any(shift => shift.system == system))
 }
 

@@ -109,8 +109,12 @@ fn wait_if_held(edit tx: Tx, step: Step) -> Bool {
   hold = facts.hold(now) else return false
   steps.wait(edit tx, step, next_look(facts, hold, now))
 
-  // If it was already waiting, whatever made it stuck has said so.
-  if step.state != :waiting { alerts.queue_if_stuck(edit tx, [step.id]) }
+  // If it was already waiting, whatever made it stuck has said so. If not, no notice that it waits
+  // for has been tried yet.
+  if step.state != :waiting and (not facts.is_staffed() or not facts.replies.is_empty()) {
+    alerts.queue_if_stuck(edit tx, [step.id])
+  }
+
   true
 }
 
