@@ -101,7 +101,8 @@ spec fn is_over(reply: Reply, period: Duration, outages: [Outage], now: Moment) 
   has_had_reply_time(reply, period, outages, now) or reply.approved_at is some(at) and at <= now
 }
 
-pub spec fn may_start(facts: Facts, now: Moment) -> Bool {
+// Everyone who's on call has had a whole period, and nobody objects.
+spec fn has_had_notice(facts: Facts, now: Moment) -> Bool {
   facts.open_objections == 0
     and not facts.shifts.is_empty()
     and (every system in facts.systems {
@@ -109,6 +110,10 @@ pub spec fn may_start(facts: Facts, now: Moment) -> Bool {
     })
     and (every shift in facts.shifts { has_had_full_notice(facts, shift, now) })
     and has_been_quiet(facts, now)
+}
+
+pub spec fn may_start(facts: Facts, now: Moment) -> Bool {
+  has_had_notice(facts, now)
     and every reply in facts.replies { is_over(reply, facts.period, facts.outages, now) }
 }
 
@@ -180,6 +185,18 @@ pub fn Facts.hold(self, now: Moment) -> Hold? {
       }
     }
   }
+
+  // Or an objector who hasn't approved is overruled, and it starts before they could have replied.
+  claim every reply in @replies {
+    if reply.approved_at is none
+        and (reply.accepted_at is none and reply.is_on_call
+          or now < (reply.accepted_at else reply.answered_at) + min(@period, 15m)) {
+      result is not none
+    }
+  }
+
+  // A reply time is only given as the reason if nothing else holds the step.
+  claim if result == some(:reply_time) { has_had_notice(self, now) }
 
   if @open_objections > 0 { return :objection }
   if not @is_staffed() { return :nobody_on_call }
@@ -269,19 +286,37 @@ fn Reply.runs_out_at(self, period: Duration, outages: [Outage]) -> Moment? {
 }
 
 fn Reply.ends_at(self, period: Duration, outages: [Outage]) -> Moment? {
+  claim every now: Moment {
+    (result is some(end) and end <= now) == is_over(self, period, outages, now)
+  }
+
   runs_out_at = @runs_out_at(period, outages)
   approved_at = @approved_at else return runs_out_at
   min(runs_out_at else approved_at, approved_at)
 }
 
 pub fn Reply.has_ended(self, period: Duration, outages: [Outage], now: Moment) -> Bool {
+  claim result == is_over(self, period, outages, now)
+
   @ends_at(period, outages) is some(end) and end <= now
 }
 
 // Returns the latest end, or none if any isn't known or there are no replies.
 pub fn Facts.reply_ends_at(self) -> Moment? {
+  claim every now: Moment {
+    (result is some(end) and end <= now)
+      == (not @replies.is_empty()
+        and every reply in @replies { is_over(reply, @period, @outages, now) })
+  }
+
   var latest: Moment? = none
-  for reply in @replies {
+  for at, reply in @replies {
+    invariant (latest is none) == (at == 0)
+    invariant every now: Moment {
+      ((latest else now) <= now)
+        == every done in @replies[..at] { is_over(done, @period, @outages, now) }
+    }
+
     end = try reply.ends_at(@period, @outages)
     latest = max(latest else end, end)
   }

@@ -43,6 +43,10 @@ claim never uses access.objections_to_answer except [responses.answer]
 // Only the saving of a mail's fate starts the clock.
 claim never uses notices.mark_accepted except [notices.save]
 
+// Only the saving of its mail's fate starts a reply time, and only an approval cuts one short.
+claim never uses replies.mark_accepted except [replies.save]
+claim never uses replies.end_by_approval except [responses.approve]
+
 // A step goes back to waiting only when a try is saved, which has a claim that it was a miss.
 claim never uses steps.take_back except [scheduler.save]
 

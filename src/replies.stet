@@ -86,7 +86,15 @@ pub fn send_queued(outbox: Mailer) {
     "due_at",
     once_per: "objection_id",
     begin,
-    job => letters.send(outbox, job),
+    job => {
+      claim if succeeds {
+        any letters.send(_, sent) returned fate { sent.value == job.value and fate == result }
+      }
+
+      claim letters.send.calls.size <= 1
+
+      letters.send(outbox, job)
+    },
     save,
     jobs.Options { try_timeout: mail.try_timeout, max_concurrent: 16 },
     key: "objection_id",
@@ -94,6 +102,23 @@ pub fn send_queued(outbox: Mailer) {
 }
 
 fn begin(edit tx: Tx, reply: Queued, _was_cut_short: Bool) -> Letter? {
+  // It's sent if its step hasn't started and its reader isn't disabled, and only dropped once the
+  // step has ended.
+  claim if succeeds {
+    any steps.find(_, step_id) returned step {
+      step_id == reply.step_id and match result {
+        some(letter) => step.state is :pending | :waiting
+          and letter.topic.step == step
+          and address_unless_disabled(_, reply) returned some(letter.to)
+        none => (step.state is not :pending | :waiting
+            or address_unless_disabled(_, reply) returned none)
+          and any put_off(_, _, wait) returned _ {
+            (wait is none) == (step.state is :unknown | :succeeded | :failed | :canceled)
+          }
+      }
+    }
+  }
+
   step = steps.find(edit tx, reply.step_id)
   if step.state is :pending | :waiting and address_unless_disabled(edit tx, reply) is some(to) {
     topic = letters.topic_of(edit tx, step)
@@ -133,6 +158,12 @@ fn put_off(edit tx: Tx, reply: Queued, wait: Duration?) {
 }
 
 fn save(edit tx: Tx, found: Queued?, fate: Fate) {
+  // Only the relay's yes starts the reply time. After any other fate, the mail is tried again.
+  claim before mark_accepted(_, marked) { fate == :accepted and found == some(marked) }
+  claim if found is some(saved) {
+    if fate == :accepted { mark_accepted called } else { try_again_later(_, saved, fate) called }
+  }
+
   reply = found else panic("replies are never deleted")
   if fate == :accepted {
     mark_accepted(edit tx, reply)

@@ -52,6 +52,11 @@ fn check_may_respond(edit tx: Tx, member: SignedIn<Text>, step: Step) {
 
 // An approval ends its giver's own reply time, and is otherwise only recorded.
 fn approve(member: SignedIn<Text>, edit tx: Tx, id: Int) {
+  claim before replies.end_by_approval(_, step_id, giver) { step_id == id and giver == member.id }
+  claim if succeeds {
+    replies.end_by_approval returned false or steps.look_again(_, id) called
+  }
+
   check_may_respond(edit tx, member, steps.find(edit tx, id))
   own_objection = tx.one<Int>("""
     select id from {access.own_objections(member)} where step_id = {id} and closed_at is null limit 1
@@ -73,6 +78,10 @@ fn object(member: SignedIn<Text>, edit tx: Tx, id: Int, new: NewObjection) -> Cr
   // An objection is only taken while it can still stop its step.
   claim if succeeds {
     any steps.find(_, asked) returned step { asked == id and step.state is :pending | :waiting }
+  }
+
+  claim if succeeds {
+    alerts.queue(_, :objection, id, some(member.id), some(result.value.id)) called
   }
 
   check_may_respond(edit tx, member, steps.find(edit tx, id))
@@ -113,6 +122,9 @@ fn withdraw(member: SignedIn<Text>, edit tx: Tx, id: Int) {
   }
 
   claim if succeeds { close returned _ }
+  claim after close(_, _, objection, _, _) returned _ {
+    alerts.queue(_, :withdrawal, objection.step_id, some(member.id), some(id)) called
+  }
 
   objection = error.found(tx.find<Objection>(access.objections(), id))
   if objection.author_id != member.id { fail error.forbidden("Only its author can withdraw it.") }
@@ -130,6 +142,11 @@ fn answer(member: SignedIn<Text>, edit tx: Tx, id: Int, given: Answer) {
   }
 
   claim if succeeds { close returned _ }
+
+  // Its author is given a reply time, unless they answered it themselves.
+  claim after close(_, _, objection, _, _) returned _ {
+    (replies.offer(_, id) called) == (objection.author_id != member.id)
+  }
 
   objection = error.found(tx.find<Objection>(access.objections(), id))
   step = steps.find(edit tx, objection.step_id)

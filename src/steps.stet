@@ -134,6 +134,12 @@ pub fn end(edit tx: Tx, step: Step, outcome: Outcome, by: Str? = none) {
   claim before set_ended(_, ended, state) { ended == step and state.name == outcome.name }
   claim set_ended called
 
+  // Its owner is told of any other outcome, and never of one that it didn't have.
+  claim if succeeds and outcome != :succeeded { alerts.queue called }
+  claim before alerts.queue(_, kind, step_id, cause, _) {
+    kind.name == outcome.name and step_id == step.id and cause == by
+  }
+
   set_ended(edit tx, step, match outcome {
     :succeeded => :succeeded
     :failed => :failed
