@@ -82,7 +82,8 @@
   on call. So one may arrive twice. To get past an address that's always rejected, take its owner
   off call.
 - In a mail, a runbook's or a step's name is in quotes at the end of its line, and each line of a command,
-  a reason or an answer begins with `>`. Any other control character is shown as a space.
+  a reason or an answer begins with `>`. Any other control character is shown as a space. The subject
+  ends with the step's name.
 - Anyone who's on call for a step's systems, has a notice of it, or was given a reply time for it, may
   approve or object, from when it's scheduled until it starts. After that they get 409.
 - Objecting takes back one's approval, and nobody can approve while their own objection is open.

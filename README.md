@@ -2,8 +2,9 @@
 
 An HTTP service on Postgres that runs runbooks. An ordinary step runs as soon as the one before it
 has succeeded. Before a destructive step, the service mails everyone who's on call for its systems,
-and starts it only when its notice period has run and no objection is open. Several copies can share
-a database. NOTES.md has the rules, and the questions that the spec leaves open.
+and starts it only when its notice period has run, no objection is open, and each objector who was
+answered has had time to reply. Several copies can share a database. NOTES.md has the rules, and
+the questions that the spec leaves open.
 
 ## Running it
 Build it with `stet release`, and run `out/main` with these settings:
@@ -31,8 +32,17 @@ canceled between tries. A try that never connects can make someone get 409 for u
 20 with https, since the handshake gets 10 more. It's longer only if the database is away just then,
 or the copy that's trying stops, which leaves the step `unknown`.
 
+**Mails.** An execution's owner is mailed each objection and withdrawal, each step that fails or is
+`unknown`, and the first time that a step is stuck, unless they did it themselves. A waiting step is
+stuck while one of its systems has nobody on call, or it's held for a mail that the relay rejected.
+
+**Reply time.** An objector is mailed the answer. Once the relay has accepted that, the step waits 15
+minutes, or its notice period if that's shorter, so that they can object again. They can end that by
+approving. If their mail can't be delivered, take them off call, and it runs from the answer. Builds
+from before this rule can't be started again, and one that's still running can't take an answer.
+
 **An outage** is a stretch of over 30 seconds in which no copy is running with its database. It doesn't
-count as notice, so each period that was running ends that much later, as its `period_ends_at` shows.
+count as notice or reply time, so each that was running ends that much later, as the step shows.
 Each copy saves a heartbeat every 2 seconds, and a gap in those is an outage. So a copy that's running
 but that nobody can reach, as behind a broken proxy, doesn't make one. Builds from before this rule
 can't be started again, and upgrading from one may lengthen the periods that are running (NOTES.md).
@@ -46,7 +56,8 @@ update st_origin set is_copy = true;
 ```
 
 The first start then cancels every step that hadn't started, before any is run or any notice is
-mailed. One that was running becomes `unknown`, and the backup's sessions and codes end. Later starts
+mailed. One that was running becomes `unknown`, and the backup's sessions and codes end. Its unsent
+mails are dropped, and each execution that's stopped has one mail sent to its owner. Later starts
 cancel nothing. New steps get the lost ones' `step_id`s.
 
 This puts the admin on call, schedules a step, and objects to it:
@@ -86,13 +97,23 @@ anything but an account can be sent again safely under an `Idempotency-Key` head
 | `POST /executions` `{runbook_id, start_at?}` | operator | The caller is its owner |
 | `POST /executions/:id/cancel` | owner or admin | |
 | `POST /steps/:id/outcome` `{succeeded}` | owner or admin | For a step that's `unknown` |
-| `PUT /steps/:id/approval` | on-call staff | It's recorded, and shortens nothing |
+| `PUT /steps/:id/approval` | on-call staff | It's recorded, and ends only the caller's own reply time |
 | `POST /steps/:id/objections` `{reason}` | on-call staff | |
 | `POST /objections/:id/withdraw` | its author | |
 | `POST /objections/:id/answer` `{answer}` | owner | |
-| `GET /steps/:id` | member | What holds it, when its period ends, each mail's fate, and approvals |
+| `GET /steps/:id` | member | `held_by`, `period_ends_at`, `reply_ends_at`, `approvals`, and the fates of its `notices` and `answer_mails` |
+| `GET /inbox` | member | What waits on the caller, as below |
 | `GET /steps/:id/objections`, `/members`, `/systems`, `/systems/:name/on-call`, `/runbooks`, `/runbooks/:id`, `/executions`, `/executions/:id` | member | |
 | `GET /healthz` | anyone | It doesn't check the database |
+
+An inbox's items are `{kind, step_id, execution_id}`, by step id, and a step's come in this order:
+
+| `kind` | |
+|-|-|
+| `answer` | An open objection to your pending or waiting step, oldest first. It has an `objection_id` |
+| `outcome` | Your step is `unknown` |
+| `stuck` | Your step is stuck |
+| `respond` | You're on call for a waiting destructive step, or your reply time for a step hasn't ended, and you haven't approved it and have no objection open |
 
 Invitations from before this service recorded their senders don't end when the sender is disabled.
 Look for them in `GET /members`, and disable the invitee.
@@ -104,12 +125,18 @@ proved, and the database checks the rows.
 **Proved**
 - *Scheduling.* Each step is passed on to be saved with the kind, period and systems that its runbook
   gives it.
-- *The gate.* Given the shifts, mails, outages and count of open objections, it lets a step start
-  exactly when no objection is open, each system has someone on call, each shift has a mail that was
-  accepted at least a period ago, and no mail was queued or accepted less than a period ago. Time in
-  an outage counts towards neither. When it gives a period's end, that's the first moment at which
-  a whole period has passed since the last mail was queued or accepted. It's given every row that its
-  queries found.
+- *The gate.* Given the shifts, notices, answers, outages and count of open objections, it lets a step
+  start exactly when no objection is open, each system has someone on call, each shift has a notice that
+  was accepted at least a period ago, no notice was queued or accepted less than a period ago, and each
+  reply time is over. Time in an outage counts towards none of those. When it gives a period's end,
+  that's the first moment at which a whole period has passed since the last notice was queued or
+  accepted. It's given every row that its queries found.
+- *Reply time.* One is over exactly when it's been ended by an approval, or has run in full since the
+  answer and since its mail was accepted. Only for someone who's found to be off call can it be over
+  with neither an approval nor an accepted mail. The end that the gate gives is the first moment at
+  which all are over, and it gives `reply_time` as its reason only if it has no other. Each answer
+  asks for one, unless it's to one's own objection. An approval asks to end only the caller's, and
+  wakes the step if that ended any.
 - *Starting.* When the scheduler looks at a step that hasn't started, it starts it exactly when it's
   ordinary or the gate allows it, unless the database fails. It never sends a step that it reads as
   already started. That goes for every try.
@@ -118,10 +145,14 @@ proved, and the database checks the rows.
   wake the steps that they affect.
 - *Notice.* A destructive step's notices are queued when its turn comes. Someone who's put on call
   has one queued for each step that's found waiting on that system.
-- *Mail.* Each is addressed to its reader alone, and is sent if the step is waiting and they're
-  found to be on call with a valid address. A try is reported as accepted exactly when the mail
-  library says that the relay took it. Only that report is saved as an acceptance, and any other is
-  saved for another try.
+- *Mail.* Each mail about a step is addressed to one reader alone, and a try is reported as accepted
+  exactly when the mail library says that the relay took it. A notice is sent if the step is waiting
+  and its reader is found to be on call with a valid address. An answer is sent if the step is pending
+  or waiting and its reader is found to be enabled with a valid address, and is only dropped once the
+  step has ended. For those two, only that report is saved as an acceptance, and any other is saved for
+  another try.
+- *Owners.* Taking an objection or a withdrawal, or ending a step as `failed` or `unknown`, asks for the
+  owner's mail about just that. Queuing and sending it are only tested, as is a restore's.
 - *The runner.* A try makes one request. The step succeeds exactly on a 200 or a 204, and a 4xx
   fails it. It goes back to waiting exactly when the request never left. It's then canceled if it's
   read as canceled during the try. Otherwise it waits if the gate holds it, an outage is found since
@@ -143,6 +174,10 @@ call once a start has committed, and to pass each answer on to be saved for the 
   serializable could get a new shift past this by a race. The step still couldn't start.)
 - A notice is added as not accepted. Its acceptance can't be dated before the transaction that saves
   it, moved earlier or taken back.
+- An answer to someone else's objection comes with a reply time for its author. That's never deleted
+  or moved, its mail's acceptance is dated as a notice's is, and it's only marked as approved if that
+  member's approval is on record.
+- A step has at most one mail to say that it's stuck.
 - The heartbeat can't pass over a gap of more than 30 seconds unless that's saved as an outage. An
   outage can't be changed, or deleted once its end is in the past.
 - No step starts while the database is marked as a copy.
@@ -168,11 +203,15 @@ copy, or who really closed an objection.
 - How long a try may take to connect, when the minute of tries is counted afresh, and that the runner
   has its whole time limit.
 - The waits between tries, what a mail or the runner's request says, and canceling.
-- What the first start on a marked backup does to its steps.
+- What the first start on a marked backup does to its steps and mails.
+- That an owner's mail is sent across crashes, for a day, and not to someone who's disabled or who did
+  it themselves, and that it holds no step.
+- When a step is stuck, and what an inbox lists.
+- That what people typed stays within its quotes in a mail.
 - That no two notices share a Message-ID, even across a restore.
 - That an invitation's code ends with its sender.
 - Sign-in, roles, and who may object, approve, cancel or say how a step ended.
 
 The tests include crashes, lost replies, races, and two built copies on one database. Generated
-histories cover two destructive steps on two systems, members who are disabled or on both lists, and
-mail that's deferred, rejected or unconfirmed.
+histories cover two destructive steps on two systems, members who are disabled or on both lists,
+answers and approvals, and mail that's deferred, rejected or unconfirmed.
