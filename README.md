@@ -132,11 +132,11 @@ proved, and the database checks the rows.
   that's the first moment at which a whole period has passed since the last notice was queued or
   accepted. It's given every row that its queries found.
 - *Reply time.* One is over exactly when it's been ended by an approval, or has run in full since the
-  answer and since its mail was accepted. Only for someone who's found to be off call can it be over
-  with neither an approval nor an accepted mail. The end that the gate gives is the first moment at
-  which all are over, and it gives `reply_time` as its reason only if it has no other. Each answer
-  asks for one, unless it's to one's own objection. An approval asks to end only the caller's, and
-  wakes the step if that ended any.
+  answer and since its mail was accepted. For someone who's found to be off call, and whose mail hasn't
+  been accepted, it only has to have run since the answer. The end that the gate gives is the first moment at which
+  all are over, and it gives `reply_time` as its reason only if it has no other. Each answer asks for
+  one, unless it's to one's own objection. An approval asks to end only the caller's, and wakes the
+  step if that ended any.
 - *Starting.* When the scheduler looks at a step that hasn't started, it starts it exactly when it's
   ordinary or the gate allows it, unless the database fails. It never sends a step that it reads as
   already started. That goes for every try.
@@ -152,7 +152,7 @@ proved, and the database checks the rows.
   step has ended. For those two, only that report is saved as an acceptance, and any other is saved for
   another try.
 - *Owners.* Taking an objection or a withdrawal, or ending a step as `failed` or `unknown`, asks for the
-  owner's mail about just that. Queuing and sending it are only tested, as is a restore's.
+  owner's mail about it. Queuing and sending it are only tested, as is a restore's.
 - *The runner.* A try makes one request. The step succeeds exactly on a 200 or a 204, and a 4xx
   fails it. It goes back to waiting exactly when the request never left. It's then canceled if it's
   read as canceled during the try. Otherwise it waits if the gate holds it, an outage is found since

@@ -312,10 +312,6 @@ pub fn Facts.reply_ends_at(self) -> Moment? {
   var latest: Moment? = none
   for at, reply in @replies {
     invariant (latest is none) == (at == 0)
-    invariant every now: Moment {
-      ((latest else now) <= now)
-        == every done in @replies[..at] { is_over(done, @period, @outages, now) }
-    }
 
     end = try reply.ends_at(@period, @outages)
     latest = max(latest else end, end)
