@@ -4,7 +4,9 @@ import json
 import server/scenarios {
   Behavior, Checkpoint, OutgoingCall, checkpoint, kill, set_peer, set_peer_behavior, start, wait,
 }
-import ./scene { Person, Team, destructive, email_of, sign_in, team, with_server }
+import ./scene {
+  Person, Team, destructive, email_of, sign_in, team, wait_for_next_lull, with_server,
+}
 
 with scenarios
 
@@ -183,12 +185,6 @@ fn Story.judge_start(edit self, call: OutgoingCall, at: Moment) {
     else panic("nobody was told")
   expect last_news + task.period <= at <= max(last_news + task.period, @released_at) + 800ms
   @started += 1
-}
-
-// The server works just after each half second. Events come between those times, so that none is a
-// race, and main.tests has the races.
-fn wait_for_next_lull() {
-  wait(Moment.from_ms(Clock.now().ms().round_up(1_000) + 350) - Clock.now())
 }
 
 fn Story.pass_a_second(edit self) {

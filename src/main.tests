@@ -5,7 +5,7 @@ import server/access_test { Customer }
 import server/scenarios { Checkpoint, checkpoint, kill, set_peer, start, wait }
 import ./scene {
   Person, commands_run, destructive, join, last_run_at, mailed_at, ordinary, sign_in, team, told_at,
-  with_server,
+  wait_for_next_lull, with_server,
 }
 
 with scenarios
@@ -241,11 +241,7 @@ type Event =
 type History = List<Event> where it.size <= 12
 
 // The test keeps its own account of who's on call and what's open, from the spec's words.
-test "in any history, a step starts only once everyone has had notice and nobody objects" (
-  history: History,
-  is_relay_down: Bool,
-) {
-  set_time_limit(5m)
+fn play(history: History, is_relay_down: Bool) {
   with_server(() => {
     (t, since) = (team(), checkpoint())
     if is_relay_down { set_peer("smtp", :down) }
@@ -276,8 +272,8 @@ test "in any history, a step starts only once everyone has had notice and nobody
         :pause(seconds) => wait(1s * seconds)
       }
 
-      // This lets the scheduler act on the event, so that the next one isn't a race.
-      wait(1s)
+      // This lets the scheduler act on the event, and keeps the next one from racing a start.
+      wait_for_next_lull()
     }
 
     set_peer("smtp", :ok)
@@ -290,6 +286,31 @@ test "in any history, a step starts only once everyone has had notice and nobody
     expect run.reaches("succeeded", within: 7m) and commands_run(since) == "drop"
     for who, added in on_call_since { expect had_notice(added, members[who], 10s) }
   })
+}
+
+test "in any history, a step starts only once everyone has had notice and nobody objects" (
+  history: History,
+  is_relay_down: Bool,
+) {
+  set_time_limit(5m)
+  play(history, is_relay_down)
+}
+
+test "an objection comes just after a restart, in the second that the period ends" {
+  play(
+    [
+      :withdraw,
+      :withdraw,
+      :withdraw,
+      :pause(1),
+      :withdraw,
+      :pause(2),
+      :withdraw,
+      :restart,
+      :object(0),
+    ],
+    false,
+  )
 }
 
 fn set_up_team(name: Str) -> Customer {

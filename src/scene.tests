@@ -6,7 +6,7 @@ import time
 import server/db { Schema }
 import server/scenarios {
   Reply, TestClient, Checkpoint, anonymous, as_user, becomes_true, checkpoint, mail_relay_address,
-  peer_address, Behavior, PeerResponse, set_peer_behavior,
+  peer_address, Behavior, PeerResponse, set_peer_behavior, wait,
 }
 import server/test_db
 import ./database
@@ -40,6 +40,12 @@ pub fn count_as_up() {
   with db.Pool = db.new_pool(), db.Db = test_db.of_scene() {
     for statement in statements { _ = db.execute(db.unchecked(statement)) }
   }
+}
+
+// The server works just after each half second. Events come between those times, so that none is a
+// race, and main.tests has the races.
+pub fn wait_for_next_lull() {
+  wait(Moment.from_ms(Clock.now().ms().round_up(1_000) + 350) - Clock.now())
 }
 
 pub fn email_of(name: Str) -> Text { "{name}@example.com" }
