@@ -132,7 +132,7 @@ pub fn text(news: News, topic: Topic, site: Str) -> Text {
 
       {about}
 
-      {if is_unknown { "This step's outcome is unknown. {how_to_give_outcome(link)}" } else { "This step is the first that was canceled." }}
+      {after_restore(is_unknown, link)}
       """
   }
 }
@@ -141,6 +141,11 @@ fn why_stuck(unstaffed: [Text], rejected: [Text]) -> Text {
   lines = unstaffed.map(system => "Nobody was on call for {system}.")
     + rejected.map(address => "The relay rejected a mail to {on_one_line(address)}")
   lines.join("\n")
+}
+
+fn after_restore(is_unknown: Bool, link: Str) -> Text {
+  if not is_unknown { return "This step is the first that was canceled." }
+  "This step's outcome is unknown. {how_to_give_outcome(link)}"
 }
 
 fn how_to_give_outcome(link: Str) -> Text {
