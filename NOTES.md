@@ -1,10 +1,9 @@
 # Notes
 
 ## Open questions about the spec
-- **Does an owner use up a step's one mail about being stuck by causing that themselves?** An admin can,
-  by taking the last person off call. They aren't mailed then, and the mail is kept for the next change
-  or rejection that leaves the step stuck. The alternative is to count that as the first time, after
-  which they'd never hear that it's stuck for another reason.
+- **May an execution be resumed if it was canceled before the upgrade that added mails to owners?** It
+  can't be now. Builds from before that kept no record of a restore, so their cancels can't be told from
+  a restore's, and rule 9 comes first. The alternative is to allow it, if no backup was ever restored.
 
 ## What must always hold
 1. A destructive step never starts until the relay has accepted a mail to everyone who's on call for
@@ -16,6 +15,7 @@
 5. No step is run twice, or before the one ahead of it has succeeded, even after a crash.
 6. Steps, notices and objections are kept for good. The database refuses to delete one, even by hand.
 7. Until a request may have left for the runner, an objection or a cancel that's taken stops the step.
+   Only a resume brings a canceled step back.
 8. An outage never counts as notice. That's a stretch of over 30 seconds in which no copy is running
    with its database.
 9. No step that a backup holds is ever sent to the runner, once that's marked as a copy.
@@ -26,13 +26,16 @@
 12. Whatever is owed a mail gets one, even across a crash, and no mail tells of something that didn't
     happen.
 13. No mail to an owner or an objector counts as notice, and a mail to an owner never holds a step.
+14. A resumed destructive step has its whole notice period again, from mails that were sent after the
+    resume.
+15. A resume that's refused changes nothing.
 
 ## Other rules
 - Notice is sent when a destructive step's turn comes, and not when its execution is scheduled. So
   two destructive steps' periods run one after the other.
 - A destructive step waits until each of its systems has someone on call.
 - An approval is recorded and shown. It isn't required, and even everyone's doesn't shorten the period.
-  It only ends its giver's own reply time, which stays ended if they object again.
+  It only ends its giver's own reply time, which stays ended if they object again or a resume drops it.
 - When someone leaves an on-call list, the step no longer waits for their mail. A period that they
   restarted stays restarted, and their objection stands.
 - Closing an objection doesn't restart the period. If that has run, the step starts at once after a
@@ -40,7 +43,8 @@
 - A reply time is 15 minutes, or the step's notice period if that's shorter. It runs from when the relay
   accepts the mail with the answer, alongside the period and even before the step's turn. Each answered
   objection has its own, and objecting again doesn't end it. There's no reply time and no mail for an
-  answer to one's own objection, to a canceled step's, or from before there were reply times.
+  answer to one's own objection, or from before there were reply times. An answer to a canceled step's
+  only has them if the step is resumed.
 - While an objector is on call for none of the step's systems, the step doesn't wait for the relay. Their
   time runs from the answer, and starts again if the mail is accepted. If they're put back on call first,
   the step waits for that mail again.
@@ -49,12 +53,14 @@
   reply time that an approval cut short ended at that approval.
 - An owner gets one mail for each objection, each withdrawal and each step that becomes `failed` or
   `unknown`, and one the first time that a step is stuck, unless they did it themselves.
+- An owner who makes their own step stuck doesn't use up its one mail. That's kept for the next change or
+  rejection that leaves it stuck. A resume doesn't give a step a second one.
 - A waiting step is stuck while one of its systems has nobody on call, or it waits for a notice or an
   answer whose latest try was `rejected`, even if an objection holds it too. One that's stuck at the
   upgrade to these mails counts as stuck for the first time.
 - Mails to owners and objectors are tried again at the same times as notices. An owner's is given up a
   day after its cause, though it always gets one try. An objector's is tried until the step starts or
-  is canceled.
+  is canceled, and again if it's resumed.
 - A disabled member gets no mail. An owner's is dropped, and an objector's is sent within 30 seconds if
   they're enabled before the step starts.
 - The first start on a marked backup drops its unsent mails, and sends the owner one for each execution
@@ -93,12 +99,24 @@
   Each try has to pass all that the first did.
 - Canceling doesn't interrupt a try. If a cancel is taken during one that then never leaves, the step
   is canceled. Someone who's put on call during such a try is mailed when it ends.
+- A resume during that try takes the cancel back. If the try then never leaves, its step gives notice
+  afresh, though it keeps its approvals, since it was never `canceled`.
+- Behind a step that's `running` or `unknown`, resumed steps stay pending until that has succeeded.
+- A resume leaves objections open, and doesn't start a reply time again. The new period is at least as
+  long, and the objector can object throughout it.
+- A notice from before a resume isn't tried again, and doesn't start the clock, lengthen the period or
+  make the step stuck. Its reader may still approve or object.
+- A resumed step's minute of tries is counted afresh.
+- No execution that a marked backup holds can be resumed, even if it was canceled before the backup was
+  taken, since it may have been resumed and run after that. The exception is a restore by a build that
+  had no resumes, if that stopped nothing and so left no trace.
 - If the runner can't be reached, a step is tried again after 1, 2, 4, 8, 15 and up to 30 seconds. It
   fails when a try ends a minute or more after the first began, counted afresh after an outage or
   if anything else has held it. To try again, schedule a new execution, which gives new notice.
 - Only a member who has chosen a password, and isn't disabled, can be put on call.
 - Disabling a member takes them off call, cancels their executions, and ends each unused invitation
-  that they were the last to send. Enabling them restores none of those.
+  that they were the last to send. Enabling them restores none of those, though their executions can
+  then be resumed.
 - Someone whose invitation has ended is no longer in `GET /members`. Any admin can invite them again,
   and they get a new id.
 - A member keeps the role that they were invited with. Only the first admin can disable other admins.
