@@ -74,7 +74,7 @@ pub type Executions {}
 
 Executions is tables.Shared {
   name = "execution"
-  fixed = ["runbook_id", "owner_id", "start_at"]
+  fixed = ["runbook_id", "owner_id", "start_at", "is_restored"]
 }
 
 pub fn executions() -> sql.Rows<Executions> { Executions.rows().read_only() }

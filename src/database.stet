@@ -611,5 +611,29 @@ pub Migrations is db.Schema {
       "index_replies_by_member",
       "create index concurrently if not exists reply_by_member on reply (member_id)",
     ),
+
+    // An execution is restored if a marked backup held it, and it has canceled steps. Those may
+    // have been run since, even if they were canceled in the backup. Earlier restores are known by
+    // their alerts, and there's no telling before there were alerts. An older build would use up a
+    // backup's mark without setting this, so it mustn't start again.
+    db.step(
+      "add_execution_is_restored",
+      """
+        alter table execution add column is_restored boolean not null default false;
+        update execution set is_restored = true where id in (
+          select execution_id from step where state = 'canceled' and ended_at <= greatest(
+            (select max(queued_at) from alert where kind in ('restored_as_canceled', 'restored_as_unknown')),
+            (select ran from st_step where name = 'create_alert')))
+        """,
+    ).block_rollback(),
+    db.clear_in_copies("""
+      update execution set is_restored = true
+      where not is_restored and id in (select execution_id from step where state = 'canceled')
+      """),
+    db_rules.on_update(
+      "execution_stays_restored",
+      "execution",
+      "new.is_restored or not old.is_restored",
+    ),
   ]
 }

@@ -347,3 +347,11 @@ test "the database refuses to keep an invitation from someone who's disabled" {
       == "invitation_ends_with_its_sender"
   })
 }
+
+test "the database refuses to forget that an execution was restored" {
+  with_server(() => {
+    _ = team().olga.schedule([ordinary("a")], Clock.now() + 1h)
+    expect verdict("update execution set is_restored = true") == "saved"
+    expect verdict("update execution set is_restored = false") == "execution_stays_restored"
+  })
+}

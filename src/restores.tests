@@ -1,11 +1,13 @@
 // A backup doesn't have what happened after it, so none of its steps can be trusted to run. In
 // these tests, the backup is the database as it was when the server was killed.
-import server/db
+import sql
+import server/db { Schema }
 import server/scenarios { checkpoint, consistently, kill, set_peer, start, wait }
 import server/test_db
+import ./database
 import ./scene {
   Run, commands_run, destructive, mails_to, ordinary, set_mailbox, sign_in, subjects, team,
-  with_server,
+  with_server, with_server_after,
 }
 
 with scenarios
@@ -70,6 +72,62 @@ test "a marked backup's unsent mails are dropped, and each stopped execution's o
     for mail in mails_to(since, t.olga) {
       expect mail.contains("{running}/outcome") == mail.contains(`"d"`)
     }
+  })
+}
+
+// Returns their ids, with spaces between them.
+fn restored_executions() -> Text {
+  rows = test_db.rows("select id::text from execution where is_restored order by id")
+  rows.map(row => row[0] else panic("an id isn't null")).join(" ")
+}
+
+test "a marked backup's executions are recorded as restored, even those that were canceled in it" {
+  with_server(() => {
+    root = sign_in("root")
+    runs = List.filled_by(2, _ => root.schedule([ordinary("a")], Clock.now() + 1h))
+    expect runs[0].cancel(root) == 204
+    kill()
+    mark_as_copy()
+    start([])
+
+    owner = sign_in("root")
+    expect owner.schedule([ordinary("later")], Clock.now() + 1h).cancel(owner) == 204
+    start([])
+    expect restored_executions() == "1 2"
+  })
+}
+
+// The three executions are canceled 30, 20 and 10 minutes before the inserts. What the older build
+// knew of a restore comes with the second.
+test "an upgrade records the executions that an earlier restore held, or may have" {
+  landed = 65  // the migrations of the last build without resumes
+  (known, expected) = each(
+    ("nothing", ""),
+    ("restored_as_canceled", "1 2"),
+    ("restored_as_unknown", "1 2"),
+    ("no alerts yet", "1 2"),
+  )
+  inserts: [Sql] = [
+    "insert into st_member (id, name, login_name, stamp) values ('olga', 'olga', 'olga', '')",
+    "insert into person (id, email) values ('olga', 'olga@example.com')",
+    "insert into runbook (name, author_id, steps) values ('Upkeep', 'olga', '[]')",
+    "insert into execution (runbook_id, owner_id, start_at) select 1, 'olga', now() from generate_series(1, 3)",
+    """
+      insert into step (execution_id, number, name, command, systems)
+      select id, 1, 'a', 'a', array[]::text[] from execution order by id
+      """,
+    "update step set state = 'canceled', ended_at = now() - (4 - id) * interval '10 minutes'",
+    """
+      update st_step set ran = now() - case when {known} = 'no alerts yet'
+        then interval '15 minutes' else interval '1 day' end
+      """,
+    """
+      insert into alert (step_id, kind, queued_at, due_at)
+      select id, {known}, ended_at, null from step where id = 2 and {known} like 'restored%'
+      """,
+  ]
+  with_server_after(database.Migrations.steps[..landed], inserts, () => {
+    expect restored_executions() == expected
   })
 }
 
