@@ -173,7 +173,7 @@ fn Ledger.check_and_try_to_start(self, step: Int, objector: Str) -> Bool {
 
   start: Sql = "update step set state = 'running', started_at = now() where id = {step}"
   changed = db.execute(db.unchecked(start)) catch e {
-    expect "{e}".trim_prefix("it broke the rule ") is "step_gives_full_notice"
+    expect "{e}".trim_prefix("it broke the rule ") is "step_gives_full_notice_this_round"
       | "step_starts_unopposed" | "step_leaves_out_outages" | "step_gives_reply_time"
     0
   }

@@ -635,5 +635,132 @@ pub Migrations is db.Schema {
       "execution",
       "new.is_restored or not old.is_restored",
     ),
+
+    // A step has a new round each time that it's resumed, and only that round's notices count.
+    db.step("add_step_round", "alter table step add column round bigint not null default 0"),
+    db.step("add_notice_round", "alter table notice add column round bigint not null default 0"),
+    db_rules.on_update("notice_keeps_its_round", "notice", "new.round = old.round"),
+
+    // This needs no turn. A round only goes up, so a notice that races a resume just doesn't count.
+    db.step(
+      "notice_begins_in_this_round",
+      """
+        create function check_notice_is_of_this_round() returns trigger language plpgsql as $$
+        begin
+          if new.round <> (select round from step where id = new.step_id) then
+            raise 'a notice is not of the round that its step is in'
+              using errcode = '23R01', constraint = 'notice_begins_in_this_round';
+          end if;
+          return null;
+        end $$;
+        create constraint trigger notice_begins_in_this_round after insert on notice
+          for each row execute function check_notice_is_of_this_round()
+        """,
+    ),
+    db_rules.on_update(
+      "step_gives_full_notice_this_round",
+      "step",
+      """
+        case when new.notice_seconds is null or new.state = old.state then true
+        when new.state = 'waiting' then not exists (
+          select 1 from shift where shift.system = any(new.systems) and not exists (
+            select 1 from notice
+            where notice.step_id = new.id and notice.round = new.round
+              and notice.member_id = shift.member_id and shift.id = any(notice.shift_ids)))
+        when new.state = 'running' then
+          not exists (
+            select 1 from unnest(new.systems) as affected (name)
+            where not exists (select 1 from shift where shift.system = affected.name))
+          and not exists (
+            select 1 from shift where shift.system = any(new.systems) and not exists (
+              select 1 from notice
+              where notice.step_id = new.id and notice.round = new.round
+                and notice.member_id = shift.member_id and shift.id = any(notice.shift_ids)
+                and notice.accepted_at is not null))
+          and not exists (
+            select 1 from notice
+            where notice.step_id = new.id and notice.round = new.round and now() <
+              greatest(notice.queued_at, notice.accepted_at) + new.notice_seconds * interval '1 second')
+        else true end
+        """,
+    ),
+    db_rules.drop("step_gives_full_notice"),
+    db.step(
+      "step_leaves_out_outages_this_round",
+      """
+        create or replace function check_step_leaves_out_outages() returns trigger language plpgsql as $$
+        declare
+          told_at timestamptz := (
+            select max(greatest(queued_at, accepted_at)) from notice
+            where step_id = new.id and round = new.round);
+          away interval := (
+            select sum(least(ended_at, now()) - greatest(began_at, told_at)) from (
+              select began_at, ended_at from outage
+              union all
+              select seen_at, now() from heartbeat where now() - seen_at > interval '30 seconds') known
+            where ended_at > told_at and began_at < now());
+        begin
+          if now() - told_at - away < new.notice_seconds * interval '1 second' then
+            raise 'an outage was counted as notice'
+              using errcode = '23R01', constraint = 'step_leaves_out_outages';
+          end if;
+          return null;
+        end $$
+        """,
+    ),
+
+    // A resume makes a canceled step pending, or takes back the cancel of a try that's under way.
+    // Either begins a new round, and nothing else does.
+    db_rules.on_update(
+      "step_has_new_round_when_resumed",
+      "step",
+      """
+        case when old.state = 'canceled' and new.state <> 'canceled' then
+          new.round = old.round + 1 and new.ended_at is null
+        when old.is_called_off and not new.is_called_off then
+          new.round = old.round + 1 and old.state = 'running' and new.state = 'running'
+        else new.round = old.round end
+        """,
+    ),
+
+    // As one of db_rules, this would have changes to members and approvals wait their turn.
+    db.step(
+      "step_is_resumed_with_its_execution",
+      """
+        create function check_step_is_resumed_with_its_execution() returns trigger language plpgsql as $$
+        begin
+          if exists (
+            select 1 from execution join person on person.id = execution.owner_id
+            where execution.id = new.execution_id and (execution.is_restored or person.is_disabled))
+          or exists (
+            select 1 from step where execution_id = new.execution_id and state in ('failed', 'canceled'))
+          or (old.state = 'canceled' and exists (select 1 from approval where step_id = new.id))
+          then
+            raise 'a step was brought back by something other than a resume'
+              using errcode = '23R01', constraint = 'step_is_resumed_with_its_execution';
+          end if;
+          return null;
+        end $$;
+        create constraint trigger step_is_resumed_with_its_execution after update on step
+          deferrable initially deferred for each row when (new.round <> old.round)
+          execute function check_step_is_resumed_with_its_execution()
+        """,
+    ),
+    db_rules.on_update(
+      "step_goes_back_by_miss_or_resume",
+      "step",
+      """
+        new.state = old.state
+        or (old.state = 'pending' and new.state in ('waiting', 'running', 'canceled'))
+        or (old.state = 'waiting' and new.state = 'canceled')
+        or (old.state = 'waiting' and new.state = 'running' and not old.is_called_off)
+        or (old.state = 'waiting' and new.state = 'failed' and old.misses > 0)
+        or (old.state = 'running' and new.state = 'waiting' and new.misses = old.misses + 1)
+        or (old.state = 'running' and new.state in ('unknown', 'succeeded', 'failed'))
+        or (old.state = 'unknown' and new.state in ('succeeded', 'failed'))
+        or (old.state = 'canceled' and new.state = 'pending')
+        """,
+    ),
+    db_rules.drop("step_goes_back_only_after_a_miss"),
   ]
 }

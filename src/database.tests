@@ -44,11 +44,11 @@ test "the database refuses to start a step early, over an objection, or twice" {
     expect verdict(add_to_db_with_notice(t.cy)) == "saved"
     wait(30s)
     count_as_up()
-    expect verdict(start_first) == "step_gives_full_notice"
+    expect verdict(start_first) == "step_gives_full_notice_this_round"
     expect verdict("delete from shift where member_id = {t.cy.id}") == "saved"
     expect verdict(start_first) == "saved"
     expect verdict("update step set state = 'waiting', started_at = null")
-      == "step_goes_back_only_after_a_miss"
+      == "step_goes_back_by_miss_or_resume"
   })
 }
 
@@ -60,13 +60,13 @@ test "the database takes a step back only with a miss, and judges its next try l
     kill()
     wait(2s)
     miss: Sql = "update step set state = 'waiting', started_at = null, misses = misses + 1"
-    expect verdict("update step set state = 'failed'") == "step_goes_back_only_after_a_miss"
+    expect verdict("update step set state = 'failed'") == "step_goes_back_by_miss_or_resume"
     expect verdict(start_first) == "saved"
     expect verdict("update step set state = 'waiting', misses = 1") == "step_is_dated_by_its_try"
 
     // Cy is put on call during the try.
     expect verdict("insert into shift (system, member_id) values ('db', {t.cy.id})") == "saved"
-    expect verdict(miss) == "step_gives_full_notice"
+    expect verdict(miss) == "step_gives_full_notice_this_round"
     expect verdict("delete from shift where member_id = {t.cy.id}") == "saved"
     expect verdict(miss) == "saved"
 
@@ -77,7 +77,7 @@ test "the database takes a step back only with a miss, and judges its next try l
     expect verdict(start_first) == "saved"
 
     expect verdict("update step set is_called_off = true") == "saved" and verdict(miss) == "saved"
-    expect verdict(start_first) == "step_goes_back_only_after_a_miss"
+    expect verdict(start_first) == "step_goes_back_by_miss_or_resume"
   })
 }
 
@@ -86,7 +86,7 @@ test "the database refuses to start a step out of turn, or with nobody on call" 
     t = team()
     _ = t.olga.schedule([destructive("drop", 1s), ordinary("check")], Clock.now() + 1h)
     expect verdict("delete from shift") == "saved"
-    expect verdict(start_first) == "step_gives_full_notice"
+    expect verdict(start_first) == "step_gives_full_notice_this_round"
     expect verdict("update step set state = 'running', started_at = now() where id = 2")
       == "step_starts_in_turn"
   })
@@ -100,7 +100,7 @@ test "the database refuses to start a step while any one of its systems has nobo
     wait(2s)
     t.root.take_off_call("cache", t.cy)
     wait(10s)
-    expect verdict(start_first) == "step_gives_full_notice"
+    expect verdict(start_first) == "step_gives_full_notice_this_round"
   })
 }
 
@@ -117,7 +117,7 @@ test "the database sees a period that was restarted by someone who has since gon
     kill()
 
     wait(8s)
-    expect verdict(start_first) == "step_gives_full_notice"
+    expect verdict(start_first) == "step_gives_full_notice_this_round"
     wait(2s)
     expect verdict(start_first) == "saved"
   })
@@ -129,7 +129,8 @@ test "the database goes by its own clock, and not by the time that a start claim
     wait(2s)
     kill()
     expect verdict("update step set state = 'running', started_at = now() + interval '1 hour'")
-      == "step_gives_full_notice"
+      == "step_is_dated_by_its_try"
+    expect verdict(start_first) == "step_gives_full_notice_this_round"
 
     wait(10s)
     expect verdict("update step set state = 'running'") == "step_is_dated_by_its_try"
@@ -326,7 +327,8 @@ test "the database refuses to leave anyone on call without notice of a waiting s
     t = team()
     _ = t.olga.schedule([destructive("a", 1h), destructive("b", 1h)])
     wait(2s)
-    expect verdict("update step set state = 'waiting' where id = 2") == "step_gives_full_notice"
+    expect verdict("update step set state = 'waiting' where id = 2")
+      == "step_gives_full_notice_this_round"
     expect verdict("insert into shift (system, member_id) values ('db', {t.cy.id})")
       == "shift_begins_with_notices"
     expect verdict(add_to_db_with_notice(t.cy)) == "saved"
@@ -353,5 +355,88 @@ test "the database refuses to forget that an execution was restored" {
     _ = team().olga.schedule([ordinary("a")], Clock.now() + 1h)
     expect verdict("update execution set is_restored = true") == "saved"
     expect verdict("update execution set is_restored = false") == "execution_stays_restored"
+  })
+}
+
+const bring_back: Sql =
+  "update step set state = 'pending', ended_at = null, round = round + 1 where state = 'canceled'"
+
+test "the database lets canceled steps come back only as a resume brings them" {
+  with_server(() => {
+    t = team()
+    run = t.olga.schedule([destructive("drop", 1h), ordinary("check")], Clock.now() + 1h)
+    expect verdict("update step set round = 1") == "step_has_new_round_when_resumed"
+    expect t.bo.approve(run.step(0)) == 204 and run.cancel(t.olga) == 204
+    expect verdict(bring_back) == "step_is_resumed_with_its_execution"
+    expect verdict("delete from approval") == "saved"
+
+    halves: [Sql] = [
+      "update step set state = 'pending', ended_at = null",
+      "update step set state = 'pending', round = 1",
+    ]
+    for statement in halves {
+      expect verdict(statement) == "step_has_new_round_when_resumed"
+    }
+
+    expect verdict("update step set state = 'succeeded', ended_at = null, round = 1")
+      == "step_goes_back_by_miss_or_resume"
+    expect verdict("update step set state = 'pending', ended_at = null, round = 1 where id = 1")
+      == "step_is_resumed_with_its_execution"
+    expect verdict(bring_back) == "saved"
+  })
+}
+
+test "the database brings no step back after a failure or a restore, or for a disabled owner" {
+  obstacle = each("failure", "restore", "disabled owner")
+  with_server(() => {
+    t = team()
+    start_at = Clock.now() + if obstacle == "failure" { 0s } else { 1h }
+    run = t.olga.schedule([ordinary("a"), ordinary("b")], start_at)
+    match obstacle {
+      "failure" => {
+        set_peer("runner", :status(422))
+        expect run.reaches("failed canceled")
+      }
+      "restore" => {
+        expect run.cancel(t.olga) == 204
+        expect verdict("update execution set is_restored = true") == "saved"
+      }
+      else => expect t.root.client.post("/members/{t.olga.id}/disable", "").status() == 204
+    }
+
+    expect verdict(bring_back) == "step_is_resumed_with_its_execution"
+  })
+}
+
+test "the database counts no notice from before a resume, and lets none pass for a new one" {
+  with_server(() => {
+    t = team()
+    run = t.olga.schedule([destructive("drop", 5s)])
+    wait(2s)
+    expect run.cancel(t.olga) == 204
+    kill()
+    announce: Sql = """
+      insert into notice (step_id, round, member_id, shift_ids) select 1, 1, member_id, array[id] from shift
+      """
+    expect verdict(announce) == "notice_begins_in_this_round"
+    wait(5s)
+    expect verdict(bring_back) == "saved"
+    expect verdict(start_first) == "step_gives_full_notice_this_round"
+    expect verdict("update step set state = 'waiting'") == "step_gives_full_notice_this_round"
+    expect verdict("update notice set round = 1") == "notice_keeps_its_round"
+    expect verdict(add_to_db_with_notice(t.cy)) == "notice_begins_in_this_round"
+
+    expect verdict(announce) == "saved"
+    expect verdict("update notice set fate = 'accepted', accepted_at = now() where round = 1")
+      == "saved"
+    wait(4s)
+    expect verdict(start_first) == "step_gives_full_notice_this_round"
+    wait(1s)
+    expect verdict(start_first) == "saved"
+
+    // The cancel of a try can only be taken back with a new round too.
+    expect verdict("update step set is_called_off = true") == "saved"
+    expect verdict("update step set is_called_off = false") == "step_has_new_round_when_resumed"
+    expect verdict("update step set is_called_off = false, round = 2") == "saved"
   })
 }
