@@ -16,5 +16,8 @@ limits src/main.stet
   only src/replies may use src/access.replies_to_record
   only src/alerts may use src/access.alerts_to_send
 
+  // A member's approval is theirs alone, until a resume drops it.
+  only src/executions may use src/access.approvals_to_drop, src/steps.resume
+
   // Only one module says when the service was running.
   only src/outages may use src/access.heartbeat_to_record, src/access.outages_to_record

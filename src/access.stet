@@ -98,7 +98,7 @@ pub type Notices {}
 
 Notices is tables.Shared {
   name = "notice"
-  fixed = ["step_id", "member_id", "shift_ids", "queued_at"]
+  fixed = ["step_id", "round", "member_id", "shift_ids", "queued_at"]
 }
 
 pub fn notices() -> sql.Rows<Notices> { Notices.rows().read_only() }
@@ -109,6 +109,8 @@ pub type Approvals {}
 Approvals is tables.Shared { name = "approval" }
 
 pub fn approvals() -> sql.Rows<Approvals> { Approvals.rows().read_only() }
+
+pub fn approvals_to_drop() -> sql.Writable<Approvals, sql.Everyone> { Approvals.rows() }
 
 pub fn own_approvals(member: SignedIn<Text>) -> sql.Writable<Approvals, sql.Everyone> {
   Approvals.rows().restrict_to("member_id = {member.id}")

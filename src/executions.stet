@@ -17,6 +17,7 @@ pub fn add_routes(edit router: http.Router<Text>) {
   router.change("POST /executions", schedule)
   router.query("GET /executions/:id", show_execution)
   router.change("POST /executions/:id/cancel", cancel)
+  router.change("POST /executions/:id/resume", resume)
   router.change("POST /steps/:id/outcome", settle)
 }
 
@@ -88,6 +89,8 @@ fn schedule(operator: Operator, edit tx: Tx, new: NewExecution) -> Created<Added
   Created(added)
 }
 
+// ## Canceling and resuming
+
 fn cancel(user: MaybeStaff<Text>, edit tx: Tx, id: Int) {
   check_in_charge(edit tx, user, id)
   if steps.cancel_unstarted(edit tx, [id]) == 0 {
@@ -99,6 +102,64 @@ pub fn cancel_all_of(edit tx: Tx, owner_id: Str) {
   ids = tx.all<Int>("select id from {access.executions()} where owner_id = {owner_id}")
   _ = steps.cancel_unstarted(edit tx, ids)
 }
+
+fn resume(user: MaybeStaff<Text>, edit tx: Tx, id: Int) {
+  check_in_charge(edit tx, user, id)
+  standing_of(edit tx, id).check_can_resume()
+  step_ids = steps.resume(edit tx, id)
+  tx.execute("delete from {access.approvals_to_drop()} where step_id = any({step_ids})")
+  carry_on(edit tx, id)
+}
+
+// Makes the first step that hasn't succeeded due, if it's pending. If it's running or in doubt,
+// its success makes the next one due.
+fn carry_on(edit tx: Tx, id: Int) {
+  tx.execute("""
+    update {access.steps_to_advance()}
+    set due_at = greatest((select start_at from {access.executions()} where execution.id = {id}), now())
+    where execution_id = {id} and state = 'pending' and number = (
+      select min(step.number) from {access.steps()}
+      where step.execution_id = {id} and step.state <> 'succeeded')
+    """)
+}
+
+// `states` are its steps'.
+data Standing is Row { states: List<State>, is_owner_disabled: Bool, is_restored: Bool }
+
+fn standing_of(edit tx: Tx, id: Int) -> Standing {
+  row.required(tx.one<Standing>("""
+    select array(select state from {access.steps()} where step.execution_id = {id}) as states,
+      person.is_disabled as is_owner_disabled, execution.is_restored
+    from {access.executions()} join {access.people()} on person.id = execution.owner_id
+    where execution.id = {id}
+    """))
+}
+
+fn Standing.check_can_resume(self) {
+  if not @states.has(:canceled) {
+    fail error.conflict("No step of that execution is canceled.", code: "nothing_to_resume")
+  }
+
+  if @is_owner_disabled {
+    fail error.conflict("That execution's owner is disabled.", code: "owner_disabled")
+  }
+
+  if @is_restored {
+    fail error.conflict(
+      "That execution may be from a restored backup, so its steps may have been run since.",
+      code: "restored",
+    )
+  }
+
+  if @states.has(:failed) {
+    fail error.conflict(
+      "A step of that execution failed, so no later one can run.",
+      code: "step_failed",
+    )
+  }
+}
+
+// ## Settling
 
 data Finding is Json { succeeded: Bool }
 

@@ -25,8 +25,8 @@ fn are_in_order(outages: [Outage]) -> Bool {
     and every i in 1..outages.size { outages[i - 1].ended_at <= outages[i].began_at }
 }
 
-// `shifts` are the current ones of the step's systems. `notices` are all that the step has had,
-// including those to people who have since gone off call.
+// `shifts` are the current ones of the step's systems. `notices` are all that the step has had
+// since it was last resumed, including those to people who have since gone off call.
 pub data Facts {
   period: Duration,
   systems: List<Text>,

@@ -14,13 +14,15 @@ import ./outages
 import ./replies
 import ./steps { Step }
 
-// Queues a mail to each member who's on call for the step's systems, for the shifts that have none.
+// Queues a mail to each member who's on call for the step's systems, for the shifts that have none
+// in this round.
 pub fn announce(edit tx: Tx, step: Step) {
   tx.execute("""
-    insert into {access.notices_to_send()} (step_id, member_id, shift_ids)
-    select {step.id}, member_id, array_agg(id) from {access.shifts()}
+    insert into {access.notices_to_send()} (step_id, round, member_id, shift_ids)
+    select {step.id}, {step.round}, member_id, array_agg(id) from {access.shifts()}
     where system = any({step.systems}::text[]) and id not in (
-      select unnest(notice.shift_ids) from {access.notices()} where notice.step_id = {step.id})
+      select unnest(notice.shift_ids) from {access.notices()}
+      where notice.step_id = {step.id} and notice.round = {step.round})
     group by member_id
     """)
 }
@@ -28,8 +30,9 @@ pub fn announce(edit tx: Tx, step: Step) {
 // Queues a mail about each of these steps to a member who has just been put on call.
 pub fn announce_to_newcomer(edit tx: Tx, step_ids: [Int], member_id: Str, shift_id: Int) {
   tx.execute("""
-    insert into {access.notices_to_send()} (step_id, member_id, shift_ids)
-    select unnest({step_ids}::bigint[]), {member_id}, array[{shift_id}::bigint]
+    insert into {access.notices_to_send()} (step_id, round, member_id, shift_ids)
+    select id, round, {member_id}, array[{shift_id}::bigint] from {access.steps()}
+    where id = any({step_ids})
     """)
 }
 
@@ -60,7 +63,9 @@ pub fn facts_about(edit tx: Tx, step: Step) -> Facts? {
   period = Duration.from_seconds(try step.notice_seconds)
   shifts =
     tx.all<gate.Shift>("select * from {access.shifts()} where system = any({step.systems}::text[])")
-  notices = tx.all<gate.Notice>("select * from {access.notices()} where step_id = {step.id}")
+  notices = tx.all<gate.Notice>(
+    "select * from {access.notices()} where step_id = {step.id} and round = {step.round}"
+  )
   open_objections = row.required(
     tx.one<Size>(
       "select count(*) from {access.objections()} where step_id = {step.id} and closed_at is null"
@@ -86,6 +91,7 @@ pub fn facts_about(edit tx: Tx, step: Step) -> Facts? {
 data Queued is Row {
   id: Int,
   step_id: Int,
+  round: Int,
   member_id: Text,
   shift_ids: List<Int>,
   queued_at: Moment,
@@ -115,14 +121,17 @@ pub fn send_queued(outbox: Mailer) {
 
 // A try that a crash cut short is made again, since a second copy does no harm.
 fn begin(edit tx: Tx, notice: Queued, _was_cut_short: Bool) -> Letter? {
-  // A mail is sent while its step waits and its reader is on call, and is only dropped otherwise.
+  // A mail is sent while its step waits in the same round and its reader is on call, and is only
+  // dropped otherwise.
   claim if succeeds {
     any steps.find(_, step_id) returned step {
       any address_if_on_call(_, asked) returned address {
         step_id == notice.step_id and asked == notice and match result {
-          some(letter) =>
-            step.state == :waiting and letter.topic.step == step and address == some(letter.to)
-          none => step.state != :waiting or address is none
+          some(letter) => step.state == :waiting
+            and step.round == notice.round
+            and letter.topic.step == step
+            and address == some(letter.to)
+          none => step.state != :waiting or step.round != notice.round or address is none
         }
       }
     }
@@ -130,7 +139,7 @@ fn begin(edit tx: Tx, notice: Queued, _was_cut_short: Bool) -> Letter? {
 
   step = steps.find(edit tx, notice.step_id)
   address = address_if_on_call(edit tx, notice)
-  if step.state == :waiting and address is some(to) {
+  if step.state == :waiting and step.round == notice.round and address is some(to) {
     return Letter {
       to,
       topic: letters.topic_of(edit tx, step),

@@ -81,7 +81,7 @@ fn restored_executions() -> Text {
   rows.map(row => row[0] else panic("an id isn't null")).join(" ")
 }
 
-test "a marked backup's executions are recorded as restored, even those that were canceled in it" {
+test "a marked backup's executions can't be resumed, even those that were canceled in it" {
   with_server(() => {
     root = sign_in("root")
     runs = List.filled_by(2, _ => root.schedule([ordinary("a")], Clock.now() + 1h))
@@ -91,9 +91,11 @@ test "a marked backup's executions are recorded as restored, even those that wer
     start([])
 
     owner = sign_in("root")
-    expect owner.schedule([ordinary("later")], Clock.now() + 1h).cancel(owner) == 204
+    later = owner.schedule([ordinary("later")], Clock.now() + 1h)
+    expect later.cancel(owner) == 204
     start([])
     expect restored_executions() == "1 2"
+    expect (runs + [later]).map(run => run.resume(owner)) == ["restored", "restored", "resumed"]
   })
 }
 
@@ -187,6 +189,7 @@ test "no step of a marked backup is sent, whatever it was doing" (
         == 204
     }
 
+    expect run.resume(run.owner) is "restored" | "nothing_to_resume"
     wait(70s)
     expect commands_run(marked) == ""
     expect started.outgoing_calls("").size == if is_stopped { 1 } else { 0 }

@@ -138,6 +138,16 @@ pub fn Run.cancel(self, by: Person) -> Int {
   by.client.post("/executions/{@id}/cancel", "").status()
 }
 
+// Returns "resumed", the code of a 409, or any other status.
+pub fn Run.resume(self, by: Person) -> Text {
+  reply = by.client.post("/executions/{@id}/resume", "")
+  match reply.status() {
+    204 => "resumed"
+    409 => reply.text_at("code")
+    else => "{reply.status()}"
+  }
+}
+
 pub fn settle(by: Person, run: Run, index: Int, succeeded: Bool) -> Int {
   by.client.post("{run.step(index)}/outcome", "\{\"succeeded\":{succeeded}\}").status()
 }

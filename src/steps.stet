@@ -1,5 +1,5 @@
 // A step of an execution, and the states that it goes through. It only goes back to an earlier
-// one after a miss, which is a try whose request never left for the runner.
+// one when it's resumed, or after a miss, which is a try whose request never left for the runner.
 import error
 import json { Json }
 import sql { Row }
@@ -20,8 +20,9 @@ pub type State =
 pub State is Json
 pub State is Row
 
-// A destructive step is one that has `notice_seconds`.
-pub data Step is Json, Row {
+// A destructive step is one that has `notice_seconds`. Each resume begins a new `round`, and only
+// that round's notices count.
+pub data Step is Row {
   id: Int,
   execution_id: Int,
   number: Int,
@@ -32,7 +33,10 @@ pub data Step is Json, Row {
   state: State,
   started_at: Moment?,
   ended_at: Moment?,
+  round: Int = 0,
 }
+
+pub Step is Json { skip round }
 
 pub fn Step.period(self) -> Duration {
   Duration.from_seconds(@notice_seconds else panic("only a destructive step has a period"))
@@ -180,5 +184,15 @@ pub fn cancel_unstarted(edit tx: Tx, execution_ids: [Int]) -> Int {
   tx.execute_and_count("""
     update {access.steps_to_advance()} set state = 'canceled', due_at = null, ended_at = now()
     where execution_id = any({execution_ids}) and state in ('pending', 'waiting')
+    """)
+}
+
+// Undoes `cancel_unstarted`, and returns the ids of the steps that were canceled.
+pub fn resume(edit tx: Tx, execution_id: Int) -> List<Int> {
+  tx.execute_all<Int>("""
+    update {access.steps_to_advance()}
+    set state = 'pending', ended_at = null, round = round + 1,
+      misses = 0, first_missed_at = null, is_called_off = false
+    where execution_id = {execution_id} and state = 'canceled' returning id
     """)
 }

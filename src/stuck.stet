@@ -16,7 +16,7 @@ pub fn causes() -> sql.Rows<Cause> {
       union all
       select null, person.email
       from {access.notices()} join {access.people()} on person.id = notice.member_id
-      where notice.step_id = step.id and notice.fate = 'rejected'
+      where notice.step_id = step.id and notice.round = step.round and notice.fate = 'rejected'
         and exists (select 1 from {access.shifts()} where shift.id = any(notice.shift_ids))
       union all
       select null, person.email

@@ -1,0 +1,180 @@
+// Taking back a cancel.
+import server/scenarios { Checkpoint, checkpoint, kill, move_clock, set_peer, start, wait }
+import ./scene {
+  Run, Team, commands_run, count_as_up, destructive, join, mailed_at, ordinary, set_mailbox,
+  sign_in, team, told_at, with_server,
+}
+
+with scenarios
+
+fn schedule(t: Team, start_at: Moment? = none) -> Run {
+  t.olga.schedule([ordinary("back up"), destructive("drop", 20s), ordinary("check")], start_at)
+}
+
+// Returns 5 seconds after the second step's notices were accepted.
+fn run_until_waiting(t: Team) -> Run {
+  run = schedule(t)
+  expect run.reaches("succeeded waiting pending")
+  wait(6s)
+  run
+}
+
+fn cancel_and_resume(t: Team, run: Run) {
+  expect run.cancel(t.olga) == 204 and run.states() == "succeeded canceled canceled"
+  wait(1m)
+  expect run.resume(t.olga) == "resumed"
+}
+
+// Each step is sent once, and the second a period after the last of Ann's and Bo's notices.
+fn expect_full_run(t: Team, run: Run, since: Checkpoint, notices_each: Int) {
+  expect run.reaches("succeeded succeeded succeeded", within: 25s)
+  expect commands_run(since) == "back up drop check" and run.show().text_at("state") == "succeeded"
+  (anns, bos) = (told_at(since, t.ann, "Notice"), told_at(since, t.bo, "Notice"))
+  expect anns.size == notices_each and bos.size == notices_each
+  sent = copy since.outgoing_calls("POST")[1]
+  expect (anns + bos).max() is some(told) and 20_000 <= sent.at - told <= 21_000
+  expect sent.contains("\"step_id\":{run.step(1).trim_prefix("/steps/")},")
+}
+
+test "a resumed step gives notice afresh, and then the execution carries on" {
+  with_server(() => {
+    (t, since) = (team(), checkpoint())
+    run = run_until_waiting(t)
+    step = run.step(1)
+    cancel_and_resume(t, run)
+    expect run.step(1) == step and not t.cy.client.get(step).contains("ended_at")
+    expect_full_run(t, run, since, 2)
+    expect t.cy.client.get(step).int_at("notices.size") == 4
+    expect since.outgoing_calls("MAIL").size == 4
+  })
+}
+
+test "a resume drops the approvals of its steps, and no others" {
+  with_server(() => {
+    t = team()
+    other = t.olga.schedule([destructive("other", 1h)])
+    run = t.olga.schedule([
+      destructive("done", 2s),
+      destructive("drop", 20s),
+      destructive("wipe", 1h),
+    ])
+    for step in [other.step(0), run.step(0), run.step(1), run.step(2)] {
+      expect t.bo.approve(step) == 204
+    }
+
+    expect run.reaches("succeeded waiting pending") and t.bo.inbox() == ""
+    cancel_and_resume(t, run)
+    wait(1s)
+    expect [other.step(0), run.step(0), run.step(1), run.step(2)].map(
+      step => t.cy.client.get(step).int_at("approvals.size")
+    ) == [1, 1, 0, 0]
+    expect t.bo.inbox() == "respond {run.step(1).trim_prefix("/steps/")}"
+  })
+}
+
+test "a resumed step waits for a new notice that's deferred, though the old one was accepted" {
+  with_server(() => {
+    t = team()
+    run = run_until_waiting(t)
+    set_mailbox(t.bo, :status(451))
+    cancel_and_resume(t, run)
+    wait(1m)
+    expect run.held_by(1) == "mail_not_accepted"
+    expect not t.cy.client.get(run.step(1)).contains("period_ends_at")
+
+    set_mailbox(t.bo, :ok)
+    mended = checkpoint()
+    expect run.reaches("succeeded succeeded succeeded", within: 1m)
+    expect mailed_at(mended, t.bo) is [at]
+      and 20_000 <= mended.outgoing_calls("POST")[0].at - at <= 21_000
+  })
+}
+
+test "an execution is canceled and resumed again, by an admin, and keeps its owner" {
+  with_server(() => {
+    (t, since) = (team(), checkpoint())
+    run = run_until_waiting(t)
+    cancel_and_resume(t, run)
+    wait(10s)
+    expect run.cancel(t.olga) == 204
+    wait(1m)
+    expect commands_run(since) == "back up" and run.resume(t.root) == "resumed"
+    expect_full_run(t, run, since, 3)
+    expect run.show().text_at("owner_id") == t.olga.id
+  })
+}
+
+// Lets time pass with no outage, and without the polls.
+fn skip(length: Duration) {
+  kill()
+  move_clock(length)
+  count_as_up()
+  start([])
+}
+
+test "a resumed execution waits for its start_at, unless that has passed" {
+  resumed_after = each(10m, 2h)
+  with_server(() => {
+    (t, since) = (team(), checkpoint())
+    start_at = Clock.now() + 1h
+    run = schedule(t, start_at)
+    shown = run.show().text_at("start_at")
+    expect run.cancel(t.olga) == 204
+    skip(resumed_after)
+    expect run.resume(t.olga) == "resumed"
+    if resumed_after < 1h {
+      wait(5s)
+      skip(start_at - 5s - Clock.now())
+      wait(start_at - 100ms - Clock.now())
+      expect run.states() == "pending pending pending" and since.outgoing_calls("").is_empty()
+    }
+
+    wait(1s)
+    expect commands_run(since) == "back up" and run.show().text_at("start_at") == shown
+  })
+}
+
+test "only its owner or an admin resumes an execution, and only if it has a canceled step" {
+  with_server(() => {
+    t = team()
+    (otto, since) = (join(t.root, "otto", "operator"), checkpoint())
+    run = run_until_waiting(t)
+    expect run.cancel(t.root) == 204
+    expect run.resume(t.ann) == "403" and run.resume(otto) == "403"
+    expect Run { ..run, id: 9 }.resume(t.olga) == "404"
+    expect run.states() == "succeeded canceled canceled"
+    expect run.resume(t.olga) == "resumed"
+    wait(2s)
+    expect run.resume(t.olga) == "nothing_to_resume"
+    expect_full_run(t, run, since, 2)
+    expect run.resume(t.olga) == "nothing_to_resume"
+  })
+}
+
+test "a disabled owner's execution can't be resumed, and enabling them doesn't resume it" {
+  with_server(() => {
+    (t, since) = (team(), checkpoint())
+    run = Run { ..run_until_waiting(t), owner: t.root }
+    expect t.bo.approve(run.step(1)) == 204
+    expect t.root.client.post("/members/{t.olga.id}/disable", "").status() == 204
+    before = (run.show().body, t.cy.client.get(run.step(1)).body)
+    expect run.resume(t.root) == "owner_disabled"
+    expect t.root.client.post("/members/{t.olga.id}/enable", "").status() == 204
+    wait(1m)
+    expect run.states() == "succeeded canceled canceled"
+    expect (run.show().body, t.cy.client.get(run.step(1)).body) == before
+    expect run.resume(sign_in("olga")) == "resumed"
+    expect_full_run(t, run, since, 2)
+  })
+}
+
+test "the steps after one that failed can't be resumed" {
+  with_server(() => {
+    (t, since) = (team(), checkpoint())
+    set_peer("runner", :status(422))
+    run = schedule(t)
+    expect run.reaches("failed canceled canceled") and run.resume(t.olga) == "step_failed"
+    wait(5s)
+    expect run.states() == "failed canceled canceled" and commands_run(since) == "back up"
+  })
+}
