@@ -9,6 +9,7 @@ import server/owned
 import server/row
 import server/verbs { Verbs }
 import ./access { Operator }
+import ./replies
 import ./runbooks { Added, Definition }
 import ./steps { State, Step }
 
@@ -108,6 +109,7 @@ fn resume(user: MaybeStaff<Text>, edit tx: Tx, id: Int) {
   standing_of(edit tx, id).check_can_resume()
   step_ids = steps.resume(edit tx, id)
   tx.execute("delete from {access.approvals_to_drop()} where step_id = any({step_ids})")
+  replies.queue_again(edit tx, step_ids)
   carry_on(edit tx, id)
 }
 

@@ -32,6 +32,15 @@ pub fn end_by_approval(edit tx: Tx, step_id: Int, member_id: Str) -> Bool {
     > 0
 }
 
+// For steps that have just been resumed. They would otherwise wait for good for any mail that was
+// dropped while they were canceled.
+pub fn queue_again(edit tx: Tx, step_ids: [Int]) {
+  tx.execute("""
+    update {access.replies_to_record()} set due_at = now()
+    where step_id = any({step_ids}) and due_at is null and accepted_at is null
+    """)
+}
+
 // `state` and `notice_seconds` are the step's.
 pub data Standing is Row {
   step_id: Int,

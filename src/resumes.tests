@@ -1,8 +1,8 @@
 // Taking back a cancel.
 import server/scenarios { Checkpoint, checkpoint, kill, move_clock, set_peer, start, wait }
 import ./scene {
-  Run, Team, commands_run, count_as_up, destructive, join, mailed_at, ordinary, set_mailbox,
-  sign_in, team, told_at, with_server,
+  Run, Team, commands_run, count_as_up, destructive, join, last_run_at, mailed_at, ordinary,
+  set_mailbox, sign_in, team, told_at, with_server,
 }
 
 with scenarios
@@ -176,5 +176,92 @@ test "the steps after one that failed can't be resumed" {
     expect run.reaches("failed canceled canceled") and run.resume(t.olga) == "step_failed"
     wait(5s)
     expect run.states() == "failed canceled canceled" and commands_run(since) == "back up"
+  })
+}
+
+// ## What's left from before the cancel
+
+test "an objection still holds a step that's been resumed" {
+  with_server(() => {
+    t = team()
+    run = run_until_waiting(t)
+    id = t.ann.object(run.step(1)).int_at("id")
+    cancel_and_resume(t, run)
+    wait(30s)
+    expect run.held_by(1) == "objection" and t.ann.withdraw(id) == 204
+    expect run.reaches("succeeded succeeded succeeded", within: 2s)
+  })
+}
+
+test "an answer that wasn't mailed is sent at a resume, and its reply time runs from that" {
+  answered = each("while canceled", "with the relay down", "and mailed")
+  with_server(() => {
+    (t, since) = (team(), checkpoint())
+    run = t.olga.schedule([destructive("drop", 5s)], Clock.now() + 20s)
+    id = t.ann.object(run.step(0)).int_at("id")
+    if answered == "with the relay down" { set_peer("smtp", :down) }
+    if answered != "while canceled" { expect t.olga.answer(id) == 204 }
+    wait(2s)
+    expect run.cancel(t.olga) == 204
+    if answered == "while canceled" { expect t.olga.answer(id) == 204 }
+    wait(10s)
+    set_peer("smtp", :ok, optional: true)
+    resumed = checkpoint()
+    expect run.resume(t.olga) == "resumed" and run.reaches("succeeded", within: 16s)
+    expect told_at(since, t.ann, "Your objection") is [at] and last_run_at(since) - at >= 5_000
+    expect told_at(resumed, t.ann, "Your objection").is_empty() == (answered == "and mailed")
+  })
+}
+
+test "a notice that was waiting for another try isn't sent after a resume, or taken for stuck" {
+  with_server(() => {
+    t = team()
+    set_mailbox(t.bo, :status(550))
+    run = t.olga.schedule([destructive("drop", 20s)])
+    wait(2s)
+    expect t.olga.inbox() == "stuck 1" and run.cancel(t.olga) == 204
+    set_mailbox(t.bo, :ok)
+    since = checkpoint()
+    expect run.resume(t.olga) == "resumed"
+    wait(2s)
+    expect run.held_by(0) == "notice_period" and t.olga.inbox() == ""
+    expect run.reaches("succeeded", within: 20s) and mailed_at(since, t.bo).size == 1
+  })
+}
+
+test "a notice that the relay only confirms after a resume neither starts nor lengthens the period" {
+  is_new_one_accepted = each(true, false)
+  with_server(() => {
+    t = team()
+    set_peer("smtp", :slow(8s))
+    run = t.olga.schedule([destructive("drop", 10s)])
+    wait(2s)
+    set_peer("smtp", if is_new_one_accepted { :ok } else { :status(451) })
+    since = checkpoint()
+    expect run.cancel(t.olga) == 204 and run.resume(t.olga) == "resumed"
+    wait(25s)
+    expect t.cy.client.get(run.step(0)).text_at("notices.0.fate") == "accepted"
+    if is_new_one_accepted {
+      expect mailed_at(since, t.ann) is [at] and 10_000 <= last_run_at(since) - at <= 11_000
+    } else {
+      expect run.held_by(0) == "mail_not_accepted"
+    }
+  })
+}
+
+test "notice after a resume goes to whoever is on call then, and to a newcomer" {
+  with_server(() => {
+    t = team()
+    run = run_until_waiting(t)
+    expect run.cancel(t.olga) == 204
+    t.root.take_off_call("db", t.bo)
+    since = checkpoint()
+    expect run.resume(t.olga) == "resumed"
+    wait(10s)
+    t.root.put_on_call("db", t.cy)
+    expect t.bo.approve(run.step(1)) == 204
+    expect run.reaches("succeeded succeeded succeeded", within: 23s)
+    expect [t.ann, t.bo, t.cy].map(member => mailed_at(since, member).size) == [1, 0, 1]
+    expect since.outgoing_calls("POST")[0].at - mailed_at(since, t.cy)[0] >= 20_000
   })
 }
