@@ -2,7 +2,7 @@
 import server/scenarios { Checkpoint, checkpoint, kill, move_clock, set_peer, start, wait }
 import ./scene {
   Run, Team, commands_run, count_as_up, destructive, join, last_run_at, mailed_at, ordinary,
-  set_mailbox, sign_in, team, told_at, with_server,
+  set_mailbox, settle, sign_in, team, told_at, with_server,
 }
 
 with scenarios
@@ -263,5 +263,43 @@ test "notice after a resume goes to whoever is on call then, and to a newcomer" 
     expect run.reaches("succeeded succeeded succeeded", within: 23s)
     expect [t.ann, t.bo, t.cy].map(member => mailed_at(since, member).size) == [1, 0, 1]
     expect since.outgoing_calls("POST")[0].at - mailed_at(since, t.cy)[0] >= 20_000
+  })
+}
+
+test "resumed steps wait for a step that's running, which keeps its approvals" {
+  with_server(() => {
+    (t, since) = (team(), checkpoint())
+    set_peer("runner", :slow(5s))
+    run = t.olga.schedule([destructive("drop", 2s), ordinary("check")])
+    expect t.bo.approve(run.step(0)) == 204
+    expect run.reaches("running pending") and run.cancel(t.olga) == 204
+    expect run.resume(t.olga) == "resumed"
+    wait(3s)
+    expect run.states() == "running pending"
+    expect run.reaches("succeeded succeeded") and commands_run(since) == "drop check"
+    expect t.cy.client.get(run.step(0)).int_at("approvals.size") == 1
+    expect since.outgoing_calls("MAIL").size == 2
+  })
+}
+
+test "resumed steps go on behind one that's in doubt only if it's found to have succeeded" {
+  (has_succeeded, is_settled_first) = (each(true, false), each(true, false))
+  with_server(() => {
+    (root, since) = (sign_in("root"), checkpoint())
+    set_peer("runner", :status(503))
+    run = root.schedule([ordinary("a"), ordinary("b")])
+    expect run.reaches("unknown pending") and run.cancel(root) == 204
+    set_peer("runner", :ok, optional: true)
+    if is_settled_first { expect settle(root, run, 0, has_succeeded) == 204 }
+    expect run.resume(root)
+      == if is_settled_first and not has_succeeded { "step_failed" } else { "resumed" }
+    if not is_settled_first {
+      wait(5s)
+      expect run.states() == "unknown pending" and settle(root, run, 0, has_succeeded) == 204
+    }
+
+    wait(2s)
+    expect (run.states(), commands_run(since))
+      == if has_succeeded { ("succeeded succeeded", "a b") } else { ("failed canceled", "a") }
   })
 }

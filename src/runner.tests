@@ -253,3 +253,32 @@ test "a restart between tries leaves the step to be sent, and one during a try l
       == if absence == :silent { ("unknown", "") } else { ("succeeded", "a") }
   })
 }
+
+test "a step that's canceled during a miss gives notice afresh, whenever it's resumed" {
+  is_during_try = each(true, false)
+  with_server(() => {
+    t = team_with_only_ann()
+    cut_off_runner()
+    run = t.olga.schedule([destructive("drop", 5s), ordinary("check")])
+    expect run.reaches("running pending") and run.cancel(t.olga) == 204
+    if not is_during_try { expect run.reaches("canceled canceled", within: 11s) }
+    since = checkpoint()
+    expect run.resume(t.olga) == "resumed"
+    expect run.reaches("waiting pending", within: 11s)
+    heal_network()
+    expect run.reaches("succeeded succeeded") and commands_run(since) == "drop check"
+    expect mailed_at(since, t.ann) is [at] and since.outgoing_calls("POST")[0].at - at >= 5_000
+  })
+}
+
+test "a resumed step has a whole minute of tries" {
+  with_server(() => {
+    root = sign_in("root")
+    set_peer("runner", :down)
+    run = root.schedule([ordinary("a")])
+    wait(50s)
+    expect run.cancel(root) == 204 and run.resume(root) == "resumed"
+    wait(59s)
+    expect run.held_by(0) == "runner" and run.reaches("failed", within: 4s)
+  })
+}

@@ -187,8 +187,14 @@ pub fn cancel_unstarted(edit tx: Tx, execution_ids: [Int]) -> Int {
     """)
 }
 
-// Undoes `cancel_unstarted`, and returns the ids of the steps that were canceled.
+// Undoes `cancel_unstarted`, and returns the ids of the steps that were canceled. A try that was
+// called off gets a new round too, so that its step gives notice afresh if it's a miss.
 pub fn resume(edit tx: Tx, execution_id: Int) -> List<Int> {
+  tx.execute("""
+    update {access.steps_to_advance()}
+    set round = round + 1, misses = 0, first_missed_at = null, is_called_off = false
+    where execution_id = {execution_id} and state = 'running' and is_called_off
+    """)
   tx.execute_all<Int>("""
     update {access.steps_to_advance()}
     set state = 'pending', ended_at = null, round = round + 1,
