@@ -77,7 +77,7 @@
 - After the database has been silent, and not just down, a step that's due may start up to about 45
   seconds after it's back.
 - A server that's still running when its database is marked as a copy starts no step until one has been
-  restarted. That start also cancels whatever was scheduled in between.
+  restarted. That start also cancels whatever was scheduled or resumed in between.
 - A runbook can't be edited or deleted, and nor can a system. Add a new one.
 - A `start_at` in the past means now.
 - Someone who's on call for several of a step's systems gets one mail. Putting them on another of

@@ -5,7 +5,7 @@ import server/scenarios {
   Behavior, Checkpoint, OutgoingCall, checkpoint, kill, set_peer, set_peer_behavior, start, wait,
 }
 import ./scene {
-  Person, Team, destructive, email_of, sign_in, team, wait_for_next_lull, with_server,
+  Person, Run, Team, destructive, email_of, sign_in, team, wait_for_next_lull, with_server,
 }
 
 with scenarios
@@ -31,6 +31,9 @@ table Mailbox | status: Int {
 
 type Pause = Int where 1 <= it <= 8
 
+// How many more events come before the resume.
+type Lapse = Int where 0 <= it <= 3
+
 type Event =
   | add(Who, System)
   | remove(Who, System)
@@ -42,6 +45,7 @@ type Event =
   | answer
   | relay(Relay)
   | mailbox(Who, Mailbox)
+  | cancel(Lapse)
   | restart
   | pause(Pause)
 
@@ -60,9 +64,11 @@ type Story {
   began: Moment,  // A call's time is counted from here.
   team: Team,
   members: List<Person>,
+  run: Run,
   steps: List<Text>,
   unread: Checkpoint,
-  started: Size = 0,  // how many steps
+  started: Size = 0,            // how many steps
+  resumes_after: Size? = none,  // how many more events, while it's canceled
   relay: Relay = :up,
   disabled: Set<Who> = Set(),
   on_call: List<Shift>,
@@ -83,13 +89,17 @@ fn Story.is_on_call(self, who: Who, task: Task) -> Bool {
   @on_call.any(shift => shift.who == who and task.affects(shift.system))
 }
 
+fn Story.is_too_late(self, task: Task) -> Bool {
+  Int(task) < @started or @resumes_after is not none
+}
+
 fn Story.is_staffed(self, system: System) -> Bool { @on_call.any(shift => shift.system == system) }
 
 fn Story.judge_mail(edit self, call: OutgoingCall, at: Moment) {
   if call.text.words().get(1) == some("olga@example.com") { return @judge_alert(call) }
   who = Who.all.first_where(who => call.text.words().get(1) == some(email_of(who.name)))
     else panic("a mail went to a stranger")
-  expect not @disabled.has(who)
+  expect not @disabled.has(who) and @resumes_after is none
   is_refused = call.text.starts_with("RCPT")  // The relay refused their address.
   if is_refused { @maybe_stuck.extend(Task.all) }
   if is_refused and @answers.any(each => each.objection.who == who and each.accepted_at is none) {
@@ -125,7 +135,8 @@ fn Story.judge_alert(edit self, call: OutgoingCall) {
 
 // Whose move it is, apart from the steps that are stuck.
 fn Story.judge_inboxes(self, states: [Str]) {
-  step_ids = @open.map(objection => Int(objection.task) + 1).sorted()
+  to_answer = @open.filter(objection => not @is_too_late(objection.task))
+  step_ids = to_answer.map(objection => Int(objection.task) + 1).sorted()
   expect @team.olga.inbox().split_text(", ").filter(item => item.starts_with("answer")).join(", ")
     == step_ids.map(id => "answer {id}").join(", ")
 
@@ -169,7 +180,7 @@ fn Story.reply_starts(self, task: Task, at: Moment) -> List<Moment> {
 
 fn Story.judge_start(edit self, call: OutgoingCall, at: Moment) {
   task = @next_task()
-  expect json.parse(call.body).at("command").text() == task.name
+  expect json.parse(call.body).at("command").text() == task.name and @resumes_after is none
   expect not @open.any(objection => objection.task == task)
   expect System.all.all(system => not task.affects(system) or @is_staffed(system))
 
@@ -217,7 +228,7 @@ fn Story.end_shifts(edit self, has_ended: fn(Shift) -> Bool) {
 fn Story.object(edit self, who: Who, task: Task) {
   if not @is_on_call(who, task) { return }
   reply = @members[Int(who)].object(@steps[Int(task)])
-  expect reply.status() == if Int(task) < @started { 409 } else { 201 }
+  expect reply.status() == if @is_too_late(task) { 409 } else { 201 }
   if reply.status() != 201 { return }
   id = reply.int_at("id")
   @open.push(Objection { id, who, task })
@@ -228,7 +239,7 @@ fn Story.object(edit self, who: Who, task: Task) {
 fn Story.approve(edit self, who: Who, task: Task) {
   was_answered = @answers.any(each => each.objection.who == who and each.objection.task == task)
   if @disabled.has(who) or not (was_answered or @is_on_call(who, task)) { return }
-  is_refused = Int(task) < @started or @open.any(each => each.who == who and each.task == task)
+  is_refused = @is_too_late(task) or @open.any(each => each.who == who and each.task == task)
   expect @members[Int(who)].approve(@steps[Int(task)]) == if is_refused { 409 } else { 204 }
   if is_refused { return }
   @approved.add((who, task))
@@ -254,6 +265,21 @@ fn Story.close_oldest(edit self, is_answer: Bool) {
 
     @released_at = Clock.now()
   }
+}
+
+fn Story.cancel(edit self, lapse: Lapse) {
+  is_refused = @is_too_late(:wipe)
+  expect @run.cancel(@team.olga) == if is_refused { 409 } else { 204 }
+  if not is_refused { @resumes_after = lapse }
+}
+
+// No notice or approval from before it counts.
+fn Story.resume(edit self) {
+  expect @run.resume(@team.olga) == "resumed"
+  @resumes_after = none
+  @accepted.clear()
+  @approved = Set()
+  @pass_a_second()
 }
 
 fn Story.play(edit self, event: Event) {
@@ -292,6 +318,7 @@ fn Story.play(edit self, event: Event) {
       behavior = Behavior { response: :status(mailbox.status), path: email_of(who.name) }
       set_peer_behavior("smtp", behavior, optional: true)
     }
+    :cancel(lapse) => @cancel(lapse)
     :restart => {
       kill()
       start([])
@@ -301,10 +328,13 @@ fn Story.play(edit self, event: Event) {
   }
 
   @pass_a_second()
+  left = @resumes_after else return
+  if left == 0 { @resume() } else { @resumes_after = left - 1 }
 }
 
 // Ends every hold, one at a time. Both steps then have to run, and Olga has to get her mails.
 fn Story.finish(edit self) {
+  if @resumes_after is not none { @resume() }
   for who in Who.all { @play(:mailbox(who, :open)) }
   @play(:relay(:up))
   @play(:pause(8))
@@ -342,6 +372,7 @@ fn play_all(history: [Event]) {
       began,
       team: t,
       members: [t.ann, t.bo, t.cy],
+      run,
       steps: [run.step(0), run.step(1)],
       unread: checkpoint(),
       on_call: shifts,
@@ -416,6 +447,18 @@ test "an objector whose mail is deferred goes off call and comes back, and the s
     :answer,
     :remove(:ann, :db),
     :add(:ann, :cache),
+    :pause(8),
+    :pause(8),
+  ])
+}
+
+test "a step is canceled late in its period, and an answer and a newcomer come before the resume" {
+  play_all([
+    :pause(4),
+    :object(:ann, :drop),
+    :cancel(3),
+    :answer,
+    :add(:cy, :db),
     :pause(8),
     :pause(8),
   ])

@@ -4,8 +4,8 @@ import time
 import server/access_test { Customer }
 import server/scenarios { Checkpoint, checkpoint, kill, set_peer, start, wait }
 import ./scene {
-  Person, commands_run, destructive, join, last_run_at, mailed_at, ordinary, sign_in, team, told_at,
-  wait_for_next_lull, with_server,
+  Person, Run, commands_run, destructive, join, last_run_at, mailed_at, ordinary, sign_in, team,
+  told_at, wait_for_next_lull, with_server,
 }
 
 with scenarios
@@ -222,6 +222,94 @@ test "two answers and an approval at the same time leave the other objector thei
     for member in owed {
       expect told_at(since, member, "Your objection") is [at] and at + 2_000 <= last_run_at(since)
     }
+  })
+}
+
+test "of two resumes at the same time, one is taken, and everyone gets one more notice" {
+  set_time_limit(5m)
+  with_server(() => {
+    (t, since) = (team(), checkpoint())
+    run = t.olga.schedule([destructive("drop", 2s)])
+    wait(1500ms)
+    expect run.cancel(t.olga) == 204
+    callers = [t.olga, t.root]
+    answers = simulate(only: [], () => tasks.map_index(2, i => run.resume(callers[i])))
+
+    expect answers.sorted() == ["nothing_to_resume", "resumed"]
+    expect run.reaches("succeeded") and commands_run(since) == "drop"
+    expect [t.ann, t.bo].all(member => {
+      mailed_at(since, member).size == 2 and had_notice(since, member, 2s)
+    })
+  })
+}
+
+test "a resume that races the disabling of its owner leaves the steps canceled" {
+  set_time_limit(5m)
+  with_server(() => {
+    root = sign_in("root")
+    olga = join(root, "olga", "operator")
+    run = Run { ..olga.schedule([ordinary("a")], Clock.now() + 1h), owner: root }
+    expect run.cancel(root) == 204
+    answers = simulate(only: [], () => tasks.map_index(2, i => {
+      if i == 0 {
+        run.resume(root)
+      } else {
+        "{root.client.post("/members/{olga.id}/disable", "").status()}"
+      }
+    }))
+
+    expect answers is ["resumed" | "owner_disabled", "204"] and run.states() == "canceled"
+  })
+}
+
+test "a resume that races the success of the step ahead still carries on" {
+  set_time_limit(5m)
+  with_server(() => {
+    (root, since) = (sign_in("root"), checkpoint())
+    set_peer("runner", :status(503))
+    run = root.schedule([ordinary("a"), ordinary("b")])
+    expect run.reaches("unknown pending") and run.cancel(root) == 204
+    set_peer("runner", :ok)
+    outcome = "{run.step(0)}/outcome"
+    answers = simulate(only: [], () => tasks.map_index(2, i => {
+      if i == 0 {
+        run.resume(root)
+      } else {
+        "{root.client.post(outcome, `{"succeeded":true}`).status()}"
+      }
+    }))
+
+    expect answers == ["resumed", "204"]
+    expect run.reaches("succeeded succeeded") and commands_run(since) == "a b"
+  })
+}
+
+test "whatever fails, a resume is whole or undone, and its step has a whole period after it" {
+  set_time_limit(10m)
+  with_server(() => {
+    root = sign_in("root")
+    root.put_on_call("db", root)
+    run = root.schedule([destructive("drop", 2s)])
+    step = run.step(0)
+    wait(1500ms)
+    expect root.approve(step) == 204 and run.cancel(root) == 204
+    since = checkpoint()
+
+    // A short jump of the database's clock can't be told from time passing.
+    simulate(except: [:clock_jump], () => {
+      _ = root.client.post("/executions/{run.id}/resume", "")
+      wait(1s)
+    })
+
+    expect scenarios.becomes_true(1m, () => root.client.get(step).end is :status(200))
+    is_lost = run.states() == "canceled"
+    expect root.client.get(step).int_at("approvals.size") == if is_lost { 1 } else { 0 }
+    if is_lost {
+      expect mailed_at(since, root).is_empty() and run.resume(root) == "resumed"
+    }
+
+    expect run.reaches("succeeded", within: 20m)
+    expect commands_run(since) == "drop" and had_notice(since, root, 2s)
   })
 }
 

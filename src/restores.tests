@@ -99,6 +99,21 @@ test "a marked backup's executions can't be resumed, even those that were cancel
   })
 }
 
+test "what's resumed on a server that was left running isn't run, and the next start cancels it" {
+  with_server(() => {
+    (root, since) = (sign_in("root"), checkpoint())
+    run = root.schedule([ordinary("a")], Clock.now() + 2s)
+    expect run.cancel(root) == 204
+    mark_as_copy()
+    expect run.resume(root) == "resumed"
+    wait(10s)
+    kill()
+    start([])
+    expect run.resume(sign_in("root")) == "restored"
+    expect consistently(10s, () => commands_run(since) == "")
+  })
+}
+
 // The three executions are canceled 30, 20 and 10 minutes before the inserts. What the older build
 // knew of a restore comes with the second.
 test "an upgrade records the executions that an earlier restore held, or may have" {
