@@ -1,7 +1,7 @@
 #!/usr/bin/env python3
 # Runs two copies of the built server on one database, beside a mail relay and a runner. It gives
 # them the largest runbook and on-call lists that they allow, races objections against starts, and
-# has a crowd object at length and be answered.
+# has a crowd object at length and be answered. Last, it resumes the largest runbook through both.
 import email
 import email.policy
 import http.server
@@ -210,6 +210,29 @@ def longest_remarks(root, tokens):
     assert len(mails) == 301 and whole_inbox(root) == []
 
 
+def largest_resume(root):
+    systems = [f"system-{n}" for n in range(20)]
+    steps = schedule(root, [{**destructive(systems, "d" * 10_000), "notice_seconds": 5}] * 100)
+    execution, path = f"/executions/{steps[0]['execution_id']}", f"/steps/{steps[0]['id']}"
+    until(lambda: "period_ends_at" in call(root, "GET", path))
+    call(root, "POST", f"{execution}/cancel")
+    mails.clear()
+
+    def resume(n):
+        return call(root, "POST", f"{execution}/resume", expect=[204, 409], port=COPIES[n % 2])
+
+    with ThreadPoolExecutor(8) as pool:
+        refusals = [reply["code"] for reply in pool.map(resume, range(8)) if reply]
+    assert refusals == ["nothing_to_resume"] * 7, refusals
+
+    [ran_at] = until(lambda: runs_of(steps[0]))
+    told = [(at, to) for at, to, text in mails if f"{path}/approval" in text]
+    assert len(told) == len({to for _, to in told}) == 100 and ran_at >= max(told)[0] + 5
+    assert len(call(root, "GET", path)["notices"]) == 200
+    assert [step["state"] for step in call(root, "GET", execution)["steps"][2:]] == ["pending"] * 98
+    call(root, "POST", f"{execution}/cancel")
+
+
 def main():
     settings = {
         "ADMIN_EMAIL": "root@example.com",
@@ -232,6 +255,7 @@ def main():
         largest_runbook(root, members)
         racing_objections(root, members[0], sign_in("m0@example.com"))
         longest_remarks(root, [sign_in(f"m{n}@example.com") for n in range(10)])
+        largest_resume(root)
     finally:
         for server in servers:
             server.terminate()
