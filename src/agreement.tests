@@ -18,7 +18,7 @@ const systems: List<Text> = ["db", "cache", "web"]
 const affected: List<List<Text>> = [["db"], ["db", "cache"], ["cache", "web"], ["web", "web"]]
 
 data Shift { id: Int, system: Text, member: Text }
-data Notice { id: Int, step: Int, row: gate.Notice }
+data Notice { id: Int, step: Int, round: Int, row: gate.Notice }
 data Objection { id: Int, step: Int }
 data Reply { id: Int, step: Int, row: gate.Reply }
 
@@ -28,6 +28,7 @@ type Ledger {
   open_objections: List<Objection> = [],
   replies: List<Reply> = [],
   outages: List<gate.Outage> = [],
+  rounds: List<Int> = List.filled(affected.size, 0),  // each step's
 }
 
 fn returning<T: sql.Row + Owned>(statement: Sql) -> T {
@@ -50,21 +51,27 @@ fn Ledger.shifts_of(self, step: Int) -> List<Shift> {
   @shifts.filter(shift => affected[step - 1].has(shift.system))
 }
 
+// Those since the step was last resumed.
+fn Ledger.notices_of(self, step: Int) -> List<gate.Notice> {
+  @notices
+    .filter(notice => notice.step == step and notice.round == @rounds[step - 1])
+    .map(notice => notice.row)
+}
+
 // Queues a notice for each of the step's shifts that has none.
 fn Ledger.announce(edit self, step: Int) {
+  round = @rounds[step - 1]
   for shift in @shifts_of(step) {
-    if @notices.any(notice => notice.step == step and notice.row.shift_ids.has(shift.id)) {
-      continue
-    }
-
+    if @notices_of(step).any(notice => notice.shift_ids.has(shift.id)) { continue }
     id = returning<Int>("""
-      insert into notice (step_id, member_id, shift_ids)
-      values ({step}, {shift.member}, array[{shift.id}::bigint]) returning id
+      insert into notice (step_id, round, member_id, shift_ids)
+      values ({step}, {round}, {shift.member}, array[{shift.id}::bigint]) returning id
       """)
     queued_at = returning<Moment>("select queued_at from notice where id = {id}")
     @notices.push(Notice {
       id,
       step,
+      round,
       row: gate.Notice { shift_ids: [shift.id], queued_at, accepted_at: none },
     })
   }
@@ -127,6 +134,15 @@ fn Ledger.approve(edit self, step: Int, objector: Str) {
   }
 }
 
+fn Ledger.cancel_and_resume(edit self, step: Int) {
+  _ = returning<Int>("update step set state = 'canceled' where id = {step} returning id")
+  _ = returning<Int>("""
+    with dropped as (delete from approval where step_id = {step})
+    update step set state = 'pending', round = round + 1 where id = {step} returning id
+    """)
+  @rounds[step - 1] += 1
+}
+
 fn Ledger.have_outage(edit self) {
   move_clock(25m)
   @outages.push(returning<gate.Outage>("""
@@ -158,8 +174,7 @@ fn Ledger.check_and_try_to_start(self, step: Int, objector: Str) -> Bool {
 
   expect facts.shifts.sorted_by(shift => shift.id)
     == @shifts_of(step).map(shift => gate.Shift { id: shift.id, system: shift.system })
-  expect facts.notices.sorted_by(notice => notice.queued_at)
-    == @notices.filter(notice => notice.step == step).map(notice => notice.row)
+  expect facts.notices.sorted_by(notice => notice.queued_at) == @notices_of(step)
   expect facts.open_objections == @open_objections.count(objection => objection.step == step)
   is_on_call = @shifts_of(step).any(shift => shift.member == objector)
   expect facts.replies.sorted_by(reply => reply.answered_at)
@@ -205,7 +220,7 @@ test "the gate is given all of a step's rows and no others, and the database agr
       var unstarted = List.filled_by(affected.size, i => i + 1)
       for _ in 0..80 {
         (step, member) = (rng.choice(unstarted) else break, members[rng.below(2)])
-        match rng.below(13) {
+        match rng.below(14) {
           0..=1 => ledger.toggle_shift(systems[rng.below(3)], member)
           2..=3 => ledger.announce(step)
           4..=5 => ledger.accept_most(edit rng)
@@ -213,6 +228,7 @@ test "the gate is given all of a step's rows and no others, and the database agr
           7 => ledger.have_outage()
           8 => ledger.object_and_answer(step, members[1], root.id)
           9 => ledger.approve(step, members[1])
+          10 => ledger.cancel_and_resume(step)
           // No number of these comes near the period or a reply time, so neither can end between
           // two statements.
           else => {
