@@ -105,12 +105,34 @@ pub fn cancel_all_of(edit tx: Tx, owner_id: Str) {
 }
 
 fn resume(user: MaybeStaff<Text>, edit tx: Tx, id: Int) {
+  // Nothing is brought back for a caller who isn't in charge, or where that isn't allowed.
+  claim before steps.resume(_, resumed) {
+    resumed == id
+      and check_in_charge(_, user, id) returned _
+      and any standing_of(_, asked) returned found { asked == id and can_resume(found) }
+  }
+
+  // Otherwise it is, and a resume that's taken is whole.
+  claim after standing_of(_, _) returned found {
+    if can_resume(found) { steps.resume(_, id) called }
+  }
+
+  claim if succeeds {
+    carry_on(_, id) returned _ and any steps.resume(_, _) returned step_ids {
+      drop_approvals(_, step_ids) returned _ and replies.queue_again(_, step_ids) returned _
+    }
+  }
+
   check_in_charge(edit tx, user, id)
   standing_of(edit tx, id).check_can_resume()
   step_ids = steps.resume(edit tx, id)
-  tx.execute("delete from {access.approvals_to_drop()} where step_id = any({step_ids})")
+  drop_approvals(edit tx, step_ids)
   replies.queue_again(edit tx, step_ids)
   carry_on(edit tx, id)
+}
+
+fn drop_approvals(edit tx: Tx, step_ids: [Int]) {
+  tx.execute("delete from {access.approvals_to_drop()} where step_id = any({step_ids})")
 }
 
 // Makes the first step that hasn't succeeded due, if it's pending. If it's running or in doubt,
@@ -137,7 +159,19 @@ fn standing_of(edit tx: Tx, id: Int) -> Standing {
     """))
 }
 
+spec fn can_resume(standing: Standing) -> Bool {
+  (any state in standing.states { state == :canceled })
+    and (every state in standing.states { state != :failed })
+    and not standing.is_owner_disabled
+    and not standing.is_restored
+}
+
 fn Standing.check_can_resume(self) {
+  claim succeeds == can_resume(self)
+
+  // The harms: a backup's step may be run twice, or nobody could answer an objection.
+  claim if @is_restored or @is_owner_disabled { fails }
+
   if not @states.has(:canceled) {
     fail error.conflict("No step of that execution is canceled.", code: "nothing_to_resume")
   }

@@ -50,6 +50,10 @@ claim never uses replies.end_by_approval except [responses.approve]
 // A step goes back to waiting only when a try is saved, which has a claim that it was a miss.
 claim never uses steps.take_back except [scheduler.save]
 
+// Only a resume brings a canceled step back, or drops someone else's approval.
+claim never uses steps.resume except [executions.resume]
+claim never uses access.approvals_to_drop except [executions.resume]
+
 // A step ends only by what came of a try, by the loss of that, or by a person's finding.
 claim never uses steps.end except [scheduler.begin, scheduler.save, executions.settle]
 
