@@ -41,6 +41,22 @@ minutes, or its notice period if that's shorter, so that they can object again. 
 approving. If their mail can't be delivered, take them off call, and it runs from the answer. Builds
 from before this rule can't be started again, and one that's still running can't take an answer.
 
+**Resuming** takes back a cancel, any number of times. The canceled steps are `pending` again, without
+their approvals, and the execution carries on from the first, though not before its `start_at`. Each
+destructive one gives notice afresh at its turn, and its earlier notices no longer count. Objections
+stay as they were. An execution can be resumed unless one of these applies, and the 409 gives the first
+that does:
+
+| `code` | |
+|-|-|
+| `nothing_to_resume` | It has no canceled step |
+| `owner_disabled` | Its owner is disabled |
+| `restored` | A marked backup held it, so its steps may have been run since. That includes any that was canceled before the upgrade that added mails to owners (NOTES.md) |
+| `step_failed` | One of its steps failed, so no later one may run |
+
+Builds from before resuming can't be started again. Stop any that's still running, since it can't give
+a resumed step's notice.
+
 **An outage** is a stretch of over 30 seconds in which no copy is running with its database. It doesn't
 count as notice or reply time, so each that was running ends that much later, as the step shows.
 Each copy saves a heartbeat every 2 seconds, and a gap in those is an outage. So a copy that's running
@@ -57,8 +73,8 @@ update st_origin set is_copy = true;
 
 The first start then cancels every step that hadn't started, before any is run or any notice is
 mailed. One that was running becomes `unknown`, and the backup's sessions and codes end. Its unsent
-mails are dropped, and each execution that's stopped has one mail sent to its owner. Later starts
-cancel nothing. New steps get the lost ones' `step_id`s.
+mails are dropped, and each execution that's stopped has one mail sent to its owner. None of the
+backup's executions can be resumed. Later starts cancel nothing. New steps get the lost ones' `step_id`s.
 
 This puts the admin on call, schedules a step, and objects to it:
 
@@ -96,6 +112,7 @@ anything but an account can be sent again safely under an `Idempotency-Key` head
 | `POST /runbooks` `{name, steps}` | operator | |
 | `POST /executions` `{runbook_id, start_at?}` | operator | The caller is its owner |
 | `POST /executions/:id/cancel` | owner or admin | |
+| `POST /executions/:id/resume` | owner or admin | Takes back a cancel |
 | `POST /steps/:id/outcome` `{succeeded}` | owner or admin | For a step that's `unknown` |
 | `PUT /steps/:id/approval` | on-call staff | It's recorded, and ends only the caller's own reply time |
 | `POST /steps/:id/objections` `{reason}` | on-call staff | |
@@ -146,10 +163,10 @@ proved, and the database checks the rows.
 - *Notice.* A destructive step's notices are queued when its turn comes. Someone who's put on call
   has one queued for each step that's found waiting on that system.
 - *Mail.* Each mail about a step is addressed to one reader alone, and a try is reported as accepted
-  exactly when the mail library says that the relay took it. A notice is sent if the step is waiting
-  and its reader is found to be on call with a valid address. An answer is sent if the step is pending
+  exactly when the mail library says that the relay took it. A notice is sent if the step is waiting,
+  hasn't been resumed since, and its reader is found to be on call with a valid address. An answer is sent if the step is pending
   or waiting and its reader is found to be enabled with a valid address, and is only dropped once the
-  step has ended. For those two, only that report is saved as an acceptance, and any other is saved for
+  step has ended or been canceled. For those two, only that report is saved as an acceptance, and any other is saved for
   another try.
 - *Owners.* Taking an objection or a withdrawal, or ending a step as `failed` or `unknown`, asks for the
   owner's mail about it. Queuing and sending it are only tested, as is a restore's.
@@ -160,6 +177,10 @@ proved, and the database checks the rows.
   one, makes the next step due. A step whose answer was never saved is put in doubt.
 - *Objections.* One is taken only for a step that's read as not yet started. The caller who
   withdraws it is its author, and the one who answers it is the execution's owner.
+- *Resuming.* Once the caller has been let in, canceled steps are asked back exactly when the execution
+  is found to have one, no failed step, an enabled owner and no restore. A resume that's taken has also
+  asked to drop those steps' approvals, queue their dropped answers again, and carry on. That the gate is
+  then given only the new notices is only tested, and the database checks the start.
 
 The proofs stop at each SQL statement, at the mail and HTTP libraries' reports of what happened, and
 at the job library. That's trusted to look at a step or a mail when it's due, to make at most one
@@ -167,9 +188,13 @@ call once a start has committed, and to pass each answer on to be saved for the 
 
 **Checked by the database at each commit,** whichever program made the change
 - A step is added as pending, and its state never goes back, except from running to waiting with one
-  more try counted as never having left. Each try starts only after the steps before it have
+  more try counted as never having left, or by a resume. Each try starts only after the steps before it have
   succeeded, and only if all that the gate asks is true of the tables, by the database's own clock.
-  `started_at` has to be that time. No try follows one that's marked as canceled while under way.
+  `started_at` has to be that time. No try follows one that's marked as canceled while under way,
+  unless it's resumed.
+- A canceled step comes back only as pending, with no approvals, and with all of its execution's other
+  canceled steps. That has to have an enabled owner and no failed step, and not be recorded as restored,
+  which can't be undone. No notice from before a resume counts after it, or can be made to.
 - Everyone who's on call for a waiting step has a notice of it. (A program whose transactions aren't
   serializable could get a new shift past this by a race. The step still couldn't start.)
 - A notice is added as not accepted. Its acceptance can't be dated before the transaction that saves
@@ -189,7 +214,7 @@ call once a start has committed, and to pass each answer on to be saved for the 
   shift.
 
 The database can't know what the relay said, whether a request left, whether a heartbeat came from a
-copy, or who really closed an objection.
+copy, or who really closed an objection or resumed an execution.
 
 **Only tested**
 - What each statement does. That includes finding the gate's rows, which are compared with a
@@ -203,15 +228,17 @@ copy, or who really closed an objection.
 - How long a try may take to connect, when the minute of tries is counted afresh, and that the runner
   has its whole time limit.
 - The waits between tries, what a mail or the runner's request says, and canceling.
-- What the first start on a marked backup does to its steps and mails.
+- That a refused resume changes nothing, and that a resumed execution waits for its `start_at`.
+- What the first start on a marked backup does to its steps and mails, and which executions are
+  recorded as restored.
 - That an owner's mail is sent across crashes, for a day, and not to someone who's disabled or who did
   it themselves, and that it holds no step.
 - When a step is stuck, and what an inbox lists.
 - That what people typed stays within its quotes in a mail.
 - That no two notices share a Message-ID, even across a restore.
 - That an invitation's code ends with its sender.
-- Sign-in, roles, and who may object, approve, cancel or say how a step ended.
+- Sign-in, roles, and who may object, approve, cancel, resume or say how a step ended.
 
 The tests include crashes, lost replies, races, and two built copies on one database. Generated
 histories cover two destructive steps on two systems, members who are disabled or on both lists,
-answers and approvals, and mail that's deferred, rejected or unconfirmed.
+answers and approvals, cancels and resumes, and mail that's deferred, rejected or unconfirmed.
