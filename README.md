@@ -164,10 +164,10 @@ proved, and the database checks the rows.
   has one queued for each step that's found waiting on that system.
 - *Mail.* Each mail about a step is addressed to one reader alone, and a try is reported as accepted
   exactly when the mail library says that the relay took it. A notice is sent if the step is waiting,
-  hasn't been resumed since, and its reader is found to be on call with a valid address. An answer is sent if the step is pending
-  or waiting and its reader is found to be enabled with a valid address, and is only dropped once the
-  step has ended or been canceled. For those two, only that report is saved as an acceptance, and any other is saved for
-  another try.
+  hasn't been resumed since, and its reader is found to be on call with a valid address. An answer is
+  sent if the step is pending or waiting and its reader is found to be enabled with a valid address, and
+  is only dropped once the step has ended or been canceled. For those two, only that report is saved as
+  an acceptance, and any other is saved for another try.
 - *Owners.* Taking an objection or a withdrawal, or ending a step as `failed` or `unknown`, asks for the
   owner's mail about it. Queuing and sending it are only tested, as is a restore's.
 - *The runner.* A try makes one request. The step succeeds exactly on a 200 or a 204, and a 4xx
@@ -188,13 +188,13 @@ call once a start has committed, and to pass each answer on to be saved for the 
 
 **Checked by the database at each commit,** whichever program made the change
 - A step is added as pending, and its state never goes back, except from running to waiting with one
-  more try counted as never having left, or by a resume. Each try starts only after the steps before it have
-  succeeded, and only if all that the gate asks is true of the tables, by the database's own clock.
-  `started_at` has to be that time. No try follows one that's marked as canceled while under way,
-  unless it's resumed.
+  more try counted as never having left, or by a resume. Each try starts only after the steps before it
+  have succeeded, and only if all that the gate asks is true of the tables, by the database's own clock.
+  `started_at` has to be that time. No try follows one that's marked as canceled while under way, unless
+  it's resumed.
 - A canceled step comes back only as pending, with no approvals, and with all of its execution's other
-  canceled steps. That has to have an enabled owner and no failed step, and not be recorded as restored,
-  which can't be undone. No notice from before a resume counts after it, or can be made to.
+  canceled steps. It can't if the owner is disabled, a step has failed, or the execution is recorded as
+  restored, which can't be undone. No notice from before a resume counts after it, or can be made to.
 - Everyone who's on call for a waiting step has a notice of it. (A program whose transactions aren't
   serializable could get a new shift past this by a race. The step still couldn't start.)
 - A notice is added as not accepted. Its acceptance can't be dated before the transaction that saves
