@@ -136,55 +136,52 @@ Invitations from before this service recorded their senders don't end when the s
 Look for them in `GET /members`, and disable the invitee.
 
 ## How sure it is
-A proof sees which statements are sent, but not which rows they find or change. So the decisions are
-proved, and the database checks the rows.
+The service's decisions are proved, given what it reads from the database. That it reads the right rows,
+and saves what it decided, is only tested, though the database checks much of that too. The proofs also
+trust the mail and HTTP libraries to report what happened. And they trust the job library to look at each
+step and mail when it's due, to make at most one call for each start, and to save each answer with the
+right step or mail.
 
 **Proved**
-- *Scheduling.* Each step is passed on to be saved with the kind, period and systems that its runbook
-  gives it.
-- *The gate.* Given the shifts, notices, answers, outages and count of open objections, it lets a step
-  start exactly when no objection is open, each system has someone on call, each shift has a notice that
-  was accepted at least a period ago, no notice was queued or accepted less than a period ago, and each
-  reply time is over. Time in an outage counts towards none of those. When it gives a period's end,
-  that's the first moment at which a whole period has passed since the last notice was queued or
-  accepted. It's given every row that its queries found.
-- *Reply time.* One is over exactly when it's been ended by an approval, or has run in full since the
-  answer and since its mail was accepted. For someone who's found to be off call, and whose mail hasn't
-  been accepted, it only has to have run since the answer. The end that the gate gives is the first moment at which
-  all are over, and it gives `reply_time` as its reason only if it has no other. Each answer asks for
-  one, unless it's to one's own objection. An approval asks to end only the caller's, and wakes the
-  step if that ended any.
-- *Starting.* When the scheduler looks at a step that hasn't started, it starts it exactly when it's
-  ordinary or the gate allows it, unless the database fails. It never sends a step that it reads as
-  already started. That goes for every try.
-- *Waiting.* A held step's next look is set no later than it could be free to start, whenever the
-  relay goes on to accept its mails. The routes that close an objection or change an on-call list
-  wake the steps that they affect.
-- *Notice.* A destructive step's notices are queued when its turn comes. Someone who's put on call
-  has one queued for each step that's found waiting on that system.
-- *Mail.* Each mail about a step is addressed to one reader alone, and a try is reported as accepted
-  exactly when the mail library says that the relay took it. A notice is sent if the step is waiting,
-  hasn't been resumed since, and its reader is found to be on call with a valid address. An answer is
-  sent if the step is pending or waiting and its reader is found to be enabled with a valid address, and
-  is only dropped once the step has ended or been canceled. For those two, only that report is saved as
-  an acceptance, and any other is saved for another try.
-- *Owners.* Taking an objection or a withdrawal, or ending a step as `failed` or `unknown`, asks for the
-  owner's mail about it. Queuing and sending it are only tested, as is a restore's.
-- *The runner.* A try makes one request. The step succeeds exactly on a 200 or a 204, and a 4xx
-  fails it. It goes back to waiting exactly when the request never left. It's then canceled if it's
-  read as canceled during the try. Otherwise it waits if the gate holds it, an outage is found since
-  its first try or its minute isn't up, and fails if not. Only a success, or a person's finding of
-  one, makes the next step due. A step whose answer was never saved is put in doubt.
-- *Objections.* One is taken only for a step that's read as not yet started. The caller who
-  withdraws it is its author, and the one who answers it is the execution's owner.
-- *Resuming.* Once the caller has been let in, canceled steps are asked back exactly when the execution
-  is found to have one, no failed step, an enabled owner and no restore. A resume that's taken has also
-  asked to drop those steps' approvals, queue their dropped answers again, and carry on. That the gate is
-  then given only the new notices is only tested, and the database checks the start.
-
-The proofs stop at each SQL statement, at the mail and HTTP libraries' reports of what happened, and
-at the job library. That's trusted to look at a step or a mail when it's due, to make at most one
-call once a start has committed, and to pass each answer on to be saved for the right row.
+- *Scheduling.* Each step keeps the kind, notice period and systems that its runbook gives it.
+- *The gate,* which decides whether a destructive step may start. It says yes exactly when all of these
+  hold, and time in an outage counts towards none of them:
+  - No objection is open.
+  - Each of the step's systems has someone on call.
+  - The relay has accepted a notice to everyone on those lists, since they were last put on one.
+  - A whole period has passed since the last notice was queued or accepted.
+  - Every reply time is over.
+- *Reply time.* An answer gives the objector one, unless they answered it themselves. It's over exactly
+  when they approve, or when it has run in full since the relay accepted their mail. If they're off call
+  and that mail hasn't been accepted, it runs from the answer. An approval ends nobody else's.
+- *The times that the gate works out.* A period's end, and the end of the reply times, is the first moment
+  at which they're over. It names `reply_time` as its reason only if it has no other.
+- *Starting.* When a step is due, it starts exactly if it's ordinary or the gate says yes. That goes for
+  every try. A step that has started is never sent again.
+- *Waiting.* A held step is looked at again no later than it could be free to start. It's also looked at
+  when an objection is closed, an approval ends a reply time, or one of its on-call lists changes.
+- *Notice.* A destructive step's notices are queued when its turn comes. Someone who's put on call has
+  one queued for each step that's waiting on that system.
+- *Mail.* Each mail about a step goes to one reader alone. A notice or an answer counts as accepted
+  exactly when the relay took it, and is otherwise tried again. If its reader's address is valid:
+  - A notice is sent as long as they're on call, and the step is waiting and hasn't been resumed since.
+  - An answer is sent as long as they're enabled, and the step is pending or waiting. It's only dropped
+    once the step has ended or been canceled.
+- *Owners.* Each objection, each withdrawal, and each step that ends as `failed` or `unknown` is passed on
+  to be mailed to the owner. The rest is only tested, as are the mails about a stuck step or a restore.
+- *The runner.* A try makes one request. A 200 or a 204 means that the step succeeded, and a 4xx that it
+  failed. If the request may have left, and its answer is anything else, never comes or is never saved,
+  the step is `unknown`. A step that ends lets the next one go ahead only if it succeeded, by the runner's
+  word or a person's.
+- *A runner that can't be reached.* A step goes back to waiting exactly when its request never left. If it
+  was canceled during that try, the cancel then applies. Otherwise it fails only once its minute of tries
+  is up, with no outage in it and nothing else holding the step.
+- *Objections.* One is taken only before its step starts. Only its author can withdraw it, and only the
+  execution's owner can answer it.
+- *Resuming.* If the caller may resume an execution, it's resumed exactly when it has a canceled step,
+  no failed step and an enabled owner, and wasn't restored. A resume also drops those steps' approvals,
+  and queues again any answer's mail that the cancel dropped. That it carries on from the right step, and
+  that only the new notices count, are tested, and the database checks both at each start.
 
 **Checked by the database at each commit,** whichever program made the change
 - A step is added as pending, and its state never goes back, except from running to waiting with one
@@ -196,7 +193,8 @@ call once a start has committed, and to pass each answer on to be saved for the 
   canceled steps. It can't if the owner is disabled, a step has failed, or the execution is recorded as
   restored, which can't be undone. No notice from before a resume counts after it, or can be made to.
 - Everyone who's on call for a waiting step has a notice of it. (A program whose transactions aren't
-  serializable could get a new shift past this by a race. The step still couldn't start.)
+  serializable could get a new shift, which is a place on an on-call list, past this by a race. The step
+  still couldn't start.)
 - A notice is added as not accepted. Its acceptance can't be dated before the transaction that saves
   it, moved earlier or taken back.
 - An answer to someone else's objection comes with a reply time for its author. That's never deleted
@@ -217,8 +215,9 @@ The database can't know what the relay said, whether a request left, whether a h
 copy, or who really closed an objection or resumed an execution.
 
 **Only tested**
-- What each statement does. That includes finding the gate's rows, which are compared with a
-  separate account of them, and finding the steps to wake.
+- What each SQL statement does. That includes finding the gate's rows, which are compared with a
+  separate account of them, and finding the steps to look at again.
+- That steps keep their runbook's commands and order.
 - That each outage is found, with at most 15 seconds added, whether the copies are stopped, killed or
   cut off.
 - That the time saved for a mail is after the relay's answer. It's read by the statement that saves
@@ -233,7 +232,7 @@ copy, or who really closed an objection or resumed an execution.
   recorded as restored.
 - That an owner's mail is sent across crashes, for a day, and not to someone who's disabled or who did
   it themselves, and that it holds no step.
-- When a step is stuck, and what an inbox lists.
+- When a step is stuck, and what an inbox lists. REVIEWS.md has a case in which its owner isn't mailed.
 - That what people typed stays within its quotes in a mail.
 - That no two notices share a Message-ID, even across a restore.
 - That an invitation's code ends with its sender.
