@@ -1,9 +1,7 @@
 # Notes
 
 ## Open questions about the spec
-- **May an execution be resumed if it was canceled before the upgrade that added mails to owners?** It
-  can't be now. Builds from before that kept no record of a restore, so their cancels can't be told from
-  a restore's, and rule 9 comes first. The alternative is to allow it, if no backup was ever restored.
+None.
 
 ## What must always hold
 1. A destructive step never starts until the relay has accepted a mail to everyone who's on call for
@@ -110,6 +108,8 @@
 - No execution that a marked backup holds can be resumed, even if it was canceled before the backup was
   taken, since it may have been resumed and run after that. The exception is a restore by a build that
   had no resumes, if that stopped nothing and so left no trace.
+- An execution that was canceled before the upgrade that added mails to owners is refused as `restored`
+  too. Builds from before that kept no record of a restore, so their cancels can't be told from one.
 - If the runner can't be reached, a step is tried again after 1, 2, 4, 8, 15 and up to 30 seconds. It
   fails when a try ends a minute or more after the first began, counted afresh after an outage or
   if anything else has held it. To try again, schedule a new execution, which gives new notice.
