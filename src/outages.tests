@@ -6,7 +6,7 @@ import server/db { Schema }
 import ./database
 import ./scene {
   with_server_after, time_in, Run, commands_run, destructive, last_run_at, mailed_at, ordinary,
-  sign_in, team_with_only_ann, with_server,
+  mails_to, sign_in, team, team_with_only_ann, with_server,
 }
 
 with scenarios
@@ -191,5 +191,26 @@ test "the time since an older build's last work is an outage" {
     expect consistently(18s, () => commands_run(since) == "")
     wait(4s)
     expect commands_run(since) == "drop"
+  })
+}
+
+// ## A try that's under way
+
+test "a step outlasts two minutes without the database, whether it ends during those or after" {
+  set_time_limit(2m)
+  (cause, needs) = (each(Cause.database_down, :database_silent), each(200s, 60s))
+  with_server(() => {
+    start(["RUNNER_TIMEOUT=1h"])
+    (t, since) = (team(), checkpoint())
+    set_peer("runner", :slow(needs))
+    run = t.olga.schedule([destructive("drop", 2s), ordinary("check")])
+    expect run.reaches("running pending")
+    wait(14s)
+    set_peer("runner", :ok)
+    be_away(cause, 2m)
+    wait(max(needs - 134s, 45s) + 2s)
+
+    expect run.states() == "succeeded succeeded" and commands_run(since) == "drop check"
+    expect mails_to(since, t.olga).is_empty()
   })
 }
