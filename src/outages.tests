@@ -1,6 +1,7 @@
 // Time in which no copy is running with its database doesn't count as notice.
 import server/scenarios {
-  Reply, checkpoint, consistently, kill, now, send_sigterm, set_peer, start, start_command, wait,
+  Behavior, Reply, checkpoint, consistently, kill, now, send_sigterm, set_peer, set_peer_behavior,
+  silence_connections, start, start_command, wait,
 }
 import server/db { Schema }
 import ./database
@@ -212,5 +213,44 @@ test "a step outlasts two minutes without the database, whether it ends during t
 
     expect run.states() == "succeeded succeeded" and commands_run(since) == "drop check"
     expect mails_to(since, t.olga).is_empty()
+  })
+}
+
+// After a failover, the old connections stay silent for good.
+type Loss = down | silent | failover
+type Quarters = Int where 1 <= it <= 8  // of a minute
+type Onset = Int where 1 <= it <= 240
+
+table Answer | status: Int | state: Str {
+  done       | 204         | "succeeded"
+  refused    | 422         | "failed"
+}
+
+fn lose_database(loss: Loss, length: Duration) {
+  set_peer("sql", if loss == :down { :down } else { :stall })
+  wait(length)
+  if loss == :failover { silence_connections("sql") }
+  set_peer("sql", :ok)
+}
+
+test "however and whenever the database is lost for up to two minutes, a step ends as the runner says" (
+  loss: Loss,
+  onset: Onset,
+  lost_for: Quarters,
+  answer: Answer,
+  seconds_to_go: Onset,
+) {
+  set_time_limit(10m)
+  with_server(() => {
+    start(["RUNNER_TIMEOUT=1h"])
+    (root, since) = (sign_in("root"), checkpoint())
+    delay = 1s * (onset + seconds_to_go)
+    set_peer_behavior("runner", Behavior { response: :status(answer.status), delay })
+    run = root.schedule([ordinary("a")])
+    expect run.reaches("running")
+    wait(1s * onset)
+    lose_database(loss, 15s * lost_for)
+    wait(max(1s * seconds_to_go - 15s * lost_for, 45s) + 1s)
+    expect run.states() == answer.state and commands_run(since) == "a"
   })
 }
