@@ -27,6 +27,7 @@ None.
 14. A resumed destructive step has its whole notice period again, from mails that were sent after the
     resume.
 15. A resume that's refused changes nothing.
+16. Losing the database for up to 2 minutes never cuts a running step short.
 
 ## Other rules
 - Notice is sent when a destructive step's turn comes, and not when its execution is scheduled. So
@@ -74,6 +75,9 @@ None.
   running may end up to its whole length later.
 - After the database has been silent, and not just down, a step that's due may start up to about 45
   seconds after it's back.
+- Losses of the database that are only a few seconds apart may count as one towards a try's 2 minutes.
+- If the database is lost just as it commits a step's start, so that the copy never hears of that, no
+  request is made. The step becomes `unknown` within 8 minutes, as after a kill.
 - A server that's still running when its database is marked as a copy starts no step until one has been
   restarted. That start also cancels whatever was scheduled or resumed in between.
 - A runbook can't be edited or deleted, and nor can a system. Add a new one.

@@ -32,6 +32,11 @@ canceled between tries. A try that never connects can make someone get 409 for u
 20 with https, since the handshake gets 10 more. It's longer only if the database is away just then,
 or the copy that's trying stops, which leaves the step `unknown`.
 
+A try survives any loss of the database of up to 2 minutes, whether that's down or silent, and an
+answer that comes meanwhile is saved afterwards. After a longer loss, the service may hang up on the
+runner, which leaves the step `unknown`. A step whose copy was killed stays `running` for up to 8 minutes
+before it's `unknown`.
+
 **Mails.** An execution's owner is mailed each objection and withdrawal, each step that fails or is
 `unknown`, and the first time that a step is stuck, unless they did it themselves. A waiting step is
 stuck while one of its systems has nobody on call, or it's held for a mail that the relay rejected.
@@ -226,6 +231,7 @@ copy, or who really closed an objection or resumed an execution.
   the runner at most once across crashes and copies.
 - How long a try may take to connect, when the minute of tries is counted afresh, and that the runner
   has its whole time limit.
+- That a try survives 2 minutes without the database, and that a killed copy's is `unknown` within 8.
 - The waits between tries, what a mail or the runner's request says, and canceling.
 - That a refused resume changes nothing, and that a resumed execution waits for its `start_at`.
 - What the first start on a marked backup does to its steps and mails, and which executions are

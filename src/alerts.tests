@@ -175,7 +175,7 @@ test "an owner is mailed a step that a crash cut short" {
     wait(2s)
     kill()
     start([])
-    wait(90s)
+    wait(8m)
     expect subjects(since, root) == [unknown]
   })
 }

@@ -248,7 +248,7 @@ test "a restart between tries leaves the step to be sent, and one during a try l
     heal_network()
     set_peer("runner", :ok, optional: true)
     start([])
-    wait(70s)
+    wait(if absence == :silent { 8m } else { 70s })
     expect (run.states(), commands_run(since))
       == if absence == :silent { ("unknown", "") } else { ("succeeded", "a") }
   })

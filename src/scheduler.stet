@@ -10,6 +10,12 @@ import ./outages
 import ./runner { Runner, Try }
 import ./steps { Step }
 
+// The job library renews a try's lease after each quarter of this, and hangs up on the runner once
+// three quarters have passed without a renewal. So half of it has to outlast two minutes without
+// the database, and the time to reconnect. A killed copy's step is put in doubt after all of it,
+// which has to be within eight minutes.
+const lease = 7m
+
 // Runs until the server stops.
 pub fn run_steps(executor: Runner) {
   jobs_sql.run_due(
@@ -25,9 +31,7 @@ pub fn run_steps(executor: Runner) {
       executor.try_once(job.value)
     },
     save,
-    // `Runner.try_once` limits its own waits. A step is also cut short if the database is away for
-    // longer than the lease.
-    jobs.Options { try_timeout: forever, lease: 1m },
+    jobs.Options { try_timeout: forever, lease },  // `Runner.try_once` limits its own waits.
   )
 }
 

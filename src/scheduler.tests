@@ -122,7 +122,8 @@ test "a step that a crash cut short isn't sent again" {
     wait(1s)
     kill()
     start([])
-    expect run.reaches("unknown pending", within: 90s)
+    wait(8m)
+    expect run.states() == "unknown pending"
     expect settle(root, run, 0, false) == 204
     expect run.states() == "failed canceled" and commands_run(since) == "a"
   })
