@@ -5,7 +5,7 @@ import server/scenarios {
   set_peer, start, wait, wait_for,
 }
 import ./scene {
-  Run, Team, commands_run, destructive, last_run_at, mailed_at, ordinary, sign_in,
+  Run, Team, commands_run, destructive, last_run_at, mailed_at, ordinary, sign_in, team,
   team_with_only_ann, with_server,
 }
 
@@ -280,5 +280,63 @@ test "a resumed step has a whole minute of tries" {
     expect run.cancel(root) == 204 and run.resume(root) == "resumed"
     wait(59s)
     expect run.held_by(0) == "runner" and run.reaches("failed", within: 4s)
+  })
+}
+
+// ## Canceling during a last step's try
+
+fn cancel_while_connecting(t: Team) -> Run {
+  cut_off_runner()
+  run = t.olga.schedule([destructive("drop", 2s)])
+  expect run.reaches("running") and run.cancel(t.olga) == 204
+  again = t.olga.client.post("/executions/{run.id}/cancel", "")
+  expect again.status() == 409 and again.text_at("code") == "nothing_to_cancel"
+  expect run.states() == "running"
+  run
+}
+
+test "a last step that's canceled during a try that never leaves isn't tried again" {
+  with_server(() => {
+    (t, since) = (team(), checkpoint())
+    run = cancel_while_connecting(t)
+    wait(20s)
+    heal_network()
+    wait(1m)
+    expect run.states() == "canceled" and commands_run(since) == ""
+  })
+}
+
+test "a last step that's canceled during a try that connects ends as usual, with nothing to resume" {
+  (status, state) = each((204, "succeeded"), (422, "failed"), (500, "unknown"))
+  with_server(() => {
+    (t, since) = (team(), checkpoint())
+    set_peer("runner", :status(status))
+    run = cancel_while_connecting(t)
+    heal_network()
+    expect run.reaches(state) and commands_run(since) == "drop"
+    expect run.resume(t.olga) == "nothing_to_resume" and run.cancel(t.olga) == 409
+  })
+}
+
+test "a last step that's canceled and resumed during one try gives notice afresh, and runs once" {
+  with_server(() => {
+    (t, since) = (team(), checkpoint())
+    run = cancel_while_connecting(t)
+    expect run.resume(t.olga) == "resumed" and run.resume(t.olga) == "nothing_to_resume"
+    expect run.reaches("waiting", within: 11s)
+    heal_network()
+    expect run.reaches("succeeded") and commands_run(since) == "drop"
+    for member in [t.ann, t.bo] {
+      expect mailed_at(since, member) is [_, at] and last_run_at(since) - at >= 2_000
+    }
+  })
+}
+
+test "a last step's cancel can't be taken back during its try while its owner is disabled" {
+  with_server(() => {
+    t = team()
+    run = Run { ..cancel_while_connecting(t), owner: t.root }
+    expect t.root.client.post("/members/{t.olga.id}/disable", "").status() == 204
+    expect run.resume(t.root) == "owner_disabled" and run.reaches("canceled", within: 11s)
   })
 }
