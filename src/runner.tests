@@ -6,7 +6,7 @@ import server/scenarios {
 }
 import ./scene {
   Run, Team, commands_run, destructive, last_run_at, mailed_at, ordinary, sign_in, team,
-  team_with_only_ann, with_server,
+  team_with_only_ann, time_in, with_server,
 }
 
 with scenarios
@@ -339,4 +339,60 @@ test "a last step's cancel can't be taken back during its try while its owner is
     expect t.root.client.post("/members/{t.olga.id}/disable", "").status() == 204
     expect run.resume(t.root) == "owner_disabled" and run.reaches("canceled", within: 11s)
   })
+}
+
+type Wish = cancel | resume
+type Pause = Int where 0 <= it <= 9
+type Wishes = List<(Pause, Wish)> where 1 <= it.size <= 5  // They end within the minute of tries.
+
+// The test keeps its own account of whether the execution is canceled.
+fn play(wishes: Wishes, absence: Absence, is_destructive: Bool, has_next_step: Bool) {
+  with_server(() => {
+    (root, since) = (sign_in("root"), checkpoint())
+    root.put_on_call("db", root)
+    if absence == :silent { cut_off_runner() } else { set_peer("runner", :down, optional: true) }
+    first = if is_destructive { destructive("a", 1s) } else { ordinary("a") }
+    next: List<Text> = if has_next_step { [ordinary("b")] } else { [] }
+    run = root.schedule([first] + next)
+    var canceled_at: Moment? = none
+    for (seconds, wish) in wishes {
+      wait(1s * seconds)
+      expect not has_new_try(run, canceled_at)
+      if wish == :cancel {
+        expect run.cancel(root) == if canceled_at is none { 204 } else { 409 }
+        canceled_at = canceled_at else Clock.now()
+      } else {
+        expect run.resume(root) == if canceled_at is none { "nothing_to_resume" } else { "resumed" }
+        canceled_at = none
+      }
+    }
+
+    wait_for(10500ms, () => not run.states().starts_with("running"))
+    heal_network()
+    set_peer("runner", :ok, optional: true)
+    wait(35s)
+    expect (run.show().text_at("state"), commands_run(since))
+      == if canceled_at is none {
+        ("succeeded", if has_next_step { "a b" } else { "a" })
+      } else {
+        ("canceled", "")
+      }
+  })
+}
+
+fn has_new_try(run: Run, canceled_at: Moment?) -> Bool {
+  shown = run.show()
+  canceled_at is some(at)
+    and shown.contains("started_at")
+    and time_in(shown, "steps.0.started_at") > at
+}
+
+test "until a request has left, the owner's latest word is taken at once, and decides what's tried" (
+  wishes: Wishes,
+  is_destructive: Bool,
+) {
+  set_time_limit(5m)
+  for absence in Absence.all {
+    for has_next_step in [false, true] { play(wishes, absence, is_destructive, has_next_step) }
+  }
 }
