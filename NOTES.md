@@ -28,6 +28,7 @@ None.
     resume.
 15. A resume that's refused changes nothing.
 16. Losing the database for up to 2 minutes never cuts a running step short.
+17. Once I've canceled my execution, no new try begins unless it's resumed.
 
 ## Other rules
 - Notice is sent when a destructive step's turn comes, and not when its execution is scheduled. So
@@ -99,10 +100,9 @@ None.
 - A step has started only while a try is under way, or once one may have reached the runner. Between
   tries it's `waiting`, with no `started_at`, and is held by `runner` unless something else holds it.
   Each try has to pass all that the first did.
-- Canceling doesn't interrupt a try. If a cancel is taken during one that then never leaves, the step
-  is canceled. Someone who's put on call during such a try is mailed when it ends.
-- A resume during that try takes the cancel back. If the try then never leaves, its step gives notice
-  afresh, though it keeps its approvals, since it was never `canceled`.
+- Someone who's put on call during a try that never leaves is mailed when it ends.
+- If a cancel and a resume both come during a try that never leaves, its step gives notice afresh,
+  though it keeps its approvals, since it was never `canceled`.
 - Behind a step that's `running` or `unknown`, resumed steps stay pending until that has succeeded.
 - A resume leaves objections open, and doesn't start a reply time again. The new period is at least as
   long, and the objector can object throughout it.

@@ -27,8 +27,8 @@ answer, or none in time, or a restart of this service during the try, the step i
 execution then waits until its owner or an admin says how the step ended. Only the status is read,
 so a runner mustn't send 200 early and then stream its output: the next step would start at once.
 
-While the runner can't be reached, the step is tried for about a minute, and can be objected to or
-canceled between tries. A try that never connects can make someone get 409 for up to 10 seconds, or
+While the runner can't be reached, the step is tried for about a minute, and can be objected to
+between tries. A try that never connects can make an objector get 409 for up to 10 seconds, or
 20 with https, since the handshake gets 10 more. It's longer only if the database is away just then,
 or the copy that's trying stops, which leaves the step `unknown`.
 
@@ -46,6 +46,11 @@ minutes, or its notice period if that's shorter, so that they can object again. 
 approving. If their mail can't be delivered, take them off call, and it runs from the answer. Builds
 from before this rule can't be started again, and one that's still running can't take an answer.
 
+**Canceling** stops any new try, but doesn't interrupt one that's under way. So a 204 doesn't stop what the
+runner already has, or a try that goes on to connect: that step ends as usual. If the try never leaves, its
+step is canceled. A cancel gets `nothing_to_cancel` if the execution is already canceled, or has no step
+that's pending, waiting or running.
+
 **Resuming** takes back a cancel, any number of times. The canceled steps are `pending` again, without
 their approvals, and the execution carries on from the first, though not before its `start_at`. Each
 destructive one gives notice afresh at its turn, and its earlier notices no longer count. Objections
@@ -54,7 +59,7 @@ that does:
 
 | `code` | |
 |-|-|
-| `nothing_to_resume` | It has no canceled step |
+| `nothing_to_resume` | It has no canceled step, and wasn't canceled during a try that's still under way |
 | `owner_disabled` | Its owner is disabled |
 | `restored` | A marked backup held it, so its steps may have been run since. That includes any that was canceled before the upgrade that added mails to owners (NOTES.md) |
 | `step_failed` | One of its steps failed, so no later one may run |
@@ -183,10 +188,11 @@ right step or mail.
   is up, with no outage in it and nothing else holding the step.
 - *Objections.* One is taken only before its step starts. Only its author can withdraw it, and only the
   execution's owner can answer it.
-- *Resuming.* If the caller may resume an execution, it's resumed exactly when it has a canceled step,
-  no failed step and an enabled owner, and wasn't restored. A resume also drops those steps' approvals,
-  and queues again any answer's mail that the cancel dropped. That it carries on from the right step, and
-  that only the new notices count, are tested, and the database checks both at each start.
+- *Resuming.* If the caller may resume an execution, it's resumed exactly when it has a canceled step or
+  a canceled try that's under way, no failed step and an enabled owner, and wasn't restored. A resume also
+  drops the canceled steps' approvals, and queues again any answer's mail that the cancel dropped. That it
+  carries on from the right step, and that only the new notices count, are tested, and the database checks
+  both at each start.
 
 **Checked by the database at each commit,** whichever program made the change
 - A step is added as pending, and its state never goes back, except from running to waiting with one

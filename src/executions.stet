@@ -147,12 +147,20 @@ fn carry_on(edit tx: Tx, id: Int) {
     """)
 }
 
-// `states` are its steps'.
-data Standing is Row { states: List<State>, is_owner_disabled: Bool, is_restored: Bool }
+// `states` are its steps'. It's called off if it was canceled during a try that's still under way.
+data Standing is Row {
+  states: List<State>,
+  is_called_off: Bool,
+  is_owner_disabled: Bool,
+  is_restored: Bool,
+}
 
 fn standing_of(edit tx: Tx, id: Int) -> Standing {
   row.required(tx.one<Standing>("""
     select array(select state from {access.steps()} where step.execution_id = {id}) as states,
+      exists (
+        select 1 from {access.steps()}
+        where step.execution_id = {id} and step.state = 'running' and step.is_called_off) as is_called_off,
       person.is_disabled as is_owner_disabled, execution.is_restored
     from {access.executions()} join {access.people()} on person.id = execution.owner_id
     where execution.id = {id}
@@ -160,7 +168,7 @@ fn standing_of(edit tx: Tx, id: Int) -> Standing {
 }
 
 spec fn can_resume(standing: Standing) -> Bool {
-  (any state in standing.states { state == :canceled })
+  (standing.is_called_off or any state in standing.states { state == :canceled })
     and (every state in standing.states { state != :failed })
     and not standing.is_owner_disabled
     and not standing.is_restored
@@ -172,7 +180,7 @@ fn Standing.check_can_resume(self) {
   // The harms: a backup's step may be run twice, or nobody could answer an objection.
   claim if @is_restored or @is_owner_disabled { fails }
 
-  if not @states.has(:canceled) {
+  if not @is_called_off and not @states.has(:canceled) {
     fail error.conflict("No step of that execution is canceled.", code: "nothing_to_resume")
   }
 

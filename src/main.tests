@@ -3,9 +3,10 @@ import tasks
 import time
 import server/access_test { Customer }
 import server/scenarios { Checkpoint, checkpoint, kill, set_peer, start, wait }
+import server/test_db
 import ./scene {
   Person, Run, commands_run, destructive, join, last_run_at, mailed_at, ordinary, sign_in, team,
-  told_at, wait_for_next_lull, with_server,
+  time_in, told_at, wait_for_next_lull, with_server,
 }
 
 with scenarios
@@ -105,22 +106,30 @@ test "someone who's put on call just as a step's turn comes gets one mail, and f
   })
 }
 
-test "a cancel at the last moment either stops the step or is refused" {
+fn was_canceled_during_try(run: Run, answered_at: Moment) -> Bool {
+  time_in(run.show(), "steps.0.started_at") < answered_at
+    and test_db.rows("select 1 from step where is_called_off").size == 1
+}
+
+test "a cancel at the last moment stops the step, unless its try had begun" {
   set_time_limit(5m)
   offset = each(-20ms, 20ms, 80ms)
   with_server(() => {
     (t, since) = (team(), checkpoint())
     run = t.olga.schedule([destructive("drop", 2s)])
     wait_for_last_moment(t.olga.client, run.step(0), offset)
-    status = simulate(only: [], () => run.cancel(t.olga))
+    (status, answered_at) = simulate(only: [], () => (run.cancel(t.olga), Clock.now()))
 
     wait(5s)
-    expect (status, run.states(), commands_run(since)) is (204, "canceled", "")
-      | (409, "succeeded", "drop")
+    expect match (status, run.states(), commands_run(since)) {
+      (204, "canceled", "") | (409, "succeeded", "drop") => true
+      (204, "succeeded", "drop") => was_canceled_during_try(run, answered_at)
+      else => false
+    }
   })
 }
 
-test "an objection and a cancel that race a later try either stop the step or are refused" {
+test "an objection and a cancel that race a later try stop the step, unless that had begun" {
   set_time_limit(5m)
   offset = each(-20ms, 20ms, 80ms)
   with_server(() => {
@@ -136,8 +145,13 @@ test "an objection and a cancel that race a later try either stop the step or ar
       if i == 0 { t.ann.object(step).status() } else { run.cancel(t.olga) }
     }))
 
+    answered_at = Clock.now()
     wait(5s)
-    expect (statuses, commands_run(since)) is ([201 | 409, 204], "") | ([409, 409], "drop")
+    expect match (statuses, commands_run(since)) {
+      ([201 | 409, 204], "") | ([409, 409], "drop") => true
+      ([409, 204], "drop") => was_canceled_during_try(run, answered_at)
+      else => false
+    }
   })
 }
 

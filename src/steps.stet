@@ -175,16 +175,18 @@ fn make_next_due(edit tx: Tx, step: Step) {
     """)
 }
 
-// Returns how many were canceled. A try that's under way is left to end, and is its step's last.
+// Returns how many steps it changed. One whose try is under way is called off, which leaves that
+// try to end, and makes it the last.
 pub fn cancel_unstarted(edit tx: Tx, execution_ids: [Int]) -> Int {
-  tx.execute("""
+  called_off = tx.execute_and_count("""
     update {access.steps_to_advance()} set is_called_off = true
-    where execution_id = any({execution_ids}) and state = 'running'
+    where execution_id = any({execution_ids}) and state = 'running' and not is_called_off
     """)
-  tx.execute_and_count("""
+  canceled = tx.execute_and_count("""
     update {access.steps_to_advance()} set state = 'canceled', due_at = null, ended_at = now()
     where execution_id = any({execution_ids}) and state in ('pending', 'waiting')
     """)
+  called_off + canceled
 }
 
 // Undoes `cancel_unstarted`, and returns the ids of the steps that were canceled. A try that was
