@@ -1,9 +1,12 @@
 import json
+import sql
 import tasks
-import server/scenarios { anonymous, checkpoint, consistently, move_clock, wait }
+import server/db { Schema }
+import server/scenarios { anonymous, checkpoint, consistently, move_clock, start, wait }
+import ./database
 import ./scene {
   Person, email_of, destructive, join, team, sign_in, mailed_code, password_of, choose_password,
-  try_login, with_server,
+  try_login, with_server, with_server_after,
 }
 
 with scenarios
@@ -235,5 +238,66 @@ test "an invitation to someone who's disabled ends with its sender too, and any 
     expect set_disabled(root, gus, false) == 404
       and not root.client.get("/members").contains("gus@")
     _ = join(fay, "gus")
+  })
+}
+
+// ## Replacing the first admin
+
+fn start_with_admin(name: Str) {
+  start(["ADMIN_EMAIL={email_of(name)}", "ADMIN_PASSWORD={password_of(name)}"])
+}
+
+// ADMIN_EMAIL has added Ray, and later Sue.
+fn expect_sue_to_replace_ray() {
+  (ray, sue) = (sign_in("ray"), sign_in("sue"))
+  eve = join(ray, "eve", "admin")
+  code = invite_and_read(ray, "gus", "admin")
+  ray.put_on_call("db", ray)
+  run = ray.schedule([destructive("drop", 1h)])
+  for (by, whom) in [(ray, sue), (ray, ray), (sue, sue), (eve, ray), (eve, sue)] {
+    expect set_disabled(by, whom.id, true) == 403
+  }
+
+  expect set_disabled(sue, ray.id, true) == 204
+  expect ray.client.get("/members").status() == 401 and is_bad_code(code)
+  expect sue.client.get("/systems/db/on-call").int_at("items.size") == 0
+  expect sue.client.get("/executions/{run.id}").text_at("state") == "canceled"
+  expect try_login("ray", password_of("ray")).status() == 403
+  start_with_admin("ray")
+  expect try_login("ray", password_of("ray")).status() == 403
+
+  expect set_disabled(eve, ray.id, false) == 403 and set_disabled(sue, ray.id, false) == 204
+  expect set_disabled(sign_in("ray"), sue.id, true) == 403
+}
+
+test "an admin from a new ADMIN_EMAIL can disable and enable the one before" {
+  with_server(() => {
+    for name in ["ray", "sue"] { start_with_admin(name) }
+    expect_sue_to_replace_ray()
+  })
+}
+
+test "the admins whom ADMIN_EMAIL added before an upgrade keep their order" {
+  landed = 79  // the migrations of the last build that gave them all one rank
+
+  // An id begins with when it was made. Sue's row is first, as if Ray's had been changed since.
+  inserts: [Sql] = [
+    """
+      insert into st_member (id, name, login_name, confirmed_name, role, stamp)
+      select 'm' || rpad(made, 32, '0'), email, email, email, 3, ''
+      from (values ('0602', 'sue@example.com'), ('0601', 'ray@example.com')) added (made, email)
+      """,
+    "insert into person (id, email) select id, name from st_member",
+  ]
+  with_server_after(database.Migrations.steps[..landed], inserts, () => {
+    for name in ["ray", "sue"] {
+      since = checkpoint()
+      forget_password(name)
+      expect choose_password(mailed_code(since, name), password_of(name)).status() == 204
+    }
+
+    expect_sue_to_replace_ray()
+    (sue, root) = (sign_in("sue"), sign_in("root"))  // The upgrade's own start added him.
+    expect set_disabled(sue, root.id, true) == 403 and set_disabled(root, sue.id, true) == 204
   })
 }
