@@ -2,7 +2,9 @@ import json
 import sql
 import tasks
 import server/db { Schema }
-import server/scenarios { anonymous, checkpoint, consistently, move_clock, start, wait }
+import server/scenarios {
+  anonymous, checkpoint, consistently, move_clock, send_sigterm, start, start_command, wait,
+}
 import ./database
 import ./scene {
   Person, email_of, destructive, join, team, sign_in, mailed_code, password_of, choose_password,
@@ -299,5 +301,49 @@ test "the admins whom ADMIN_EMAIL added before an upgrade keep their order" {
     expect_sue_to_replace_ray()
     (sue, root) = (sign_in("sue"), sign_in("root"))  // The upgrade's own start added him.
     expect set_disabled(sue, root.id, true) == 403 and set_disabled(root, sue.id, true) == 204
+  })
+}
+
+type Admin = root | ray | sue | tom
+type Starts = List<Admin> where 2 <= it.size <= 5
+
+// The test keeps its own account of the order, from the ticket's words.
+test "after any starts, an admin can disable and enable just the invited and those added earlier" (
+  starts: Starts,
+) {
+  set_time_limit(3m)
+  with_server(() => {
+    root = sign_in("root")
+    var in_order: List<Person> = [join(root, "eve", "admin"), root]
+    for admin in starts {
+      start_with_admin(admin.name)
+      if not in_order.any(each => each.name == admin.name) { in_order.push(sign_in(admin.name)) }
+    }
+
+    // Being disabled ends a session, but each has had their turn by then.
+    for place, by in in_order {
+      for other_place, whom in in_order {
+        for is_disabled in [true, false] {
+          expect set_disabled(by, whom.id, is_disabled)
+            == if other_place < place { 204 } else { 403 }
+        }
+      }
+    }
+  })
+}
+
+test "of two admins who are added at the same time, one outranks the other" {
+  with_server(() => {
+    send_sigterm()
+    for (name, port) in [("ray", 8090), ("sue", 9000)] {
+      _ = start_command(
+        "ADMIN_EMAIL={email_of(name)} 'ADMIN_PASSWORD={password_of(name)}' PORT={port}"
+      )
+    }
+
+    wait(3s)
+    (ray, sue) = (sign_in("ray"), sign_in("sue"))
+    expect [set_disabled(ray, sue.id, false), set_disabled(sue, ray.id, false)].sorted()
+      == [204, 403]
   })
 }
