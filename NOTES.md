@@ -123,7 +123,8 @@ None.
   then be resumed.
 - Someone whose invitation has ended is no longer in `GET /members`. Any admin can invite them again,
   and they get a new id.
-- A member keeps the role that they were invited with. Only the first admin can disable other admins.
+- A member keeps the role that they were invited with.
+- If you go back to a build from before admins could be replaced, one whom it adds counts as the earliest.
 - A runbook has up to 100 steps and 2 MB of JSON, and a step up to 20 systems, a command of 10,000
   bytes and a period of 1 second to 366 days. A system has up to 100 people on call.
 - Each copy runs up to 512 steps at once, and sends up to 16 notices, 16 answers and 16 mails to owners.

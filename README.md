@@ -12,13 +12,20 @@ Build it with `stet release`, and run `out/main` with these settings:
 | Setting | |
 |-|-|
 | `DATABASE_URL` | Postgres 14 or later. The server creates its own tables |
-| `ADMIN_EMAIL`, `ADMIN_PASSWORD` | The first admin |
+| `ADMIN_EMAIL`, `ADMIN_PASSWORD` | The first admin, or one to replace them |
 | `SMTP`, `MAIL_FROM` | The relay's HOST:PORT, and the sender. To try it on your own machine, `SMTP=log` prints each mail |
 | `SMTP_LOGIN` | `user:password@HOST`, if the relay needs a login |
 | `PUBLIC_URL` | This service's address, for the links in mails |
 | `RUNNER_URL`, `RUNNER_TOKEN` | Your runner, and the bearer token that it's sent. Use https, unless it's on the same machine |
 | `RUNNER_TIMEOUT` | How long the runner may take over one step, such as `90m`. It's an hour if it isn't set |
 | `HOST`, `PORT`, `HOSTS` | Where to listen (127.0.0.1:8080), and the names that it answers to |
+
+**To replace the first admin,** start the service with a new `ADMIN_EMAIL` and `ADMIN_PASSWORD`. The address
+mustn't be a member's already, even an invited one's. Sign in as the new admin, find the old one in
+`GET /members`, and disable them, which also takes them off call and cancels their executions. An admin whom
+`ADMIN_EMAIL` added can disable and enable those whom it added earlier, and invited ones. They get 403 for
+themselves or a later one, and an invited admin does for any admin. Starting with an earlier address again
+enables nobody, and doesn't change that order.
 
 **The runner** is your own service, which does the work. Each step is posted to it once, as
 `{step_id, execution_id, name, command, systems}`, and it answers when the step has ended. 200 or

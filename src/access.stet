@@ -10,7 +10,7 @@ import server/verbs
 pub type Role = responder | operator | admin
 pub Role is Json
 
-// The first admin ranks above all of these.
+// Each admin whom ADMIN_EMAIL added has a rank of their own, above all of these.
 pub table role_at(rank: Int) -> Role {
   0    => :responder
   1    => :operator

@@ -10,6 +10,7 @@ import server/members
 import server/members_sql
 import server/owned
 import server/password_reset
+import server/row
 import server/verbs { Verbs }
 import ./access { Role }
 import ./database { logins }
@@ -35,13 +36,14 @@ pub fn add_routes(edit router: http.Router<Text>) {
 
 // The database may drop a connection as the server starts. Each address is only ever added once, so
 // it's safe to try again.
-pub fn add_first_admin() {
-  backoff.retry(try_to_add_first_admin, should_retry: e => e.status == 503, max_attempts: 10)
+pub fn add_admin_from_settings() {
+  backoff.retry(try_to_add_admin, should_retry: e => e.status == 503, max_attempts: 10)
 }
 
-// This admin outranks those who are invited, and so can disable them.
-fn try_to_add_first_admin() {
-  rank = Int(Role.admin) + 1
+// This admin outranks those who are invited or were added earlier, and so can disable them. A start
+// that adds nobody leaves its rank unused.
+fn try_to_add_admin() {
+  rank = db.transaction(tx => row.required(tx.execute_one<Int>("select nextval('admin_rank')")))
   members.add_admin_from_env_with("ADMIN_EMAIL", "ADMIN_PASSWORD", logins, rank, (tx, admin) => {
     add_person(edit tx, admin.id, admin.name)
   })

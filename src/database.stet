@@ -762,5 +762,18 @@ pub Migrations is db.Schema {
         """,
     ),
     db_rules.drop("step_goes_back_only_after_a_miss"),
+
+    // Each admin whom ADMIN_EMAIL adds has a higher rank than the last, and an invited one has 2.
+    // Earlier builds gave them all 3, but members' ids are in the order that they joined.
+    db.step(
+      "rank_added_admins",
+      """
+        update st_member set role = 2 + added.place from (
+          select id, row_number() over (order by id collate "C") as place from st_member where role = 3) added
+        where added.id = st_member.id;
+        create sequence admin_rank;
+        select setval('admin_rank', greatest(max(role), 2)) from st_member
+        """,
+    ),
   ]
 }

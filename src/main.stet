@@ -98,7 +98,7 @@ fn main() {
   // has checked is still true when it commits.
   var opened = db.open_from_settings(db.all_serializable())
   opened.migrate<database.Migrations>()
-  with Db = opened { accounts.add_first_admin() }
+  with Db = opened { accounts.add_admin_from_settings() }
 
   cores.each(config.core_count(port), _ => {
     outbox = mailer.from_settings()  // Cores can't share a relay.
