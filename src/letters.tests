@@ -1,8 +1,8 @@
 // What comes of a mail that the relay refuses. These play the relay themselves, so that they choose
 // its words, and when it says them.
 import net
-import server/scenarios { checkpoint, close, listen_at, now, start, write }
-import ./scene { Person, destructive, email_of, last_run_at, team, with_server }
+import server/scenarios { checkpoint, listen_at, now, start, wait, write }
+import ./scene { Person, destructive, email_of, last_run_at, sign_in, team, with_server }
 
 with scenarios
 
@@ -24,7 +24,7 @@ data Mail { at: Int, text: Text }
 
 fn use_own_relay() { start(["SMTP=127.0.0.1:{relay_port}"]) }
 
-// Serves one connection, and returns its mail if that was accepted.
+// Hangs up on the last connection, serves the next, and returns its mail if that was accepted.
 fn take_mail(refusal: Refusal?) -> Mail? {
   listen_at("relay", relay_port)
   var heard = ""
@@ -102,5 +102,67 @@ test "an answer that gets a 5xx makes its step stuck" {
     expect be_relay(10s, refusal) is [told] and told.is_to(t.olga) and told.says_stuck_on(t.bo)
     expect t.cy.client.get(run.step(0)).text_at("answer_mails.0.fate") == "rejected"
     expect run.held_by(0) == "reply_time" and t.olga.inbox() == "stuck 1"
+  })
+}
+
+// Takes the next connection, and answers as usual before this point.
+fn answer_until(point: Point) {
+  listen_at("relay", relay_port)
+  if point == :greeting { _ = write("relay", "", 2s) }
+  for earlier in Point.all[..Int(point)] { _ = write("relay", "{earlier.usual_reply}\r\n", 2s) }
+}
+
+type LastDigits = Int where 0 <= it <= 59
+type Digit = Int where 0 <= it <= 9
+
+// A detailed code's class needn't agree with the reply's.
+type Words = nothing | plain | two_lines | detailed(is_final: Bool, Digit, Digit)
+
+fn Words.after(self, code: Int) -> Text {
+  match self {
+    :nothing => "{code}"
+    :plain => "{code} Over quota, try again later"
+    :two_lines => "{code}-No\r\n{code} thanks"
+    :detailed(is_final, subject, detail) =>
+      "{code} {if is_final { 5 } else { 4 }}.{subject}.{detail} No"
+  }
+}
+
+test "whatever the relay's words and whenever it says them, a 5xx is rejected and a 4xx deferred" (
+  last_digits: LastDigits,
+  words: Words,
+) {
+  set_time_limit(3m)
+  with_server(() => {
+    use_own_relay()
+    root = sign_in("root")
+    root.put_on_call("db", root)
+    for point in Point.all {
+      for (code, fate) in [(500 + last_digits, "rejected"), (400 + last_digits, "deferred")] {
+        run = root.schedule([destructive("drop", 1h)])
+        answer_until(point)
+        _ = write("relay", "{words.after(code)}\r\n", 200ms)
+        told = be_relay(2s)
+        expect root.client.get(run.step(0)).text_at("notices.0.fate") == fate
+        expect told.any(mail => mail.says_stuck_on(root)) == (fate == "rejected")
+        expect run.cancel(root) == 204
+      }
+    }
+  })
+}
+
+test "a silent relay is given 20 seconds for a command, and 10 minutes once it has the text" {
+  set_time_limit(2m)
+  (point, limit, fate) = each((Point.recipient, 20s, "deferred"), (Point.text, 10m, "unknown"))
+  with_server(() => {
+    use_own_relay()
+    root = sign_in("root")
+    root.put_on_call("db", root)
+    step = root.schedule([destructive("drop", 1h)]).step(0)
+    answer_until(point)
+    wait(limit - 1s)
+    expect root.client.get(step).text_at("notices.0.fate") == "queued"
+    wait(2s)
+    expect root.client.get(step).text_at("notices.0.fate") == fate
   })
 }
