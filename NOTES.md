@@ -90,6 +90,8 @@ None.
   30 seconds four times, and then every 5 minutes, for as long as the step waits and its reader is
   on call. So one may arrive twice. To get past an address that's always rejected, take its owner
   off call.
+- A 5xx that's about the service, such as for a wrong `SMTP_LOGIN`, makes a step stuck too. Its owner's
+  mail is then refused as well, so only the inbox shows it until that's mended.
 - In a mail, a runbook's or a step's name is in quotes at the end of its line, and each line of a command,
   a reason or an answer begins with `>`. Any other control character is shown as a space. The subject
   ends with the step's name.

@@ -47,6 +47,8 @@ before it's `unknown`.
 **Mails.** An execution's owner is mailed each objection and withdrawal, each step that fails or is
 `unknown`, and the first time that a step is stuck, unless they did it themselves. A waiting step is
 stuck while one of its systems has nobody on call, or it's held for a mail that the relay rejected.
+A try is `rejected` if the relay refuses it with any 5xx, at any point, and `deferred` after a 4xx. Both are
+tried again.
 
 **Reply time.** An objector is mailed the answer. Once the relay has accepted that, the step waits 15
 minutes, or its notice period if that's shorter, so that they can object again. They can end that by
@@ -251,6 +253,7 @@ copy, or who really closed an objection or resumed an execution.
   recorded as restored.
 - That an owner's mail is sent across crashes, for a day, and not to someone who's disabled or who did
   it themselves, and that it holds no step.
+- Which of the relay's refusals count as `rejected`.
 - When a step is stuck, and what an inbox lists. REVIEWS.md has a case in which its owner isn't mailed.
 - That what people typed stays within its quotes in a mail.
 - That no two notices share a Message-ID, even across a restore.

@@ -1,5 +1,4 @@
 // One try at a mail about a step, and how long to wait before the next.
-import error
 import json { Json }
 import smtp
 import sql { Row }
@@ -12,8 +11,8 @@ import ./mailer { Mailer }
 import ./steps { Step }
 import ./wording { News, Topic }
 
-// How the latest try went. Every fate but `accepted` is tried again, since a relay that's over its
-// limit may say that it rejects a mail.
+// How the latest try went. Any 5xx is `rejected`. Every fate but `accepted` is tried again, since a
+// relay that's over its limit may say that it rejects a mail.
 pub type Fate = queued | accepted | deferred | rejected | unknown
 pub Fate is Json
 pub Fate is Row
@@ -33,13 +32,15 @@ pub fn topic_of(edit tx: Tx, step: Step) -> Topic {
   Topic { step, runbook: names.runbook, owner: names.owner }
 }
 
+const relay_options = mail.Options { command_timeout: 20s, every_5xx_is_permanent: true }
+
 pub fn send(outbox: Mailer, job: jobs.Job<Letter>) -> Fate {
-  claim (result is :accepted) == (mail.try_send_smtp returned :done(_))
-  claim (mail.try_send_smtp called) == (smtp.Address.parse_international(job.value.to) is not none)
+  claim (result is :accepted) == (mail.send returned :accepted(_))
+  claim (mail.send called) == (smtp.Address.parse_international(job.value.to) is not none)
 
   // A relay's yes is about everyone that a mail is addressed to, so that has to be its reader
   // alone.
-  claim before mail.try_send_smtp(_, _, sent, _, _) {
+  claim before mail.send(_, sent, _) {
     sent.to is [reader]
       and smtp.Address.parse_international(job.value.to) == some(reader.address)
       and sent.cc.is_empty()
@@ -49,26 +50,39 @@ pub fn send(outbox: Mailer, job: jobs.Job<Letter>) -> Fate {
   letter = job.value
   step = letter.topic.step
   address = smtp.Address.parse_international(letter.to) else return :rejected
-
-  // A mailbox may hide a mail whose key it has seen. The job's is made from the row's id, which a
-  // restored database gives out again.
-  key = "{job.idempotency_key}-{letter.queued_at.micros()}"
-  match mail.try_send_smtp(outbox.relay, key, smtp.Mail {
+  message = smtp.Mail {
     sender: smtp.Mailbox { name: "", address: outbox.sender },
     to: [smtp.Mailbox { name: "", address }],
     subject: wording.subject(letter.news, step),
     text: wording.text(letter.news, letter.topic, outbox.link("")),
-  }) {
-    :done(_) => :accepted
-    :retry(e) | :busy(e) => logged(:deferred, step, e)
-    :give_up(e, _) => logged(:rejected, step, e)
-    :outcome_unknown(e) => logged(:unknown, step, e)
+    message_id: message_id(outbox, job),
   }
+
+  reply = mail.send(outbox.relay, message, relay_options)
+  fate = fate_of(reply)
+  if mail.verdict(reply) is :retry(e) | :busy(e) | :give_up(e, _) | :outcome_unknown(e) {
+    Log.line("the relay didn't confirm a mail about step {step.id}: {e}")
+  }
+
+  fate
 }
 
-fn logged(fate: Fate, step: Step, reason: error.Error) -> Fate {
-  Log.line("the relay didn't confirm a mail about step {step.id}: {reason}")
-  fate
+// A mailbox may hide a mail whose id it has seen. The job's key is made from the row's id, which a
+// restored database gives out again.
+fn message_id(outbox: Mailer, job: jobs.Job<Letter>) -> Text {
+  domain = outbox.sender.as_str().cut_last('@').1 else panic("an address has a domain")
+  "{job.idempotency_key}-{job.value.queued_at.micros()}@{domain}"
+}
+
+fn fate_of(reply: mail.SendResult) -> Fate {
+  match reply {
+    :accepted(_) => :accepted
+    :rejected(_) | :partly_accepted(_) => :rejected
+    :outcome_unknown(_) => :unknown
+
+    // Despite the options, this has a 5xx if the relay answered EHLO with one and hung up.
+    :retry(receipt) => if receipt.code is 500..=599 { :rejected } else { :deferred }
+  }
 }
 
 pub table wait_after(earlier_tries: Int) -> Duration {
