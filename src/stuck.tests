@@ -1,7 +1,9 @@
 import server/db { Schema }
 import server/scenarios { Checkpoint, checkpoint, set_peer, wait }
 import ./database
-import ./scene { Person, destructive, mails_to, set_mailbox, team, with_server, with_server_after }
+import ./scene {
+  Person, Run, Team, destructive, mails_to, set_mailbox, team, with_server, with_server_after,
+}
 
 with scenarios
 
@@ -136,5 +138,38 @@ test "the owner of a step that was stuck before the upgrade is mailed" {
     expect since.outgoing_calls("MAIL") is [told]
       and told.header("subject") == "A step is stuck: drop"
       and told.contains("Nobody was on call for dns.")
+  })
+}
+
+// ## A change that cancels the step
+
+// Returns the execution as an admin sees it.
+fn wait_with_owner_alone_on_call(t: Team, period: Duration) -> Run {
+  t.root.put_on_call("db", t.olga)
+  for member in [t.ann, t.bo] { t.root.take_off_call("db", member) }
+  run = Run { ..t.olga.schedule([destructive("drop", period)]), owner: t.root }
+  wait(2s)
+  run
+}
+
+fn disable_for(length: Duration, t: Team, member: Person) {
+  expect t.root.client.post("/members/{member.id}/disable", "").status() == 204
+  wait(length)
+  expect t.root.client.post("/members/{member.id}/enable", "").status() == 204
+}
+
+test "disabling an owner who's alone on call neither sends their stuck mail nor uses it up" {
+  length = each(0s, 10s)
+  with_server(() => {
+    (t, since) = (team(), checkpoint())
+    run = wait_with_owner_alone_on_call(t, 20s)
+    disable_for(length, t, t.olga)
+    wait(10s)
+    expect run.states() == "canceled" and stuck_mails(since, t.olga).is_empty()
+
+    expect run.resume(t.root) == "resumed"
+    wait(40s)
+    expect run.held_by(0) == "nobody_on_call"
+    expect stuck_mails(since, t.olga) is [told] and told.contains("Nobody was on call for db.")
   })
 }
