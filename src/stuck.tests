@@ -173,3 +173,39 @@ test "disabling an owner who's alone on call neither sends their stuck mail nor 
     expect stuck_mails(since, t.olga) is [told] and told.contains("Nobody was on call for db.")
   })
 }
+
+type Who = olga | ann
+type Change = add(Who) | remove(Who) | disable(Who, is_brief: Bool) | cancel | resume
+type Changes = List<Change> where 1 <= it.size <= 6
+
+// The test keeps its own account of whether the step has been stuck. Every history ends with
+// changes that leave it so.
+test "after any changes, an owner has had one stuck mail if their step has been stuck, or else none" (
+  changes: Changes,
+) {
+  set_time_limit(3m)
+  with_server(() => {
+    (t, since) = (team(), checkpoint())
+    (run, members) = (wait_with_owner_alone_on_call(t, 1h), [t.olga, t.ann])
+    var on_call = Set.of([Who.olga]), is_canceled = false, has_been_stuck = false
+    for change in changes + [:disable(:olga, is_brief: false), :remove(:ann), :resume] {
+      match change {
+        :add(who) => if on_call.add(who) { t.root.put_on_call("db", members[Int(who)]) }
+        :remove(who) => if on_call.swap_remove(who) {
+          t.root.take_off_call("db", members[Int(who)])
+        }
+        :disable(who, is_brief) => {
+          disable_for(if is_brief { 0s } else { 2s }, t, members[Int(who)])
+          _ = on_call.swap_remove(who)
+          if who == :olga { is_canceled = true }
+        }
+        :cancel => if not replace(edit is_canceled, true) { expect run.cancel(t.root) == 204 }
+        :resume => if replace(edit is_canceled, false) { expect run.resume(t.root) == "resumed" }
+      }
+
+      wait(2s)
+      if on_call.is_empty() and not is_canceled { has_been_stuck = true }
+      expect stuck_mails(since, t.olga).size == if has_been_stuck { 1 } else { 0 }
+    }
+  })
+}
