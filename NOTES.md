@@ -55,6 +55,8 @@ None.
   `unknown`, and one the first time that a step is stuck, unless they did it themselves.
 - An owner who makes their own step stuck doesn't use up its one mail. That's kept for the next change or
   rejection that leaves it stuck. A resume doesn't give a step a second one.
+- A change that cancels a step doesn't also make it stuck, so it neither sends that mail nor uses it up.
+  One that an older build used up that way isn't given back.
 - A waiting step is stuck while one of its systems has nobody on call, or it waits for a notice or an
   answer whose latest try was `rejected`, even if an objection holds it too. One that's stuck at the
   upgrade to these mails counts as stuck for the first time.

@@ -254,11 +254,11 @@ copy, or who really closed an objection or resumed an execution.
 - That an owner's mail is sent across crashes, for a day, and not to someone who's disabled or who did
   it themselves, and that it holds no step.
 - Which of the relay's refusals count as `rejected`.
-- When a step is stuck, and what an inbox lists. REVIEWS.md has a case in which its owner isn't mailed.
+- When a step is stuck, and what an inbox lists.
 - That what people typed stays within its quotes in a mail.
 - That no two notices share a Message-ID, even across a restore.
 - That an invitation's code ends with its sender.
-- Sign-in, roles, and who may object, approve, cancel, resume or say how a step ended.
+- Sign-in, roles, and who may object, approve, cancel, resume, disable an admin or say how a step ended.
 
 The tests include crashes, lost replies, races, and two built copies on one database. Generated
 histories cover two destructive steps on two systems, members who are disabled or on both lists,

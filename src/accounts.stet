@@ -150,8 +150,10 @@ fn list_members(_: SignedIn<Text>, paging: owned.Wanted<100>) -> Page<Member> {
 fn disable(admin: Staff<Text>, edit tx: Tx, id: Str) {
   members.disable(edit tx, id, members.as_staff(admin), logins)
   tx.execute("update {access.people()} set is_disabled = true where id = {id}")
-  on_call.end_shifts_of(admin, edit tx, id)
+
+  // This comes first, or the end of their shifts could make their own steps stuck.
   executions.cancel_all_of(edit tx, id)
+  on_call.end_shifts_of(admin, edit tx, id)
   end_invitations_from(admin, edit tx, id)
 }
 
