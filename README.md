@@ -47,7 +47,7 @@ before it's `unknown`.
 **Mails.** An execution's owner is mailed each objection and withdrawal, each step that fails or is
 `unknown`, and the first time that a step is stuck, unless they did it themselves. A waiting step is
 stuck while one of its systems has nobody on call, or it's held for a mail that the relay rejected.
-A try is `rejected` if the relay refuses it with any 5xx, at any point, and `deferred` after a 4xx. Both are
+A mail is `rejected` if the relay refuses it with any 5xx, at any point, and `deferred` after a 4xx. Both are
 tried again.
 
 **Reply time.** An objector is mailed the answer. Once the relay has accepted that, the step waits 15
