@@ -34,16 +34,21 @@ pub fn add_routes(edit router: http.Router<Text>) {
   router.change("POST /members/:id/enable", enable)
 }
 
-// The database may drop a connection as the server starts. Each address is only ever added once, so
-// it's safe to try again.
+// This admin outranks those who are invited or were added earlier, and so can disable them.
+//
+// The database may drop a connection as the server starts. A rank may go unused, and each address
+// is only ever added once, so it's safe to try again. The two are retried apart, since a failure
+// that follows a commit in the same attempt is no longer a 503.
 pub fn add_admin_from_settings() {
-  backoff.retry(try_to_add_admin, should_retry: e => e.status == 503, max_attempts: 10)
+  rank = backoff.retry(next_admin_rank, should_retry: e => e.status == 503, max_attempts: 10)
+  backoff.retry(() => try_to_add_admin(rank), should_retry: e => e.status == 503, max_attempts: 10)
 }
 
-// This admin outranks those who are invited or were added earlier, and so can disable them. A start
-// that adds nobody leaves its rank unused.
-fn try_to_add_admin() {
-  rank = db.transaction(tx => row.required(tx.execute_one<Int>("select nextval('admin_rank')")))
+fn next_admin_rank() -> Int {
+  db.transaction(tx => row.required(tx.execute_one<Int>("select nextval('admin_rank')")))
+}
+
+fn try_to_add_admin(rank: Int) {
   members.add_admin_from_env_with("ADMIN_EMAIL", "ADMIN_PASSWORD", logins, rank, (tx, admin) => {
     add_person(edit tx, admin.id, admin.name)
   })

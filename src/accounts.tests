@@ -3,7 +3,8 @@ import sql
 import tasks
 import server/db { Schema }
 import server/scenarios {
-  anonymous, checkpoint, consistently, move_clock, send_sigterm, start, start_command, wait,
+  anonymous, becomes_true, checkpoint, consistently, move_clock, send_sigterm, set_peer, start,
+  start_command, wait,
 }
 import ./database
 import ./scene {
@@ -345,5 +346,22 @@ test "of two admins who are added at the same time, one outranks the other" {
     (ray, sue) = (sign_in("ray"), sign_in("sue"))
     expect [set_disabled(ray, sue.id, false), set_disabled(sue, ray.id, false)].sorted()
       == [204, 403]
+  })
+}
+
+test "a start outlasts a connection that's dropped at any point" {
+  set_time_limit(2m)
+  with_server(() => {
+    send_sigterm()
+    for ms in 0..250 by 4 {
+      server = start_command("")
+      wait(1ms * ms)
+      set_peer("sql", :down, optional: true)
+      wait(10ms)
+      set_peer("sql", :ok)
+      expect becomes_true(10s, () => anonymous().get("/healthz").end is :status(200))
+      server.signal(:term)
+      expect server.wait_for_exit(30s) == some(0)
+    }
   })
 }
