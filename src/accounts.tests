@@ -1,7 +1,6 @@
 import json
 import sql
 import tasks
-import server/db { Schema }
 import server/scenarios {
   anonymous, becomes_true, checkpoint, consistently, move_clock, send_sigterm, set_peer, start,
   start_command, wait,
@@ -69,8 +68,8 @@ test "someone who's disabled goes off call, and their objection stands" {
     run = t.olga.schedule([destructive("drop", 5s)])
     expect run.reaches("waiting")
     id = t.ann.object(run.step(0)).int_at("id")
-    expect t.olga.client.post("/members/{t.ann.id}/disable", "").status() == 403
-    expect t.root.client.post("/members/{t.ann.id}/disable", "").status() == 204
+    expect t.olga.disable(t.ann.id) == 403
+    expect t.root.disable(t.ann.id) == 204
 
     expect t.ann.withdraw(id) == 401
     expect t.bo.client.get("/systems/db/on-call").int_at("items.size") == 1
@@ -78,7 +77,7 @@ test "someone who's disabled goes off call, and their objection stands" {
     expect consistently(15s, () => run.states() == "waiting")
     expect t.olga.answer(id) == 204 and run.reaches("succeeded")
 
-    expect t.root.client.post("/members/{t.ann.id}/enable", "").status() == 204
+    expect t.root.enable(t.ann.id) == 204
     t.root.put_on_call("db", sign_in("ann"))
   })
 }
@@ -87,15 +86,11 @@ test "disabling an operator cancels their executions, and nobody else's" {
   with_server(() => {
     t = team()
     (hers, his) = (t.olga.schedule([destructive("a", 5s)]), t.root.schedule([destructive("b", 5s)]))
-    expect t.root.client.post("/members/{t.olga.id}/disable", "").status() == 204
+    expect t.root.disable(t.olga.id) == 204
     expect his.reaches("succeeded")
     expect t.root.client.get("/executions/{hers.id}").text_at("state") == "canceled"
-    expect t.root.client.post("/members/{t.root.id}/disable", "").status() == 403
+    expect t.root.disable(t.root.id) == 403
   })
-}
-
-fn set_disabled(by: Person, id: Str, is_disabled: Bool) -> Int {
-  by.client.post("/members/{id}/{if is_disabled { "disable" } else { "enable" }}", "").status()
 }
 
 // Returns the code.
@@ -126,8 +121,8 @@ test "disabling an admin ends the unused invitations that they were the last to 
     _ = invite_and_read(eve, "ida", "operator")
     idas = invite_and_read(root, "ida", "operator")
 
-    expect set_disabled(root, eve.id, true) == 204 and is_bad_code(guss)
-    expect set_disabled(root, eve.id, false) == 204 and is_bad_code(guss)
+    expect root.disable(eve.id) == 204 and is_bad_code(guss)
+    expect root.enable(eve.id) == 204 and is_bad_code(guss)
     move_clock(1h)  // A code that's newer than this would stop another mail anyway.
     since = checkpoint()
     forget_password("gus")
@@ -152,7 +147,7 @@ type Event =
 type History = List<Event> where 6 <= it.size <= 14
 data Unused { sender: Sender, as_admin: Bool, code: Text }
 
-// The test keeps its own account of the invitations, from the ticket's words.
+// The test keeps its own account of which invitations are unused, and who last sent each.
 test "in any history, a code works only if its sender hasn't been disabled since" (
   history: History,
 ) {
@@ -176,7 +171,7 @@ test "in any history, a code works only if its sender hasn't been disabled since
           unused[guest] = Unused { sender, as_admin, code: invite_and_read(by, guest.name, role) }
         }
         :disable(sender) => if sender != :root and disabled.add(sender) {
-          expect set_disabled(root, admins[Int(sender)].id, true) == 204
+          expect root.disable(admins[Int(sender)].id) == 204
           for _, each in unused {
             if each.sender == sender { ended.push(each.code) }
           }
@@ -184,7 +179,7 @@ test "in any history, a code works only if its sender hasn't been disabled since
           unused.retain((_, each) => each.sender != sender)
         }
         :enable(sender) => if disabled.swap_remove(sender) {
-          expect set_disabled(root, admins[Int(sender)].id, false) == 204
+          expect root.enable(admins[Int(sender)].id) == 204
           admins[Int(sender)] = sign_in(sender.name)
         }
         :forget(guest) => if not joined.has(guest) {
@@ -219,7 +214,7 @@ test "an invitation that's sent or used as its sender is disabled comes wholly b
     eve = join(root, "eve", "admin")
     (code, since) = (invite_and_read(eve, "gus", "admin"), checkpoint())
     statuses = simulate(only: [], () => tasks.map_index(3, i => match i {
-      0 => set_disabled(root, eve.id, true)
+      0 => root.disable(eve.id)
       1 => eve.invite("hal", "admin").status()
       else => choose_password(code, password_of("gus")).status()
     }))
@@ -237,9 +232,8 @@ test "an invitation to someone who's disabled ends with its sender too, and any 
     root = sign_in("root")
     (eve, fay) = (join(root, "eve", "admin"), join(root, "fay", "admin"))
     gus = eve.invite("gus", "admin").text_at("id")
-    expect set_disabled(root, gus, true) == 204 and set_disabled(root, eve.id, true) == 204
-    expect set_disabled(root, gus, false) == 404
-      and not root.client.get("/members").contains("gus@")
+    expect root.disable(gus) == 204 and root.disable(eve.id) == 204
+    expect root.enable(gus) == 404 and not root.client.get("/members").contains("gus@")
     _ = join(fay, "gus")
   })
 }
@@ -258,10 +252,10 @@ fn expect_sue_to_replace_ray() {
   ray.put_on_call("db", ray)
   run = ray.schedule([destructive("drop", 1h)])
   for (by, whom) in [(ray, sue), (ray, ray), (sue, sue), (eve, ray), (eve, sue)] {
-    expect set_disabled(by, whom.id, true) == 403
+    expect by.disable(whom.id) == 403
   }
 
-  expect set_disabled(sue, ray.id, true) == 204
+  expect sue.disable(ray.id) == 204
   expect ray.client.get("/members").status() == 401 and is_bad_code(code)
   expect sue.client.get("/systems/db/on-call").int_at("items.size") == 0
   expect sue.client.get("/executions/{run.id}").text_at("state") == "canceled"
@@ -269,8 +263,8 @@ fn expect_sue_to_replace_ray() {
   start_with_admin("ray")
   expect try_login("ray", password_of("ray")).status() == 403
 
-  expect set_disabled(eve, ray.id, false) == 403 and set_disabled(sue, ray.id, false) == 204
-  expect set_disabled(sign_in("ray"), sue.id, true) == 403
+  expect eve.enable(ray.id) == 403 and sue.enable(ray.id) == 204
+  expect sign_in("ray").disable(sue.id) == 403
 }
 
 test "an admin from a new ADMIN_EMAIL can disable and enable the one before" {
@@ -301,14 +295,14 @@ test "the admins whom ADMIN_EMAIL added before an upgrade keep their order" {
 
     expect_sue_to_replace_ray()
     (sue, root) = (sign_in("sue"), sign_in("root"))  // The upgrade's own start added him.
-    expect set_disabled(sue, root.id, true) == 403 and set_disabled(root, sue.id, true) == 204
+    expect sue.disable(root.id) == 403 and root.disable(sue.id) == 204
   })
 }
 
 type Admin = root | ray | sue | tom
 type Starts = List<Admin> where 2 <= it.size <= 5
 
-// The test keeps its own account of the order, from the ticket's words.
+// The test keeps its own account of the order in which the admins were added.
 test "after any starts, an admin can disable and enable just the invited and those added earlier" (
   starts: Starts,
 ) {
@@ -324,10 +318,8 @@ test "after any starts, an admin can disable and enable just the invited and tho
     // Being disabled ends a session, but each has had their turn by then.
     for place, by in in_order {
       for other_place, whom in in_order {
-        for is_disabled in [true, false] {
-          expect set_disabled(by, whom.id, is_disabled)
-            == if other_place < place { 204 } else { 403 }
-        }
+        status = if other_place < place { 204 } else { 403 }
+        expect by.disable(whom.id) == status and by.enable(whom.id) == status
       }
     }
   })
@@ -344,8 +336,7 @@ test "of two admins who are added at the same time, one outranks the other" {
 
     wait(3s)
     (ray, sue) = (sign_in("ray"), sign_in("sue"))
-    expect [set_disabled(ray, sue.id, false), set_disabled(sue, ray.id, false)].sorted()
-      == [204, 403]
+    expect [ray.enable(sue.id), sue.enable(ray.id)].sorted() == [204, 403]
   })
 }
 

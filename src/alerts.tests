@@ -1,7 +1,7 @@
 import server/scenarios { checkpoint, kill, move_clock, set_peer, start, wait }
 import ./scene {
-  destructive, last_run_at, mailed_at, mails_to, ordinary, set_mailbox, settle, sign_in, subjects,
-  team, with_server,
+  destructive, last_run_at, mailed_at, mails_to, message_ids, ordinary, seconds_between_mails,
+  set_mailbox, settle, sign_in, subjects, team, with_server,
 }
 
 with scenarios
@@ -82,10 +82,8 @@ test "an owner's mail is tried again as a notice is, under one id, for a day" {
     since = checkpoint()
     _ = t.ann.object(step)
     wait(8m)
-    times = mailed_at(since, t.olga)
-    expect List.filled_by(times.size - 1, i => (times[i + 1] - times[i]) / 1_000)
-      == [5, 30, 30, 30, 30, 300]
-    expect Set.of(since.outgoing_calls("MAIL").map(call => call.header("message-id"))).size == 1
+    expect seconds_between_mails(since, t.olga) == [5, 30, 30, 30, 30, 300]
+    expect Set.of(message_ids(since)).size == 1
 
     for (later, tries) in [(23h + 50m, 8), (10m, 8), (1h, 8)] {
       move_clock(later)
@@ -118,11 +116,11 @@ test "an owner who's disabled gets no mail, even once they're enabled" {
     set_mailbox(t.olga, :status(451))
     (since, id) = (checkpoint(), t.ann.object(step).int_at("id"))
     wait(2s)
-    expect t.root.client.post("/members/{t.olga.id}/disable", "").status() == 204
+    expect t.root.disable(t.olga.id) == 204
     set_mailbox(t.olga, :ok, optional: true)
     expect t.ann.withdraw(id) == 204
     wait(10s)
-    expect t.root.client.post("/members/{t.olga.id}/enable", "").status() == 204
+    expect t.root.enable(t.olga.id) == 204
     wait(1m)
     expect mails_to(since, t.olga).is_empty()
   })

@@ -1,20 +1,14 @@
 // These send the database writes that no route should be able to make.
 import sql
 import server/scenarios { kill, set_peer, start, wait }
-import server/test_db
-import ./scene { Person, count_as_up, destructive, ordinary, team, with_server }
+import ./scene { Person, count_as_up, destructive, ordinary, run_sql, team, with_server }
 
 with scenarios
 
 // Returns "saved", or the name of the rule that refused the statement.
 fn verdict(statement: Sql) -> Text {
-  with db.Pool = db.new_pool(), db.Db = test_db.of_scene() {
-    _ = db.execute(db.unchecked(statement)) catch e {
-      return copy "{e}".trim_prefix("it broke the rule ")
-    }
-
-    "saved"
-  }
+  _ = run_sql(statement) catch e { return copy "{e}".trim_prefix("it broke the rule ") }
+  "saved"
 }
 
 const start_first: Sql = "update step set state = 'running', started_at = now() where id = 1"
@@ -401,7 +395,7 @@ test "the database brings no step back after a failure or a restore, or for a di
         expect run.cancel(t.olga) == 204
         expect verdict("update execution set is_restored = true") == "saved"
       }
-      else => expect t.root.client.post("/members/{t.olga.id}/disable", "").status() == 204
+      else => expect t.root.disable(t.olga.id) == 204
     }
 
     expect verdict(bring_back) == "step_is_resumed_with_its_execution"

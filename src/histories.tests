@@ -2,7 +2,7 @@
 // what it did and what the relay and the runner saw, and judges each mail and each start by that.
 import json
 import server/scenarios {
-  Behavior, Checkpoint, OutgoingCall, checkpoint, kill, set_peer, set_peer_behavior, start, wait,
+  Behavior, Checkpoint, OutgoingCall, checkpoint, kill, set_peer, set_peer_behavior, start,
 }
 import ./scene {
   Person, Run, Team, destructive, email_of, sign_in, team, wait_for_next_lull, with_server,
@@ -283,19 +283,18 @@ fn Story.resume(edit self) {
 }
 
 fn Story.play(edit self, event: Event) {
-  root = copy @team.root.client
   match event {
     :add(who, system) => @add(who, system)
     :remove(who, system) => {
-      _ = root.delete("/systems/{system}/on-call/{@members[Int(who)].id}")
+      _ = @team.root.client.delete("/systems/{system}/on-call/{@members[Int(who)].id}")
       @end_shifts(shift => shift.who == who and shift.system == system)
     }
     :disable(who) => if @disabled.add(who) {
-      expect root.post("/members/{@members[Int(who)].id}/disable", "").status() == 204
+      expect @team.root.disable(@members[Int(who)].id) == 204
       @end_shifts(shift => shift.who == who)
     }
     :enable(who) => if @disabled.swap_remove(who) {
-      expect root.post("/members/{@members[Int(who)].id}/enable", "").status() == 204
+      expect @team.root.enable(@members[Int(who)].id) == 204
       @members[Int(who)] = sign_in(who.name)
     }
     :object(who, task) => @object(who, task)

@@ -5,8 +5,8 @@ import server/access_test { Customer }
 import server/scenarios { Checkpoint, checkpoint, kill, set_peer, start, wait }
 import server/test_db
 import ./scene {
-  Person, Run, commands_run, destructive, join, last_run_at, mailed_at, ordinary, sign_in, team,
-  time_in, told_at, wait_for_next_lull, with_server,
+  Person, Run, commands_run, destructive, join, last_run_at, mailed_at, message_ids, ordinary,
+  sign_in, team, time_in, told_at, wait_for_next_lull, with_server,
 }
 
 with scenarios
@@ -213,9 +213,7 @@ test "whatever fails, an owner is mailed an objection exactly if it was saved" {
 
     wait(1s)
     saved = root.client.get("{step}/objections").int_at("items.size")
-    expect scenarios.becomes_true(20m, () => {
-      Set.of(since.outgoing_calls("MAIL").map(call => call.header("message-id"))).size == saved
-    })
+    expect scenarios.becomes_true(20m, () => { Set.of(message_ids(since)).size == saved })
   })
 }
 
@@ -265,11 +263,7 @@ test "a resume that races the disabling of its owner leaves the steps canceled" 
     run = Run { ..olga.schedule([ordinary("a")], Clock.now() + 1h), owner: root }
     expect run.cancel(root) == 204
     answers = simulate(only: [], () => tasks.map_index(2, i => {
-      if i == 0 {
-        run.resume(root)
-      } else {
-        "{root.client.post("/members/{olga.id}/disable", "").status()}"
-      }
+      if i == 0 { run.resume(root) } else { "{root.disable(olga.id)}" }
     }))
 
     expect answers is ["resumed" | "owner_disabled", "204"] and run.states() == "canceled"

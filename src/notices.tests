@@ -1,11 +1,7 @@
-import time
-import server/scenarios {
-  Checkpoint, checkpoint, consistently, kill, move_clock, set_peer, start, wait,
-}
-import server/test_db
+import server/scenarios { checkpoint, consistently, kill, move_clock, set_peer, start, wait }
 import ./scene {
-  commands_run, count_as_up, destructive, last_run_at, mailed_at, ordinary, sign_in, team,
-  with_server,
+  commands_run, count_as_up, destructive, last_run_at, mailed_at, message_ids, ordinary, run_sql,
+  seconds_between_mails, sign_in, team, time_in, with_server,
 }
 
 with scenarios
@@ -77,8 +73,7 @@ test "the time that's saved for a mail is just after the relay's answer" {
     step = root.schedule([destructive("drop", 1h)]).step(0)
     wait(delay + 2s)
     answered_at = began + Duration.from_ms(mailed_at(since, root)[0]) + delay
-    saved = time.parse(root.client.get(step).text_at("notices.0.accepted_at"))
-      else panic("that isn't a time")
+    saved = time_in(root.client.get(step), "notices.0.accepted_at")
     expect answered_at <= saved <= answered_at + 100ms
   })
 }
@@ -91,9 +86,7 @@ test "a mail that isn't accepted is tried again at the times that NOTES.md gives
     since = checkpoint()
     _ = root.schedule([destructive("drop", 1s)])
     wait(8m)
-    times = mailed_at(since, root)
-    expect List.filled_by(times.size - 1, i => (times[i + 1] - times[i]) / 1_000)
-      == [5, 30, 30, 30, 30, 300]
+    expect seconds_between_mails(since, root) == [5, 30, 30, 30, 30, 300]
   })
 }
 
@@ -142,22 +135,12 @@ test "a canceled step sends no more mail, and never starts" {
 
 // Leaves the notices as a restore from before the first one would, so their ids are used again.
 fn lose_notices() {
-  statements: [Sql] = [
-    "alter table notice disable trigger user",
-    "delete from notice",
-    "alter table notice enable trigger user",
-    "alter sequence notice_id_seq restart",
-  ]
   kill()
-  with db.Pool = db.new_pool(), db.Db = test_db.of_scene() {
-    for statement in statements { _ = db.execute(db.unchecked(statement)) }
-  }
-
+  _ = run_sql("alter table notice disable trigger user")
+  _ = run_sql("delete from notice")
+  _ = run_sql("alter table notice enable trigger user")
+  _ = run_sql("alter sequence notice_id_seq restart")
   start([])
-}
-
-fn message_ids(since: Checkpoint) -> List<Text> {
-  since.outgoing_calls("MAIL").map(call => call.header("message-id"))
 }
 
 test "a notice that's sent after a restore doesn't have an earlier mail's id" {

@@ -1,9 +1,8 @@
 // Time in which no copy is running with its database doesn't count as notice.
 import server/scenarios {
-  Behavior, Reply, checkpoint, consistently, kill, now, send_sigterm, set_peer, set_peer_behavior,
+  Behavior, checkpoint, consistently, kill, now, send_sigterm, set_peer, set_peer_behavior,
   silence_connections, start, start_command, wait,
 }
-import server/db { Schema }
 import ./database
 import ./scene {
   with_server_after, time_in, Run, commands_run, destructive, last_run_at, mailed_at, ordinary,

@@ -1,11 +1,8 @@
-import server/scenarios {
-  Checkpoint, checkpoint, consistently, kill, move_clock, set_peer, start, wait,
-}
-import server/db { Schema }
+import server/scenarios { Checkpoint, checkpoint, kill, set_peer, start, wait }
 import ./database
 import ./scene {
-  with_server_after, Person, Run, Team, commands_run, count_as_up, last_run_at, time_in,
-  destructive, mailed_at, mails_to, set_mailbox, subjects, team, told_at, with_server,
+  Person, Run, Team, commands_run, destructive, last_run_at, mails_to, seconds_between_mails,
+  set_mailbox, skip, subjects, team, time_in, told_at, with_server, with_server_after,
 }
 
 with scenarios
@@ -68,9 +65,7 @@ test "an answer's mail is tried again as a notice is, across a kill, until its s
     expect t.cy.client.get(run.step(0)).text_at("answer_mails.0.fate") == "unknown"
     expect run.cancel(t.olga) == 204
     wait(6m)
-    times = mailed_at(since, t.ann)
-    expect List.filled_by(times.size - 1, i => (times[i + 1] - times[i]) / 1_000)
-      == [5, 30, 30, 30, 30, 300]
+    expect seconds_between_mails(since, t.ann) == [5, 30, 30, 30, 30, 300]
   })
 }
 
@@ -79,12 +74,12 @@ test "an objector gets no mail while they're disabled" {
     t = team()
     id = t.ann.object(t.olga.schedule([destructive("drop", 1h)]).step(0)).int_at("id")
     wait(2s)
-    expect t.root.client.post("/members/{t.ann.id}/disable", "").status() == 204
+    expect t.root.disable(t.ann.id) == 204
     since = checkpoint()
     expect t.olga.answer(id) == 204
     wait(1m)
     expect mails_to(since, t.ann).is_empty()
-    expect t.root.client.post("/members/{t.ann.id}/enable", "").status() == 204
+    expect t.root.enable(t.ann.id) == 204
     wait(30s)
     expect subjects(since, t.ann) == ["{answered}: drop"]
   })
@@ -113,14 +108,6 @@ fn answer_late(t: Team, relay: scenarios.PeerResponse = :ok) -> Run {
 fn ran_after(since: Checkpoint, objector: Person, length: Duration) -> Bool {
   told_at(since, objector, answered).last() is some(at)
     and length.ms() <= last_run_at(since) - at <= length.ms() + 1_000
-}
-
-// Lets time pass with no outage, and without the polls.
-fn skip(length: Duration) {
-  kill()
-  move_clock(length)
-  count_as_up()
-  start([])
 }
 
 test "after an answer, a step waits for the objector's reply time" {

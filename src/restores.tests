@@ -1,24 +1,19 @@
 // A backup doesn't have what happened after it, so none of its steps can be trusted to run. In
 // these tests, the backup is the database as it was when the server was killed.
 import sql
-import server/db { Schema }
 import server/scenarios { checkpoint, consistently, kill, set_peer, start, wait }
 import server/test_db
 import ./database
 import ./scene {
-  Run, commands_run, destructive, mails_to, ordinary, set_mailbox, sign_in, subjects, team,
-  with_server, with_server_after,
+  Run, commands_run, destructive, mails_to, ordinary, run_sql, set_mailbox, settle, sign_in,
+  subjects, team, with_server, with_server_after,
 }
 
 with scenarios
 
 const stopped_at = "A restore stopped an execution at this step: "
 
-fn mark_as_copy() {
-  with db.Pool = db.new_pool(), db.Db = test_db.of_scene() {
-    expect db.execute(db.unchecked("update st_origin set is_copy = true")) == 1
-  }
-}
+fn mark_as_copy() { expect run_sql("update st_origin set is_copy = true") == 1 }
 
 test "the first start on a marked backup stops all of its steps, and later starts stop none" {
   with_server(() => {
@@ -200,8 +195,7 @@ test "no step of a marked backup is sent, whatever it was doing" (
     // Saying that a step in doubt succeeded would otherwise make the next one due.
     run = Run { ..scheduled, owner: sign_in("root") }
     if run.states().words().list().find("unknown") is some(index) {
-      expect run.owner.client.post("{run.step(index)}/outcome", `{"succeeded":true}`).status()
-        == 204
+      expect settle(run.owner, run, index, true) == 204
     }
 
     expect run.resume(run.owner) is "restored" | "nothing_to_resume"

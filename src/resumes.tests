@@ -1,8 +1,8 @@
 // Taking back a cancel.
-import server/scenarios { Checkpoint, checkpoint, kill, move_clock, set_peer, start, wait }
+import server/scenarios { Checkpoint, checkpoint, set_peer, wait }
 import ./scene {
-  Run, Team, commands_run, count_as_up, destructive, join, last_run_at, mailed_at, ordinary,
-  set_mailbox, settle, sign_in, team, told_at, with_server,
+  Run, Team, commands_run, destructive, join, last_run_at, mailed_at, ordinary, set_mailbox, settle,
+  sign_in, skip, team, told_at, with_server,
 }
 
 with scenarios
@@ -104,14 +104,6 @@ test "an execution is canceled and resumed again, by an admin, and keeps its own
   })
 }
 
-// Lets time pass with no outage, and without the polls.
-fn skip(length: Duration) {
-  kill()
-  move_clock(length)
-  count_as_up()
-  start([])
-}
-
 test "a resumed execution waits for its start_at, unless that has passed" {
   resumed_after = each(10m, 2h)
   with_server(() => {
@@ -156,10 +148,10 @@ test "a disabled owner's execution can't be resumed, and enabling them doesn't r
     (t, since) = (team(), checkpoint())
     run = Run { ..run_until_waiting(t), owner: t.root }
     expect t.bo.approve(run.step(1)) == 204
-    expect t.root.client.post("/members/{t.olga.id}/disable", "").status() == 204
+    expect t.root.disable(t.olga.id) == 204
     before = (run.show().body, t.cy.client.get(run.step(1)).body)
     expect run.resume(t.root) == "owner_disabled"
-    expect t.root.client.post("/members/{t.olga.id}/enable", "").status() == 204
+    expect t.root.enable(t.olga.id) == 204
     wait(1m)
     expect run.states() == "succeeded canceled canceled"
     expect (run.show().body, t.cy.client.get(run.step(1)).body) == before

@@ -165,7 +165,7 @@ fn try_to_stop(t: Team, run: Run, stop: Stop) -> Bool {
   status = match stop {
     :object => t.ann.object(run.step(0)).status()
     :cancel => run.cancel(t.olga)
-    :disable_owner => t.root.client.post("/members/{t.olga.id}/disable", "").status()
+    :disable_owner => t.root.disable(t.olga.id)
     :add_newcomer => t.root.client.put("/systems/db/on-call/{t.bo.id}", "").status()
   }
 
@@ -336,7 +336,7 @@ test "a last step's cancel can't be taken back during its try while its owner is
   with_server(() => {
     t = team()
     run = Run { ..cancel_while_connecting(t), owner: t.root }
-    expect t.root.client.post("/members/{t.olga.id}/disable", "").status() == 204
+    expect t.root.disable(t.olga.id) == 204
     expect run.resume(t.root) == "owner_disabled" and run.reaches("canceled", within: 11s)
   })
 }

@@ -3,10 +3,11 @@
 import json
 import sql
 import time
-import server/db { Schema }
+import server/db
 import server/scenarios {
-  Reply, TestClient, Checkpoint, anonymous, as_user, becomes_true, checkpoint, mail_relay_address,
-  peer_address, Behavior, PeerResponse, set_peer_behavior, wait,
+  Reply, TestClient, Checkpoint, anonymous, as_user, becomes_true, checkpoint, kill,
+  mail_relay_address, move_clock, peer_address, Behavior, PeerResponse, set_peer_behavior, start,
+  wait,
 }
 import server/test_db
 import ./database
@@ -30,16 +31,24 @@ pub fn with_server_after(migrations: [db.Step], inserts: [Sql], scene: fn()) {
   test_db.run(main.main, migrations, settings: settings, inserts: inserts, scene)
 }
 
+// Sends a statement straight to the scene's database, and returns how many rows it changed.
+pub fn run_sql(statement: Sql) -> Int {
+  with db.Pool = db.new_pool(), db.Db = test_db.of_scene() { db.execute(db.unchecked(statement)) }
+}
+
 // Has the time since the server was killed count as notice, as if another copy had been running.
 pub fn count_as_up() {
-  statements: [Sql] = [
-    "alter table heartbeat disable trigger user",
-    "update heartbeat set seen_at = now()",
-    "alter table heartbeat enable trigger user",
-  ]
-  with db.Pool = db.new_pool(), db.Db = test_db.of_scene() {
-    for statement in statements { _ = db.execute(db.unchecked(statement)) }
-  }
+  _ = run_sql("alter table heartbeat disable trigger user")
+  _ = run_sql("update heartbeat set seen_at = now()")
+  _ = run_sql("alter table heartbeat enable trigger user")
+}
+
+// Lets time pass with no outage, and without the polls.
+pub fn skip(length: Duration) {
+  kill()
+  move_clock(length)
+  count_as_up()
+  start([])
 }
 
 // The server works just after each half second. Events come between those times, so that none is a
@@ -66,6 +75,14 @@ pub fn sign_in(name: Str) -> Person {
 
 pub fn Person.invite(self, name: Str, role: Str) -> Reply {
   @client.post("/members", json.object().put("email", email_of(name)).put("role", role).finish())
+}
+
+pub fn Person.disable(self, member_id: Str) -> Int {
+  @client.post("/members/{member_id}/disable", "").status()
+}
+
+pub fn Person.enable(self, member_id: Str) -> Int {
+  @client.post("/members/{member_id}/enable", "").status()
 }
 
 // Waits for a mail with a code, and returns the code.
@@ -202,6 +219,11 @@ pub fn told_at(since: Checkpoint, to: Person, heading: Str) -> List<Int> {
   mails.filter(call => call.header("subject").starts_with(heading)).map(call => call.at)
 }
 
+pub fn seconds_between_mails(since: Checkpoint, to: Person) -> List<Int> {
+  times = mailed_at(since, to)
+  List.filled_by(times.size - 1, i => (times[i + 1] - times[i]) / 1_000)
+}
+
 // Returns the text of each.
 pub fn mails_to(since: Checkpoint, to: Person) -> List<Text> {
   since.outgoing_calls("MAIL {email_of(to.name)}").map(call => copy call.body)
@@ -209,6 +231,10 @@ pub fn mails_to(since: Checkpoint, to: Person) -> List<Text> {
 
 pub fn subjects(since: Checkpoint, to: Person) -> List<Text> {
   since.outgoing_calls("MAIL {email_of(to.name)}").map(call => call.header("subject"))
+}
+
+pub fn message_ids(since: Checkpoint) -> List<Text> {
+  since.outgoing_calls("MAIL").map(call => call.header("message-id"))
 }
 
 // Sets what the relay does with mail to this person.

@@ -1,5 +1,4 @@
-import server/db { Schema }
-import server/scenarios { Checkpoint, checkpoint, set_peer, wait }
+import server/scenarios { Checkpoint, checkpoint, wait }
 import ./database
 import ./scene {
   Person, Run, Team, destructive, mails_to, set_mailbox, team, with_server, with_server_after,
@@ -39,7 +38,7 @@ test "a step is stuck once its last member on call leaves, however briefly" {
     wait(2s)
     expect mails_to(since, t.olga).is_empty()
     if is_disabled {
-      expect t.root.client.post("/members/{t.ann.id}/disable", "").status() == 204
+      expect t.root.disable(t.ann.id) == 204
     } else {
       t.root.take_off_call("db", t.ann)
     }
@@ -153,9 +152,9 @@ fn wait_with_owner_alone_on_call(t: Team, period: Duration) -> Run {
 }
 
 fn disable_for(length: Duration, t: Team, member: Person) {
-  expect t.root.client.post("/members/{member.id}/disable", "").status() == 204
+  expect t.root.disable(member.id) == 204
   wait(length)
-  expect t.root.client.post("/members/{member.id}/enable", "").status() == 204
+  expect t.root.enable(member.id) == 204
 }
 
 test "disabling an owner who's alone on call neither sends their stuck mail nor uses it up" {
