@@ -1,4 +1,5 @@
 import server/scenarios { checkpoint, kill, move_clock, set_peer, start, wait }
+import ./polls { next_poll, poll_interval, wait_until }
 import ./scene {
   destructive, last_run_at, mailed_at, mails_to, message_ids, ordinary, seconds_between_mails,
   set_mailbox, settle, sign_in, subjects, team, with_server,
@@ -97,7 +98,7 @@ test "a mail that had no try before a long outage still gets one" {
   with_server(() => {
     t = team()
     step = t.olga.schedule([destructive("drop", 1h)], Clock.now() + 72h).step(0)
-    wait(Moment.from_ms(Clock.now().ms().round_up(500) + 250) - Clock.now())  // between two polls
+    wait_until(next_poll() + poll_interval / 2)  // so that no poll comes before the kill
     since = checkpoint()
     _ = t.ann.object(step)
     kill()

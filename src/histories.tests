@@ -4,9 +4,8 @@ import json
 import server/scenarios {
   Behavior, Checkpoint, OutgoingCall, checkpoint, kill, set_peer, set_peer_behavior, start,
 }
-import ./scene {
-  Person, Run, Team, destructive, email_of, sign_in, team, wait_for_next_lull, with_server,
-}
+import ./polls { poll_interval, wait_for_next_lull }
+import ./scene { Person, Run, Team, destructive, email_of, sign_in, team, with_server }
 
 with scenarios
 
@@ -84,6 +83,12 @@ type Story {
 }
 
 // ## Judging
+
+// The longest that a poll takes to bring a step to the runner.
+const time_to_start = 300ms
+
+// Calls that are this close together were made by the same poll.
+const same_poll = 200ms
 
 fn Story.is_on_call(self, who: Who, task: Task) -> Bool {
   @on_call.any(shift => shift.who == who and task.affects(shift.system))
@@ -174,7 +179,7 @@ fn Story.reply_starts(self, task: Task, at: Moment) -> List<Moment> {
       }
 
       // The step doesn't wait for this mail, so it may start at the poll that sends it.
-      if answer.accepted_at is some(told) and told < at - 200ms { told } else { answer.at }
+      if answer.accepted_at is some(told) and told < at - same_poll { told } else { answer.at }
     })
 }
 
@@ -194,7 +199,8 @@ fn Story.judge_start(edit self, call: OutgoingCall, at: Moment) {
   newcomers = @every_shift.filter(shift => task.affects(shift.system)).map(shift => shift.since)
   last_news = (mails.map(mail => mail.at) + newcomers + @reply_starts(task, at)).max()
     else panic("nobody was told")
-  expect last_news + task.period <= at <= max(last_news + task.period, @released_at) + 800ms
+  free_at = max(last_news + task.period, @released_at)
+  expect last_news + task.period <= at <= free_at + poll_interval + time_to_start
   @started += 1
 }
 

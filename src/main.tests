@@ -1,12 +1,12 @@
 // The rules in NOTES.md, under races, faults and generated histories.
 import tasks
-import time
 import server/access_test { Customer }
 import server/scenarios { Checkpoint, checkpoint, kill, set_peer, start, wait }
 import server/test_db
+import ./polls { next_poll, poll_from, poll_interval, wait_for_next_lull, wait_until }
 import ./scene {
   Person, Run, commands_run, destructive, join, last_run_at, mailed_at, message_ids, ordinary,
-  sign_in, team, time_in, told_at, wait_for_next_lull, with_server,
+  sign_in, team, time_in, told_at, with_server,
 }
 
 with scenarios
@@ -53,21 +53,27 @@ test "whatever fails, no step runs twice, out of turn or without its notice" {
   })
 }
 
-// Waits until just before, at or just after the poll that would start a step.
-fn wait_for_last_moment(client: scenarios.TestClient, step: Str, offset: Duration) {
+// When a call is sent, counted from a poll that would start a step. On a scene's network, that
+// start takes some tens of milliseconds to commit.
+table Timing  | offset: Duration {
+  just_before | -20ms
+  during      | 20ms
+  just_after  | 80ms
+}
+
+// Waits for the step's period to begin, and returns the poll that would start it.
+fn starting_poll(client: scenarios.TestClient, step: Str) -> Moment {
   expect scenarios.becomes_true(5s, () => client.get(step).contains("period_ends_at"))
-  ends = time.parse(client.get(step).text_at("period_ends_at")) else panic("that isn't a time")
-  poll = Moment.from_ms(ends.ms().round_up(500))
-  wait(poll - Clock.now() + offset)
+  poll_from(time_in(client.get(step), "period_ends_at"))
 }
 
 test "an objection at the last moment either blocks the step or is refused" {
   set_time_limit(5m)
-  offset = each(-20ms, 20ms, 80ms)
+  offset = each(Timing.all).offset
   with_server(() => {
     (t, since) = (team(), checkpoint())
     step = t.olga.schedule([destructive("drop", 2s)]).step(0)
-    wait_for_last_moment(t.olga.client, step, offset)
+    wait_until(starting_poll(t.olga.client, step) + offset)
     members = [t.ann, t.bo]
     statuses = simulate(only: [], () => tasks.map_index(2, i => members[i].object(step).status()))
 
@@ -78,11 +84,11 @@ test "an objection at the last moment either blocks the step or is refused" {
 
 test "someone who's put on call at the last moment gets full notice, or came after the start" {
   set_time_limit(5m)
-  offset = each(-20ms, 20ms, 80ms)
+  offset = each(Timing.all).offset
   with_server(() => {
     (t, since) = (team(), checkpoint())
     run = t.olga.schedule([destructive("drop", 2s)])
-    wait_for_last_moment(t.olga.client, run.step(0), offset)
+    wait_until(starting_poll(t.olga.client, run.step(0)) + offset)
     simulate(only: [], () => t.root.put_on_call("db", t.cy))
 
     has_started = run.states() != "waiting"
@@ -93,12 +99,12 @@ test "someone who's put on call at the last moment gets full notice, or came aft
 
 test "someone who's put on call just as a step's turn comes gets one mail, and full notice" {
   set_time_limit(5m)
-  offset = each(0ms, 30ms, 60ms)
+  offset = each(0ms, 30ms, 60ms)  // through the time that a poll takes to queue the notices
   with_server(() => {
     (t, since) = (team(), checkpoint())
-    poll = Moment.from_ms(Clock.now().ms().round_up(500)) + 1s
-    run = t.olga.schedule([destructive("drop", 2s)], poll - 100ms)
-    wait(poll - Clock.now() + offset)
+    poll = next_poll() + 2 * poll_interval  // That leaves time to schedule the step.
+    run = t.olga.schedule([destructive("drop", 2s)], poll - poll_interval / 2)
+    wait_until(poll + offset)
     simulate(only: [], () => t.root.put_on_call("db", t.cy))
 
     expect run.reaches("succeeded") and commands_run(since) == "drop"
@@ -113,11 +119,11 @@ fn was_canceled_during_try(run: Run, answered_at: Moment) -> Bool {
 
 test "a cancel at the last moment stops the step, unless its try had begun" {
   set_time_limit(5m)
-  offset = each(-20ms, 20ms, 80ms)
+  offset = each(Timing.all).offset
   with_server(() => {
     (t, since) = (team(), checkpoint())
     run = t.olga.schedule([destructive("drop", 2s)])
-    wait_for_last_moment(t.olga.client, run.step(0), offset)
+    wait_until(starting_poll(t.olga.client, run.step(0)) + offset)
     (status, answered_at) = simulate(only: [], () => (run.cancel(t.olga), Clock.now()))
 
     wait(5s)
@@ -131,16 +137,20 @@ test "a cancel at the last moment stops the step, unless its try had begun" {
 
 test "an objection and a cancel that race a later try stop the step, unless that had begun" {
   set_time_limit(5m)
-  offset = each(-20ms, 20ms, 80ms)
+  offset = each(Timing.all).offset
   with_server(() => {
     (t, since) = (team(), checkpoint())
     set_peer("runner", :down)
     run = t.olga.schedule([destructive("drop", 2s)])
     step = run.step(0)
-    wait_for_last_moment(t.olga.client, step, 1200ms)
+
+    // It's due a second after the first try ends, which is just too late for one poll.
+    second_try = starting_poll(t.olga.client, step) + 1s + poll_interval
+    wait_until(second_try - 300ms)  // Asking what holds the step takes most of that.
     expect run.held_by(0) == "runner"
     set_peer("runner", :ok)
-    wait(Moment.from_ms(Clock.now().ms().round_up(500)) - Clock.now() + offset)
+    expect Clock.now() < second_try + offset
+    wait_until(second_try + offset)
     statuses = simulate(only: [], () => tasks.map_index(2, i => {
       if i == 0 { t.ann.object(step).status() } else { run.cancel(t.olga) }
     }))

@@ -4,6 +4,7 @@ import sql
 import server/scenarios { checkpoint, consistently, kill, set_peer, start, wait }
 import server/test_db
 import ./database
+import ./polls { lull_offset, next_poll, wait_until }
 import ./scene {
   Run, commands_run, destructive, mails_to, ordinary, run_sql, set_mailbox, settle, sign_in,
   subjects, team, with_server, with_server_after,
@@ -177,9 +178,7 @@ test "no step of a marked backup is sent, whatever it was doing" (
     scheduled = root.schedule(steps, Clock.now() + 500ms * backup.starts_after)
 
     // This is between two polls, so that no request is on its way.
-    wait(
-      Moment.from_ms(Clock.now().ms().round_up(500) + 350) - Clock.now() + 1s * backup.taken_after
-    )
+    wait_until(next_poll() + lull_offset + 1s * backup.taken_after)
     if not is_left_running { kill() }
     mark_as_copy()
     marked = checkpoint()

@@ -1,5 +1,6 @@
 // Taking back a cancel.
 import server/scenarios { Checkpoint, checkpoint, set_peer, wait }
+import ./polls { wait_until }
 import ./scene {
   Run, Team, commands_run, destructive, join, last_run_at, mailed_at, ordinary, set_mailbox, settle,
   sign_in, skip, team, told_at, with_server,
@@ -117,7 +118,7 @@ test "a resumed execution waits for its start_at, unless that has passed" {
     if resumed_after < 1h {
       wait(5s)
       skip(start_at - 5s - Clock.now())
-      wait(start_at - 100ms - Clock.now())
+      wait_until(start_at - 100ms)
       expect run.states() == "pending pending pending" and since.outgoing_calls("").is_empty()
     }
 

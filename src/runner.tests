@@ -4,6 +4,7 @@ import server/scenarios {
   becomes_true, checkpoint, consistently, heal_network, kill, main_host, now, peer_address,
   set_peer, start, wait, wait_for,
 }
+import ./polls { poll_interval }
 import ./scene {
   Run, Team, commands_run, destructive, last_run_at, mailed_at, ordinary, sign_in, team,
   team_with_only_ann, time_in, with_server,
@@ -16,6 +17,9 @@ fn cut_off_runner() {
   number = peer_address("runner").cut_last(':').1?.to_int() else panic("it has a port")
   main_host().block_port(main_host(), net.Port.of(number) else panic("that's a port"))
 }
+
+// A try gives up connecting after 10 seconds, and that's saved before the next poll.
+const longest_miss = 10s + poll_interval
 
 test "a step fails after about a minute if the runner's machine is silent, and isn't sent later" {
   with_server(() => {
@@ -181,10 +185,10 @@ fn stop_while_runner_is_away(absence: Absence, seconds: Int, stop: Stop, has_nex
     next: List<Text> = if has_next_step { [ordinary("check")] } else { [] }
     run = Run { ..t.olga.schedule([destructive("drop", 5s)] + next), owner: t.root }
     wait(7s + 1s * seconds)
-    expect becomes_true(10500ms, () => try_to_stop(t, run, stop))
+    expect becomes_true(longest_miss, () => try_to_stop(t, run, stop))
 
     // A try that's under way is left to fail, so that no request has left.
-    wait_for(10500ms, () => not run.states().starts_with("running"))
+    wait_for(longest_miss, () => not run.states().starts_with("running"))
     heal_network()
     set_peer("runner", :ok, optional: true)
     wait(70s)
@@ -367,7 +371,7 @@ fn play(wishes: Wishes, absence: Absence, is_destructive: Bool, has_next_step: B
       }
     }
 
-    wait_for(10500ms, () => not run.states().starts_with("running"))
+    wait_for(longest_miss, () => not run.states().starts_with("running"))
     heal_network()
     set_peer("runner", :ok, optional: true)
     wait(35s)

@@ -7,7 +7,6 @@ import server/db
 import server/scenarios {
   Reply, TestClient, Checkpoint, anonymous, as_user, becomes_true, checkpoint, kill,
   mail_relay_address, move_clock, peer_address, Behavior, PeerResponse, set_peer_behavior, start,
-  wait,
 }
 import server/test_db
 import ./database
@@ -49,12 +48,6 @@ pub fn skip(length: Duration) {
   move_clock(length)
   count_as_up()
   start([])
-}
-
-// The server works just after each half second. Events come between those times, so that none is a
-// race, and main.tests has the races.
-pub fn wait_for_next_lull() {
-  wait(Moment.from_ms(Clock.now().ms().round_up(1_000) + 350) - Clock.now())
 }
 
 pub fn email_of(name: Str) -> Text { "{name}@example.com" }
