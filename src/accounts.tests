@@ -5,10 +5,10 @@ import server/scenarios {
   anonymous, becomes_true, checkpoint, consistently, move_clock, send_sigterm, set_peer, start,
   start_command, wait,
 }
-import ./database
+import ./old_builds { with_upgrade_from }
 import ./scene {
   Person, email_of, destructive, join, team, sign_in, mailed_code, password_of, choose_password,
-  try_login, with_server, with_server_after,
+  try_login, with_server,
 }
 
 with scenarios
@@ -275,8 +275,6 @@ test "an admin from a new ADMIN_EMAIL can disable and enable the one before" {
 }
 
 test "the admins whom ADMIN_EMAIL added before an upgrade keep their order" {
-  landed = 79  // the migrations of the last build that gave them all one rank
-
   // An id begins with when it was made. Sue's row is first, as if Ray's had been changed since.
   inserts: [Sql] = [
     """
@@ -286,7 +284,7 @@ test "the admins whom ADMIN_EMAIL added before an upgrade keep their order" {
       """,
     "insert into person (id, email) select id, name from st_member",
   ]
-  with_server_after(database.Migrations.steps[..landed], inserts, () => {
+  with_upgrade_from(:without_admin_ranks, inserts, () => {
     for name in ["ray", "sue"] {
       since = checkpoint()
       forget_password(name)

@@ -3,10 +3,10 @@ import server/scenarios {
   Behavior, checkpoint, consistently, kill, now, send_sigterm, set_peer, set_peer_behavior,
   silence_connections, start, start_command, wait,
 }
-import ./database
+import ./old_builds { team_rows, with_upgrade_from }
 import ./scene {
-  with_server_after, time_in, Run, commands_run, destructive, last_run_at, mailed_at, ordinary,
-  mails_to, sign_in, team, team_with_only_ann, with_server,
+  time_in, Run, commands_run, destructive, last_run_at, mailed_at, ordinary, mails_to, sign_in,
+  team, team_with_only_ann, with_server,
 }
 
 with scenarios
@@ -170,14 +170,7 @@ test "a restart of under half a minute delays nothing" {
 }
 
 test "the time since an older build's last work is an outage" {
-  landed = 33  // the migrations of the last build without a heartbeat
   inserts: [Sql] = [
-    "insert into st_member (id, name, login_name, stamp) values ('ann', 'ann', 'ann', '')",
-    "insert into person (id, email) values ('ann', 'ann@example.com')",
-    "insert into system values ('db')",
-    "insert into shift (system, member_id) values ('db', 'ann')",
-    "insert into runbook (name, author_id, steps) values ('Upkeep', 'ann', '[]')",
-    "insert into execution (runbook_id, owner_id, start_at) values (1, 'ann', now())",
     """
       insert into step (execution_id, number, name, command, notice_seconds, systems)
       values (1, 1, 'drop', 'drop', 20, array['db'])
@@ -186,7 +179,7 @@ test "the time since an older build's last work is an outage" {
     "update notice set fate = 'accepted', accepted_at = now(), due_at = null",
     "update step set state = 'waiting', due_at = now()",
   ]
-  with_server_after(database.Migrations.steps[..landed], inserts, () => {
+  with_upgrade_from(:without_outages, team_rows() + inserts, () => {
     since = checkpoint()
     expect consistently(18s, () => commands_run(since) == "")
     wait(4s)

@@ -1,8 +1,8 @@
 import server/scenarios { Checkpoint, checkpoint, kill, set_peer, start, wait }
-import ./database
+import ./old_builds { team_rows, with_upgrade_from }
 import ./scene {
   Person, Run, Team, commands_run, destructive, last_run_at, mails_to, seconds_between_mails,
-  set_mailbox, skip, subjects, team, time_in, told_at, with_server, with_server_after,
+  set_mailbox, skip, subjects, team, time_in, told_at, with_server,
 }
 
 with scenarios
@@ -264,14 +264,7 @@ test "an objector who went off call before they had notice can still object agai
 }
 
 test "an answer from before there were reply times has none, and no mail" {
-  landed = 51  // the migrations of the last build without them
   inserts: [Sql] = [
-    "insert into st_member (id, name, login_name, stamp) values ('ann', 'ann', 'ann', ''), ('olga', 'olga', 'olga', '')",
-    "insert into person (id, email) values ('ann', 'ann@example.com'), ('olga', 'olga@example.com')",
-    "insert into system values ('db')",
-    "insert into shift (system, member_id) values ('db', 'ann')",
-    "insert into runbook (name, author_id, steps) values ('Upkeep', 'olga', '[]')",
-    "insert into execution (runbook_id, owner_id, start_at) values (1, 'olga', now())",
     """
       insert into step (execution_id, number, name, command, notice_seconds, systems, due_at)
       values (1, 1, 'drop', 'drop', 5, array['db'], now() + interval '1 hour 2 seconds')
@@ -279,7 +272,7 @@ test "an answer from before there were reply times has none, and no mail" {
     "insert into objection (step_id, author_id, reason) values (1, 'ann', 'No')",
     "update objection set closed_at = now(), closed_by = 'olga', answer = 'Yes'",
   ]
-  with_server_after(database.Migrations.steps[..landed], inserts, () => {
+  with_upgrade_from(:without_owner_mails_or_reply_times, team_rows() + inserts, () => {
     since = checkpoint()
     wait(9s)
     expect commands_run(since) == "drop"

@@ -3,11 +3,11 @@
 import sql
 import server/scenarios { checkpoint, consistently, kill, set_peer, start, wait }
 import server/test_db
-import ./database
+import ./old_builds { team_rows, with_upgrade_from }
 import ./polls { lull_offset, next_poll, wait_until }
 import ./scene {
   Run, commands_run, destructive, mails_to, ordinary, run_sql, set_mailbox, settle, sign_in,
-  subjects, team, with_server, with_server_after,
+  subjects, team, with_server,
 }
 
 with scenarios
@@ -113,7 +113,6 @@ test "what's resumed on a server that was left running isn't run, and the next s
 // The three executions are canceled 30, 20 and 10 minutes before the inserts. What the older build
 // knew of a restore comes with the second.
 test "an upgrade records the executions that an earlier restore held, or may have" {
-  landed = 65  // the migrations of the last build without resumes
   (known, expected) = each(
     ("nothing", ""),
     ("restored_as_canceled", "1 2"),
@@ -121,10 +120,6 @@ test "an upgrade records the executions that an earlier restore held, or may hav
     ("no alerts yet", "1 2"),
   )
   inserts: [Sql] = [
-    "insert into st_member (id, name, login_name, stamp) values ('olga', 'olga', 'olga', '')",
-    "insert into person (id, email) values ('olga', 'olga@example.com')",
-    "insert into runbook (name, author_id, steps) values ('Upkeep', 'olga', '[]')",
-    "insert into execution (runbook_id, owner_id, start_at) select 1, 'olga', now() from generate_series(1, 3)",
     """
       insert into step (execution_id, number, name, command, systems)
       select id, 1, 'a', 'a', array[]::text[] from execution order by id
@@ -139,7 +134,7 @@ test "an upgrade records the executions that an earlier restore held, or may hav
       select id, {known}, ended_at, null from step where id = 2 and {known} like 'restored%'
       """,
   ]
-  with_server_after(database.Migrations.steps[..landed], inserts, () => {
+  with_upgrade_from(:without_resumes, team_rows(executions: 3) + inserts, () => {
     expect restored_executions() == expected
   })
 }

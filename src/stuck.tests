@@ -1,8 +1,6 @@
 import server/scenarios { Checkpoint, checkpoint, wait }
-import ./database
-import ./scene {
-  Person, Run, Team, destructive, mails_to, set_mailbox, team, with_server, with_server_after,
-}
+import ./old_builds { team_rows, with_upgrade_from }
+import ./scene { Person, Run, Team, destructive, mails_to, set_mailbox, team, with_server }
 
 with scenarios
 
@@ -119,12 +117,7 @@ test "notices that are rejected together make one mail, in any order" {
 }
 
 test "the owner of a step that was stuck before the upgrade is mailed" {
-  landed = 51  // the migrations of the last build that didn't mail owners
   inserts: [Sql] = [
-    "insert into st_member (id, name, login_name, stamp) values ('olga', 'olga', 'olga', '')",
-    "insert into person (id, email) values ('olga', 'olga@example.com')",
-    "insert into runbook (name, author_id, steps) values ('Upkeep', 'olga', '[]')",
-    "insert into execution (runbook_id, owner_id, start_at) values (1, 'olga', now())",
     """
       insert into step (execution_id, number, name, command, notice_seconds, systems)
       values (1, 1, 'drop', 'drop', 20, array['dns']), (1, 2, 'wipe', 'wipe', 20, array['dns'])
@@ -132,7 +125,7 @@ test "the owner of a step that was stuck before the upgrade is mailed" {
     "update step set state = 'waiting' where number = 1",
   ]
   since = checkpoint()
-  with_server_after(database.Migrations.steps[..landed], inserts, () => {
+  with_upgrade_from(:without_owner_mails_or_reply_times, team_rows() + inserts, () => {
     wait(5s)
     expect since.outgoing_calls("MAIL") is [told]
       and told.header("subject") == "A step is stuck: drop"
