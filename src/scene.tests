@@ -240,6 +240,11 @@ pub fn last_run_at(since: Checkpoint) -> Int {
   (since.outgoing_calls("POST").last() else panic("no step has run")).at
 }
 
+// Whether the relay got a notice for this member at least `period` before the last step ran.
+pub fn had_notice(since: Checkpoint, member: Person, period: Duration) -> Bool {
+  told_at(since, member, "Notice").last() is some(at) and at + period.ms() <= last_run_at(since)
+}
+
 // `step` is a step's address.
 pub fn Person.object(self, step: Str) -> Reply {
   @client.post("{step}/objections", `{"reason":"The restore isn't tested."}`)
