@@ -35,16 +35,3 @@ test "a request that's sent again with its key schedules only one execution" {
     expect client.get("/executions").int_at("items.size") == 1
   })
 }
-
-test "only its owner or an admin cancels an execution" {
-  with_server(() => {
-    root = sign_in("root")
-    (olga, otto) = (join(root, "olga", "operator"), join(root, "otto", "operator"))
-    for by in [olga, root] {
-      run = olga.schedule([ordinary("a"), ordinary("b")], Clock.now() + 1h)
-      expect run.cancel(otto) == 403 and run.states() == "pending pending"
-      expect run.cancel(by) == 204 and run.states() == "canceled canceled"
-      expect run.cancel(by) == 409 and run.show().text_at("state") == "canceled"
-    }
-  })
-}

@@ -121,18 +121,6 @@ test "a long period outlasts a restart" {
   })
 }
 
-test "a canceled step sends no more mail, and never starts" {
-  with_server(() => {
-    (t, since) = (team(), checkpoint())
-    set_peer("smtp", :down)
-    run = t.olga.schedule([destructive("drop", 5s)])
-    wait(2s)
-    expect run.states() == "waiting" and run.cancel(t.olga) == 204
-    set_peer("smtp", :ok)
-    expect consistently(1m, () => since.outgoing_calls("").is_empty())
-  })
-}
-
 // Leaves the notices as a restore from before the first one would, so their ids are used again.
 fn lose_notices() {
   kill()

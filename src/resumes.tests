@@ -127,6 +127,18 @@ test "a resumed execution waits for its start_at, unless that has passed" {
   })
 }
 
+test "a resumed step has a whole minute of tries" {
+  with_server(() => {
+    root = sign_in("root")
+    set_peer("runner", :down)
+    run = root.schedule([ordinary("a")])
+    wait(50s)
+    expect run.cancel(root) == 204 and run.resume(root) == "resumed"
+    wait(59s)
+    expect run.held_by(0) == "runner" and run.reaches("failed", within: 4s)
+  })
+}
+
 test "only its owner or an admin resumes an execution, and only if it has a canceled step" {
   with_server(() => {
     t = team()

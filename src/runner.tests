@@ -1,25 +1,14 @@
-// How long a step waits for a runner that's away, and how it can be stopped meanwhile.
-import net
+// How long a step waits for a runner that's away, and how it can be stopped meanwhile. The tests
+// that are only about canceling are in cancels.tests.
 import server/scenarios {
-  becomes_true, checkpoint, consistently, heal_network, kill, main_host, now, peer_address,
-  set_peer, start, wait, wait_for,
+  becomes_true, checkpoint, consistently, heal_network, kill, now, set_peer, start, wait, wait_for,
 }
-import ./polls { poll_interval }
 import ./scene {
-  Run, Team, commands_run, destructive, last_run_at, mailed_at, ordinary, sign_in, team,
-  team_with_only_ann, time_in, with_server,
+  Absence, Run, Team, commands_run, cut_off_runner, destructive, last_run_at, longest_miss,
+  mailed_at, ordinary, sign_in, team_with_only_ann, with_server,
 }
 
 with scenarios
-
-// Drops the packets to the runner until `heal_network`, as when its machine is off.
-fn cut_off_runner() {
-  number = peer_address("runner").cut_last(':').1?.to_int() else panic("it has a port")
-  main_host().block_port(main_host(), net.Port.of(number) else panic("that's a port"))
-}
-
-// A try gives up connecting after 10 seconds, and that's saved before the next poll.
-const longest_miss = 10s + poll_interval
 
 test "a step fails after about a minute if the runner's machine is silent, and isn't sent later" {
   with_server(() => {
@@ -34,7 +23,6 @@ test "a step fails after about a minute if the runner's machine is silent, and i
   })
 }
 
-type Absence = refusing | silent
 type Seconds = Int where 10 <= it <= 45
 type Outage = List<(Absence, Seconds)> where 2 <= it.size <= 5
 
@@ -125,24 +113,6 @@ test "an objection stops a step that's waiting for the runner" {
     expect commands_run(since) == "" and run.states() == "waiting" and run.held_by(0) == "objection"
     expect t.ann.withdraw(id) == 204
     expect run.reaches("succeeded") and commands_run(since) == "drop"
-  })
-}
-
-test "a step of either kind that's waiting for the runner can be canceled, and otherwise fails" {
-  (step, period) = each((destructive("drop", 2s), 2s), (ordinary("check"), 0s))
-  with_server(() => {
-    (t, since) = (team_with_only_ann(), checkpoint())
-    set_peer("runner", :down)
-    left = t.olga.schedule([step])
-    wait(period + 59s)
-    expect left.held_by(0) == "runner"
-    expect left.reaches("failed", within: 4s) and not left.show().contains("started_at")
-
-    run = t.olga.schedule([step])
-    wait(period + 7s)
-    expect run.cancel(t.olga) == 204 and run.states() == "canceled"
-    set_peer("runner", :ok)
-    expect consistently(70s, () => commands_run(since) == "")
   })
 }
 
@@ -256,147 +226,4 @@ test "a restart between tries leaves the step to be sent, and one during a try l
     expect (run.states(), commands_run(since))
       == if absence == :silent { ("unknown", "") } else { ("succeeded", "a") }
   })
-}
-
-test "a step that's canceled during a miss gives notice afresh, whenever it's resumed" {
-  is_during_try = each(true, false)
-  with_server(() => {
-    t = team_with_only_ann()
-    cut_off_runner()
-    run = t.olga.schedule([destructive("drop", 5s), ordinary("check")])
-    expect run.reaches("running pending") and run.cancel(t.olga) == 204
-    if not is_during_try { expect run.reaches("canceled canceled", within: 11s) }
-    since = checkpoint()
-    expect run.resume(t.olga) == "resumed"
-    expect run.reaches("waiting pending", within: 11s)
-    heal_network()
-    expect run.reaches("succeeded succeeded") and commands_run(since) == "drop check"
-    expect mailed_at(since, t.ann) is [at] and since.outgoing_calls("POST")[0].at - at >= 5_000
-  })
-}
-
-test "a resumed step has a whole minute of tries" {
-  with_server(() => {
-    root = sign_in("root")
-    set_peer("runner", :down)
-    run = root.schedule([ordinary("a")])
-    wait(50s)
-    expect run.cancel(root) == 204 and run.resume(root) == "resumed"
-    wait(59s)
-    expect run.held_by(0) == "runner" and run.reaches("failed", within: 4s)
-  })
-}
-
-// ## Canceling during a last step's try
-
-fn cancel_while_connecting(t: Team) -> Run {
-  cut_off_runner()
-  run = t.olga.schedule([destructive("drop", 2s)])
-  expect run.reaches("running") and run.cancel(t.olga) == 204
-  again = t.olga.client.post("/executions/{run.id}/cancel", "")
-  expect again.status() == 409 and again.text_at("code") == "nothing_to_cancel"
-  expect run.states() == "running"
-  run
-}
-
-test "a last step that's canceled during a try that never leaves isn't tried again" {
-  with_server(() => {
-    (t, since) = (team(), checkpoint())
-    run = cancel_while_connecting(t)
-    wait(20s)
-    heal_network()
-    wait(1m)
-    expect run.states() == "canceled" and commands_run(since) == ""
-  })
-}
-
-test "a last step that's canceled during a try that connects ends as usual, with nothing to resume" {
-  (status, state) = each((204, "succeeded"), (422, "failed"), (500, "unknown"))
-  with_server(() => {
-    (t, since) = (team(), checkpoint())
-    set_peer("runner", :status(status))
-    run = cancel_while_connecting(t)
-    heal_network()
-    expect run.reaches(state) and commands_run(since) == "drop"
-    expect run.resume(t.olga) == "nothing_to_resume" and run.cancel(t.olga) == 409
-  })
-}
-
-test "a last step that's canceled and resumed during one try gives notice afresh, and runs once" {
-  with_server(() => {
-    (t, since) = (team(), checkpoint())
-    run = cancel_while_connecting(t)
-    expect run.resume(t.olga) == "resumed" and run.resume(t.olga) == "nothing_to_resume"
-    expect run.reaches("waiting", within: 11s)
-    heal_network()
-    expect run.reaches("succeeded") and commands_run(since) == "drop"
-    for member in [t.ann, t.bo] {
-      expect mailed_at(since, member) is [_, at] and last_run_at(since) - at >= 2_000
-    }
-  })
-}
-
-test "a last step's cancel can't be taken back during its try while its owner is disabled" {
-  with_server(() => {
-    t = team()
-    run = Run { ..cancel_while_connecting(t), owner: t.root }
-    expect t.root.disable(t.olga.id) == 204
-    expect run.resume(t.root) == "owner_disabled" and run.reaches("canceled", within: 11s)
-  })
-}
-
-type Wish = cancel | resume
-type Pause = Int where 0 <= it <= 9
-type Wishes = List<(Pause, Wish)> where 1 <= it.size <= 5  // They end within the minute of tries.
-
-// The test keeps its own account of whether the execution is canceled.
-fn play(wishes: Wishes, absence: Absence, is_destructive: Bool, has_next_step: Bool) {
-  with_server(() => {
-    (root, since) = (sign_in("root"), checkpoint())
-    root.put_on_call("db", root)
-    if absence == :silent { cut_off_runner() } else { set_peer("runner", :down, optional: true) }
-    first = if is_destructive { destructive("a", 1s) } else { ordinary("a") }
-    next: List<Text> = if has_next_step { [ordinary("b")] } else { [] }
-    run = root.schedule([first] + next)
-    var canceled_at: Moment? = none
-    for (seconds, wish) in wishes {
-      wait(1s * seconds)
-      expect not has_new_try(run, canceled_at)
-      if wish == :cancel {
-        expect run.cancel(root) == if canceled_at is none { 204 } else { 409 }
-        canceled_at = canceled_at else Clock.now()
-      } else {
-        expect run.resume(root) == if canceled_at is none { "nothing_to_resume" } else { "resumed" }
-        canceled_at = none
-      }
-    }
-
-    wait_for(longest_miss, () => not run.states().starts_with("running"))
-    heal_network()
-    set_peer("runner", :ok, optional: true)
-    wait(35s)
-    expect (run.show().text_at("state"), commands_run(since))
-      == if canceled_at is none {
-        ("succeeded", if has_next_step { "a b" } else { "a" })
-      } else {
-        ("canceled", "")
-      }
-  })
-}
-
-fn has_new_try(run: Run, canceled_at: Moment?) -> Bool {
-  shown = run.show()
-  canceled_at is some(at)
-    and shown.contains("started_at")
-    and time_in(shown, "steps.0.started_at") > at
-}
-
-test "until a request has left, the owner's latest word is taken at once, and decides what's tried" (
-  wishes: Wishes,
-  is_destructive: Bool,
-) {
-  set_time_limit(5m)
-  for absence in Absence.all {
-    for has_next_step in [false, true] { play(wishes, absence, is_destructive, has_next_step) }
-  }
 }

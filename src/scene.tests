@@ -1,16 +1,19 @@
 // Helpers for tests that run the real server beside an empty database, on a simulated network and
 // clock.
 import json
+import net
 import sql
 import time
 import server/db
 import server/scenarios {
-  Reply, TestClient, Checkpoint, anonymous, as_user, becomes_true, checkpoint, kill,
-  mail_relay_address, move_clock, peer_address, Behavior, PeerResponse, set_peer_behavior, start,
+  Behavior, Checkpoint, PeerResponse, Reply, TestClient, anonymous, as_user, becomes_true,
+  checkpoint, kill, mail_relay_address, main_host, move_clock, peer_address, set_peer_behavior,
+  start,
 }
 import server/test_db
 import ./database
 import ./main
+import ./polls { poll_interval }
 
 pub fn with_server(scene: fn()) { with_server_after(database.Migrations.steps, [], scene) }
 
@@ -182,6 +185,18 @@ pub fn time_in(reply: Reply, path: Str) -> Moment {
 pub fn commands_run(since: Checkpoint) -> Text {
   since.outgoing_calls("POST").map(call => json.parse(call.body).at("command").text()).join(" ")
 }
+
+// How the runner is away.
+pub type Absence = refusing | silent
+
+// Drops the packets to the runner until `heal_network`, as when its machine is off.
+pub fn cut_off_runner() {
+  number = peer_address("runner").cut_last(':').1?.to_int() else panic("it has a port")
+  main_host().block_port(main_host(), net.Port.of(number) else panic("that's a port"))
+}
+
+// A try gives up connecting after 10 seconds, and that's saved before the next poll.
+pub const longest_miss = 10s + poll_interval
 
 // Ann and Bo are on call for db, Cy isn't on call, and Olga is an operator.
 pub data Team { root: Person, olga: Person, ann: Person, bo: Person, cy: Person }

@@ -128,14 +128,3 @@ test "a step that a crash cut short isn't sent again" {
     expect run.states() == "failed canceled" and commands_run(since) == "a"
   })
 }
-
-test "canceling lets the running step end, and starts no other" {
-  with_server(() => {
-    (root, since) = (sign_in("root"), checkpoint())
-    set_peer("runner", :slow(5s))
-    run = root.schedule([ordinary("a"), ordinary("b")])
-    expect run.reaches("running pending") and run.cancel(root) == 204
-    expect run.reaches("succeeded canceled")
-    expect consistently(10s, () => commands_run(since) == "a")
-  })
-}
