@@ -1,8 +1,10 @@
-import server/scenarios { checkpoint, kill, move_clock, set_peer, start, wait }
+import server/scenarios {
+  Behavior, checkpoint, kill, move_clock, set_peer, set_peer_behavior, start, wait,
+}
 import ./polls { next_poll, poll_interval, wait_until }
 import ./scene {
-  destructive, last_run_at, mailed_at, mails_to, message_ids, ordinary, seconds_between_mails,
-  set_mailbox, settle, sign_in, subjects, team, with_server,
+  Run, commands_run, destructive, last_run_at, mailed_at, mails_to, message_ids, ordinary,
+  seconds_between_mails, set_mailbox, settle, sign_in, subjects, team, with_server,
 }
 
 with scenarios
@@ -176,5 +178,19 @@ test "an owner is mailed a step that a crash cut short" {
     start([])
     wait(8m)
     expect subjects(since, root) == [unknown]
+  })
+}
+
+test "nobody is told of an unknown step whose owner is disabled, but an admin can settle it" {
+  with_server(() => {
+    (t, since) = (team(), checkpoint())
+    set_peer_behavior("runner", Behavior { response: :status(500), delay: 5s })
+    run = Run { ..t.olga.schedule([ordinary("a"), ordinary("b")]), owner: t.root }
+    expect run.reaches("running pending") and t.root.disable(t.olga.id) == 204
+    expect run.reaches("unknown canceled") and t.root.inbox() == ""
+    expect settle(t.root, run, 0, true) == 204
+    wait(10s)
+    expect run.states() == "succeeded canceled" and commands_run(since) == "a"
+    expect since.outgoing_calls("MAIL").is_empty()
   })
 }

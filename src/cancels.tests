@@ -3,7 +3,7 @@
 import server/scenarios { checkpoint, consistently, heal_network, set_peer, wait, wait_for }
 import ./scene {
   Absence, Run, Team, commands_run, cut_off_runner, destructive, join, last_run_at, longest_miss,
-  mailed_at, ordinary, sign_in, team, team_with_only_ann, time_in, with_server,
+  mailed_at, ordinary, sign_in, team, team_with_only_ann, time_in, told_at, with_server,
 }
 
 with scenarios
@@ -18,6 +18,23 @@ test "only its owner or an admin cancels an execution" {
       expect run.cancel(by) == 204 and run.states() == "canceled canceled"
       expect run.cancel(by) == 409 and run.show().text_at("state") == "canceled"
     }
+  })
+}
+
+test "a cancel that's sent again with its key doesn't undo a resume" {
+  with_server(() => {
+    t = team()
+    run = t.olga.schedule([destructive("drop", 1h)])
+    cancel = "/executions/{run.id}/cancel"
+    first = t.olga.client.with_header("idempotency-key", "a")
+    wait(2s)
+    expect first.post(cancel, "").status() == 204 and run.resume(t.olga) == "resumed"
+    expect first.post(cancel, "").status() == 204
+    wait(2s)
+    expect run.states() == "waiting" and run.held_by(0) == "notice_period"
+
+    second = t.olga.client.with_header("idempotency-key", "b")
+    expect second.post(cancel, "").status() == 204 and run.states() == "canceled"
   })
 }
 
@@ -78,6 +95,25 @@ test "a step that's canceled during a miss gives notice afresh, whenever it's re
     heal_network()
     expect run.reaches("succeeded succeeded") and commands_run(since) == "drop check"
     expect mailed_at(since, t.ann) is [at] and since.outgoing_calls("POST")[0].at - at >= 5_000
+  })
+}
+
+test "a step that's canceled during a miss keeps its approvals only if it's resumed during that" {
+  is_during_try = each(true, false)
+  with_server(() => {
+    (t, since) = (team(), checkpoint())
+    cut_off_runner()
+    run = t.olga.schedule([destructive("drop", 2s)])
+    step = run.step(0)
+    expect t.bo.approve(step) == 204 and run.reaches("running") and run.cancel(t.olga) == 204
+    if not is_during_try { expect run.reaches("canceled", within: longest_miss) }
+    expect run.resume(t.olga) == "resumed"
+    wait_for(longest_miss + 1s, () => run.held_by(0) == "notice_period")
+
+    expect (t.cy.client.get(step).int_at("approvals.size"), t.bo.inbox())
+      == if is_during_try { (1, "") } else { (0, "respond 1") }
+    expect run.states() == "waiting"
+    expect [t.ann, t.bo].all(member => told_at(since, member, "Notice").size == 2)
   })
 }
 

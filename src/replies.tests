@@ -1,8 +1,8 @@
 import server/scenarios { Checkpoint, checkpoint, kill, set_peer, start, wait }
 import ./old_builds { team_rows, with_upgrade_from }
 import ./scene {
-  Person, Run, Team, commands_run, destructive, last_run_at, mails_to, seconds_between_mails,
-  set_mailbox, skip, subjects, team, time_in, told_at, with_server,
+  Person, Run, Team, commands_run, destructive, last_run_at, mails_to, message_ids,
+  seconds_between_mails, set_mailbox, skip, subjects, team, time_in, told_at, with_server,
 }
 
 with scenarios
@@ -66,6 +66,33 @@ test "an answer's mail is tried again as a notice is, across a kill, until its s
     expect run.cancel(t.olga) == 204
     wait(6m)
     expect seconds_between_mails(since, t.ann) == [5, 30, 30, 30, 30, 300]
+  })
+}
+
+test "an unconfirmed answer starts no reply time, and is tried again under an id of its own" {
+  with_server(() => {
+    (t, since) = (team(), checkpoint())
+    step = t.olga.schedule([destructive("drop", 1h)]).step(0)
+    wait(2s)
+    id = t.ann.object(step).int_at("id")
+    wait(2s)
+    set_peer("smtp", :drop)
+    expect t.olga.answer(id) == 204
+    wait(2s)
+    unsure = t.cy.client.get(step)
+    expect unsure.json_at("answer_mails.0").contains(`"fate":"unknown","tries":1`)
+    expect not unsure.contains("reply_ends_at")
+
+    set_peer("smtp", :ok)
+    wait(5s)
+    told = t.cy.client.get(step)
+    expect told.json_at("answer_mails.0").contains(`"fate":"accepted","tries":2`)
+    expect told.contains("reply_ends_at")
+    expect told_at(since, t.ann, answered) is [first, second] and 5_000 <= second - first <= 6_000
+
+    // The first notice, Olga's mail and the answer are each row 1 of their tables.
+    ids = message_ids(since)
+    expect ids.size == 5 and ids[3] == ids[4] and Set.of(ids).size == 4
   })
 }
 

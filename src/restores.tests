@@ -1,13 +1,13 @@
 // A backup doesn't have what happened after it, so none of its steps can be trusted to run. In
-// these tests, the backup is the database as it was when the server was killed.
+// most of these tests, the backup is the database as it was when the server was killed.
 import sql
 import server/scenarios { checkpoint, consistently, kill, set_peer, start, wait }
 import server/test_db
 import ./old_builds { team_rows, with_upgrade_from }
 import ./polls { lull_offset, next_poll, wait_until }
 import ./scene {
-  Run, commands_run, destructive, mails_to, ordinary, run_sql, set_mailbox, settle, sign_in,
-  subjects, team, with_server,
+  Run, commands_run, destructive, mails_to, ordinary, password_of, run_sql, set_mailbox, settle,
+  sign_in, subjects, team, try_login, with_server,
 }
 
 with scenarios
@@ -68,6 +68,48 @@ test "a marked backup's unsent mails are dropped, and each stopped execution's o
     for mail in mails_to(since, t.olga) {
       expect mail.contains("{running}/outcome") == mail.contains(`"d"`)
     }
+  })
+}
+
+// Copies each table into another schema.
+fn take_backup() {
+  _ = run_sql("""
+    do $$ declare name text; begin
+      create schema backup;
+      for name in select tablename from pg_tables where schemaname = current_schema() loop
+        execute format('create table backup.%1$I as table %1$I', name);
+      end loop;
+    end $$
+    """)
+}
+
+// One statement puts all the rows back, so that the foreign keys don't need them in order.
+fn restore_backup() {
+  _ = run_sql("""
+    do $$ declare
+      names text[] := array(select tablename from pg_tables where schemaname = 'backup');
+    begin
+      execute (select string_agg(format('alter table %I disable trigger user', name), '; ') from unnest(names) name);
+      execute 'truncate ' || array_to_string(names, ', ');
+      execute (
+        select 'with ' || string_agg(format('into_%1$s as (insert into %1$I table backup.%1$I)', name), ', ')
+        from unnest(names) name) || ' select 1';
+      execute (select string_agg(format('alter table %I enable trigger user', name), '; ') from unnest(names) name);
+    end $$
+    """)
+}
+
+test "someone who was disabled after a backup can sign in again, though their session has ended" {
+  with_server(() => {
+    t = team()
+    take_backup()
+    expect t.root.disable(t.bo.id) == 204 and try_login("bo", password_of("bo")).status() == 403
+    kill()
+    restore_backup()
+    mark_as_copy()
+    start([])
+    expect t.bo.client.get("/members").status() == 401
+    expect sign_in("bo").client.get("/systems/db/on-call").contains("bo@example.com")
   })
 }
 

@@ -184,6 +184,19 @@ test "the steps after one that failed can't be resumed" {
   })
 }
 
+test "a resume that's refused for several reasons gives the first" {
+  with_server(() => {
+    t = team()
+    set_peer("runner", :status(422))
+    short = t.olga.schedule([ordinary("a")])
+    long = t.olga.schedule([ordinary("a"), ordinary("b")])
+    expect short.reaches("failed") and long.reaches("failed canceled")
+    expect t.root.disable(t.olga.id) == 204
+    expect short.resume(t.root) == "nothing_to_resume" and long.resume(t.root) == "owner_disabled"
+    expect t.root.enable(t.olga.id) == 204 and long.resume(t.root) == "step_failed"
+  })
+}
+
 // ## What's left from before the cancel
 
 test "an objection still holds a step that's been resumed" {

@@ -3,9 +3,11 @@
 import server/scenarios {
   becomes_true, checkpoint, consistently, heal_network, kill, now, set_peer, start, wait, wait_for,
 }
+import server/test_db
+import ./polls { wait_until }
 import ./scene {
   Absence, Run, Team, commands_run, cut_off_runner, destructive, last_run_at, longest_miss,
-  mailed_at, ordinary, sign_in, team_with_only_ann, with_server,
+  mailed_at, ordinary, sign_in, team, team_with_only_ann, time_in, told_at, with_server,
 }
 
 with scenarios
@@ -208,6 +210,32 @@ test "the minute of tries is counted afresh once anything else has held the step
 
     wait(59s)
     expect run.held_by(0) == "runner" and run.reaches("failed", within: 4s)
+  })
+}
+
+// Waits for a step's first miss, and returns when that try began.
+fn first_try_at(run: Run) -> Moment {
+  wait_for(10s, () => run.held_by(0) == "runner")
+  rows = test_db.rows("select floor(extract(epoch from first_missed_at) * 1000)::text from step")
+  Moment.from_ms(rows[0][0]?.to_int() else panic("it has missed"))
+}
+
+test "the minute of tries goes on when someone leaves the list, or approves after their reply time" {
+  is_approval = each(false, true)
+  with_server(() => {
+    (t, since) = (team(), checkpoint())
+    set_peer("runner", :down)
+    run = t.olga.schedule([destructive("drop", 2s)])
+    step = run.step(0)
+    if is_approval { expect t.olga.answer(t.ann.object(step).int_at("id")) == 204 }
+    began = first_try_at(run)
+    wait_until(began + 40s)
+    if is_approval { expect t.ann.approve(step) == 204 } else { t.root.take_off_call("db", t.bo) }
+
+    wait(25s)
+    expect run.states() == "failed"
+      and 60s <= time_in(run.show(), "steps.0.ended_at") - began <= 62s
+    expect told_at(since, t.olga, "A step failed").size == 1
   })
 }
 
