@@ -94,14 +94,14 @@ fn schedule(operator: Operator, edit tx: Tx, new: NewExecution) -> Created<Added
 
 fn cancel(user: MaybeStaff<Text>, edit tx: Tx, id: Int) {
   check_in_charge(edit tx, user, id)
-  if steps.cancel_unstarted(edit tx, [id]) == 0 {
+  if steps.cancel_or_call_off(edit tx, [id]) == 0 {
     fail error.conflict("No step is left to start.", code: "nothing_to_cancel")
   }
 }
 
 pub fn cancel_all_of(edit tx: Tx, owner_id: Str) {
   ids = tx.all<Int>("select id from {access.executions()} where owner_id = {owner_id}")
-  _ = steps.cancel_unstarted(edit tx, ids)
+  _ = steps.cancel_or_call_off(edit tx, ids)
 }
 
 fn resume(user: MaybeStaff<Text>, edit tx: Tx, id: Int) {
@@ -109,11 +109,11 @@ fn resume(user: MaybeStaff<Text>, edit tx: Tx, id: Int) {
   claim before steps.resume(_, resumed) {
     resumed == id
       and check_in_charge(_, user, id) returned _
-      and any standing_of(_, asked) returned found { asked == id and can_resume(found) }
+      and any resume_facts_of(_, asked) returned found { asked == id and can_resume(found) }
   }
 
   // Otherwise it is, and a resume that's taken is whole.
-  claim after standing_of(_, _) returned found {
+  claim after resume_facts_of(_, _) returned found {
     if can_resume(found) { steps.resume(_, id) called }
   }
 
@@ -124,7 +124,7 @@ fn resume(user: MaybeStaff<Text>, edit tx: Tx, id: Int) {
   }
 
   check_in_charge(edit tx, user, id)
-  standing_of(edit tx, id).check_can_resume()
+  resume_facts_of(edit tx, id).check_can_resume()
   step_ids = steps.resume(edit tx, id)
   drop_approvals(edit tx, step_ids)
   replies.queue_again(edit tx, step_ids)
@@ -148,15 +148,15 @@ fn carry_on(edit tx: Tx, id: Int) {
 }
 
 // `states` are its steps'. It's called off if it was canceled during a try that's still under way.
-data Standing is Row {
+data ResumeFacts is Row {
   states: List<State>,
   is_called_off: Bool,
   is_owner_disabled: Bool,
   is_restored: Bool,
 }
 
-fn standing_of(edit tx: Tx, id: Int) -> Standing {
-  row.required(tx.one<Standing>("""
+fn resume_facts_of(edit tx: Tx, id: Int) -> ResumeFacts {
+  row.required(tx.one<ResumeFacts>("""
     select array(select state from {access.steps()} where step.execution_id = {id}) as states,
       exists (
         select 1 from {access.steps()}
@@ -167,14 +167,14 @@ fn standing_of(edit tx: Tx, id: Int) -> Standing {
     """))
 }
 
-spec fn can_resume(standing: Standing) -> Bool {
-  (standing.is_called_off or any state in standing.states { state == :canceled })
-    and (every state in standing.states { state != :failed })
-    and not standing.is_owner_disabled
-    and not standing.is_restored
+spec fn can_resume(facts: ResumeFacts) -> Bool {
+  (facts.is_called_off or any state in facts.states { state == :canceled })
+    and (every state in facts.states { state != :failed })
+    and not facts.is_owner_disabled
+    and not facts.is_restored
 }
 
-fn Standing.check_can_resume(self) {
+fn ResumeFacts.check_can_resume(self) {
   claim succeeds == can_resume(self)
 
   // The harms: a backup's step may be run twice, or nobody could answer an objection.

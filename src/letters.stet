@@ -58,13 +58,17 @@ pub fn send(outbox: Mailer, job: jobs.Job<Letter>) -> Fate {
     message_id: message_id(outbox, job),
   }
 
-  reply = mail.send(outbox.relay, message, relay_options)
-  fate = fate_of(reply)
-  if mail.verdict(reply) is :retry(e) | :busy(e) | :give_up(e, _) | :outcome_unknown(e) {
+  relay_answer = mail.send(outbox.relay, message, relay_options)
+  fate = fate_of(relay_answer)
+  if fate != :accepted { log_unconfirmed(step, relay_answer) }
+  fate
+}
+
+// The verdict decides nothing here. It's how the library puts the relay's answer in words.
+fn log_unconfirmed(step: Step, take relay_answer: mail.SendResult) {
+  if mail.verdict(relay_answer) is :retry(e) | :busy(e) | :give_up(e, _) | :outcome_unknown(e) {
     Log.line("the relay didn't confirm a mail about step {step.id}: {e}")
   }
-
-  fate
 }
 
 // A mailbox may hide a mail whose id it has seen. The job's key is made from the row's id, which a
@@ -74,8 +78,8 @@ fn message_id(outbox: Mailer, job: jobs.Job<Letter>) -> Text {
   "{job.idempotency_key}-{job.value.queued_at.micros()}@{domain}"
 }
 
-fn fate_of(reply: mail.SendResult) -> Fate {
-  match reply {
+fn fate_of(relay_answer: mail.SendResult) -> Fate {
+  match relay_answer {
     :accepted(_) => :accepted
     :rejected(_) | :partly_accepted(_) => :rejected
     :outcome_unknown(_) => :unknown

@@ -72,7 +72,7 @@ pub fn facts_about(edit tx: Tx, step: Step) -> Facts? {
     )
   )
   answered =
-    tx.all<gate.Reply>("select * from {replies.standings()} reply where step_id = {step.id}")
+    tx.all<gate.Reply>("select * from {replies.with_steps()} reply where step_id = {step.id}")
   first = (notices.map(notice => notice.queued_at) + answered.map(reply => reply.answered_at)).min()
   away = if first is some(time) { outages.since(edit tx, time) } else { [] }
   Facts {

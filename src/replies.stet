@@ -42,7 +42,7 @@ pub fn queue_again(edit tx: Tx, step_ids: [Int]) {
 }
 
 // `state` and `notice_seconds` are the step's.
-pub data Standing is Row {
+pub data ReplyWithStep is Row {
   step_id: Int,
   state: State,
   notice_seconds: Int?,
@@ -51,7 +51,7 @@ pub data Standing is Row {
 }
 
 // Each reply, with whether its objector is on call for its step.
-pub fn standings() -> sql.Rows<Standing> {
+pub fn with_steps() -> sql.Rows<ReplyWithStep> {
   """
     select reply.*, step.state, step.notice_seconds, exists (
       select 1 from {access.shifts()}
@@ -62,8 +62,8 @@ pub fn standings() -> sql.Rows<Standing> {
 
 // Returns the steps that haven't started, and whose reply time for this member hasn't ended.
 pub fn steps_open_to(edit tx: Tx, member_id: Str) -> List<Int> {
-  found = tx.all<Standing>("""
-    select * from {standings()} reply where member_id = {member_id} and state in ('pending', 'waiting')
+  found = tx.all<ReplyWithStep>("""
+    select * from {with_steps()} reply where member_id = {member_id} and state in ('pending', 'waiting')
     """)
   first = found.map(each => each.reply.answered_at).min() else return []
   (away, now) = (outages.since(edit tx, first), steps.now(edit tx))

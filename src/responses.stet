@@ -54,7 +54,7 @@ fn check_may_respond(edit tx: Tx, member: SignedIn<Text>, step: Step) {
 fn approve(member: SignedIn<Text>, edit tx: Tx, id: Int) {
   claim before replies.end_by_approval(_, step_id, giver) { step_id == id and giver == member.id }
   claim if succeeds {
-    replies.end_by_approval returned false or steps.look_again(_, id) called
+    replies.end_by_approval returned false or steps.wake(_, id) called
   }
 
   check_may_respond(edit tx, member, steps.find(edit tx, id))
@@ -69,7 +69,7 @@ fn approve(member: SignedIn<Text>, edit tx: Tx, id: Int) {
     insert into {access.own_approvals(member)} (step_id, member_id) values ({id}, {member.id})
     on conflict (step_id, member_id) do nothing
     """)
-  if replies.end_by_approval(edit tx, id, member.id) { steps.look_again(edit tx, id) }
+  if replies.end_by_approval(edit tx, id, member.id) { steps.wake(edit tx, id) }
 }
 
 data NewObjection is Json { reason: Remark }
@@ -85,7 +85,7 @@ fn object(member: SignedIn<Text>, edit tx: Tx, id: Int, new: NewObjection) -> Cr
   }
 
   check_may_respond(edit tx, member, steps.find(edit tx, id))
-  steps.wake(edit tx, id)
+  steps.wake_and_reset_misses(edit tx, id)
   tx.execute("delete from {access.own_approvals(member)} where step_id = {id}")
   added = row.required(tx.execute_one<Added>("""
     insert into {access.own_objections(member)} (step_id, author_id, reason)
@@ -165,13 +165,13 @@ fn close(
   member_id: Str,
   answer_text: Str?,
 ) {
-  claim if succeeds { steps.wake(_, objection.step_id) called }
+  claim if succeeds { steps.wake_and_reset_misses(_, objection.step_id) called }
 
   if objection.closed_at is not none {
     fail error.conflict("That objection is already closed.", code: "already_closed")
   }
 
-  steps.wake(edit tx, objection.step_id)
+  steps.wake_and_reset_misses(edit tx, objection.step_id)
   tx.must_change("""
     update {rows} set closed_at = now(), closed_by = {member_id}, answer = {answer_text}
     where id = {objection.id}

@@ -165,7 +165,7 @@ fn save_miss(edit tx: Tx, step: Step) {
   claim after steps.take_back(_, _) returned missed {
     if succeeds {
       if missed.is_called_off {
-        any steps.cancel_unstarted(_, ids) returned _ { ids == [step.execution_id] }
+        any steps.cancel_or_call_off(_, ids) returned _ { ids == [step.execution_id] }
       } else {
         wait_if_held(_, step) returned true or any steps.now(_) returned now {
           any outages.since(_, time) returned away {
@@ -194,7 +194,7 @@ fn save_miss(edit tx: Tx, step: Step) {
   missed = steps.take_back(edit tx, step)
   if step.notice_seconds is not none { notices.announce(edit tx, step) }
   if missed.is_called_off {
-    _ = steps.cancel_unstarted(edit tx, [step.execution_id])
+    _ = steps.cancel_or_call_off(edit tx, [step.execution_id])
     return
   }
 

@@ -70,23 +70,21 @@ pub fn has_missed(edit tx: Tx, step: Step) -> Bool {
 }
 
 // Has the scheduler look at a step again, if it's waiting. Every change to what holds a step calls
-// this, `look_again` or `wake_for_system`. They also lock it, so the change comes either before it
-// starts or after.
-//
-// This one is for an objection, which may be closed before the scheduler has seen it. So it counts
-// the misses afresh itself.
+// this or one of the next two. They also lock it, so the change comes either before it starts or
+// after.
 pub fn wake(edit tx: Tx, id: Int) {
+  tx.execute(
+    "update {access.steps_to_advance()} set due_at = now() where id = {id} and state = 'waiting'"
+  )
+}
+
+// The scheduler counts a step's misses afresh when it finds it held. This is for an objection,
+// which may be closed before the scheduler has seen it.
+pub fn wake_and_reset_misses(edit tx: Tx, id: Int) {
   tx.execute("""
     update {access.steps_to_advance()} set due_at = now(), misses = 0, first_missed_at = null
     where id = {id} and state = 'waiting'
     """)
-}
-
-// Wakes a step that may not have been held, so its misses still count.
-pub fn look_again(edit tx: Tx, id: Int) {
-  tx.execute(
-    "update {access.steps_to_advance()} set due_at = now() where id = {id} and state = 'waiting'"
-  )
 }
 
 // Wakes the steps that are waiting on a system's staff, and returns their ids.
@@ -130,9 +128,9 @@ pub fn end(edit tx: Tx, step: Step, outcome: Outcome, by: Str? = none) {
     make_next_due never called
   }
 
-  claim if outcome != :failed { cancel_unstarted never called }
+  claim if outcome != :failed { cancel_or_call_off never called }
   claim if succeeds and outcome == :failed {
-    any cancel_unstarted(_, ids) returned _ { ids == [step.execution_id] }
+    any cancel_or_call_off(_, ids) returned _ { ids == [step.execution_id] }
   }
 
   claim before set_ended(_, ended, state) { ended == step and state.name == outcome.name }
@@ -153,7 +151,7 @@ pub fn end(edit tx: Tx, step: Step, outcome: Outcome, by: Str? = none) {
   match outcome {
     :succeeded => make_next_due(edit tx, step)
     :failed => {
-      _ = cancel_unstarted(edit tx, [step.execution_id])
+      _ = cancel_or_call_off(edit tx, [step.execution_id])
       alerts.queue(edit tx, :failed, step.id, by)
     }
     :unknown => alerts.queue(edit tx, :unknown, step.id, by)
@@ -177,7 +175,7 @@ fn make_next_due(edit tx: Tx, step: Step) {
 
 // Returns how many steps it changed. One whose try is under way is called off, which leaves that
 // try to end, and makes it the last.
-pub fn cancel_unstarted(edit tx: Tx, execution_ids: [Int]) -> Int {
+pub fn cancel_or_call_off(edit tx: Tx, execution_ids: [Int]) -> Int {
   called_off = tx.execute_and_count("""
     update {access.steps_to_advance()} set is_called_off = true
     where execution_id = any({execution_ids}) and state = 'running' and not is_called_off
@@ -189,7 +187,7 @@ pub fn cancel_unstarted(edit tx: Tx, execution_ids: [Int]) -> Int {
   called_off + canceled
 }
 
-// Undoes `cancel_unstarted`, and returns the ids of the steps that were canceled. A try that was
+// Undoes `cancel_or_call_off`, and returns the ids of the steps that were canceled. A try that was
 // called off gets a new round too, so that its step gives notice afresh if it's a miss.
 pub fn resume(edit tx: Tx, execution_id: Int) -> List<Int> {
   tx.execute("""
