@@ -8,7 +8,7 @@ import server/row
 import server/scenarios { kill, move_clock }
 import server/test_db
 import ./gate
-import ./notices
+import ./gate_facts
 import ./scene { count_as_up, destructive, join, sign_in, with_server }
 import ./steps
 
@@ -168,7 +168,7 @@ fn joined(outages: [gate.Outage]) -> List<gate.Outage> {
 // Returns whether the step started.
 fn Ledger.check_and_try_to_start(self, step: Int, objector: Str) -> Bool {
   (facts, now) = db.snapshot(tx => {
-    found = notices.facts_about(edit tx, steps.find(edit tx, step)) else panic("it's destructive")
+    found = gate_facts.gather(edit tx, steps.find(edit tx, step)) else panic("it's destructive")
     (found, steps.now(edit tx))
   })
 

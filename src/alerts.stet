@@ -7,6 +7,7 @@ import server/jobs_sql
 import server/mail
 import server/row
 import ./access
+import ./gate { Facts }
 import ./letters { Fate, Letter }
 import ./mailer { Mailer }
 import ./steps
@@ -51,6 +52,11 @@ pub fn queue_if_stuck(edit tx: Tx, step_ids: [Int], by: Str? = none) {
     from {stuck.causes()} cause where step_id = any({untold}) group by step_id
     on conflict do nothing
     """)
+}
+
+// For a step that has just begun to wait, at its turn or after a miss.
+pub fn queue_if_stuck_at_once(edit tx: Tx, step_id: Int, facts: Facts) {
+  if stuck.is_possible_at_once(facts) { queue_if_stuck(edit tx, [step_id]) }
 }
 
 // ## Sending

@@ -9,8 +9,9 @@ import server/owned
 import server/row
 import server/verbs { Verbs }
 import ./access { Operator }
+import ./added { Added }
 import ./replies
-import ./runbooks { Added, Definition }
+import ./runbooks { Definition }
 import ./steps { State, Step }
 
 pub fn add_routes(edit router: http.Router<Text>) {

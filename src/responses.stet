@@ -9,10 +9,10 @@ import server/owned
 import server/row
 import server/verbs { Verbs }
 import ./access
+import ./added { Added }
 import ./alerts
 import ./executions
 import ./replies
-import ./runbooks { Added }
 import ./steps { Step }
 
 pub fn add_routes(edit router: http.Router<Text>) {

@@ -8,6 +8,7 @@ import server/owned
 import server/row
 import server/verbs { Verbs }
 import ./access { Operator }
+import ./added { Added }
 import ./on_call { SystemName }
 
 pub fn add_routes(edit router: http.Router<Text>) {
@@ -42,8 +43,6 @@ pub data Destructive {
 
 type Definitions = List<Definition> where 1 <= it.size <= 100, "must have 1 to 100 steps"
 data NewRunbook is Json { name: Name, steps: Definitions }
-
-pub data Added is Json, Row { id: Int }
 
 fn add_runbook(operator: Operator, edit tx: Tx, new: NewRunbook) -> Created<Added> {
   var systems = Set<Text>()

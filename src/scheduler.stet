@@ -5,6 +5,7 @@ import server/jobs_sql
 import ./access
 import ./alerts
 import ./gate { Facts, Hold }
+import ./gate_facts
 import ./notices
 import ./outages
 import ./runner { Runner, Try }
@@ -68,7 +69,7 @@ fn try_to_start(edit tx: Tx, step: Step) -> Bool {
   // A destructive step starts only if the gate allows it, going by this transaction's rows and
   // time.
   claim if succeeds and result and step.notice_seconds is not none {
-    any notices.facts_about(_, asked) returned some(facts) {
+    any gate_facts.gather(_, asked) returned some(facts) {
       any steps.now(_) returned now { asked == step and gate.may_start(facts, now) }
     }
   }
@@ -76,7 +77,7 @@ fn try_to_start(edit tx: Tx, step: Step) -> Bool {
   // It does start if it's ordinary, or if the gate allows it. Otherwise it's looked at again in
   // time.
   claim if succeeds and not result {
-    any notices.facts_about(_, asked) returned some(facts) {
+    any gate_facts.gather(_, asked) returned some(facts) {
       any steps.now(_) returned now {
         any steps.wait(_, held, look) returned _ {
           asked == step
@@ -89,37 +90,35 @@ fn try_to_start(edit tx: Tx, step: Step) -> Bool {
     }
   }
 
-  claim notices.facts_about.calls.size <= 1
+  claim gate_facts.gather.calls.size <= 1
     and steps.now.calls.size <= 1
     and steps.wait.calls.size <= 1
   claim if succeeds { result == (steps.start(_, step) returned _) }
 
   // Notice is queued when a destructive step's turn comes, and counts in that first decision.
-  claim before notices.facts_about(_, _) {
+  claim before gate_facts.gather(_, _) {
     (notices.announce(_, step) called)
       == (step.state == :pending and step.notice_seconds is not none)
   }
 
   if step.state == :pending and step.notice_seconds is not none { notices.announce(edit tx, step) }
-  if wait_if_held(edit tx, step) { return false }
+  if wait_if_held(edit tx, step) is some(facts) {
+    // If it was already waiting, whatever made it stuck has said so.
+    if step.state == :pending { alerts.queue_if_stuck_at_once(edit tx, step.id, facts) }
+    return false
+  }
+
   steps.start(edit tx, step)
   true
 }
 
-// Returns whether the gate holds the step.
-fn wait_if_held(edit tx: Tx, step: Step) -> Bool {
-  facts = notices.facts_about(edit tx, step) else return false
+// Returns the facts that hold the step, or none if the gate doesn't hold it.
+fn wait_if_held(edit tx: Tx, step: Step) -> Facts? {
+  facts = try gate_facts.gather(edit tx, step)
   now = steps.now(edit tx)
-  hold = facts.hold(now) else return false
+  hold = try facts.hold(now)
   steps.wait(edit tx, step, next_look(facts, hold, now))
-
-  // If it was already waiting, whatever made it stuck has said so. If not, no notice that it waits
-  // for has been tried yet.
-  if step.state != :waiting and (not facts.is_staffed() or not facts.replies.is_empty()) {
-    alerts.queue_if_stuck(edit tx, [step.id])
-  }
-
-  true
+  facts
 }
 
 // Whatever ends one of the first two holds wakes the step. A mail that's accepted doesn't have to,
@@ -167,7 +166,7 @@ fn save_miss(edit tx: Tx, step: Step) {
       if missed.is_called_off {
         any steps.cancel_or_call_off(_, ids) returned _ { ids == [step.execution_id] }
       } else {
-        wait_if_held(_, step) returned true or any steps.now(_) returned now {
+        wait_if_held(_, step) returned some(_) or any steps.now(_) returned now {
           any outages.since(_, time) returned away {
             time == missed.first_missed_at and match runner.next_try_at(missed, now) {
               _ if not away.is_empty() => steps.wait(_, step, some(now)) called
@@ -182,7 +181,7 @@ fn save_miss(edit tx: Tx, step: Step) {
 
   // The harm: it fails while something else holds it, or before it has had that minute.
   claim before steps.end(_, _, _, _) {
-    wait_if_held(_, step) returned false
+    wait_if_held(_, step) returned none
       and (any outages.since(_, _) returned away { away.is_empty() })
       and any steps.take_back(_, _) returned missed {
         any steps.now(_) returned now {
@@ -198,7 +197,9 @@ fn save_miss(edit tx: Tx, step: Step) {
     return
   }
 
-  if wait_if_held(edit tx, step) { return }
+  if wait_if_held(edit tx, step) is some(facts) {
+    return alerts.queue_if_stuck_at_once(edit tx, step.id, facts)
+  }
 
   // An outage isn't time spent on tries, so it has them counted afresh.
   now = steps.now(edit tx)

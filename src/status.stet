@@ -6,8 +6,8 @@ import server/db { Tx }
 import server/http { SignedIn }
 import server/verbs { Verbs }
 import ./access
+import ./gate_facts
 import ./letters { Fate }
-import ./notices
 import ./steps { Step }
 
 pub fn add_routes(edit router: http.Router<Text>) { router.query("GET /steps/:id", show_step) }
@@ -45,7 +45,8 @@ data Status is Json {
 
 fn show_step(_: SignedIn<Text>, edit tx: Tx, id: Int) -> Status {
   step = steps.find(edit tx, id)
-  facts = if step.state is :pending | :waiting { notices.facts_about(edit tx, step) } else { none }
+  facts = if step.state is :pending | :waiting { gate_facts.gather(edit tx, step) } else { none }
+
   hold = if step.state == :waiting { facts?.hold(steps.now(edit tx)) } else { none }
   is_between_tries = step.state == :waiting and steps.has_missed(edit tx, step)
   Status {

@@ -2,6 +2,7 @@
 // whose latest try was rejected.
 import sql { Row }
 import ./access
+import ./gate { Facts }
 
 // It has either the system that has nobody, or the address whose mail was rejected.
 pub data Cause is Row { step_id: Int, system: Text?, email: Text? }
@@ -27,4 +28,11 @@ pub fn causes() -> sql.Rows<Cause> {
           where shift.member_id = reply.member_id and shift.system = any(step.systems))) cause
     where step.state = 'waiting'
     """
+}
+
+// Most steps aren't stuck when they begin to wait, and this saves asking `causes` about those. So
+// it has to be true of any that could have one. None is held by a rejected notice, since no notice
+// that it waits for has been tried yet.
+pub fn is_possible_at_once(facts: Facts) -> Bool {
+  not facts.is_staffed() or not facts.replies.is_empty()
 }

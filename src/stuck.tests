@@ -1,6 +1,9 @@
 import server/scenarios { Checkpoint, checkpoint, wait }
 import ./old_builds { team_rows, with_upgrade_from }
-import ./scene { Person, Run, Team, destructive, mails_to, set_mailbox, team, with_server }
+import ./scene {
+  Person, Run, Team, cut_off_runner, destructive, longest_miss, mails_to, set_mailbox, team,
+  with_server,
+}
 
 with scenarios
 
@@ -43,6 +46,20 @@ test "a step is stuck once its last member on call leaves, however briefly" {
 
     t.root.put_on_call("db", t.cy)
     wait(2s)
+    expect stuck_mails(since, t.olga) is [told] and told.contains("Nobody was on call for db.")
+  })
+}
+
+test "a step whose staff leave during a try is stuck once that's a miss" {
+  with_server(() => {
+    (t, since) = (team(), checkpoint())
+    cut_off_runner()
+    run = t.olga.schedule([destructive("drop", 2s)])
+    expect run.reaches("running")
+    for member in [t.ann, t.bo] { t.root.take_off_call("db", member) }
+    wait(2s)
+    expect mails_to(since, t.olga).is_empty()
+    wait(longest_miss)
     expect stuck_mails(since, t.olga) is [told] and told.contains("Nobody was on call for db.")
   })
 }
