@@ -9,12 +9,13 @@ limits src/main.stet
   only src/access may use server/tables
   nobody may use db.unchecked
 
-  // Only the module that asks the gate can start a step, and only the one that hears from the relay
-  // can start the clock.
+  // Only the module that asks the gate can start a step, and only a mail's own module can write
+  // to its table, or have the queue start a clock.
   only src/scheduler may use src/steps.start
   only src/notices may use src/access.notices_to_send
   only src/replies may use src/access.replies_to_record
   only src/alerts may use src/access.alerts_to_send
+  only src/notices, src/replies may use src/mail_queue.send_awaited
 
   // A member's approval is theirs alone, until a resume drops it.
   only src/executions may use src/access.approvals_to_drop, src/steps.resume

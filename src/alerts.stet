@@ -2,13 +2,11 @@
 // neither is saved without the other. No step ever waits for one.
 import sql { Row }
 import server/db { Tx }
-import server/jobs
-import server/jobs_sql
-import server/mail
 import server/row
 import ./access
 import ./gate { Facts }
-import ./letters { Fate, Letter }
+import ./letters { Letter }
+import ./mail_queue
 import ./mailer { Mailer }
 import ./steps
 import ./stuck
@@ -74,39 +72,36 @@ data Queued is Row {
   tries: Int,
 }
 
-// Runs until the server stops. These have their own senders, so that a relay that's slow to take
-// them holds up no mail that a step waits for.
-pub fn send_queued(outbox: Mailer) {
-  jobs_sql.run_due(
-    "alerts",
-    () => access.alerts_to_send(),
-    "due_at",
-    once_per: "id",
-    begin,
-    job => letters.send(outbox, job),
-    save,
-    jobs.Options { try_timeout: mail.try_timeout, max_concurrent: 16 },
-  )
-}
+Queued is mail_queue.Mail {
+  Table = access.Alerts
+  queue_name = "alerts"
+  once_per = "id"
+  key = "id"
+  fn rows() -> sql.Writable<access.Alerts, sql.Everyone> { access.alerts_to_send() }
 
-// Each gets one try, however long the service was away.
-fn begin(edit tx: Tx, alert: Queued, _was_cut_short: Bool) -> Letter? {
-  step = steps.find(edit tx, alert.step_id)
-  is_given_up = alert.tries > 0 and steps.now(edit tx) >= alert.queued_at + tried_for
-  if not is_given_up and address_unless_disabled(edit tx, step.execution_id) is some(to) {
-    topic = letters.topic_of(edit tx, step)
-    return Letter { to, topic, news: news_in(edit tx, alert), queued_at: alert.queued_at }
+  fn row(self) -> sql.Writable<access.Alerts, sql.Everyone> {
+    access.alerts_to_send().where("id = {@id}")
   }
 
-  tx.must_change("update {access.alerts_to_send()} set due_at = null where id = {alert.id}")
-  none
+  fn earlier_tries(self) -> Int { @tries }
 }
 
-fn address_unless_disabled(edit tx: Tx, execution_id: Int) -> Text? {
-  tx.one<Text>("""
-    select email from {access.executions()} join {access.people()} on person.id = execution.owner_id
-    where execution.id = {execution_id} and not person.is_disabled
-    """)
+// Runs until the server stops.
+pub fn send_queued(outbox: Mailer) { mail_queue.send_unawaited(outbox, begin) }
+
+// Each gets one try, however long the service was away.
+fn begin(edit tx: Tx, alert: Queued) -> Letter? {
+  step = steps.find(edit tx, alert.step_id)
+  is_given_up = alert.tries > 0 and steps.now(edit tx) >= alert.queued_at + tried_for
+  if not is_given_up {
+    topic = letters.topic_of(edit tx, step)
+    if letters.address_unless_disabled(edit tx, topic.owner_id) is some(to) {
+      return Letter { to, topic, news: news_in(edit tx, alert), queued_at: alert.queued_at }
+    }
+  }
+
+  mail_queue.put_off(edit tx, alert, none)
+  none
 }
 
 fn news_in(edit tx: Tx, alert: Queued) -> News {
@@ -127,13 +122,4 @@ fn objection_in(edit tx: Tx, alert: Queued) -> wording.Objection {
     from {access.objections()} join {access.people()} on person.id = objection.author_id
     where objection.id = {alert.objection_id}
     """))
-}
-
-fn save(edit tx: Tx, found: Queued?, fate: Fate) {
-  alert = found else panic("alerts are never deleted")
-  wait: Duration? = if fate == :accepted { none } else { letters.wait_after(alert.tries) }
-  tx.must_change("""
-    update {access.alerts_to_send()} set fate = {fate}, tries = tries + 1, due_at = now() + {wait}
-    where id = {alert.id}
-    """)
 }

@@ -1,4 +1,4 @@
-// One try at a mail about a step, and how long to wait before the next.
+// A mail about a step, and one try at sending it.
 import json { Json }
 import smtp
 import sql { Row }
@@ -19,17 +19,21 @@ pub Fate is Row
 
 pub data Letter { to: Text, topic: Topic, news: News, queued_at: Moment }
 
-data Names is Row { runbook: Text, owner: Text }
+data Names is Row { runbook: Text, owner_id: Text, owner: Text }
 
 pub fn topic_of(edit tx: Tx, step: Step) -> Topic {
   names = row.required(tx.one<Names>("""
-    select runbook.name as runbook, person.email as owner
+    select runbook.name as runbook, execution.owner_id, person.email as owner
     from {access.executions()}
     join {access.runbooks()} on runbook.id = execution.runbook_id
     join {access.people()} on person.id = execution.owner_id
     where execution.id = {step.execution_id}
     """))
-  Topic { step, runbook: names.runbook, owner: names.owner }
+  Topic { step, runbook: names.runbook, owner_id: names.owner_id, owner: names.owner }
+}
+
+pub fn address_unless_disabled(edit tx: Tx, member_id: Str) -> Text? {
+  tx.one<Text>("select email from {access.people()} where id = {member_id} and not is_disabled")
 }
 
 const relay_options = mail.Options { command_timeout: 20s, every_5xx_is_permanent: true }
@@ -87,10 +91,4 @@ fn fate_of(relay_answer: mail.SendResult) -> Fate {
     // Despite the options, this has a 5xx if the relay answered EHLO with one and hung up.
     :retry(receipt) => if receipt.code is 500..=599 { :rejected } else { :deferred }
   }
-}
-
-pub table wait_after(earlier_tries: Int) -> Duration {
-  0     => 5s
-  1..=4 => 30s
-  else  => 5m
 }

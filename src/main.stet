@@ -27,6 +27,7 @@ import ./runner { Runner }
 import ./scheduler
 import ./status
 import ./steps
+import ./mail_queue
 
 // Only the scheduler reaches the runner.
 claim never uses Http except [scheduler.run_steps]
@@ -40,11 +41,9 @@ claim never uses access.own_objections except [
 
 claim never uses access.objections_to_answer except [responses.answer]
 
-// Only the saving of a mail's fate starts the clock.
-claim never uses notices.mark_accepted except [notices.save]
-
-// Only the saving of its mail's fate starts a reply time, and only an approval cuts one short.
-claim never uses replies.mark_accepted except [replies.save]
+// Only the saving of a mail's fate starts a notice period or a reply time, and only an approval
+// cuts a reply time short.
+claim never uses mail_queue.start_clock except [mail_queue.save_awaited]
 claim never uses replies.end_by_approval except [responses.approve]
 
 // A step goes back to waiting only when a try is saved, which has a claim that it was a miss.

@@ -1,12 +1,9 @@
 // The mails that give notice of a destructive step.
 import sql { Row }
 import server/db { Tx }
-import server/jobs
-import server/jobs_sql
-import server/mail
 import ./access
-import ./alerts
-import ./letters { Fate, Letter }
+import ./letters { Letter }
+import ./mail_queue
 import ./mailer { Mailer }
 import ./steps { Step }
 
@@ -44,29 +41,25 @@ data Queued is Row {
   tries: Int,
 }
 
-// Runs until the server stops.
-pub fn send_queued(outbox: Mailer) {
-  jobs_sql.run_due(
-    "notices",
-    () => access.notices_to_send(),
-    "due_at",
-    once_per: "id",
-    begin,
-    job => {
-      claim letters.send.calls.size <= 1
-      claim if succeeds {
-        any letters.send(_, sent) returned fate { sent.value == job.value and fate == result }
-      }
+Queued is mail_queue.Mail, mail_queue.Awaited {
+  Table = access.Notices
+  queue_name = "notices"
+  once_per = "id"
+  key = "id"
+  fn rows() -> sql.Writable<access.Notices, sql.Everyone> { access.notices_to_send() }
 
-      letters.send(outbox, job)
-    },
-    save,
-    jobs.Options { try_timeout: mail.try_timeout, max_concurrent: 16 },
-  )
+  fn row(self) -> sql.Writable<access.Notices, sql.Everyone> {
+    access.notices_to_send().where("id = {@id}")
+  }
+
+  fn earlier_tries(self) -> Int { @tries }
+  fn waiting_step_id(self) -> Int { @step_id }
 }
 
-// A try that a crash cut short is made again, since a second copy does no harm.
-fn begin(edit tx: Tx, notice: Queued, _was_cut_short: Bool) -> Letter? {
+// Runs until the server stops.
+pub fn send_queued(outbox: Mailer) { mail_queue.send_awaited(outbox, begin) }
+
+fn begin(edit tx: Tx, notice: Queued) -> Letter? {
   // A mail is sent while its step waits in the same round and its reader is on call, and is only
   // dropped otherwise.
   claim if succeeds {
@@ -94,7 +87,7 @@ fn begin(edit tx: Tx, notice: Queued, _was_cut_short: Bool) -> Letter? {
     }
   }
 
-  tx.must_change("update {access.notices_to_send()} set due_at = null where id = {notice.id}")
+  mail_queue.put_off(edit tx, notice, none)
   none
 }
 
@@ -103,40 +96,5 @@ fn address_if_on_call(edit tx: Tx, notice: Queued) -> Text? {
   tx.one<Text>("""
     select email from {access.people()} where id = {notice.member_id}
     and exists (select 1 from {access.shifts()} where shift.id = any({notice.shift_ids}))
-    """)
-}
-
-fn save(edit tx: Tx, found: Queued?, fate: Fate) {
-  // Only the relay's yes starts the clock. After any other fate, the mail is tried again.
-  claim before mark_accepted(_, marked) { fate == :accepted and found == some(marked) }
-  claim if found is some(saved) {
-    if fate == :accepted { mark_accepted called } else { try_again_later(_, saved, fate) called }
-  }
-
-  notice = found else panic("notices are never deleted")
-  if fate == :accepted {
-    mark_accepted(edit tx, notice)
-  } else {
-    try_again_later(edit tx, notice, fate)
-  }
-
-  if fate == :rejected { alerts.queue_if_stuck(edit tx, [notice.step_id]) }
-}
-
-// The time is from the database, whose clock the gate goes by. It's read as this statement runs, so
-// it's after the relay's answer whenever the transaction began.
-fn mark_accepted(edit tx: Tx, notice: Queued) {
-  tx.must_change("""
-    update {access.notices_to_send()}
-    set fate = 'accepted', tries = tries + 1, accepted_at = clock_timestamp(), due_at = null
-    where id = {notice.id}
-    """)
-}
-
-fn try_again_later(edit tx: Tx, notice: Queued, fate: Fate) {
-  tx.must_change("""
-    update {access.notices_to_send()}
-    set fate = {fate}, tries = tries + 1, due_at = now() + {letters.wait_after(notice.tries)}
-    where id = {notice.id}
     """)
 }

@@ -2,14 +2,11 @@
 // them of it, and then for their reply time, as the gate decides.
 import sql { Row }
 import server/db { Tx }
-import server/jobs
-import server/jobs_sql
-import server/mail
 import server/row
 import ./access
-import ./alerts
 import ./gate
-import ./letters { Fate, Letter }
+import ./letters { Letter }
+import ./mail_queue
 import ./mailer { Mailer }
 import ./outages
 import ./steps { State }
@@ -87,30 +84,25 @@ data Queued is Row {
   tries: Int,
 }
 
-// Runs until the server stops.
-pub fn send_queued(outbox: Mailer) {
-  jobs_sql.run_due(
-    "replies",
-    () => access.replies_to_record(),
-    "due_at",
-    once_per: "objection_id",
-    begin,
-    job => {
-      claim if succeeds {
-        any letters.send(_, sent) returned fate { sent.value == job.value and fate == result }
-      }
+Queued is mail_queue.Mail, mail_queue.Awaited {
+  Table = access.Replies
+  queue_name = "replies"
+  once_per = "objection_id"
+  key = "objection_id"
+  fn rows() -> sql.Writable<access.Replies, sql.Everyone> { access.replies_to_record() }
 
-      claim letters.send.calls.size <= 1
+  fn row(self) -> sql.Writable<access.Replies, sql.Everyone> {
+    access.replies_to_record().where("objection_id = {@objection_id}")
+  }
 
-      letters.send(outbox, job)
-    },
-    save,
-    jobs.Options { try_timeout: mail.try_timeout, max_concurrent: 16 },
-    key: "objection_id",
-  )
+  fn earlier_tries(self) -> Int { @tries }
+  fn waiting_step_id(self) -> Int { @step_id }
 }
 
-fn begin(edit tx: Tx, reply: Queued, _was_cut_short: Bool) -> Letter? {
+// Runs until the server stops.
+pub fn send_queued(outbox: Mailer) { mail_queue.send_awaited(outbox, begin) }
+
+fn begin(edit tx: Tx, reply: Queued) -> Letter? {
   // It's sent if its step hasn't started and its reader isn't disabled, and only dropped once the
   // step has ended.
   claim if succeeds {
@@ -118,10 +110,10 @@ fn begin(edit tx: Tx, reply: Queued, _was_cut_short: Bool) -> Letter? {
       step_id == reply.step_id and match result {
         some(letter) => step.state is :pending | :waiting
           and letter.topic.step == step
-          and address_unless_disabled(_, reply) returned some(letter.to)
+          and letters.address_unless_disabled(_, reply.member_id) returned some(letter.to)
         none => (step.state is not :pending | :waiting
-            or address_unless_disabled(_, reply) returned none)
-          and any put_off(_, _, wait) returned _ {
+            or letters.address_unless_disabled(_, reply.member_id) returned none)
+          and any mail_queue.put_off<Queued>(_, _, wait) returned _ {
             (wait is none) == (step.state is :unknown | :succeeded | :failed | :canceled)
           }
       }
@@ -129,7 +121,8 @@ fn begin(edit tx: Tx, reply: Queued, _was_cut_short: Bool) -> Letter? {
   }
 
   step = steps.find(edit tx, reply.step_id)
-  if step.state is :pending | :waiting and address_unless_disabled(edit tx, reply) is some(to) {
+  if step.state is :pending | :waiting
+      and letters.address_unless_disabled(edit tx, reply.member_id) is some(to) {
     topic = letters.topic_of(edit tx, step)
     return Letter {
       to,
@@ -141,14 +134,9 @@ fn begin(edit tx: Tx, reply: Queued, _was_cut_short: Bool) -> Letter? {
 
   // A try may turn out to be a miss, and a member may be enabled and put back on call. The step
   // would then wait for this mail, so it's only dropped once the step has ended.
-  put_off(edit tx, reply, if step.state is :pending | :waiting | :running { 20s } else { none })
+  wait: Duration? = if step.state is :pending | :waiting | :running { 20s } else { none }
+  mail_queue.put_off(edit tx, reply, wait)
   none
-}
-
-fn address_unless_disabled(edit tx: Tx, reply: Queued) -> Text? {
-  tx.one<Text>(
-    "select email from {access.people()} where id = {reply.member_id} and not is_disabled"
-  )
 }
 
 fn answer_in(edit tx: Tx, reply: Queued) -> wording.Answer {
@@ -156,46 +144,4 @@ fn answer_in(edit tx: Tx, reply: Queued) -> wording.Answer {
     select id as objection_id, answer as text from {access.objections()}
     where id = {reply.objection_id} and answer is not null
     """))
-}
-
-// With no wait, it's never tried again.
-fn put_off(edit tx: Tx, reply: Queued, wait: Duration?) {
-  tx.must_change("""
-    update {access.replies_to_record()} set due_at = now() + {wait}
-    where objection_id = {reply.objection_id}
-    """)
-}
-
-fn save(edit tx: Tx, found: Queued?, fate: Fate) {
-  // Only the relay's yes starts the reply time. After any other fate, the mail is tried again.
-  claim before mark_accepted(_, marked) { fate == :accepted and found == some(marked) }
-  claim if found is some(saved) {
-    if fate == :accepted { mark_accepted called } else { try_again_later(_, saved, fate) called }
-  }
-
-  reply = found else panic("replies are never deleted")
-  if fate == :accepted {
-    mark_accepted(edit tx, reply)
-  } else {
-    try_again_later(edit tx, reply, fate)
-  }
-
-  if fate == :rejected { alerts.queue_if_stuck(edit tx, [reply.step_id]) }
-}
-
-// As for a notice, the time is read as this statement runs, so it's after the relay's answer.
-fn mark_accepted(edit tx: Tx, reply: Queued) {
-  tx.must_change("""
-    update {access.replies_to_record()}
-    set fate = 'accepted', tries = tries + 1, accepted_at = clock_timestamp(), due_at = null
-    where objection_id = {reply.objection_id}
-    """)
-}
-
-fn try_again_later(edit tx: Tx, reply: Queued, fate: Fate) {
-  tx.must_change("""
-    update {access.replies_to_record()}
-    set fate = {fate}, tries = tries + 1, due_at = now() + {letters.wait_after(reply.tries)}
-    where objection_id = {reply.objection_id}
-    """)
 }

@@ -19,8 +19,8 @@ pub type News =
 pub data Objection is Row { id: Int, author: Text, reason: Text }
 pub data Answer is Row { objection_id: Int, text: Text }
 
-// A step, with its runbook's name and its owner's address.
-pub data Topic { step: Step, runbook: Text, owner: Text }
+// A step, with its runbook's name and its owner's id and address.
+pub data Topic { step: Step, runbook: Text, owner_id: Text, owner: Text }
 
 pub fn subject(news: News, step: Step) -> Text {
   heading = match news {

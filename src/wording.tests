@@ -25,7 +25,7 @@ fn every_mail(typed: Typed) -> List<Text> {
     ended_at: none,
   }
 
-  topic = Topic { step, runbook: typed.runbook, owner: "olga@example.com" }
+  topic = Topic { step, runbook: typed.runbook, owner_id: "olga", owner: "olga@example.com" }
   objection = Objection { id: 5, author: "ann@example.com", reason: typed.remark }
   all: List<News> = [
     :notice,
