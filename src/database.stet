@@ -1,4 +1,6 @@
-// The tables, and how accounts are kept.
+// The order of the migrations, and how accounts are kept. The files in database/ say what they do:
+// - restores.stet has all that the first start on a restored backup does.
+// - retired.stet has the rules that have been replaced.
 import server/db
 import server/db_rules
 import server/idempotency_sql
@@ -6,6 +8,8 @@ import server/jobs_sql
 import server/members
 import server/members_sql
 import server/session_sql
+import ./database/restores
+import ./database/retired
 
 // A member's name is the address that their notices go to.
 pub const logins: members_sql.Accounts = members_sql.Accounts {
@@ -131,20 +135,7 @@ pub Migrations is db.Schema {
         create index objection_by_step on objection (step_id, id)
         """,
     ),
-
-    // The database checks these at each commit, whatever made the change. They say again what the
-    // gate and the routes decide, in case one of those is given the wrong rows.
-    db_rules.on_update(
-      "step_only_moves_forward",
-      "step",
-      """
-        new.state = old.state
-        or (old.state = 'pending' and new.state in ('waiting', 'running', 'canceled'))
-        or (old.state = 'waiting' and new.state in ('running', 'canceled'))
-        or (old.state = 'running' and new.state in ('unknown', 'succeeded', 'failed'))
-        or (old.state = 'unknown' and new.state in ('succeeded', 'failed'))
-        """,
-    ),
+    retired.step_only_moves_forward,
     db_rules.on_update(
       "step_starts_in_turn",
       "step",
@@ -163,20 +154,7 @@ pub Migrations is db.Schema {
           select 1 from objection where objection.step_id = new.id and objection.closed_at is null)
         """,
     ),
-    db_rules.on_update(
-      "step_starts_after_notice",
-      "step",
-      """
-        new.state <> 'running' or old.state = 'running' or new.notice_seconds is null or (
-          exists (select 1 from shift where shift.system = any(new.systems))
-          and not exists (
-            select 1 from shift where shift.system = any(new.systems) and not exists (
-              select 1 from notice
-              where notice.step_id = new.id and notice.member_id = shift.member_id
-                and shift.id = any(notice.shift_ids)
-                and notice.accepted_at + new.notice_seconds * interval '1 second' <= new.started_at)))
-        """,
-    ),
+    retired.step_starts_after_notice,
     db_rules.on_update(
       "objection_closed_by_author_or_owner",
       "objection",
@@ -188,45 +166,9 @@ pub Migrations is db.Schema {
             where step.id = new.step_id and execution.owner_id = new.closed_by)))
         """,
     ),
-
-    // A step waits only with a notice for every shift. With the rule about objections, what this
-    // asks of a start is all that the gate does. It's one rule because each that reads the shifts
-    // makes every change to a step wait its turn.
-    db_rules.on_update(
-      "step_gives_full_notice",
-      "step",
-      """
-        case when new.notice_seconds is null or new.state = old.state then true
-        when new.state = 'waiting' then not exists (
-          select 1 from shift where shift.system = any(new.systems) and not exists (
-            select 1 from notice
-            where notice.step_id = new.id and notice.member_id = shift.member_id
-              and shift.id = any(notice.shift_ids)))
-        when new.state = 'running' then
-          not exists (
-            select 1 from unnest(new.systems) as affected (name)
-            where not exists (select 1 from shift where shift.system = affected.name))
-          and not exists (
-            select 1 from shift where shift.system = any(new.systems) and not exists (
-              select 1 from notice
-              where notice.step_id = new.id and notice.member_id = shift.member_id
-                and shift.id = any(notice.shift_ids) and notice.accepted_at is not null))
-          and not exists (
-            select 1 from notice
-            where notice.step_id = new.id and now() <
-              greatest(notice.queued_at, notice.accepted_at) + new.notice_seconds * interval '1 second')
-        else true end
-        """,
-    ),
-    db_rules.drop("step_starts_after_notice"),
-    db_rules.on_update(
-      "step_start_is_dated_now",
-      "step",
-      """
-        case when new.state = 'running' and old.state <> 'running' then new.started_at = now()
-        else new.started_at is not distinct from old.started_at end
-        """,
-    ),
+    retired.step_gives_full_notice,
+    retired.drop_step_starts_after_notice,
+    retired.step_start_is_dated_now,
 
     // A start is judged by other rows, so these keep those from being forged, changed or deleted.
     db_rules.on_insert(
@@ -314,21 +256,8 @@ pub Migrations is db.Schema {
           add column is_called_off boolean not null default false
         """,
     ),
-    db_rules.on_update(
-      "step_goes_back_only_after_a_miss",
-      "step",
-      """
-        new.state = old.state
-        or (old.state = 'pending' and new.state in ('waiting', 'running', 'canceled'))
-        or (old.state = 'waiting' and new.state = 'canceled')
-        or (old.state = 'waiting' and new.state = 'running' and not old.is_called_off)
-        or (old.state = 'waiting' and new.state = 'failed' and old.misses > 0)
-        or (old.state = 'running' and new.state = 'waiting' and new.misses = old.misses + 1)
-        or (old.state = 'running' and new.state in ('unknown', 'succeeded', 'failed'))
-        or (old.state = 'unknown' and new.state in ('succeeded', 'failed'))
-        """,
-    ),
-    db_rules.drop("step_only_moves_forward"),
+    retired.step_goes_back_only_after_a_miss,
+    retired.drop_step_only_moves_forward,
     db_rules.on_update(
       "step_is_dated_by_its_try",
       "step",
@@ -338,7 +267,7 @@ pub Migrations is db.Schema {
         else new.started_at is not distinct from old.started_at end
         """,
     ),
-    db_rules.drop("step_start_is_dated_now"),
+    retired.drop_step_start_is_dated_now,
 
     // The heartbeat is one row, with the last time that a copy was seen running. Builds from before
     // it left only the times of their work to go by. They mustn't start again, since all of their
@@ -373,56 +302,11 @@ pub Migrations is db.Schema {
     // One that ends in the future is from a clock that was wrong, and would hold every period until
     // then.
     db_rules.on_delete("past_outage_is_never_deleted", "outage", "old.ended_at > now()"),
-
-    // As one of db_rules, this would have every heartbeat wait its turn among the changes to steps.
-    // It needs no turn, since it sees an outage whether or not a beat has recorded that yet.
-    db.step(
-      "step_leaves_out_outages",
-      """
-        create function check_step_leaves_out_outages() returns trigger language plpgsql as $$
-        declare
-          told_at timestamptz :=
-            (select max(greatest(queued_at, accepted_at)) from notice where step_id = new.id);
-          away interval := (
-            select sum(least(ended_at, now()) - greatest(began_at, told_at)) from (
-              select began_at, ended_at from outage
-              union all
-              select seen_at, now() from heartbeat where now() - seen_at > interval '30 seconds') known
-            where ended_at > told_at and began_at < now());
-        begin
-          if now() - told_at - away < new.notice_seconds * interval '1 second' then
-            raise 'an outage was counted as notice'
-              using errcode = '23R01', constraint = 'step_leaves_out_outages';
-          end if;
-          return null;
-        end $$;
-        create constraint trigger step_leaves_out_outages after update on step
-          deferrable initially deferred for each row
-          when (new.state = 'running' and old.state <> 'running' and new.notice_seconds is not null)
-          execute function check_step_leaves_out_outages()
-        """,
-    ),
-
-    // These run at the first start on a backup that's marked as a copy, before anything else does.
-    // Its steps may have been run, canceled or objected to since it was taken. Each execution that
-    // they stop gets one alert, about its first step that hasn't succeeded.
-    db.clear_in_copies("update alert set due_at = null where due_at is not null"),
-    db.clear_in_copies("""
-      insert into alert (step_id, kind)
-      select distinct on (execution_id) id,
-        case when state in ('running', 'unknown') then 'restored_as_unknown' else 'restored_as_canceled' end
-      from step
-      where state <> 'succeeded' and execution_id in (
-        select execution_id from step where state in ('pending', 'waiting', 'running'))
-      order by execution_id, number
-      """),
-    db.clear_in_copies("""
-      update step set state = 'canceled', due_at = null, ended_at = now()
-      where state in ('pending', 'waiting')
-      """),
-    db.clear_in_copies(
-      "update step set state = 'unknown', due_at = null, ended_at = now() where state = 'running'"
-    ),
+    retired.step_leaves_out_outages,
+    restores.drop_unsent_alerts,
+    restores.alert_owners,
+    restores.cancel_unstarted_steps,
+    restores.put_running_steps_in_doubt,
 
     // A server that was left running could find the backup before that start.
     db.step(
@@ -626,10 +510,7 @@ pub Migrations is db.Schema {
             (select ran from st_step where name = 'create_alert')))
         """,
     ).block_rollback(),
-    db.clear_in_copies("""
-      update execution set is_restored = true
-      where not is_restored and id in (select execution_id from step where state = 'canceled')
-      """),
+    restores.mark_executions_restored,  // This has to come after the other restores.
     db_rules.on_update(
       "execution_stays_restored",
       "execution",
@@ -684,7 +565,7 @@ pub Migrations is db.Schema {
         else true end
         """,
     ),
-    db_rules.drop("step_gives_full_notice"),
+    retired.drop_step_gives_full_notice,
     db.step(
       "step_leaves_out_outages_this_round",
       """
@@ -761,7 +642,7 @@ pub Migrations is db.Schema {
         or (old.state = 'canceled' and new.state = 'pending')
         """,
     ),
-    db_rules.drop("step_goes_back_only_after_a_miss"),
+    retired.drop_step_goes_back_only_after_a_miss,
 
     // Each admin whom ADMIN_EMAIL adds has a higher rank than the last, and an invited one has 2.
     // Earlier builds gave them all 3, but members' ids are in the order that they joined.
