@@ -1,4 +1,5 @@
 // The order of the migrations, and how accounts are kept. The files in database/ say what they do:
+// - tables.stet has the tables and their indexes.
 // - rules.stet has the rules that the database checks today.
 // - restores.stet has all that the first start on a restored backup does.
 // - retired.stet has the rules that have been replaced.
@@ -11,6 +12,7 @@ import server/session_sql
 import ./database/restores
 import ./database/retired
 import ./database/rules
+import ./database/tables
 
 // A member's name is the address that their notices go to.
 pub const logins: members_sql.Accounts = members_sql.Accounts {
@@ -29,113 +31,12 @@ pub Migrations is db.Schema {
     session_sql.create_table,
     idempotency_sql.create_table,
     jobs_sql.create_calls_table,
-
-    // The members who have chosen a password. A transaction can't read the library's own table.
-    db.step(
-      "create_person",
-      """
-        create table person (
-          id text primary key references st_member,
-          email text not null,
-          is_disabled boolean not null default false)
-        """,
-    ),
-
-    // A shift is one member's place on one system's on-call list. Someone who's taken off and put
-    // back has a new shift, with a new id.
-    db.step(
-      "create_system_and_shift",
-      """
-        create table system (name text primary key);
-        create table shift (
-          id bigserial primary key,
-          system text not null references system,
-          member_id text not null references person,
-          since timestamptz not null default now(),
-          unique (system, member_id));
-        create index shift_by_member on shift (member_id)
-        """,
-    ),
-    db.step(
-      "create_runbook",
-      """
-        create table runbook (
-          id bigserial primary key,
-          name text not null,
-          author_id text not null references person,
-          steps jsonb not null)
-        """,
-    ),
-
-    // A step's due_at is when the server next looks at it.
-    db.step(
-      "create_execution_and_step",
-      """
-        create table execution (
-          id bigserial primary key,
-          runbook_id bigint not null references runbook,
-          owner_id text not null references person,
-          start_at timestamptz not null);
-        create index execution_by_owner on execution (owner_id);
-        create table step (
-          id bigserial primary key,
-          execution_id bigint not null references execution,
-          number bigint not null,
-          name text not null,
-          command text not null,
-          notice_seconds bigint check (notice_seconds > 0),
-          systems text[] not null,
-          state text not null default 'pending',
-          due_at timestamptz,
-          started_at timestamptz,
-          ended_at timestamptz,
-          unique (execution_id, number),
-          check ((notice_seconds is null) = (cardinality(systems) = 0)));
-        create index step_by_due on step (due_at, id) where due_at is not null;
-        create index step_waiting on step (id) where state = 'waiting'
-        """,
-    ),
-
-    // A notice outlives its shifts, since it still counts toward the period.
-    db.step(
-      "create_notice",
-      """
-        create table notice (
-          id bigserial primary key,
-          step_id bigint not null references step,
-          member_id text not null references person,
-          shift_ids bigint[] not null,
-          queued_at timestamptz not null default now(),
-          due_at timestamptz default now(),
-          tries bigint not null default 0,
-          fate text not null default 'queued',
-          accepted_at timestamptz,
-          check ((fate = 'accepted') = (accepted_at is not null)));
-        create index notice_by_step on notice (step_id, id);
-        create index notice_by_due on notice (due_at, id) where due_at is not null
-        """,
-    ),
-    db.step(
-      "create_approval_and_objection",
-      """
-        create table approval (
-          step_id bigint not null references step,
-          member_id text not null references person,
-          approved_at timestamptz not null default now(),
-          primary key (step_id, member_id));
-        create table objection (
-          id bigserial primary key,
-          step_id bigint not null references step,
-          author_id text not null references person,
-          reason text not null,
-          raised_at timestamptz not null default now(),
-          closed_at timestamptz,
-          closed_by text references person,
-          answer text,
-          check ((closed_at is null) = (closed_by is null)));
-        create index objection_by_step on objection (step_id, id)
-        """,
-    ),
+    tables.create_person,
+    tables.create_system_and_shift,
+    tables.create_runbook,
+    tables.create_execution_and_step,
+    tables.create_notice,
+    tables.create_approval_and_objection,
     retired.step_only_moves_forward,
     rules.step_starts_in_turn,
     rules.step_starts_unopposed,
@@ -157,43 +58,12 @@ pub Migrations is db.Schema {
     rules.execution_keeps_its_owner,
     rules.shift_is_never_edited,
     rules.shift_begins_with_notices,
-
-    // A miss is a try whose request never left for the runner, after which its step waits again.
-    // The misses are those since anything else held it. `is_called_off` says that its execution was
-    // canceled during a try.
-    db.step(
-      "add_step_misses",
-      """
-        alter table step
-          add column misses bigint not null default 0,
-          add column first_missed_at timestamptz,
-          add column is_called_off boolean not null default false
-        """,
-    ),
+    tables.add_step_misses,
     retired.step_goes_back_only_after_a_miss,
     retired.drop_step_only_moves_forward,
     rules.step_is_dated_by_its_try,
     retired.drop_step_start_is_dated_now,
-
-    // The heartbeat is one row, with the last time that a copy was seen running. Builds from before
-    // it left only the times of their work to go by. They mustn't start again, since all of their
-    // time would be taken for an outage.
-    db.step(
-      "create_heartbeat_and_outage",
-      """
-        create table heartbeat (
-          id boolean primary key default true check (id),
-          seen_at timestamptz not null);
-        insert into heartbeat (seen_at) select coalesce(greatest(
-          (select max(greatest(queued_at, accepted_at)) from notice),
-          (select max(greatest(started_at, ended_at)) from step)), now());
-        create table outage (
-          id bigserial primary key,
-          began_at timestamptz not null,
-          ended_at timestamptz not null,
-          check (began_at < ended_at))
-        """,
-    ).block_rollback(),
+    tables.create_heartbeat_and_outage,
     rules.heartbeat_skips_no_outage,
     rules.heartbeat_is_never_deleted,
     rules.outage_is_never_edited,
@@ -204,60 +74,11 @@ pub Migrations is db.Schema {
     restores.cancel_unstarted_steps,
     restores.put_running_steps_in_doubt,
     rules.step_never_starts_in_a_copy,
-
-    // Who was the last to invite each member. An invitation is unused until its member is in
-    // `person`.
-    db.step(
-      "create_invitation",
-      """
-        create table invitation (
-          member_id text primary key references st_member on delete cascade,
-          sender_id text not null references person);
-        create index invitation_by_sender on invitation (sender_id)
-        """,
-    ),
+    tables.create_invitation,
     rules.invitation_ends_with_its_sender,
-
-    // An alert is a mail to the owner of its step's execution.
-    db.step(
-      "create_alert",
-      """
-        create table alert (
-          id bigserial primary key,
-          step_id bigint not null references step,
-          kind text not null,
-          objection_id bigint references objection,
-          queued_at timestamptz not null default now(),
-          due_at timestamptz default now(),
-          tries bigint not null default 0,
-          fate text not null default 'queued',
-          check ((objection_id is not null) = (kind in ('objection', 'withdrawal'))));
-        create index alert_by_due on alert (due_at, id) where due_at is not null
-        """,
-    ),
-
-    // A reply is an objector's chance to respond to an answer, and has the fate of their mail.
-    db.step(
-      "create_reply",
-      """
-        create table reply (
-          objection_id bigint primary key references objection,
-          step_id bigint not null references step,
-          member_id text not null references person,
-          answered_at timestamptz not null default now(),
-          due_at timestamptz default now(),
-          tries bigint not null default 0,
-          fate text not null default 'queued',
-          accepted_at timestamptz,
-          check ((fate = 'accepted') = (accepted_at is not null)));
-        create index reply_by_step on reply (step_id, objection_id);
-        create index reply_by_due on reply (due_at, objection_id) where due_at is not null
-        """,
-    ),
-
-    // An approval is deleted if its giver objects again, but the reply time that it ended stays
-    // ended.
-    db.step("add_reply_approved_at", "alter table reply add column approved_at timestamptz"),
+    tables.create_alert,
+    tables.create_reply,
+    tables.add_reply_approved_at,
     rules.answer_comes_with_reply_time,
     rules.reply_begins_with_its_answer,
     rules.reply_keeps_its_answer,
@@ -265,59 +86,15 @@ pub Migrations is db.Schema {
     rules.reply_is_approved_by_its_objector,
     rules.reply_is_never_deleted,
     rules.step_gives_reply_time,
-
-    // A step has at most one alert that it's stuck, which keeps why: the systems that had nobody on
-    // call, and the addresses whose mail was rejected. A step that's already held for a rejected
-    // mail gets its alert at that mail's next try.
-    db.step(
-      "add_stuck_alerts",
-      """
-        alter table alert
-          add column unstaffed text[] not null default array[]::text[],
-          add column rejected text[] not null default array[]::text[];
-        create unique index alert_once_stuck on alert (step_id) where kind = 'stuck';
-        insert into alert (step_id, kind, unstaffed)
-        select step.id, 'stuck', array_agg(distinct affected.name)
-        from step, unnest(step.systems) as affected (name)
-        where step.state = 'waiting' and not exists (select 1 from shift where system = affected.name)
-        group by step.id
-        """,
-    ),
-
-    // With these, an inbox is read without going through all that has ended.
-    db.step(
-      "index_unknown_steps",
-      "create index concurrently if not exists step_unknown on step (id) where state = 'unknown'",
-    ),
-    db.step(
-      "index_open_objections",
-      "create index concurrently if not exists objection_open on objection (step_id, id) where closed_at is null",
-    ),
-    db.step(
-      "index_replies_by_member",
-      "create index concurrently if not exists reply_by_member on reply (member_id)",
-    ),
-
-    // An execution is restored if a marked backup held it, and it has canceled steps. Those may
-    // have been run since, even if they were canceled in the backup. Earlier restores are known by
-    // their alerts, and there's no telling before there were alerts. An older build would use up a
-    // backup's mark without setting this, so it mustn't start again.
-    db.step(
-      "add_execution_is_restored",
-      """
-        alter table execution add column is_restored boolean not null default false;
-        update execution set is_restored = true where id in (
-          select execution_id from step where state = 'canceled' and ended_at <= greatest(
-            (select max(queued_at) from alert where kind in ('restored_as_canceled', 'restored_as_unknown')),
-            (select ran from st_step where name = 'create_alert')))
-        """,
-    ).block_rollback(),
+    tables.add_stuck_alerts,
+    tables.index_unknown_steps,
+    tables.index_open_objections,
+    tables.index_replies_by_member,
+    tables.add_execution_is_restored,
     restores.mark_executions_restored,  // This has to come after the other restores.
     rules.execution_stays_restored,
-
-    // A step has a new round each time that it's resumed, and only that round's notices count.
-    db.step("add_step_round", "alter table step add column round bigint not null default 0"),
-    db.step("add_notice_round", "alter table notice add column round bigint not null default 0"),
+    tables.add_step_round,
+    tables.add_notice_round,
     rules.notice_keeps_its_round,
     rules.notice_begins_in_this_round,
     rules.step_gives_full_notice_this_round,
@@ -327,18 +104,6 @@ pub Migrations is db.Schema {
     rules.step_is_resumed_with_its_execution,
     rules.step_goes_back_by_miss_or_resume,
     retired.drop_step_goes_back_only_after_a_miss,
-
-    // Each admin whom ADMIN_EMAIL adds has a higher rank than the last, and an invited one has 2.
-    // Earlier builds gave them all 3, but members' ids are in the order that they joined.
-    db.step(
-      "rank_added_admins",
-      """
-        update st_member set role = 2 + added.place from (
-          select id, row_number() over (order by id collate "C") as place from st_member where role = 3) added
-        where added.id = st_member.id;
-        create sequence admin_rank;
-        select setval('admin_rank', greatest(max(role), 2)) from st_member
-        """,
-    ),
+    tables.rank_added_admins,
   ]
 }
