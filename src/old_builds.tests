@@ -1,19 +1,35 @@
 // Helpers for tests that upgrade from an older build.
 import sql
+import server/db
 import ./database
+import ./database/tables
 import ./scene { with_server_after }
 
-// Each is the last build without something, and had this many of today's migrations.
-pub table Build                      | migrations: Size {
-  without_outages                    | 33
-  without_owner_mails_or_reply_times | 51
-  without_resumes                    | 65
-  without_admin_ranks                | 79
+// Each is the last build without something.
+pub type Build =
+  | without_outages
+  | without_owner_mails_or_reply_times
+  | without_resumes
+  | without_admin_ranks
+
+fn Build.first_missing_migration(self) -> db.Step {
+  match self {
+    :without_outages => tables.add_step_misses
+    :without_owner_mails_or_reply_times => tables.create_alert
+    :without_resumes => tables.add_execution_is_restored
+    :without_admin_ranks => tables.rank_added_admins
+  }
+}
+
+fn Build.migration_count(self) -> Size {
+  missing = @first_missing_migration()
+  database.Migrations.steps.find_where(step => step.statement() == missing.statement())
+    else panic("that migration isn't listed")
 }
 
 // Today's server starts on a database that this build left an hour ago, with these rows.
 pub fn with_upgrade_from(build: Build, inserts: [Sql], scene: fn()) {
-  with_server_after(database.Migrations.steps[..build.migrations], inserts, scene)
+  with_server_after(database.Migrations.steps[..build.migration_count()], inserts, scene)
 }
 
 // Ann is on call for db, and Olga owns this many executions, which have no steps yet. A member's id

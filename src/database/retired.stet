@@ -3,7 +3,7 @@
 import server/db
 import server/db_rules
 
-// This and the next were replaced by `rules.step_goes_back_by_miss_or_resume`.
+// This and the next rule were replaced by `rules.step_goes_back_by_miss_or_resume`.
 pub const step_only_moves_forward: db.Step = db_rules.on_update(
   "step_only_moves_forward",
   "step",
@@ -36,7 +36,7 @@ pub const step_goes_back_only_after_a_miss: db.Step = db_rules.on_update(
 pub const drop_step_goes_back_only_after_a_miss: db.Step =
   db_rules.drop("step_goes_back_only_after_a_miss")
 
-// This and the next were replaced by `rules.step_gives_full_notice_this_round`.
+// This and the next rule were replaced by `rules.step_gives_full_notice_this_round`.
 pub const step_starts_after_notice: db.Step = db_rules.on_update(
   "step_starts_after_notice",
   "step",
