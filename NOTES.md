@@ -61,7 +61,8 @@ These are the ones that neither SPEC.md nor README.md gives.
   Objecting again doesn't end it, and a resume doesn't start it again.
 - One that an approval cut short ended at that approval. It stays ended if its giver objects again, or a
   resume drops the approval.
-- An answer to a canceled step's objection only has a mail and a reply time if the step is resumed.
+- An answer to one's own objection isn't mailed. An answer to a canceled step's only has a mail and a
+  reply time if the step is resumed.
 - If an objector is off call, their time starts again when their mail is accepted. If they're put back on
   call first, the step waits for that mail again.
 - `reply_ends_at` is the latest end, even if it's past, and is absent while any isn't known. A pending step

@@ -105,7 +105,7 @@ anything but an account can be sent again safely under an `Idempotency-Key` head
 | `POST /password/forgot` `{email}` | anyone | Mails a code |
 | `POST /password` `{code, password}` | anyone | Takes that code, or an invitation's |
 | `POST /members` `{email, role}` | admin | Mails an invitation |
-| `POST /members/:id/disable`, `/enable` | admin | Disabling also ends the unused invitations that they sent last |
+| `POST /members/:id/disable`, `/enable` | admin | Disabling someone takes them off call, cancels their executions, and ends the unused invitations that they sent last |
 | `PUT /systems/:name` | admin | A name has lower-case letters, digits, `-` and `_` |
 | `PUT`, `DELETE /systems/:name/on-call/:member_id` | admin | |
 | `POST /runbooks` `{name, steps}` | operator | |
